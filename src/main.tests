@@ -37,10 +37,41 @@ test "when two members found the same team at once, only one gets it" {
   })
 }
 
+test "members add and remove each other, and outsiders can't" {
+  with_server(() => {
+    (ann, bo) = (sign_up("ann"), sign_up("bo"))
+    _ = found_team(ann, "camera")
+    expect bo.put("/teams/camera/members/bo", "").status() == 403
+    expect ann.put("/teams/camera/members/nobody", "").status() == 404
+    expect ann.put("/teams/drill/members/bo", "").status() == 404
+    for _ in 0..2 {
+      expect ann.put("/teams/camera/members/bo", "").json_at("members") == `["ann","bo"]`
+    }
+
+    expect bo.delete("/teams/camera/members/ann").status() == 200
+    expect ann.put("/teams/camera/members/ann", "").status() == 403
+    expect ann.get("/teams").json_at("teams") == `[{"name":"camera","members":["bo"]}]`
+  })
+}
+
+test "when a team's last two members leave at once, one has to stay" {
+  with_server(() => {
+    people = [(sign_up("ann"), "ann"), (sign_up("bo"), "bo")]
+    _ = found_team(people[0].0, "camera")
+    _ = people[0].0.put("/teams/camera/members/bo", "")
+    statuses = simulate(only: [], () => {
+      tasks.map(people, ((who, name)) => who.delete("/teams/camera/members/{name}").status())
+    })
+
+    expect statuses.sorted() == [200, 409]
+  })
+}
+
 // Gives a member one of everything, for the two tests below, which find the routes by themselves.
 fn set_up_member(name: Str) -> Customer {
   member = sign_up(name)
   expect found_team(member, "{name}_team").status() == 201
+  expect member.put("/teams/{name}_team/members/{name}", "").status() == 200
   Customer { people: [member] }
 }
 

@@ -19,6 +19,10 @@ pub type State {
 
 pub State is store.Tables
 
+pub fn State.is_in_team(self, member: Str, team: Str) -> Bool {
+  @teams.get(team) is some(found) and found.members.has(member)
+}
+
 pub const database = saved_state.Database<State>.new()
 
 pub State is saved_state.Stored {
@@ -30,6 +34,12 @@ pub State is saved_state.Stored {
 
     by_members = teams.all_old_rows(before.teams, team => team.members.has(tx.user_id))
     tx.guard_rule("only its members can change a team", by_members)
+
+    tx.guard_rule(
+      "a team keeps at least one member",
+      teams.all_changes(before.teams, (_, _, team) => team is some(kept) and kept.members.size > 0),
+      message: "A team can't lose its last member.",
+    )
 
     tx.guard_rule(
       "a member founds at most 100 teams",
