@@ -7,3 +7,12 @@ pub fn check_in_team(state: State, member: Str, team: Str) {
     fail error.forbidden("Only the team's members may do that.", code: "not_in_team")
   }
 }
+
+// Checks that a member may save a state or an activity for `team`. `owner` is the team that has it
+// now, if it exists.
+pub fn check_owner(state: State, member: Str, team: Str, owner: Str?) {
+  check_in_team(state, member, owner else team)
+  if owner is some(current) and current != team {
+    fail error.conflict("It can't be moved to another team.", code: "other_team")
+  }
+}

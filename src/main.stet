@@ -9,12 +9,14 @@ import server/http
 import server/members
 import server/saved_state
 import ./accounts
+import ./rover_states
 import ./state { database }
 import ./teams
 
 fn add_routes(edit router: http.Router<Text>) {
   accounts.add_routes(edit router)
   teams.add_routes(edit router)
+  rover_states.add_routes(edit router)
   router.health("/healthz", () => true)
 }
 

@@ -67,11 +67,31 @@ test "when a team's last two members leave at once, one has to stay" {
   })
 }
 
+test "a team declares a state, and can only add to its values" {
+  with_server(() => {
+    (ann, bo) = (sign_up("ann"), sign_up("bo"))
+    _ = (found_team(ann, "camera"), found_team(bo, "drill"), found_team(ann, "radio"))
+    declaration = `{"team":"camera","values":["up","down"]}`
+    expect bo.put("/states/mast", declaration).status() == 403
+    expect ann.put("/states/mast", `{"team":"camera","values":[]}`).status() == 400
+    expect ann.put("/states/mast", `{"team":"camera","values":["up"]}`).status() == 201
+    expect ann.put("/states/mast", declaration).status() == 200
+
+    expect bo.put("/states/mast", declaration.replace("camera", "drill")).status() == 403
+    expect ann.put("/states/mast", declaration.replace("camera", "radio")).status() == 409
+    expect ann.put("/states/mast", declaration.replace("down", "half")).status() == 409
+    expect bo.get("/states").json_at("states")
+      == `[{"name":"mast","team":"camera","values":["up","down"]}]`
+  })
+}
+
 // Gives a member one of everything, for the two tests below, which find the routes by themselves.
 fn set_up_member(name: Str) -> Customer {
   member = sign_up(name)
   expect found_team(member, "{name}_team").status() == 201
   expect member.put("/teams/{name}_team/members/{name}", "").status() == 200
+  lamp = `{"team":"NAME_team","values":["on","off"]}`.replace("NAME", name)
+  expect member.put("/states/{name}_lamp", lamp).status() == 201
   Customer { people: [member] }
 }
 

@@ -1,6 +1,7 @@
 // The stored data, and the rules that every change to it follows.
 import server/saved_state { Tx }
 import server/store
+import ./names { Name }
 
 // `founder` and `members` are members' ids. The founder has no extra rights, and is kept for the
 // quota on teams.
@@ -12,9 +13,24 @@ pub TeamIndexes is store.Indexes<Text, Team> {
   fn add_keys(edit self, _name: Text, team: Team) { @founder.add(team.founder) }
 }
 
+// Something about the rover that activities need and change, such as where its arm is.
+pub data RoverState { team: Text, values: List<Name> }
+
+pub fn RoverState.keeps_values_of(self, earlier: RoverState) -> Bool {
+  earlier.values.all(value => @values.has(value))
+}
+
+pub data RoverStateIndexes { team: store.Index<Text> }
+
+pub RoverStateIndexes is store.Indexes<Text, RoverState> {
+  fn add_keys(edit self, _name: Text, declared: RoverState) { @team.add(declared.team) }
+}
+
 // Every member may read all of this, so no row is private.
 pub type State {
   pub teams: store.Table<Text, Team, store.InMemory, TeamIndexes> = store.Table(),  // by name
+  pub rover_states: store.Table<Text, RoverState, store.InMemory, RoverStateIndexes> =
+    store.Table(),
 }
 
 pub State is store.Tables
@@ -30,11 +46,28 @@ pub State is saved_state.Stored {
 
   // This runs after every change. If a rule is broken, nothing is saved.
   fn rules(before: State, after: State, edit tx: Tx) {
-    State { teams } = after  // A new table won't compile until it's listed here.
+    State { teams, rover_states } = after  // A new table won't compile until it's listed here.
 
     by_members = teams.all_old_rows(before.teams, team => team.members.has(tx.user_id))
     tx.guard_rule("only its members can change a team", by_members)
 
+    states_by_owners = rover_states.all_changes(before.rover_states, (_, earlier, later) => {
+      later is some(declared)
+        and before.is_in_team(tx.user_id, declared.team)
+        and (earlier is none or earlier?.team == declared.team)
+    })
+
+    tx.guard_rule("only its team can declare a state", states_by_owners)
+
+    // Saved definitions and sequences name these values.
+    values_stay = rover_states.all_changes(before.rover_states, (_, earlier, later) => {
+      was = earlier else return true
+      later is some(declared) and declared.keeps_values_of(was)
+    })
+
+    tx.guard_rule("a state never loses a value", values_stay)
+
+    // A request can run into the rules below, so each has a message for its 409.
     tx.guard_rule(
       "a team keeps at least one member",
       teams.all_changes(before.teams, (_, _, team) => team is some(kept) and kept.members.size > 0),
@@ -45,6 +78,16 @@ pub State is saved_state.Stored {
       "a member founds at most 100 teams",
       teams.count_by(it => it.founder, tx.user_id) <= 100,
       message: "You have founded too many teams.",
+    )
+
+    tx.guard_rule(
+      "a team has at most 1,000 states",
+      rover_states.all_new_values(
+        before.rover_states,
+        row => row.team,
+        team => rover_states.count_by(it => it.team, team) <= 1_000,
+      ),
+      message: "The team has too many states.",
     )
   }
 }

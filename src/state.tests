@@ -2,10 +2,12 @@
 // would notice if a rule were weakened or removed.
 
 // Returns whether the rules let `user_id` make this edit, starting from a State in which Ann is
-// alone in the team "camera".
+// alone in the team "camera", which has the state "mast", and Bo is alone in "drill".
 fn is_allowed(user_id: Str, make_edit: fn(edit State)) -> Bool {
   var before = State {}
   add_team(edit before, "camera", "ann")
+  add_team(edit before, "drill", "bo")
+  put_state(edit before, "mast", "camera", ["up", "down"])
   var after = copy before, tx = saved_state.fake_tx(user_id, Moment.epoch())
   make_edit(edit after)
   saved_state.run_rules(before, after, edit tx)
@@ -17,11 +19,37 @@ fn add_team(edit state: State, name: Str, member: Str) {
 }
 
 test "only its members can change a team" {
-  expect is_allowed("bo", state => add_team(edit state, "drill", "bo"))
+  expect is_allowed("bo", state => add_team(edit state, "radio", "bo"))
   expect not is_allowed("bo", state => add_team(edit state, "camera", "bo"))
 }
 
 test "a member founds at most 100 teams" {
-  expect is_allowed("bo", state => for i in 0..100 { add_team(edit state, "t{i}", "bo") })
-  expect not is_allowed("bo", state => for i in 0..101 { add_team(edit state, "t{i}", "bo") })
+  expect is_allowed("cy", state => for i in 0..100 { add_team(edit state, "t{i}", "cy") })
+  expect not is_allowed("cy", state => for i in 0..101 { add_team(edit state, "t{i}", "cy") })
+}
+
+fn put_state(edit state: State, name: Str, team: Str, values: List<Name>) {
+  state.rover_states.put(name, RoverState { team, values })
+}
+
+test "only its team can declare a state" {
+  expect is_allowed("ann", state => put_state(edit state, "mast", "camera", ["up", "down", "half"]))
+  expect not is_allowed("bo", state => put_state(edit state, "lens", "camera", ["open"]))
+  expect not is_allowed("bo", state => put_state(edit state, "mast", "drill", ["up", "down"]))
+}
+
+test "a state never loses a value" {
+  expect not is_allowed("ann", state => put_state(edit state, "mast", "camera", ["up"]))
+  expect not is_allowed("ann", state => state.rover_states.remove("mast"))
+}
+
+test "a team has at most 1,000 states" {
+  expect is_allowed(
+    "bo",
+    state => for i in 0..1_000 { put_state(edit state, "s{i}", "drill", ["on"]) },
+  )
+  expect not is_allowed(
+    "bo",
+    state => for i in 0..1_001 { put_state(edit state, "s{i}", "drill", ["on"]) },
+  )
 }
