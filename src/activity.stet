@@ -15,6 +15,9 @@ pub data Activity {
 
 pub data Step { activity: Text, at: Formula?, repeat: Formula, arguments: Map<Text, Formula> }
 
+// The names of the activities that this one is directly built from.
+pub fn Activity.parts(self) -> List<Text> { @steps.map(step => step.activity) }
+
 // Why something that was sent can't be saved. `field` is a path, such as "steps[0].at".
 pub data Invalid { field: Text, reason: Text }
 

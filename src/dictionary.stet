@@ -1,0 +1,84 @@
+// How activities fit with each other and with the declared states.
+import ./activity { Activity, Invalid, Step }
+import ./formula { Formula, Kind }
+
+// Some of the activities, by name, along with all that they're built from.
+pub type Dictionary = Map<Text, Activity>
+
+// Adds these activities and all that they're built from. One that's already in the dictionary is
+// kept, and is taken to have its parts there too. One that `find` doesn't have is left out.
+pub fn load(edit dictionary: Dictionary, take wanted: List<Text>, find: fn(Str) -> Activity?) {
+  while wanted.pop() is some(name) {
+    if dictionary.has(name) { continue }
+    found = find(name) else continue
+    wanted.append(found.parts())
+    dictionary[name] = found
+  }
+}
+
+// Checks that `new` can be saved under this name. `values_of` gives a declared state's values.
+pub fn check_fits(
+  name: Str,
+  new: Activity,
+  find: fn(Str) -> Activity?,
+  values_of: fn(Str) -> List<Text>?,
+) {
+  scope = activity.scope_of(new.parameters)
+  for (section, formulas) in [("requires", new.requires), ("leaves", new.leaves)] {
+    for state, value in formulas {
+      field = "{section}.{state}"
+      values = values_of(state) else fail Invalid { field, reason: "no such state is declared" }
+      if not is_among(kind_of(value, scope), values) {
+        fail Invalid { field, reason: "it must be one of {values.join(", ")}" }
+      }
+    }
+  }
+
+  var parts = Dictionary()
+  for index, step in new.steps {
+    field = "steps[{index}].activity"
+    load(edit parts, [step.activity], find)
+    if step.activity == name or parts.has(name) {
+      fail Invalid { field, reason: "{name} would be built from itself" }
+    }
+
+    part = parts.get(step.activity) else fail Invalid { field, reason: "there is no such activity" }
+    check_step(new, index, part)
+  }
+}
+
+// Checks that a step's arguments suit the activity that it names. The range of a number is only
+// checked here if it's a constant, and otherwise as a sequence is expanded.
+pub fn check_step(user: Activity, index: Size, part: Activity) {
+  (step, scope) = (user.steps[index], activity.scope_of(user.parameters))
+  for name, argument in step.arguments {
+    field = "steps[{index}].arguments.{name}"
+    parameter = part.parameters.get(name)
+      else fail Invalid { field, reason: "{step.activity} has no such parameter" }
+    suits = match (argument, parameter.kind()) {
+      (:number(constant), _) => parameter.accepts(:number(constant))
+      (_, :number) => kind_of(argument, scope) is :number
+      (_, :words(choices)) => is_among(kind_of(argument, scope), choices)
+    }
+
+    if not suits {
+      fail Invalid { field, reason: "it must be {parameter.accepted()}" }
+    }
+  }
+
+  for name, parameter in part.parameters {
+    if parameter.default() is none and not step.arguments.has(name) {
+      fail Invalid { field: "steps[{index}].arguments.{name}", reason: "it's needed" }
+    }
+  }
+}
+
+fn kind_of(checked: Formula, scope: Map<Text, Kind>) -> Kind {
+  checked.kind(scope) catch _ {
+    panic("an Activity's formulas were checked as it was compiled")
+  }
+}
+
+fn is_among(kind: Kind, allowed: [Text]) -> Bool {
+  kind is :words(words) and words.all(word => allowed.has(word))
+}
