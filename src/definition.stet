@@ -57,7 +57,8 @@ pub fn Parameter.default(self) -> Value? {
 
 pub fn Parameter.accepts(self, value: Value) -> Bool {
   match (self, value) {
-    (:integer(range), :number(number)) => (range.min else number) <= number <= (range.max else number)
+    (:integer(range), :number(number)) =>
+      (range.min else number) <= number <= (range.max else number)
     (:choice(choice), :word(word)) => choice.choices.any(allowed => allowed == word)
     else => false
   }

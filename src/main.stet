@@ -9,6 +9,8 @@ import server/http
 import server/members
 import server/saved_state
 import ./accounts
+import ./activities
+import ./refusals
 import ./rover_states
 import ./state { database }
 import ./teams
@@ -17,6 +19,7 @@ fn add_routes(edit router: http.Router<Text>) {
   accounts.add_routes(edit router)
   teams.add_routes(edit router)
   rover_states.add_routes(edit router)
+  activities.add_routes(edit router)
   router.health("/healthz", () => true)
 }
 
@@ -40,7 +43,7 @@ fn main() {
         port,
         http_config,
         sign_in,
-        http.coded_errors,
+        refusals.respond,
         add_routes,
         store: database.upkeep(),
       )

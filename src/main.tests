@@ -85,6 +85,74 @@ test "a team declares a state, and can only add to its values" {
   })
 }
 
+// Returns Ann, whose team "camera" has the state "mast".
+fn camera_owner() -> TestClient {
+  ann = sign_up("ann")
+  _ = found_team(ann, "camera")
+  _ = ann.put("/states/mast", `{"team":"camera","values":["up","down"]}`)
+  ann
+}
+
+// `fields` is the inside of a definition's JSON, without its team.
+fn of_camera(fields: Str) -> Text { `{"team":"camera",` + fields + "}" }
+
+fn define(client: TestClient, name: Str, fields: Str) -> Reply {
+  client.put("/activities/{name}", of_camera(fields))
+}
+
+test "a team revises its activity, and everyone can read each revision" {
+  with_server(() => {
+    (ann, bo) = (camera_owner(), sign_up("bo"))
+    _ = found_team(bo, "drill")
+    expect define(bo, "image", `"duration":5`).status() == 403
+    expect define(ann, "image", `"duration":5`).status() == 201
+    expect define(ann, "image", `"duration":"2 * 3","requires":{"mast":"up"}`).status() == 200
+    expect bo.put("/activities/image", `{"team":"drill","duration":1}`).status() == 403
+
+    kill()
+    start([])
+    latest = bo.get("/activities/image")
+    expect latest.int_at("revision") == 2 and latest.text_at("author") == "ann"
+    expect latest.text_at("definition.duration") == "2 * 3"
+    expect ann.put("/activities/image", latest.json_at("definition")).int_at("revision") == 3
+    expect bo.get("/activities/image/revisions/1").int_at("definition.duration") == 5
+    expect bo.get("/activities/image/revisions/4").status() == 404
+    expect bo.get("/activities").int_at("activities.0.revision") == 3
+  })
+}
+
+test "a bad definition is refused with its field and the reason" {
+  with_server(() => {
+    ann = camera_owner()
+    refusal = define(ann, "image", `"duration":1,"requires":{"mast":"high"}`)
+    expect refusal.status() == 400
+    expect refusal.body
+      == `{"error":"invalid","message":"it must be one of up, down","field":"requires.mast"}`
+    expect define(ann, "image", `"duration":1,"require":{}`).status() == 400
+    expect define(ann, "image", `"duration":1.5`).status() == 400
+    expect ann.get("/activities/image").status() == 404
+  })
+}
+
+test "of two revisions at once that share a basis, or that would make a cycle, one is refused" {
+  with_server(() => {
+    ann = camera_owner()
+    for name in ["a", "b", "c"] { _ = define(ann, name, `"duration":1`) }
+    revisions = [
+      ("a", `"steps":[{"activity":"b"}]`),
+      ("b", `"steps":[{"activity":"a"}]`),
+      ("c?based_on=1", `"duration":2`),
+      ("c?based_on=1", `"duration":3`),
+    ]
+
+    statuses = simulate(only: [], () => {
+      tasks.map(revisions, ((name, fields)) => define(ann, name, fields).status())
+    })
+
+    expect statuses.sorted() == [200, 200, 400, 409]
+  })
+}
+
 // Gives a member one of everything, for the two tests below, which find the routes by themselves.
 fn set_up_member(name: Str) -> Customer {
   member = sign_up(name)
@@ -92,6 +160,10 @@ fn set_up_member(name: Str) -> Customer {
   expect member.put("/teams/{name}_team/members/{name}", "").status() == 200
   lamp = `{"team":"NAME_team","values":["on","off"]}`.replace("NAME", name)
   expect member.put("/states/{name}_lamp", lamp).status() == 201
+  glow =
+    `{"team":"NAME_team","duration":5,"energy":2,"leaves":{"NAME_lamp":"on"}}`.replace("NAME", name)
+  expect member.put("/activities/{name}_glow", glow).status() == 201
+  expect member.get("/activities/{name}_glow/revisions/1").status() == 200
   Customer { people: [member] }
 }
 

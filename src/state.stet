@@ -1,6 +1,8 @@
 // The stored data, and the rules that every change to it follows.
 import server/saved_state { Tx }
 import server/store
+import ./activity { Activity }
+import ./definition { Definition }
 import ./names { Name }
 
 // `founder` and `members` are members' ids. The founder has no extra rights, and is kept for the
@@ -26,10 +28,25 @@ pub RoverStateIndexes is store.Indexes<Text, RoverState> {
   fn add_keys(edit self, _name: Text, declared: RoverState) { @team.add(declared.team) }
 }
 
+// An activity as it's defined now.
+pub data Current { revision: Int, definition: Definition }
+
+// One version of an activity. Its key is the activity's name and its number, which counts from 1.
+pub data Revision { definition: Definition, author: Text, saved_at: Moment }
+
+pub data RevisionIndexes { team: store.Index<Text> }
+
+pub RevisionIndexes is store.Indexes<(Text, Int), Revision> {
+  fn add_keys(edit self, _key: (Text, Int), saved: Revision) { @team.add(saved.definition.team) }
+}
+
 // Every member may read all of this, so no row is private.
 pub type State {
   pub teams: store.Table<Text, Team, store.InMemory, TeamIndexes> = store.Table(),  // by name
   pub rover_states: store.Table<Text, RoverState, store.InMemory, RoverStateIndexes> =
+    store.Table(),
+  pub activities: store.Table<Text, Current> = store.Table(),  // by name
+  pub revisions: store.Table<(Text, Int), Revision, store.InMemory, RevisionIndexes> =
     store.Table(),
 }
 
@@ -39,6 +56,17 @@ pub fn State.is_in_team(self, member: Str, team: Str) -> Bool {
   @teams.get(team) is some(found) and found.members.has(member)
 }
 
+pub fn State.values_of(self, rover_state: Str) -> List<Text>? {
+  (try @rover_states.get(rover_state)).values.map(value => Text(value))
+}
+
+pub fn State.activity(self, name: Str) -> Activity? {
+  current = try @activities.get(name)
+  activity.compile(current.definition, current.revision) catch _ {
+    panic("a definition is compiled before it's saved")
+  }
+}
+
 pub const database = saved_state.Database<State>.new()
 
 pub State is saved_state.Stored {
@@ -46,7 +74,8 @@ pub State is saved_state.Stored {
 
   // This runs after every change. If a rule is broken, nothing is saved.
   fn rules(before: State, after: State, edit tx: Tx) {
-    State { teams, rover_states } = after  // A new table won't compile until it's listed here.
+    // A new table won't compile until it's listed here.
+    State { teams, rover_states, activities, revisions } = after
 
     by_members = teams.all_old_rows(before.teams, team => team.members.has(tx.user_id))
     tx.guard_rule("only its members can change a team", by_members)
@@ -66,6 +95,25 @@ pub State is saved_state.Stored {
     })
 
     tx.guard_rule("a state never loses a value", values_stay)
+
+    activities_by_owners = activities.all_changes(before.activities, (_, earlier, later) => {
+      later is some(current)
+        and before.is_in_team(tx.user_id, current.definition.team)
+        and (earlier is none or earlier?.definition.team == current.definition.team)
+    })
+
+    tx.guard_rule("only its team can define an activity", activities_by_owners)
+
+    is_recorded = activities.all_changes(before.activities, (name, earlier, later) => {
+      later is some(current)
+        and current.revision - 1 == (earlier?.revision else 0)
+        and revisions.get((name, current.revision))?.definition == current.definition
+    })
+
+    tx.guard_rule("each change to an activity is kept as its next revision", is_recorded)
+
+    history_is_fixed = revisions.all_old_rows(before.revisions, _ => false)
+    tx.guard_rule("a saved revision never changes", history_is_fixed)
 
     // A request can run into the rules below, so each has a message for its 409.
     tx.guard_rule(
@@ -88,6 +136,16 @@ pub State is saved_state.Stored {
         team => rover_states.count_by(it => it.team, team) <= 1_000,
       ),
       message: "The team has too many states.",
+    )
+
+    tx.guard_rule(
+      "a team saves at most 50,000 revisions",
+      revisions.all_new_values(
+        before.revisions,
+        row => row.definition.team,
+        team => revisions.count_by(it => it.team, team) <= 50_000,
+      ),
+      message: "The team has saved too many revisions.",
     )
   }
 }

@@ -1,13 +1,14 @@
 // These tests break each rule in `State.rules` on purpose. The routes never do, so nothing else
 // would notice if a rule were weakened or removed.
 
-// Returns whether the rules let `user_id` make this edit, starting from a State in which Ann is
-// alone in the team "camera", which has the state "mast", and Bo is alone in "drill".
+// Returns whether the rules let `user_id` make this edit. At the start, Ann is alone in the team
+// "camera", which has the state "mast" and the activity "image", and Bo is alone in "drill".
 fn is_allowed(user_id: Str, make_edit: fn(edit State)) -> Bool {
   var before = State {}
   add_team(edit before, "camera", "ann")
   add_team(edit before, "drill", "bo")
   put_state(edit before, "mast", "camera", ["up", "down"])
+  put_activity(edit before, "image", "camera", 1)
   var after = copy before, tx = saved_state.fake_tx(user_id, Moment.epoch())
   make_edit(edit after)
   saved_state.run_rules(before, after, edit tx)
@@ -51,5 +52,51 @@ test "a team has at most 1,000 states" {
   expect not is_allowed(
     "bo",
     state => for i in 0..1_001 { put_state(edit state, "s{i}", "drill", ["on"]) },
+  )
+}
+
+fn put_activity(edit state: State, name: Str, team: Name, revision: Int) {
+  written = Definition { team, duration: :number(revision) }
+  state.activities.put(name, Current { revision, definition: written })
+  state.revisions.put((name, revision), Revision {
+    definition: written,
+    author: "",
+    saved_at: Moment.epoch(),
+  })
+}
+
+test "only its team can define an activity" {
+  expect is_allowed("ann", state => put_activity(edit state, "image", "camera", 2))
+  expect not is_allowed(
+    "bo",
+    state => put_activity(edit state, "image", each("camera", "drill"), 2),
+  )
+  expect not is_allowed("bo", state => put_activity(edit state, "zoom", "camera", 1))
+  expect not is_allowed("bo", state => state.activities.remove("image"))
+}
+
+test "each change to an activity is kept as its next revision, which never changes" {
+  expect not is_allowed("ann", state => put_activity(edit state, "image", "camera", 3))
+  expect not is_allowed("ann", state => {
+    state.activities.put("image", Current {
+      revision: 2,
+      definition: Definition { team: "camera" },
+    })
+  })
+
+  expect not is_allowed("ann", state => state.revisions.remove(("image", 1)))
+  expect not is_allowed("ann", state => {
+    _ = state.revisions.update(("image", 1), row => { row.author = "bo" })
+  })
+}
+
+test "a team saves at most 50,000 revisions" {
+  expect is_allowed(
+    "bo",
+    state => for i in 0..50_000 { put_activity(edit state, "a{i}", "drill", 1) },
+  )
+  expect not is_allowed(
+    "bo",
+    state => for i in 0..50_001 { put_activity(edit state, "a{i}", "drill", 1) },
   )
 }
