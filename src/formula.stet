@@ -3,9 +3,9 @@
 // that name, and otherwise it's a word.
 import json { Json }
 import scan { Scanner }
-import ./names { name_characters }
+import ./names { Name, name_characters }
 
-pub type Value = number(Int) | word(Text)
+pub type Value = number(Int) | word(Name)
 pub Value is Json { tag = :untagged }
 
 pub Value is Shown {
@@ -19,7 +19,7 @@ pub Value is Shown {
 
 pub type Formula =
   | number(Int)
-  | name(Text)
+  | name(Name)
   | absolute(Formula)
   | binary(Operator, Formula, Formula)
   | choose(Formula, Formula, Formula)

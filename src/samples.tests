@@ -2,6 +2,9 @@
 import json
 import ./activity { Activity }
 import ./definition { Definition }
+import ./dictionary { Dictionary }
+import ./sequence { Sequence }
+import ./violation { Trace }
 
 // `fields` is the inside of a definition's JSON, without its team.
 pub fn activity_with(fields: Str) -> Activity {
@@ -10,4 +13,26 @@ pub fn activity_with(fields: Str) -> Activity {
   }
 
   activity.compile(written, 1)
+}
+
+// Each pair is a name, and the inside of a definition's JSON.
+pub fn dictionary_of(definitions: [(Str, Str)]) -> Dictionary {
+  var activities = Dictionary()
+  for (name, fields) in definitions { activities[name] = activity_with(fields) }
+  activities
+}
+
+// `steps` is the inside of a JSON list. The battery starts with 50 of 100 and has to keep 10, the
+// memory holds 100, and the arm is in.
+pub fn sequence_of(steps: Str) -> Sequence {
+  start = `{"title":"Sol 1","battery":{"capacity":100,"initial":50,"minimum":10},`
+    + `"memory":{"capacity":100},"states":{"arm":"in"},"steps":[`
+  json.decode_strict<Sequence>(start + steps + "]}") catch e { panic("{e}") }
+}
+
+// Writes a trace as in "1:survey 0:image#2", where #2 is a repetition.
+pub fn path(trace: Trace) -> Text {
+  trace.value.map(link => {
+    "{link.step}:{link.activity}" + if link.repetition > 0 { "#{link.repetition}" } else { "" }
+  }).join(" ")
 }

@@ -1,0 +1,36 @@
+// A planner's sequence, as they write it and as it's stored.
+import json { Json }
+import ./formula { Value }
+import ./names { Name }
+
+// The second by which every activity has to end. A sol is 88,775 seconds, so this is 11 of them.
+pub const horizon = 1_000_000
+
+// The most energy or data that an activity can use, or that the rover can hold.
+pub const max_units = 1_000_000_000_000
+
+// Seconds from the start of the sequence.
+pub type Second = Int where 0 <= it <= horizon
+pub type Level = Int where 0 <= it <= max_units
+
+pub type Title = Text where 1 <= it.size <= 200, "must be 1 to 200 bytes"
+pub type Arguments = Map<Name, Value> where it.size <= 32, "must have at most 32 entries"
+pub type Steps = List<Step> where it.size <= 10_000, "must have at most 10,000 steps"
+
+pub data Sequence {
+  title: Title,
+  battery: Battery,
+  memory: Memory,
+  states: Map<Name, Name> = Map(),  // at the start. One that's left out is unknown.
+  steps: Steps,
+}
+
+pub Sequence is Json
+
+pub data Battery { capacity: Level, initial: Level, minimum: Level = 0 }
+  where minimum <= initial <= capacity, "must start between its minimum and its capacity"
+
+pub data Memory { capacity: Level, initial: Level = 0 }
+  where initial <= capacity, "must start within its capacity"
+
+pub data Step { activity: Name, at: Second, arguments: Arguments = Map() }

@@ -1,0 +1,24 @@
+// What can be wrong with a sequence, and where it comes from.
+import json { Json }
+import ./sequence { Second }
+
+// One level of expansion. `step` is a position, from 0, among the steps of the level above, and
+// `repetition` says which of that step's repeats this is, from 0 too.
+pub data Link { step: Size, activity: Text, repetition: Int = 0 }
+
+// The planner's own step, and then each level below it.
+pub type Trace = Frozen<List<Link>>
+
+pub type Kind =
+  | unknown_activity
+  | bad_argument
+  | bad_formula
+  | overrun
+  | too_large
+  | state_not_held
+  | state_conflict
+  | battery_low
+  | memory_full
+
+pub data Violation { second: Second, kind: Kind, state: Text? = none, message: Text, trace: Trace }
+pub Violation is Json
