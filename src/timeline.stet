@@ -1,0 +1,114 @@
+// Plays a sequence through, and finds all that's wrong with it.
+import ./dictionary { Dictionary }
+import ./expansion { Occurrence }
+import ./history { History, Setting }
+import ./levels { Load }
+import ./names { Name }
+import ./sequence { Battery, Memory, Second, Sequence }
+import ./violation { Violation }
+
+// `battery` and `free_memory` have the level at each second from 0 through `end`.
+pub data Timeline {
+  occurrences: List<Occurrence>,
+  end: Second,
+  states: Map<Text, History>,
+  battery: List<Int>,
+  free_memory: List<Int>,
+  violations: List<Violation>,  // in order of time
+}
+
+// The sequence is valid if the result has no violations.
+pub fn play(planned: Sequence, activities: Dictionary) -> Timeline {
+  expanded = expansion.expand(planned.steps, activities)
+  occurrences = expanded.occurrences
+  end = last_end(occurrences)
+  states = histories(planned.states, occurrences)
+
+  (battery, memory) = (planned.battery, planned.memory)
+  charge =
+    levels.simulate_reserve(occurrences.map(energy_load), battery.initial, battery.capacity, end)
+  free = memory.capacity - memory.initial
+  free_memory = levels.simulate_reserve(occurrences.map(data_load), free, memory.capacity, end)
+
+  // The sort is stable, so within a second a cause comes before what may follow from it.
+  violations = expanded.failures
+    + occurrences.flat_map(run => conflicts(run, states))
+    + occurrences.flat_map(run => unmet_needs(run, states))
+    + occurrences.filter_map(run => battery_low(run, charge, battery))
+    + occurrences.filter_map(run => memory_full(run, free_memory, memory))
+
+  Timeline {
+    occurrences,
+    end,
+    states,
+    battery: charge,
+    free_memory,
+    violations: violations.sorted_by(found => found.second),
+  }
+}
+
+fn last_end(occurrences: [Occurrence]) -> Second {
+  claim every run in occurrences { run.end <= result }
+
+  occurrences.map(run => run.end).max() else 0
+}
+
+fn energy_load(run: Occurrence) -> Load {
+  Load { start: run.start, end: run.end, units: run.energy }
+}
+
+fn data_load(run: Occurrence) -> Load { Load { start: run.start, end: run.end, units: run.data } }
+
+// Returns the history of each state that's ever set.
+fn histories(initial: Map<Name, Name>, occurrences: [Occurrence]) -> Map<Text, History> {
+  var settings = Map<Text, List<Setting>>()
+  for state, value in initial { settings[state] = [Setting { second: 0, value }] }
+  for run in occurrences {
+    for state, value in run.leaves {
+      settings.get_or_insert(state, []).push(Setting { second: run.end, value })
+    }
+  }
+
+  var states = Map<Text, History>()
+  for state, list in settings { states[state] = History(list) }
+  states
+}
+
+fn unmet_needs(run: Occurrence, states: Map<Text, History>) -> List<Violation> {
+  var unmet = List<Violation>()
+  for state, needed in run.requires {
+    second = first_unmet(run, state, needed, states) else continue
+    message =
+      "{state} must be {needed}, but is {states.get(state)?.value_at(second) else "unknown"}"
+    unmet.push(Violation { second, kind: :state_not_held, state, message, trace: run.trace })
+  }
+
+  unmet
+}
+
+fn first_unmet(run: Occurrence, state: Str, needed: Str, states: Map<Text, History>) -> Second? {
+  known = states.get(state) else return run.start
+  try known.first_unmet(needed, run.start, run.end)
+}
+
+fn conflicts(run: Occurrence, states: Map<Text, History>) -> List<Violation> {
+  run.leaves.filter_map((state, value) => {
+    if states.get(state)?.value_at(run.end) is not none { return none }
+
+    message = "it leaves {state} {value} just as another activity leaves it otherwise"
+    Violation { second: run.end, kind: :state_conflict, state, message, trace: run.trace }
+  })
+}
+
+fn battery_low(run: Occurrence, charge: [Int], battery: Battery) -> Violation? {
+  second = try energy_load(run).first_overdraw(charge, battery.minimum)
+  message = "the battery falls to {charge[second + 1]}, below its minimum of {battery.minimum}"
+  Violation { second, kind: :battery_low, message, trace: run.trace }
+}
+
+fn memory_full(run: Occurrence, free: [Int], memory: Memory) -> Violation? {
+  second = try data_load(run).first_overdraw(free, 0)
+  message =
+    "memory reaches {memory.capacity - free[second + 1]}, over its capacity of {memory.capacity}"
+  Violation { second, kind: :memory_full, message, trace: run.trace }
+}

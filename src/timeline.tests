@@ -1,0 +1,64 @@
+import ./samples { dictionary_of, path, sequence_of }
+
+const definitions: [(Str, Str)] = [
+  ("deploy", `"duration":10,"requires":{"arm":"in"},"leaves":{"arm":"out"}`),
+  ("stow", `"duration":10,"leaves":{"arm":"in"}`),
+  ("drill", `"duration":20,"energy":20,"requires":{"arm":"out"}`),
+  ("sample", `"steps":[{"activity":"deploy"},{"activity":"drill"},{"activity":"stow"}]`),
+  ("campaign", `"steps":[{"activity":"sample","repeat":2}]`),
+  ("image", `"duration":10,"data":60`),
+  ("downlink", `"duration":10,"data":-500`),
+  ("charge", `"duration":10,"energy":-500`),
+  ("listen", `"duration":1,"requires":{"radio":"on"}`),
+]
+
+// Each step is an activity and its start.
+fn problems(steps: [(Str, Int)]) -> List<Text> {
+  written = steps.map(((name, at)) => "\{\"activity\":\"{name}\",\"at\":{at}}").join(",")
+  play(sequence_of(written), dictionary_of(definitions)).violations
+    .map(found => "{found.second} {path(found.trace)}: {found.message}")
+}
+
+test "a sequence that just keeps within its limits is valid, and so is an empty one" {
+  expect problems([("campaign", 0)]).is_empty() and problems([]).is_empty()
+}
+
+test "a state that's taken away partway through is traced through each level" {
+  expect problems([("stow", 59), ("campaign", 0)])
+    == ["69 1:campaign 0:sample#1 1:drill: arm must be out, but is in"]
+  expect problems([("stow", 60), ("campaign", 0)]).is_empty()
+}
+
+test "a state has to be there from the first second" {
+  expect problems([("deploy", 0), ("drill", 9)]) == ["9 1:drill: arm must be out, but is in"]
+  expect problems([("listen", 3)]) == ["3 0:listen: radio must be on, but is unknown"]
+}
+
+test "two activities that leave a state differently at once are both at fault" {
+  expect problems([("drill", 10), ("deploy", 0), ("stow", 0)]) == [
+    "10 1:deploy: it leaves arm out just as another activity leaves it otherwise",
+    "10 2:stow: it leaves arm in just as another activity leaves it otherwise",
+    "10 0:drill: arm must be out, but is unknown",
+  ]
+}
+
+test "each activity that draws on a low battery is at fault, and a charge has to come in time" {
+  drills = [("deploy", 0), ("drill", 10), ("drill", 10), ("drill", 25)]
+  expect problems(drills) == [1, 2, 3].map(step => {
+    "28 {step}:drill: the battery falls to 8, below its minimum of 10"
+  })
+
+  expect problems(drills + [("charge", 28)]).is_empty()
+  expect problems(drills + [("charge", 29)]).size == 3
+}
+
+test "a downlink frees only the memory that's in use" {
+  expect problems([("downlink", 0), ("image", 10), ("image", 20)])
+    == ["26 2:image: memory reaches 102, over its capacity of 100"]
+  expect problems([("image", 0), ("downlink", 10), ("image", 20)]).is_empty()
+}
+
+test "a step that can't be expanded comes before what goes wrong without it" {
+  expect problems([("drill", 5), ("unfold", 5)])
+    == ["5 1:unfold: unfold isn't defined", "5 0:drill: arm must be out, but is in"]
+}
