@@ -1,4 +1,7 @@
-import ./samples { dictionary_of, path, sequence_of }
+import json
+import random
+import ./model
+import ./samples { activity_with, dictionary_of, path, sequence_of }
 
 const definitions: [(Str, Str)] = [
   ("deploy", `"duration":10,"requires":{"arm":"in"},"leaves":{"arm":"out"}`),
@@ -61,4 +64,39 @@ test "a downlink frees only the memory that's in use" {
 test "a step that can't be expanded comes before what goes wrong without it" {
   expect problems([("drill", 5), ("unfold", 5)])
     == ["5 1:unfold: unfold isn't defined", "5 0:drill: arm must be out, but is in"]
+}
+
+// Returns the kinds of violation that this seed's mission has.
+fn compare_with_model(seed: u64) -> List<Text> {
+  var rng = random.new(seed), activities = Dictionary()
+  recipes = List.filled_by(5, position => model.random_recipe(edit rng, position))
+  for position, recipe in recipes { activities["a{position}"] = activity_with(recipe.fields()) }
+
+  plan = model.random_plan(edit rng, recipes.size)
+  played = play(json.decode<Sequence>(model.sequence_json(plan)), activities)
+  expect played.violations.map(found => found.second).is_sorted()
+
+  violations = played.violations.map(found => {
+    kind = "{found.kind.name} {found.state else ""}"
+    (Int(found.second), Text(kind.trim()), path(found.trace))
+  })
+
+  memory = played.free_memory.map(free => 50 - free)
+  expect model.Outcome { violations: violations.sorted(), battery: played.battery, memory }
+    == model.outcome(recipes, plan)
+  played.violations.map(found => Text(found.kind.name))
+}
+
+test "random missions agree with the model" (seed: u64) { _ = compare_with_model(seed) }
+
+test "two thousand fixed missions agree with the model, and cover each of its outcomes" {
+  set_time_limit(120s)
+  var kinds = Set<Text>(), valid = 0
+  for seed in 0..2_000 {
+    found = compare_with_model(u64(seed))
+    kinds.extend(found)
+    if found.is_empty() { valid += 1 }
+  }
+
+  expect kinds.size == 7 and valid > 200
 }
