@@ -1,12 +1,14 @@
 // Formulas, such as "20 + frames * if(filter == red, 3, 2)". They work in whole numbers, and in
 // words, which are the values of choices and states. A name is a parameter if there is one with
 // that name, and otherwise it's a word.
+import bytes { Bytes }
 import json { Json }
 import scan { Scanner }
 import ./names { Name, name_characters }
 
 pub type Value = number(Int) | word(Name)
 pub Value is Json { tag = :untagged }
+pub Value is Bytes
 
 pub Value is Shown {
   fn text(self) -> Text {

@@ -12,6 +12,7 @@ import ./accounts
 import ./activities
 import ./refusals
 import ./rover_states
+import ./sequences
 import ./state { database }
 import ./teams
 
@@ -20,6 +21,7 @@ fn add_routes(edit router: http.Router<Text>) {
   teams.add_routes(edit router)
   rover_states.add_routes(edit router)
   activities.add_routes(edit router)
+  sequences.add_routes(edit router)
   router.health("/healthz", () => true)
 }
 

@@ -1,4 +1,5 @@
 // These tests run the real server on a simulated network, disk and clock.
+import json
 import tasks
 import server/access_test { Customer }
 import server/request_search
@@ -153,6 +154,82 @@ test "of two revisions at once that share a basis, or that would make a cycle, o
   })
 }
 
+// Returns Ann, whose team also has the activities "raise", "image" and "panorama". A panorama takes
+// 35 seconds and 30 units of energy.
+fn camera_with_activities() -> TestClient {
+  ann = camera_owner()
+  for (name, fields) in [
+    ("raise", `"duration":5,"leaves":{"mast":"up"}`),
+    ("image", `"duration":10,"energy":10,"data":20,"requires":{"mast":"up"}`),
+    ("panorama", `"steps":[{"activity":"raise"},{"activity":"image","repeat":3}]`),
+  ] {
+    expect define(ann, name, fields).status() == 201
+  }
+
+  ann
+}
+
+// Each step is an activity and its start.
+fn plan(steps: [(Str, Int)]) -> Text {
+  written = steps.map(((name, at)) => json.object().put("activity", name).put("at", at).finish())
+  `{"title":"Sol 1","battery":{"capacity":100,"initial":50},"memory":{"capacity":1000},`
+    + `"states":{"mast":"down"},"steps":[`
+    + written.join(",")
+    + "]}"
+}
+
+test "a planner saves a sequence, sees what's wrong with it, and mends it" {
+  with_server(() => {
+    (ann, bo) = (camera_with_activities(), sign_up("bo"))
+    saved = bo.post("/sequences", plan([("panorama", 0), ("panorama", 100)]))
+    expect saved.status() == 201 and saved.json_at("valid") == "false"
+    expect saved.json_at("violations")
+      == `[{"second":125,"kind":"battery_low","message":"the battery falls to -1, below its minimum of 0",`
+        + `"trace":[{"step":1,"activity":"panorama","repetition":0},{"step":1,"activity":"image","repetition":2}]}]`
+
+    path = "/sequences/{saved.text_at("id")}"
+    expect ann.get("/sequences").int_at("sequences.0.first_violation.second") == 125
+    expect ann.get("/sequences?mine=true").int_at("sequences.size") == 0
+    expect ann.put(path, plan([])).status() == 403 and ann.delete(path).status() == 403
+    expect bo.put(path, plan([("panorama", 0)])).json_at("valid") == "true"
+
+    kill()
+    start([])
+    expect ann.get(path).int_at("version") == 2 and ann.get(path).int_at("sequence.steps.size") == 1
+    expect bo.get("/sequences?mine=true").json_at("sequences.0.valid") == "true"
+    expect bo.delete(path).status() == 204 and bo.get(path).status() == 404
+  })
+}
+
+test "a sequence with an impossible start is refused" {
+  with_server(() => {
+    ann = camera_owner()
+    for (right, wrong) in [
+      ("down", "dwon"),
+      ("mast", "mats"),
+      (":50", ":101"),
+      (":50", ":-1"),
+      (`"at":0`, `"at":-1`),
+    ] {
+      expect ann.post("/sequences", plan([("image", 0)]).replace(right, wrong)).status() == 400
+    }
+
+    expect ann.get("/sequences").int_at("sequences.size") == 0
+  })
+}
+
+test "violations come a hundred at a time" {
+  with_server(() => {
+    ann = camera_owner()
+    saved = ann.post("/sequences", plan(List.filled_by(130, at => ("unknown", at))))
+    expect saved.int_at("violation_count") == 130 and saved.int_at("violations.size") == 100
+
+    path = "/sequences/{saved.text_at("id")}?skip_violations="
+    expect ann.get(path + "100").int_at("violations.0.second") == 100
+    expect ann.get(path + "500").int_at("violations.size") == 0
+  })
+}
+
 // Gives a member one of everything, for the two tests below, which find the routes by themselves.
 fn set_up_member(name: Str) -> Customer {
   member = sign_up(name)
@@ -164,6 +241,9 @@ fn set_up_member(name: Str) -> Customer {
     `{"team":"NAME_team","duration":5,"energy":2,"leaves":{"NAME_lamp":"on"}}`.replace("NAME", name)
   expect member.put("/activities/{name}_glow", glow).status() == 201
   expect member.get("/activities/{name}_glow/revisions/1").status() == 200
+  planned = plan([("{name}_glow", 0)]).replace(`"mast":"down"`, "").replace("Sol", name)
+  id = member.post("/sequences", planned).text_at("id")
+  expect member.put("/sequences/{id}", planned).status() == 200
   Customer { people: [member] }
 }
 

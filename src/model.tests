@@ -32,10 +32,22 @@ pub fn random_recipe(edit rng: Rng, position: Int) -> Recipe {
   var parts = List<Part>()
   for _ in 0..min(position, rng.below(3)) {
     at: Int? = if rng.below(2) == 0 { rng.below(4) } else { none }
-    parts.push(Part { recipe: rng.below(position), at, repeat: [1, 1, 1, 2, 0][rng.below(5)], more: rng.below(4) / 3 })
+    parts.push(Part {
+      recipe: rng.below(position),
+      at,
+      repeat: [1, 1, 1, 2, 0][rng.below(5)],
+      more: rng.below(4) / 3,
+    })
   }
 
-  seconds: Int? = if parts.is_empty() { 1 + rng.below(5) } else if rng.below(4) == 0 { 12 } else { none }
+  seconds: Int? = if parts.is_empty() {
+    1 + rng.below(5)
+  } else if rng.below(4) == 0 {
+    12
+  } else {
+    none
+  }
+
   Recipe {
     seconds,
     energy: rng.below(14) - 5,
@@ -47,7 +59,11 @@ pub fn random_recipe(edit rng: Rng, position: Int) -> Recipe {
 }
 
 pub fn random_plan(edit rng: Rng, recipes: Int) -> List<Planned> {
-  List.filled_by(1 + rng.below(4), _ => Planned { recipe: rng.below(recipes), at: rng.below(12), n: rng.below(4) })
+  List.filled_by(1 + rng.below(4), _ => Planned {
+    recipe: rng.below(recipes),
+    at: rng.below(12),
+    n: rng.below(4),
+  })
 }
 
 fn braced(members: [Text]) -> Text { "\{" + members.join(",").replace("'", "\"") + "}" }
@@ -101,7 +117,16 @@ fn unfold(recipes: [Recipe], path: Str, recipe: Recipe, start: Int, n: Int) -> L
   if end == start { fail Stopped { kind: "bad_formula", path } }
   if end < parts_end { fail Stopped { kind: "overrun", path } }
 
-  runs + [Run { path, recipe, start, end, energy: recipe.energy * (n + 1), data: recipe.data + end - start }]
+  runs + [
+    Run {
+      path,
+      recipe,
+      start,
+      end,
+      energy: recipe.energy * (n + 1),
+      data: recipe.data + end - start,
+    },
+  ]
 }
 
 // The least whole number that isn't below the exact share of `units` for so many seconds.
@@ -121,13 +146,21 @@ fn Run.during(self, second: Int, units: Int) -> Int {
 pub data Outcome { violations: List<(Int, Text, Text)>, battery: List<Int>, memory: List<Int> }
 
 fn Outcome.note(edit self, second: Int, kind: Str, path: Str) {
-  if not @violations.any(found => found.1 == kind and found.2 == path) { @violations.push((second, kind, path)) }
+  if not @violations.any(found => found.1 == kind and found.2 == path) {
+    @violations.push((second, kind, path))
+  }
 }
 
 pub fn outcome(recipes: [Recipe], plan: [Planned]) -> Outcome {
   var found = Outcome { violations: [], battery: [], memory: [] }, runs = List<Run>()
   for index, step in plan {
-    runs += unfold(recipes, "{index}:a{step.recipe}", recipes[step.recipe], step.at, step.n) catch e {
+    runs += unfold(
+      recipes,
+      "{index}:a{step.recipe}",
+      recipes[step.recipe],
+      step.at,
+      step.n,
+    ) catch e {
       found.note(step.at, e.kind, e.path)
       continue
     }
@@ -136,7 +169,8 @@ pub fn outcome(recipes: [Recipe], plan: [Planned]) -> Outcome {
   var states: List<Int?> = [0, none], battery = 40, memory = 10
   for second in 0..=(runs.map(run => run.end).max() else 0) {
     for state in 0..2 {
-      setters = runs.filter(run => run.end == second and run.recipe.leaves.any(pair => pair.0 == state))
+      setters =
+        runs.filter(run => run.end == second and run.recipe.leaves.any(pair => pair.0 == state))
       values = [0, 1].filter(value => setters.any(run => run.recipe.leaves.has((state, value))))
       if values.size == 1 { states[state] = values[0] }
       if values.size == 2 {
@@ -151,8 +185,14 @@ pub fn outcome(recipes: [Recipe], plan: [Planned]) -> Outcome {
     battery = min(60, battery - running.sum(run => run.during(second, run.energy)))
     memory = max(0, memory + running.sum(run => run.during(second, run.data)))
     for run in running {
-      if battery < 5 and run.during(second, run.energy) > 0 { found.note(second, "battery_low", run.path) }
-      if memory > 50 and run.during(second, run.data) > 0 { found.note(second, "memory_full", run.path) }
+      if battery < 5 and run.during(second, run.energy) > 0 {
+        found.note(second, "battery_low", run.path)
+      }
+
+      if memory > 50 and run.during(second, run.data) > 0 {
+        found.note(second, "memory_full", run.path)
+      }
+
       for (state, value) in run.recipe.requires {
         if states[state] != value { found.note(second, "state_not_held s{state}", run.path) }
       }

@@ -32,7 +32,9 @@ pub fn sequence_of(steps: Str) -> Sequence {
 
 // Writes a trace as in "1:survey 0:image#2", where #2 is a repetition.
 pub fn path(trace: Trace) -> Text {
-  trace.value.map(link => {
-    "{link.step}:{link.activity}" + if link.repetition > 0 { "#{link.repetition}" } else { "" }
-  }).join(" ")
+  trace.value
+    .map(link => {
+      "{link.step}:{link.activity}" + if link.repetition > 0 { "#{link.repetition}" } else { "" }
+    })
+    .join(" ")
 }

@@ -34,3 +34,8 @@ pub data Memory { capacity: Level, initial: Level = 0 }
   where initial <= capacity, "must start within its capacity"
 
 pub data Step { activity: Name, at: Second, arguments: Arguments = Map() }
+
+// The names of the activities that its own steps use.
+pub fn Sequence.activities(self) -> List<Text> {
+  Set.of(@steps.map(step => Text(step.activity))).keys()
+}

@@ -3,7 +3,9 @@ import server/saved_state { Tx }
 import server/store
 import ./activity { Activity }
 import ./definition { Definition }
+import ./dictionary { Dictionary }
 import ./names { Name }
+import ./sequence { Sequence }
 
 // `founder` and `members` are members' ids. The founder has no extra rights, and is kept for the
 // quota on teams.
@@ -40,6 +42,15 @@ pub RevisionIndexes is store.Indexes<(Text, Int), Revision> {
   fn add_keys(edit self, _key: (Text, Int), saved: Revision) { @team.add(saved.definition.team) }
 }
 
+// `owner` is the planner's id, and `planner` is their name, which never changes.
+pub data SavedSequence { owner: Text, planner: Text, version: Int, sequence: Sequence }
+
+pub data SequenceIndexes { owner: store.Index<Text> }
+
+pub SequenceIndexes is store.Indexes<Text, SavedSequence> {
+  fn add_keys(edit self, _id: Text, saved: SavedSequence) { @owner.add(saved.owner) }
+}
+
 // Every member may read all of this, so no row is private.
 pub type State {
   pub teams: store.Table<Text, Team, store.InMemory, TeamIndexes> = store.Table(),  // by name
@@ -48,6 +59,7 @@ pub type State {
   pub activities: store.Table<Text, Current> = store.Table(),  // by name
   pub revisions: store.Table<(Text, Int), Revision, store.InMemory, RevisionIndexes> =
     store.Table(),
+  pub sequences: store.Table<Text, SavedSequence, store.InMemory, SequenceIndexes> = store.Table(),
 }
 
 pub State is store.Tables
@@ -67,6 +79,12 @@ pub fn State.activity(self, name: Str) -> Activity? {
   }
 }
 
+pub fn State.dictionary_for(self, planned: Sequence) -> Dictionary {
+  var activities = Dictionary()
+  dictionary.load(edit activities, planned.activities(), name => @activity(name))
+  activities
+}
+
 pub const database = saved_state.Database<State>.new()
 
 pub State is saved_state.Stored {
@@ -75,7 +93,7 @@ pub State is saved_state.Stored {
   // This runs after every change. If a rule is broken, nothing is saved.
   fn rules(before: State, after: State, edit tx: Tx) {
     // A new table won't compile until it's listed here.
-    State { teams, rover_states, activities, revisions } = after
+    State { teams, rover_states, activities, revisions, sequences } = after
 
     by_members = teams.all_old_rows(before.teams, team => team.members.has(tx.user_id))
     tx.guard_rule("only its members can change a team", by_members)
@@ -115,6 +133,10 @@ pub State is saved_state.Stored {
     history_is_fixed = revisions.all_old_rows(before.revisions, _ => false)
     tx.guard_rule("a saved revision never changes", history_is_fixed)
 
+    by_planners = sequences.all_old_rows(before.sequences, saved => saved.owner == tx.user_id)
+      and sequences.all_new_values(before.sequences, saved => saved.owner, id => id == tx.user_id)
+    tx.guard_rule("only its planner can change a sequence", by_planners)
+
     // A request can run into the rules below, so each has a message for its 409.
     tx.guard_rule(
       "a team keeps at least one member",
@@ -146,6 +168,12 @@ pub State is saved_state.Stored {
         team => revisions.count_by(it => it.team, team) <= 50_000,
       ),
       message: "The team has saved too many revisions.",
+    )
+
+    tx.guard_rule(
+      "a planner has at most 10,000 sequences",
+      sequences.count_by(it => it.owner, tx.user_id) <= 10_000,
+      message: "You have too many sequences.",
     )
   }
 }

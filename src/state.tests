@@ -1,14 +1,17 @@
 // These tests break each rule in `State.rules` on purpose. The routes never do, so nothing else
 // would notice if a rule were weakened or removed.
+import ./samples
 
 // Returns whether the rules let `user_id` make this edit. At the start, Ann is alone in the team
-// "camera", which has the state "mast" and the activity "image", and Bo is alone in "drill".
+// "camera", which has the state "mast" and the activity "image", Bo is alone in "drill", and Cy
+// has the sequence "sol".
 fn is_allowed(user_id: Str, make_edit: fn(edit State)) -> Bool {
   var before = State {}
   add_team(edit before, "camera", "ann")
   add_team(edit before, "drill", "bo")
   put_state(edit before, "mast", "camera", ["up", "down"])
   put_activity(edit before, "image", "camera", 1)
+  put_sequence(edit before, "sol", "cy", 1)
   var after = copy before, tx = saved_state.fake_tx(user_id, Moment.epoch())
   make_edit(edit after)
   saved_state.run_rules(before, after, edit tx)
@@ -98,5 +101,30 @@ test "a team saves at most 50,000 revisions" {
   expect not is_allowed(
     "bo",
     state => for i in 0..50_001 { put_activity(edit state, "a{i}", "drill", 1) },
+  )
+}
+
+fn put_sequence(edit state: State, id: Str, owner: Str, version: Int) {
+  state.sequences.put(id, SavedSequence {
+    owner,
+    planner: owner,
+    version,
+    sequence: samples.sequence_of(""),
+  })
+}
+
+test "only its planner can change a sequence" {
+  expect is_allowed("cy", state => put_sequence(edit state, "sol", "cy", 2))
+  expect is_allowed("cy", state => state.sequences.remove("sol"))
+  expect not is_allowed("bo", state => put_sequence(edit state, "sol", each("bo", "cy"), 2))
+  expect not is_allowed("bo", state => put_sequence(edit state, "new", "cy", 1))
+  expect not is_allowed("bo", state => state.sequences.remove("sol"))
+}
+
+test "a planner has at most 10,000 sequences" {
+  expect is_allowed("bo", state => for i in 0..10_000 { put_sequence(edit state, "{i}", "bo", 1) })
+  expect not is_allowed(
+    "bo",
+    state => for i in 0..10_001 { put_sequence(edit state, "{i}", "bo", 1) },
   )
 }

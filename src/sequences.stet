@@ -1,0 +1,131 @@
+// The routes for planners' sequences. A verdict is never stored, so it always follows the
+// definitions as they are now.
+import error
+import json { Json }
+import server/http { Created, Reply, Request, Response, SignedIn }
+import server/verbs { Verbs }
+import ./access
+import ./activity { Invalid }
+import ./paging { Wanted }
+import ./refusals
+import ./sequence { Sequence }
+import ./state { database, SavedSequence, State }
+import ./teams
+import ./timeline
+import ./violation { Violation }
+
+pub fn add_routes(edit router: http.Router<Text>) {
+  router.write("DELETE /sequences/:id", delete)
+
+  // These play sequences through.
+  router.with(http.Options { max_body: 2_000_000, cpu: 60s, time_limit: 2m }, group => {
+    group.read("GET /sequences", list)
+    group.read("GET /sequences/:id", show)
+    group.write("POST /sequences", create)
+    group.write("PUT /sequences/:id", update)
+  })
+}
+
+const violations_per_page = 100
+
+data SequenceView is Json {
+  id: Text,
+  planner: Text,
+  version: Int,
+  valid: Bool,
+  violation_count: Int,
+  violations: List<Violation>,
+  sequence: Sequence? = none,  // A reply to a save doesn't repeat it.
+}
+
+fn view(state: State, id: Str, saved: SavedSequence, skip: Size) -> SequenceView {
+  violations = timeline.play(saved.sequence, state.dictionary_for(saved.sequence)).violations
+  SequenceView {
+    id,
+    planner: saved.planner,
+    version: saved.version,
+    valid: violations.is_empty(),
+    violation_count: violations.size,
+    violations: violations[min(skip, violations.size)..].first_items(violations_per_page),
+  }
+}
+
+data Skip is http.Query { skip_violations: Size = 0 }
+
+fn show(_: SignedIn<Text>, request: Request, id: Str, skip: Skip) -> SequenceView {
+  database.read(request, state => {
+    saved = error.found(state.sequences.get(id))
+    SequenceView { ..view(state, id, saved, skip.skip_violations), sequence: saved.sequence }
+  })
+}
+
+data Summary is Json {
+  id: Text,
+  title: Text,
+  planner: Text,
+  valid: Bool,
+  first_violation: Violation?,
+}
+
+data SequenceList is Json { sequences: List<Summary>, next: Text? }
+data Filter is http.Query { mine: Bool = false }
+
+fn list(caller: SignedIn<Text>, request: Request, wanted: Wanted, filter: Filter) -> SequenceList {
+  database.read(request, state => {
+    page = if filter.mine {
+      rows = state.sequences.all_with_key(it => it.owner, caller.id)
+      rows.page(wanted.from, wanted.limit, (id, saved) => summary(state, id, saved))
+    } else {
+      state.sequences.all()
+        .page(wanted.from, wanted.limit, (id, saved) => summary(state, id, saved))
+    }
+
+    SequenceList { sequences: page.items, next: page.next }
+  })
+}
+
+fn summary(state: State, id: Str, saved: SavedSequence) -> Summary {
+  SequenceView { planner, valid, violations, .. } = view(state, id, saved, 0)
+  Summary { id, title: saved.sequence.title, planner, valid, first_violation: violations.first() }
+}
+
+fn check_initial_states(state: State, planned: Sequence) {
+  for name, value in planned.states {
+    field = "states.{name}"
+    values = state.values_of(name)
+      else fail refusals.bad_input(Invalid { field, reason: "no such state is declared" })
+    if not values.has(value) {
+      fail refusals.bad_input(Invalid { field, reason: "it must be one of {values.join(", ")}" })
+    }
+  }
+}
+
+// A sequence is checked in the change that saves it. Otherwise a revision could come between the
+// two, and break it without either its planner or the revision's report saying so.
+fn create(caller: SignedIn<Text>, request: Request, planned: Sequence) -> Response {
+  database.write(request, caller, (state, tx) => {
+    check_initial_states(state, planned)
+    (id, planner) = (tx.new_id(), teams.member_name(tx.members, tx.user_id))
+    saved = SavedSequence { owner: tx.user_id, planner, version: 1, sequence: planned }
+    state.sequences.insert(id, saved)
+    Created(view(state, id, saved, 0)).respond()
+  })
+}
+
+fn update(caller: SignedIn<Text>, request: Request, id: Str, planned: Sequence) -> Response {
+  database.write(request, caller, (state, tx) => {
+    earlier = access.own_sequence(state, tx.user_id, id)
+    check_initial_states(state, planned)
+    saved = SavedSequence { ..earlier, version: earlier.version + 1, sequence: planned }
+    state.sequences.put(id, saved)
+    http.json_of(200, view(state, id, saved, 0))
+  })
+}
+
+fn delete(caller: SignedIn<Text>, request: Request, id: Str) -> Response {
+  database.write(request, caller, (state, tx) => {
+    _ = access.own_sequence(state, tx.user_id, id)
+    state.sequences.remove(id)
+    http.empty(204)
+  })
+}
