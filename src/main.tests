@@ -230,6 +230,33 @@ test "violations come a hundred at a time" {
   })
 }
 
+test "a timeline has each level's activities, the states and the levels" {
+  with_server(() => {
+    ann = camera_with_activities()
+    id = ann.post("/sequences", plan([("raise", 40), ("panorama", 10)])).text_at("id")
+    shown = ann.get("/sequences/{id}/timeline")
+    expect shown.int_at("end") == 45 and shown.json_at("valid") == "true"
+
+    spans = List.filled_by(shown.int_at("activities.size"), at => {
+      ["activity", "start", "end"].map(field => shown.json_at("activities.{at}.{field}")).join(" ")
+    })
+
+    expect spans.join(", ").replace("\"", "")
+      == "panorama 10 45, raise 10 15, image 15 25, image 25 35, image 35 45, raise 40 45"
+    expect shown.json_at("states")
+      == `{"mast":[{"second":0,"value":"down"},{"second":15,"value":"up"}]}`
+    expect shown.int_at("levels.size") == 7
+    expect shown.json_at("levels.3") == `{"second":25,"battery":40,"memory":20}`
+    expect shown.json_at("lowest_battery") == `{"second":45,"battery":20,"memory":60}`
+    expect shown.json_at("fullest_memory") == shown.json_at("lowest_battery")
+
+    each_second = ann.get("/sequences/{id}/timeline?interval=1")
+    expect each_second.int_at("levels.size") == 46
+    expect each_second.json_at("levels.16") == `{"second":16,"battery":49,"memory":2}`
+    expect ann.get("/sequences/{id}/timeline?interval=0").status() == 400
+  })
+}
+
 // Gives a member one of everything, for the two tests below, which find the routes by themselves.
 fn set_up_member(name: Str) -> Customer {
   member = sign_up(name)

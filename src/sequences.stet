@@ -12,6 +12,7 @@ import ./sequence { Sequence }
 import ./state { database, SavedSequence, State }
 import ./teams
 import ./timeline
+import ./timeline_view { Interval }
 import ./violation { Violation }
 
 pub fn add_routes(edit router: http.Router<Text>) {
@@ -21,6 +22,7 @@ pub fn add_routes(edit router: http.Router<Text>) {
   router.with(http.Options { max_body: 2_000_000, cpu: 60s, time_limit: 2m }, group => {
     group.read("GET /sequences", list)
     group.read("GET /sequences/:id", show)
+    group.read("GET /sequences/:id/timeline", show_timeline)
     group.write("POST /sequences", create)
     group.write("PUT /sequences/:id", update)
   })
@@ -57,6 +59,18 @@ fn show(_: SignedIn<Text>, request: Request, id: Str, skip: Skip) -> SequenceVie
     saved = error.found(state.sequences.get(id))
     SequenceView { ..view(state, id, saved, skip.skip_violations), sequence: saved.sequence }
   })
+}
+
+data Sampling is http.Query { interval: Interval? = none }
+
+fn show_timeline(_: SignedIn<Text>, request: Request, id: Str, sampling: Sampling) -> Response {
+  body = database.read(request, state => {
+    planned = error.found(state.sequences.get(id)).sequence
+    played = timeline.play(planned, state.dictionary_for(planned))
+    json.encode(timeline_view.of(played, planned.memory, sampling.interval))  // It may be large.
+  })
+
+  http.json(200, body)
 }
 
 data Summary is Json {
