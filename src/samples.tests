@@ -7,13 +7,11 @@ import ./sequence { Sequence }
 import ./violation { Trace }
 
 // `fields` is the inside of a definition's JSON, without its team.
-pub fn activity_with(fields: Str) -> Activity {
-  written = json.decode_strict<Definition>("\{\"team\":\"camera\",{fields}}") catch e {
-    panic("{e}")
-  }
-
-  activity.compile(written, 1)
+pub fn definition_with(fields: Str) -> Definition {
+  json.decode_strict<Definition>(`{"team":"camera",` + fields + "}") catch e { panic("{e}") }
 }
+
+pub fn activity_with(fields: Str) -> Activity { activity.compile(definition_with(fields), 1) }
 
 // Each pair is a name, and the inside of a definition's JSON.
 pub fn dictionary_of(definitions: [(Str, Str)]) -> Dictionary {

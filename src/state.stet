@@ -33,6 +33,14 @@ pub RoverStateIndexes is store.Indexes<Text, RoverState> {
 // An activity as it's defined now.
 pub data Current { revision: Int, definition: Definition }
 
+pub data CurrentIndexes { part: store.Index<Text> }
+
+pub CurrentIndexes is store.Indexes<Text, Current> {
+  fn add_keys(edit self, _name: Text, current: Current) {
+    for step in current.definition.steps { @part.add(step.activity) }
+  }
+}
+
 // One version of an activity. Its key is the activity's name and its number, which counts from 1.
 pub data Revision { definition: Definition, author: Text, saved_at: Moment }
 
@@ -45,10 +53,13 @@ pub RevisionIndexes is store.Indexes<(Text, Int), Revision> {
 // `owner` is the planner's id, and `planner` is their name, which never changes.
 pub data SavedSequence { owner: Text, planner: Text, version: Int, sequence: Sequence }
 
-pub data SequenceIndexes { owner: store.Index<Text> }
+pub data SequenceIndexes { owner: store.Index<Text>, activity: store.Index<Text> }
 
 pub SequenceIndexes is store.Indexes<Text, SavedSequence> {
-  fn add_keys(edit self, _id: Text, saved: SavedSequence) { @owner.add(saved.owner) }
+  fn add_keys(edit self, _id: Text, saved: SavedSequence) {
+    @owner.add(saved.owner)
+    for name in saved.sequence.activities() { @activity.add(name) }
+  }
 }
 
 // Every member may read all of this, so no row is private.
@@ -56,7 +67,8 @@ pub type State {
   pub teams: store.Table<Text, Team, store.InMemory, TeamIndexes> = store.Table(),  // by name
   pub rover_states: store.Table<Text, RoverState, store.InMemory, RoverStateIndexes> =
     store.Table(),
-  pub activities: store.Table<Text, Current> = store.Table(),  // by name
+  // by name
+  pub activities: store.Table<Text, Current, store.InMemory, CurrentIndexes> = store.Table(),
   pub revisions: store.Table<(Text, Int), Revision, store.InMemory, RevisionIndexes> =
     store.Table(),
   pub sequences: store.Table<Text, SavedSequence, store.InMemory, SequenceIndexes> = store.Table(),
@@ -70,6 +82,11 @@ pub fn State.is_in_team(self, member: Str, team: Str) -> Bool {
 
 pub fn State.values_of(self, rover_state: Str) -> List<Text>? {
   (try @rover_states.get(rover_state)).values.map(value => Text(value))
+}
+
+// Returns 0 if there's no such activity.
+pub fn State.revision_of(self, name: Str) -> Int {
+  @activities.read(name, current => current.revision) else 0
 }
 
 pub fn State.activity(self, name: Str) -> Activity? {

@@ -1,0 +1,96 @@
+// Works out what a revision would do, by playing each sequence that uses it with it and without.
+import ./activity { Activity }
+import ./dictionary { Dictionary }
+import ./report { Finding, Misfit, Report }
+import ./state { SavedSequence, State }
+import ./timeline
+
+// The findings for one proposed definition, by the sequence's id. `consulted` has the revision of
+// each activity that they depend on, or 0 for one that didn't exist.
+pub type Forecast { findings: Map<Text, Finding> = Map(), consulted: Map<Text, Int> = Map() }
+
+pub fn Forecast.new() -> Forecast { Forecast {} }
+
+// Returns the forecast for `state`. It only plays the sequences that this one, which was made for
+// an earlier state and the same definition, doesn't still cover.
+pub fn Forecast.updated(self, state: State, name: Str, proposed: Activity) -> Forecast {
+  is_usable = @consulted.all((other, revision) => state.revision_of(other) == revision)
+  var next = Forecast { consulted: if is_usable { @consulted } else { Map() } }
+  var before = Dictionary(), after = Dictionary()
+  for id in sequences_using(state, name) {
+    if is_usable
+        and @findings.get(id) is some(found)
+        and state.sequences.read(id, saved => saved.version) == found.version {
+      next.findings[id] = found
+      continue
+    }
+
+    saved = state.sequences.get(id) else panic("an index only has rows that exist")
+    used = saved.sequence.activities()
+    dictionary.load(edit before, used, other => next.consult(state, other))
+    dictionary.load(edit after, used, other => if other == name {
+      proposed
+    } else {
+      next.consult(state, other)
+    })
+
+    next.findings[id] = compare(id, saved, before, after)
+  }
+
+  next
+}
+
+fn Forecast.consult(edit self, state: State, name: Str) -> Activity? {
+  @consulted[name] = state.revision_of(name)
+  state.activity(name)
+}
+
+pub fn Forecast.report(self, state: State, name: Str, proposed: Activity) -> Report {
+  Report(@updated(state, name, proposed).findings.values(), misfits(state, name, proposed))
+}
+
+// Returns the ids of the sequences that use this activity at any level, oldest first.
+fn sequences_using(state: State, name: Str) -> List<Text> {
+  var ids = Set<Text>(), seen = Set<Text>(), waiting: List<Text> = [name]
+  while waiting.pop() is some(part) {
+    if seen.has(part) { continue }
+
+    seen.add(part)
+    ids.extend(state.sequences.all_with_key(it => it.activity, part).keys())
+    waiting.append(state.activities.all_with_key(it => it.part, part).keys())
+  }
+
+  ids.keys().sorted()
+}
+
+fn compare(id: Str, saved: SavedSequence, before: Dictionary, after: Dictionary) -> Finding {
+  previous_second = timeline.play(saved.sequence, before).violations.first()?.second
+  violations = timeline.play(saved.sequence, after).violations
+  Finding {
+    id,
+    title: saved.sequence.title,
+    planner: saved.planner,
+    version: saved.version,
+    second: violations.first()?.second,
+    previous_second,
+    violation: violations.first(),
+  }
+}
+
+// These are reported even if no sequence uses them yet.
+fn misfits(state: State, name: Str, proposed: Activity) -> List<Misfit> {
+  var found = List<Misfit>()
+  for user_name in state.activities.all_with_key(it => it.part, name).keys() {
+    user = state.activity(user_name) else panic("an index only has rows that exist")
+    for index, step in user.steps {
+      if step.activity != name { continue }
+
+      dictionary.check_step(user, index, proposed) catch invalid {
+        found.push(Misfit { activity: user_name, field: invalid.field, message: invalid.reason })
+        break
+      }
+    }
+  }
+
+  found
+}

@@ -1,0 +1,106 @@
+import json
+import random { Rng }
+import ./definition { Definition }
+import ./model { Planned, Recipe }
+import ./samples { activity_with, definition_with, sequence_of }
+import ./sequence { Sequence }
+import ./state { Current }
+
+fn define(edit state: State, name: Str, fields: Str) {
+  current = Current { revision: state.revision_of(name) + 1, definition: definition_with(fields) }
+  state.activities.put(name, current)
+}
+
+fn save(edit state: State, id: Str, planned: Sequence) {
+  version = (state.sequences.get(id)?.version else 0) + 1
+  state.sequences.put(id, SavedSequence { owner: "", planner: "", version, sequence: planned })
+}
+
+test "an activity whose step no longer suits the revision is reported once" {
+  var state = State {}
+  define(edit state, "image", `"duration":1,"parameters":{"n":{"type":"integer"}}`)
+  step = `{"activity":"image","arguments":{"n":5}}`
+  define(edit state, "small", `"steps":[` + step.replace("5", "1") + "]")
+  define(edit state, "large", `"steps":[{"activity":"small"},` + step + "," + step + "]")
+
+  proposed = activity_with(`"duration":1,"parameters":{"n":{"type":"integer","max":4}}`)
+  expect Forecast().report(state, "image", proposed).misfits == [
+    Misfit {
+      activity: "large",
+      field: "steps[1].arguments.n",
+      message: "it must be an integer of at most 4",
+    },
+  ]
+}
+
+test "an activity that's defined after a forecast was made isn't missed" {
+  var state = State {}
+  save(edit state, "sol", sequence_of(`{"activity":"a","at":0},{"activity":"b","at":7}`))
+  proposed = activity_with(`"duration":1`)
+  early = Forecast().updated(state, "a", proposed)
+  expect early.report(state, "a", proposed).still_invalid.map(found => found.second) == [some(7)]
+
+  define(edit state, "b", `"duration":1`)
+  expect early.report(state, "a", proposed).repaired.size == 1
+}
+
+// A random mission, both as the server stores it and as the model has it.
+type Mission {
+  state: State = State {},
+  recipes: List<Recipe> = [],
+  plans: Map<Text, List<Planned>> = Map(),
+}
+
+fn Mission.replace_recipe(edit self, edit rng: Rng, position: Int) {
+  recipe = model.random_recipe(edit rng, position)
+  if position < @recipes.size { @recipes[position] = recipe } else { @recipes.push(recipe) }
+  define(edit @state, "a{position}", recipe.fields())
+}
+
+fn Mission.replace_plan(edit self, edit rng: Rng, id: Str) {
+  plan = model.random_plan(edit rng, @recipes.size)
+  save(edit @state, id, json.decode<Sequence>(model.sequence_json(plan)))
+  @plans[id] = plan
+}
+
+// Makes a forecast, changes the mission, and compares the report with what the model says of every
+// sequence. Returns how many are broken.
+fn compare_with_model(seed: u64) -> Int {
+  var rng = random.new(seed), mission = Mission {}
+  for position in 0..5 { mission.replace_recipe(edit rng, position) }
+  for id in 0..6 { mission.replace_plan(edit rng, "{id}") }
+
+  position = rng.below(5)
+  recipe = model.random_recipe(edit rng, position)
+  (name, proposed) = ("a{position}", activity_with(recipe.fields()))
+  early = Forecast().updated(mission.state, name, proposed)
+
+  if rng.below(2) == 0 { mission.replace_recipe(edit rng, rng.below(5)) }
+  for _ in 0..rng.below(3) { mission.replace_plan(edit rng, "{rng.below(7)}") }
+  if rng.below(3) == 0 {
+    mission.state.sequences.remove("0")
+    mission.plans.retain((id, _) => id != "0")
+  }
+
+  var revised = copy mission.recipes, broken = List<(Text, Int?)>(), repaired = List<Text>()
+  revised[position] = recipe
+  for id, plan in mission.plans {
+    was_valid = model.outcome(mission.recipes, plan).violations.is_empty()
+    second = model.outcome(revised, plan).violations.map(found => found.0).min()
+    if was_valid and second is not none { broken.push((id, second)) }
+    if not was_valid and second is none { repaired.push(id) }
+  }
+
+  reported = early.report(mission.state, name, proposed)
+  expect reported.broken.map(found => (found.id, found.second)) == broken
+  expect reported.repaired.map(found => found.id) == repaired
+  expect reported == Forecast().report(mission.state, name, proposed)
+  broken.size
+}
+
+test "a report agrees with the model, whatever changed since its forecast" {
+  set_time_limit(120s)
+  var broken = 0
+  for seed in 0..1_000 { broken += compare_with_model(u64(seed)) }
+  expect broken > 200
+}
