@@ -2,15 +2,16 @@
 import error
 import json { Json }
 import server/http { Request, Response, SignedIn }
-import server/members { Members }
 import server/verbs { Verbs }
 import ./access
 import ./activity { Activity }
 import ./definition { Definition }
 import ./dictionary
+import ./impact { Forecast }
 import ./names { Name }
 import ./paging { Wanted }
 import ./refusals
+import ./report { Report }
 import ./state { Current, database, Revision, State }
 import ./teams
 
@@ -18,7 +19,13 @@ pub fn add_routes(edit router: http.Router<Text>) {
   router.read("GET /activities", list)
   router.read("GET /activities/:name", show)
   router.read("GET /activities/:name/revisions/:number", show_revision)
-  router.write("PUT /activities/:name", revise)
+  router.read("GET /activities/:name/revisions/:number/report", show_report)
+
+  // These play every sequence that uses the activity.
+  router.with(http.Options { cpu: 60s, time_limit: 2m }, group => {
+    group.read("POST /activities/:name/preview", preview)
+    group.write("PUT /activities/:name", revise)
+  })
 }
 
 data Summary is Json { name: Text, team: Text, revision: Int, description: Text }
@@ -30,16 +37,6 @@ data RevisionView is Json {
   author: Text,
   saved_at: Moment,
   definition: Definition,
-}
-
-fn view(name: Str, number: Int, saved: Revision, accounts: Members) -> RevisionView {
-  RevisionView {
-    name,
-    revision: number,
-    author: teams.member_name(accounts, saved.author),
-    saved_at: saved.saved_at,
-    definition: saved.definition,
-  }
 }
 
 fn list(_: SignedIn<Text>, request: Request, wanted: Wanted) -> ActivityList {
@@ -59,7 +56,18 @@ fn show(caller: SignedIn<Text>, request: Request, name: Name) -> RevisionView {
 
 fn show_revision(_: SignedIn<Text>, request: Request, name: Name, number: Int) -> RevisionView {
   saved = database.read(request, state => error.found(state.revisions.get((name, number))))
-  view(name, number, saved, database.members())
+  author = teams.member_name(database.members(), saved.author)
+  RevisionView {
+    name,
+    revision: number,
+    author,
+    saved_at: saved.saved_at,
+    definition: saved.definition,
+  }
+}
+
+fn show_report(_: SignedIn<Text>, request: Request, name: Name, number: Int) -> Report {
+  database.read(request, state => error.found(state.reports.get((name, number))))
 }
 
 // `based_on` is the revision that the author started from, or 0 for a new activity. It keeps them
@@ -84,6 +92,23 @@ fn propose(state: State, member: Str, name: Str, basis: Basis, written: Definiti
   }
 }
 
+fn preview(
+  caller: SignedIn<Text>,
+  request: Request,
+  name: Name,
+  basis: Basis,
+  written: Definition,
+) -> Report {
+  database.read(request, state => {
+    Forecast().report(state, name, propose(state, caller.id, name, basis, written))
+  })
+}
+
+data Revised is Json { name: Text, revision: Int, report: Report }
+
+// The report has to be true of the moment that the revision is saved, but other writers wait while
+// a change runs. So the sequences are played beforehand, a second pass catches up with whatever
+// was saved during the first, and the change only plays what has come in since.
 fn revise(
   caller: SignedIn<Text>,
   request: Request,
@@ -91,11 +116,26 @@ fn revise(
   basis: Basis,
   written: Definition,
 ) -> Response {
+  var forecast = Forecast()
+  for _ in 0..2 {
+    forecast = database.read(request, state => {
+      // Refusing is left to the change, which knows if this repeats a request that succeeded.
+      proposed = propose(state, caller.id, name, basis, written) catch _ { return Forecast() }
+      forecast.updated(state, name, proposed)
+    })
+  }
+
   database.write(request, caller, (state, tx) => {
-    revision = propose(state, tx.user_id, name, basis, written).revision
-    saved = Revision { definition: written, author: tx.user_id, saved_at: tx.now }
+    proposed = propose(state, tx.user_id, name, basis, written)
+    (revision, effects) = (proposed.revision, forecast.report(state, name, proposed))
     state.activities.put(name, Current { revision, definition: written })
-    state.revisions.insert((name, revision), saved)
-    http.json_of(if revision == 1 { 201 } else { 200 }, view(name, revision, saved, tx.members))
+    state.revisions.insert((name, revision), Revision {
+      definition: written,
+      author: tx.user_id,
+      saved_at: tx.now,
+    })
+
+    state.reports.insert((name, revision), effects)
+    http.json_of(if revision == 1 { 201 } else { 200 }, Revised { name, revision, report: effects })
   })
 }

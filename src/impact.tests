@@ -1,6 +1,5 @@
 import json
 import random { Rng }
-import ./definition { Definition }
 import ./model { Planned, Recipe }
 import ./samples { activity_with, definition_with, sequence_of }
 import ./sequence { Sequence }

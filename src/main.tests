@@ -257,6 +257,102 @@ test "a timeline has each level's activities, the states and the levels" {
   })
 }
 
+// With this, a panorama that starts at 0 empties the battery during second 30.
+const hungry_image = `"duration":10,"energy":20,"data":20,"requires":{"mast":"up"}`
+
+test "a revision reports which sequences stop working and at what second" {
+  with_server(() => {
+    (ann, bo) = (camera_with_activities(), sign_up("bo"))
+    ids = [
+      plan([("panorama", 0)]),
+      plan([("raise", 0), ("image", 5)]),
+      plan([("raise", 0)]),
+      plan([("panorama", 0), ("panorama", 100)]),
+    ].map(planned => bo.post("/sequences", planned).text_at("id"))
+
+    foreseen = ann.post("/activities/image/preview", of_camera(hungry_image))
+    expect bo.post("/activities/image/preview", of_camera(hungry_image)).status() == 403
+    expect bo.get("/sequences/{ids[0]}").json_at("valid") == "true"
+
+    revised = define(ann, "image", hungry_image)
+    expect revised.json_at("report") == foreseen.body
+    expect foreseen.int_at("sequences_checked") == 3 and foreseen.int_at("broken.size") == 1
+    expect foreseen.text_at("broken.0.id") == ids[0]
+      and foreseen.text_at("broken.0.planner") == "bo"
+    expect foreseen.int_at("broken.0.second") == 30
+    expect foreseen.json_at("broken.0.violation")
+      == bo.get("/sequences/{ids[0]}").json_at("violations.0")
+    expect foreseen.text_at("still_invalid.0.id") == ids[3]
+    expect foreseen.int_at("still_invalid.0.previous_second") == 125
+    expect foreseen.int_at("still_invalid.0.second") == 30
+
+    expect define(ann, "image", `"duration":10`).int_at("report.repaired.size") == 2
+    kill()
+    start([])
+    expect bo.get("/activities/image/revisions/2/report").body == foreseen.body
+  })
+}
+
+test "if a sequence is saved during a revision that breaks it, one of the two replies says so" {
+  with_server(() => {
+    (ann, bo) = (camera_with_activities(), sign_up("bo"))
+    replies = simulate(only: [], () => tasks.map_index(4, i => {
+      if i == 0 {
+        define(ann, "image", hungry_image)
+      } else {
+        bo.post("/sequences", plan([("panorama", 0)]))
+      }
+    }))
+
+    for saved in replies[1..] {
+      expect replies[0].contains(saved.text_at("id")) == (saved.json_at("valid") == "true")
+    }
+  })
+}
+
+test "if two revisions at once only break a sequence together, the later one reports it" {
+  with_server(() => {
+    ann = camera_with_activities()
+    _ = ann.post("/sequences", plan([("panorama", 0)]))
+    revisions = [("image", `"duration":10,"energy":15`), ("raise", `"duration":5,"energy":15`)]
+    replies =
+      simulate(only: [], () => tasks.map(revisions, ((name, fields)) => define(ann, name, fields)))
+    expect replies.map(reply => reply.int_at("report.broken.size")).sorted() == [0, 1]
+  })
+}
+
+// Saves a sequence or a revision, with an idempotency key.
+fn keyed_write(ann: TestClient, i: Int) -> Reply {
+  client = ann.with_header("idempotency-key", "key-{i}")
+  if i == 0 {
+    define(client, "image?based_on=1", hungry_image)
+  } else {
+    client.post("/sequences", plan([]))
+  }
+}
+
+// Each run has a different fault: a crash, a power loss, a full disk or a failed sync.
+test "whatever fails, what was acknowledged is kept, and a retry doesn't save it twice" {
+  with_server(() => {
+    ann = camera_with_activities()
+    _ = ann.post("/sequences", plan([("panorama", 0)]))
+    replies = simulate(() => tasks.map_index(2, i => keyed_write(ann, i)))
+    if replies[0].end is :status(200) {
+      expect ann.get("/activities/image").int_at("revision") == 2
+    }
+
+    if replies[1].end is :status(201) {
+      expect ann.get("/sequences").contains(replies[1].text_at("id"))
+    }
+
+    expect keyed_write(ann, 0).int_at("report.broken.0.second") == 30
+    expect keyed_write(ann, 1).status() == 201
+    expect ann.get("/activities/image").int_at("revision") == 2
+    expect ann.get("/activities/image/revisions/2/report").int_at("broken.size") == 1
+    expect ann.get("/sequences").int_at("sequences.size") == 2
+  })
+}
+
 // Gives a member one of everything, for the two tests below, which find the routes by themselves.
 fn set_up_member(name: Str) -> Customer {
   member = sign_up(name)
@@ -271,6 +367,9 @@ fn set_up_member(name: Str) -> Customer {
   planned = plan([("{name}_glow", 0)]).replace(`"mast":"down"`, "").replace("Sol", name)
   id = member.post("/sequences", planned).text_at("id")
   expect member.put("/sequences/{id}", planned).status() == 200
+  expect member.post("/activities/{name}_glow/preview", glow).status() == 200
+  expect member.put("/activities/{name}_glow", glow.replace(":2", ":200")).status() == 200
+  expect member.get("/activities/{name}_glow/revisions/2/report").status() == 200
   Customer { people: [member] }
 }
 

@@ -5,6 +5,7 @@ import ./activity { Activity }
 import ./definition { Definition }
 import ./dictionary { Dictionary }
 import ./names { Name }
+import ./report { Report }
 import ./sequence { Sequence }
 
 // `founder` and `members` are members' ids. The founder has no extra rights, and is kept for the
@@ -71,6 +72,7 @@ pub type State {
   pub activities: store.Table<Text, Current, store.InMemory, CurrentIndexes> = store.Table(),
   pub revisions: store.Table<(Text, Int), Revision, store.InMemory, RevisionIndexes> =
     store.Table(),
+  pub reports: store.Table<(Text, Int), Report> = store.Table(),  // by revision
   pub sequences: store.Table<Text, SavedSequence, store.InMemory, SequenceIndexes> = store.Table(),
 }
 
@@ -110,7 +112,7 @@ pub State is saved_state.Stored {
   // This runs after every change. If a rule is broken, nothing is saved.
   fn rules(before: State, after: State, edit tx: Tx) {
     // A new table won't compile until it's listed here.
-    State { teams, rover_states, activities, revisions, sequences } = after
+    State { teams, rover_states, activities, revisions, reports, sequences } = after
 
     by_members = teams.all_old_rows(before.teams, team => team.members.has(tx.user_id))
     tx.guard_rule("only its members can change a team", by_members)
@@ -148,7 +150,8 @@ pub State is saved_state.Stored {
     tx.guard_rule("each change to an activity is kept as its next revision", is_recorded)
 
     history_is_fixed = revisions.all_old_rows(before.revisions, _ => false)
-    tx.guard_rule("a saved revision never changes", history_is_fixed)
+      and reports.all_old_rows(before.reports, _ => false)
+    tx.guard_rule("a saved revision and its report never change", history_is_fixed)
 
     by_planners = sequences.all_old_rows(before.sequences, saved => saved.owner == tx.user_id)
       and sequences.all_new_values(before.sequences, saved => saved.owner, id => id == tx.user_id)

@@ -11,6 +11,7 @@ fn is_allowed(user_id: Str, make_edit: fn(edit State)) -> Bool {
   add_team(edit before, "drill", "bo")
   put_state(edit before, "mast", "camera", ["up", "down"])
   put_activity(edit before, "image", "camera", 1)
+  before.reports.put(("image", 1), Report([], []))
   put_sequence(edit before, "sol", "cy", 1)
   var after = copy before, tx = saved_state.fake_tx(user_id, Moment.epoch())
   make_edit(edit after)
@@ -88,6 +89,7 @@ test "each change to an activity is kept as its next revision, which never chang
   })
 
   expect not is_allowed("ann", state => state.revisions.remove(("image", 1)))
+  expect not is_allowed("ann", state => state.reports.remove(("image", 1)))
   expect not is_allowed("ann", state => {
     _ = state.revisions.update(("image", 1), row => { row.author = "bo" })
   })
