@@ -51,16 +51,22 @@ fn add_shares(edit demand: List<Int>, load: Load) {
 
   if load.units == 0 { return }
 
-  var taken = 0
+  // This avoids a division for each second. `ahead` is how far the running total has been rounded
+  // up, and both it and `fraction` are in parts of a unit, of which `duration` make a whole.
+  duration = load.end - load.start
+  (whole, fraction) = (load.units.floor_div(duration), load.units.floor_mod(duration))
+  var ahead = 0
   for now in load.start..load.end {
-    invariant taken == load.taken_before(now) and demand.size == (old demand).size
+    invariant ahead == load.taken_before(now) * duration - load.units * (now - load.start)
+    invariant demand.size == (old demand).size
     invariant every second in 0..demand.size {
       demand[second] == (old demand)[second] + if second < now { share(load, second) } else { 0 }
     }
 
-    total = load.taken_before(now + 1)
-    demand[now] += total - taken
-    taken = total
+    extra = if fraction > ahead { 1 } else { 0 }
+    prove share(load, now) == whole + extra
+    demand[now] += whole + extra
+    ahead += extra * duration - fraction
   }
 }
 
@@ -79,11 +85,13 @@ pub fn simulate_reserve(loads: [Load], initial: Level, capacity: Level, end: Sec
   require loads.all(load => load.end <= end)
   claim result.size == end + 1 and are_levels(result, loads, initial, capacity)
 
-  var levels: List<Int> = [initial]
+  var levels = List.filled(end + 1, Int(initial)), level = Int(initial)
   for second, demand in demands(loads, end) {
-    invariant levels.size == second + 1 and are_levels(levels, loads, initial, capacity)
+    invariant levels.size == end + 1 and level == levels[second]
+    invariant are_levels(levels[..second + 1], loads, initial, capacity)
 
-    levels.push(min(capacity, levels[second] - demand))
+    level = min(capacity, level - demand)
+    levels[second + 1] = level
   }
 
   levels
@@ -100,6 +108,8 @@ pub fn Load.first_overdraw(self, levels: [Int], minimum: Int) -> Second? {
   claim every second in 0..(result else sequence.horizon) {
     not overdraws(self, levels, minimum, second)
   }
+
+  if @units <= 0 { return none }
 
   for second in @start..@end {
     if levels[second + 1] < minimum and @taken_before(second + 1) > @taken_before(second) {
