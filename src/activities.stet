@@ -12,6 +12,7 @@ import ./names { Name }
 import ./paging { Wanted }
 import ./refusals
 import ./report { Report }
+import ./sequences
 import ./state { Current, database, Revision, State }
 import ./teams
 
@@ -22,7 +23,7 @@ pub fn add_routes(edit router: http.Router<Text>) {
   router.read("GET /activities/:name/revisions/:number/report", show_report)
 
   // These play every sequence that uses the activity.
-  router.with(http.Options { cpu: 60s, time_limit: 2m }, group => {
+  router.with(sequences.playing_limits, group => {
     group.read("POST /activities/:name/preview", preview)
     group.write("PUT /activities/:name", revise)
   })

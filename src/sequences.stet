@@ -1,11 +1,13 @@
 // The routes for planners' sequences. A verdict is never stored, so it always follows the
 // definitions as they are now.
 import error
+import format
 import json { Json }
 import server/http { Created, Reply, Request, Response, SignedIn }
 import server/verbs { Verbs }
 import ./access
 import ./activity { Invalid }
+import ./dictionary { Dictionary }
 import ./paging { Wanted }
 import ./refusals
 import ./sequence { Sequence }
@@ -15,11 +17,14 @@ import ./timeline
 import ./timeline_view { Interval }
 import ./violation { Violation }
 
+// For routes that play sequences through. The largest takes several seconds, and about half of
+// this memory.
+pub const playing_limits = http.Options { cpu: 60s, time_limit: 2m, memory: 1 << 30 }
+
 pub fn add_routes(edit router: http.Router<Text>) {
   router.write("DELETE /sequences/:id", delete)
 
-  // These play sequences through.
-  router.with(http.Options { max_body: 2_000_000, cpu: 60s, time_limit: 2m }, group => {
+  router.with(http.Options { ..playing_limits, max_body: 2_000_000 }, group => {
     group.read("GET /sequences", list)
     group.read("GET /sequences/:id", show)
     group.read("GET /sequences/:id/timeline", show_timeline)
@@ -30,26 +35,27 @@ pub fn add_routes(edit router: http.Router<Text>) {
 
 const violations_per_page = 100
 
-data SequenceView is Json {
-  id: Text,
-  planner: Text,
-  version: Int,
-  valid: Bool,
-  violation_count: Int,
-  violations: List<Violation>,
-  sequence: Sequence? = none,  // A reply to a save doesn't repeat it.
-}
+data Verdict is Json { valid: Bool, violation_count: Int, violations: List<Violation> }
 
-fn view(state: State, id: Str, saved: SavedSequence, skip: Size) -> SequenceView {
-  violations = timeline.play(saved.sequence, state.dictionary_for(saved.sequence)).violations
-  SequenceView {
-    id,
-    planner: saved.planner,
-    version: saved.version,
+fn judge(planned: Sequence, activities: Dictionary, skip: Size = 0) -> Verdict {
+  violations = timeline.play(planned, activities).violations
+  Verdict {
     valid: violations.is_empty(),
     violation_count: violations.size,
     violations: violations[min(skip, violations.size)..].first_items(violations_per_page),
   }
+}
+
+data SequenceView is Json {
+  id: Text,
+  planner: Text,
+  version: Int,
+  verdict: format.Flat<Verdict>,
+  sequence: Sequence? = none,  // A reply to a save doesn't repeat it.
+}
+
+fn view(id: Str, saved: SavedSequence, verdict: Verdict) -> SequenceView {
+  SequenceView { id, planner: saved.planner, version: saved.version, verdict: format.Flat(verdict) }
 }
 
 data Skip is http.Query { skip_violations: Size = 0 }
@@ -57,7 +63,8 @@ data Skip is http.Query { skip_violations: Size = 0 }
 fn show(_: SignedIn<Text>, request: Request, id: Str, skip: Skip) -> SequenceView {
   database.read(request, state => {
     saved = error.found(state.sequences.get(id))
-    SequenceView { ..view(state, id, saved, skip.skip_violations), sequence: saved.sequence }
+    verdict = judge(saved.sequence, state.dictionary_for(saved.sequence), skip.skip_violations)
+    SequenceView { ..view(id, saved, verdict), sequence: saved.sequence }
   })
 }
 
@@ -99,8 +106,14 @@ fn list(caller: SignedIn<Text>, request: Request, wanted: Wanted, filter: Filter
 }
 
 fn summary(state: State, id: Str, saved: SavedSequence) -> Summary {
-  SequenceView { planner, valid, violations, .. } = view(state, id, saved, 0)
-  Summary { id, title: saved.sequence.title, planner, valid, first_violation: violations.first() }
+  Verdict { valid, violations, .. } = judge(saved.sequence, state.dictionary_for(saved.sequence))
+  Summary {
+    id,
+    title: saved.sequence.title,
+    planner: saved.planner,
+    valid,
+    first_violation: violations.first(),
+  }
 }
 
 fn check_initial_states(state: State, planned: Sequence) {
@@ -114,25 +127,43 @@ fn check_initial_states(state: State, planned: Sequence) {
   }
 }
 
-// A sequence is checked in the change that saves it. Otherwise a revision could come between the
-// two, and break it without either its planner or the revision's report saying so.
+// A verdict that's reached before the change that saves a sequence, so that other writers don't
+// wait for it, along with the definitions that it rests on.
+data EarlyVerdict { activities: Dictionary, verdict: Verdict }
+
+fn judge_early(request: Request, planned: Sequence) -> EarlyVerdict {
+  database.read(request, state => {
+    activities = state.dictionary_for(planned)
+    EarlyVerdict { verdict: judge(planned, activities), activities }
+  })
+}
+
+// Without this, a revision could come between the verdict and the save, and break the sequence
+// with neither its planner nor the revision's report saying so.
+fn EarlyVerdict.confirmed(self, state: State, planned: Sequence) -> Verdict {
+  activities = state.dictionary_for(planned)
+  if activities == @activities { @verdict } else { judge(planned, activities) }
+}
+
 fn create(caller: SignedIn<Text>, request: Request, planned: Sequence) -> Response {
+  early = judge_early(request, planned)
   database.write(request, caller, (state, tx) => {
     check_initial_states(state, planned)
     (id, planner) = (tx.new_id(), teams.member_name(tx.members, tx.user_id))
     saved = SavedSequence { owner: tx.user_id, planner, version: 1, sequence: planned }
     state.sequences.insert(id, saved)
-    Created(view(state, id, saved, 0)).respond()
+    Created(view(id, saved, early.confirmed(state, planned))).respond()
   })
 }
 
 fn update(caller: SignedIn<Text>, request: Request, id: Str, planned: Sequence) -> Response {
+  early = judge_early(request, planned)
   database.write(request, caller, (state, tx) => {
     earlier = access.own_sequence(state, tx.user_id, id)
     check_initial_states(state, planned)
     saved = SavedSequence { ..earlier, version: earlier.version + 1, sequence: planned }
     state.sequences.put(id, saved)
-    http.json_of(200, view(state, id, saved, 0))
+    http.json_of(200, view(id, saved, early.confirmed(state, planned)))
   })
 }
 
