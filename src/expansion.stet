@@ -88,6 +88,8 @@ fn place(
       inner: Trace =
         Frozen.of(copy trace.value + [Link { step: index, activity: step.activity, repetition }])
       passed = values("steps[{index}].arguments", step.arguments, arguments, trace)
+
+      // allow(may-not-terminate): each level makes the trace longer, up to max_levels.
       next = place(edit placed, edit spent, activities, inner, next, passed)
       last_end = max(last_end, next)
     }

@@ -30,8 +30,9 @@ spec fn are_run_ends(settings: [Setting], ends: [Size], from: Int) -> Bool {
 }
 
 pub fn History.new(unsorted: [Setting]) -> History {
-  claim every setting in unsorted { result.settings.has(setting) }
-  claim every setting in result.settings { unsorted.has(setting) }
+  claim every value: Text, second: Int {
+    holds(result.settings, value, second) == holds(unsorted, value, second)
+  }
 
   settings = unsorted.sorted_by(setting => setting.second)
   var run_ends: List<Size> = List.filled(settings.size, settings.size)

@@ -17,12 +17,45 @@ pub data Timeline {
   violations: List<Violation>,  // in order of time
 }
 
+// Every time that this state is set: at the start, and by each activity that leaves it.
+spec fn settings_of(state: Str, initial: Map<Name, Name>, occurrences: [Occurrence]) -> [Setting] {
+  last = occurrences.last() else {
+    value = initial.get(state) else return []
+    return [Setting { second: 0, value }]
+  }
+
+  earlier = settings_of(state, initial, occurrences[..occurrences.size - 1])
+  value = last.leaves.get(state) else return earlier
+  earlier + [Setting { second: last.end, value }]
+}
+
+spec fn needs_are_met(
+  run: Occurrence,
+  initial: Map<Name, Name>,
+  occurrences: [Occurrence],
+) -> Bool {
+  every state, needed in run.requires {
+    every second in run.start..run.end {
+      history.holds(settings_of(state, initial, occurrences), needed, second)
+    }
+  }
+}
+
 // The sequence is valid if the result has no violations.
 pub fn play(planned: Sequence, activities: Dictionary) -> Timeline {
+  claim if result.violations.is_empty() {
+    every run in result.occurrences { needs_are_met(run, planned.states, result.occurrences) }
+  }
+
   expanded = expansion.expand(planned.steps, activities)
   occurrences = expanded.occurrences
   end = last_end(occurrences)
   states = histories(planned.states, occurrences)
+  prove every run in occurrences {
+    if finds_its_needs(run, states) { needs_are_met(run, planned.states, occurrences) }
+  } by {
+    found_needs_are_met(run, states, planned.states, occurrences)
+  }
 
   (battery, memory) = (planned.battery, planned.memory)
   charge =
@@ -59,22 +92,90 @@ fn energy_load(run: Occurrence) -> Load {
 
 fn data_load(run: Occurrence) -> Load { Load { start: run.start, end: run.end, units: run.data } }
 
-// Returns the history of each state that's ever set.
-fn histories(initial: Map<Name, Name>, occurrences: [Occurrence]) -> Map<Text, History> {
+// Returns the settings of each state that's ever set.
+fn settings_by_state(
+  initial: Map<Name, Name>,
+  occurrences: [Occurrence],
+) -> Map<Text, List<Setting>> {
+  claim every state: Text {
+    (result.get(state) else []) == settings_of(state, initial, occurrences)
+  }
+
   var settings = Map<Text, List<Setting>>()
-  for state, value in initial { settings[state] = [Setting { second: 0, value }] }
-  for run in occurrences {
+  for state, value in initial {
+    invariant every other: Text {
+      (settings.get(other) else [])
+        == if _rest.has(other) { [] } else { settings_of(other, initial, []) }
+    }
+
+    settings[state] = [Setting { second: 0, value }]
+  }
+
+  for done, run in occurrences {
+    invariant every state: Text {
+      (settings.get(state) else []) == settings_of(state, initial, occurrences[..done])
+    }
+
     for state, value in run.leaves {
+      invariant every other: Text {
+        (settings.get(other) else []) == settings_of(
+          other,
+          initial,
+          occurrences[..if _rest.has(other) { done } else { done + 1 }],
+        )
+      }
+
       settings.get_or_insert(state, []).push(Setting { second: run.end, value })
     }
   }
 
+  settings
+}
+
+spec fn are_histories(
+  states: Map<Text, History>,
+  initial: Map<Name, Name>,
+  occurrences: [Occurrence],
+) -> Bool {
+  every state, known in states {
+    every value: Text, second: Int {
+      history.holds(known.settings, value, second)
+        == history.holds(settings_of(state, initial, occurrences), value, second)
+    }
+  }
+}
+
+fn histories(initial: Map<Name, Name>, occurrences: [Occurrence]) -> Map<Text, History> {
+  claim are_histories(result, initial, occurrences)
+
   var states = Map<Text, History>()
-  for state, list in settings { states[state] = History(list) }
+  for state, settings in settings_by_state(initial, occurrences) {
+    states[state] = History(settings)
+  }
+
   states
 }
 
+spec fn finds_its_needs(run: Occurrence, states: Map<Text, History>) -> Bool {
+  every state, needed in run.requires {
+    states.get(state) is some(known)
+      and every second in run.start..run.end { history.holds(known.settings, needed, second) }
+  }
+}
+
+proof fn found_needs_are_met(
+  run: Occurrence,
+  states: Map<Text, History>,
+  initial: Map<Name, Name>,
+  occurrences: [Occurrence],
+) {
+  require are_histories(states, initial, occurrences)
+  claim if finds_its_needs(run, states) { needs_are_met(run, initial, occurrences) }
+}
+
 fn unmet_needs(run: Occurrence, states: Map<Text, History>) -> List<Violation> {
+  claim if result.is_empty() { finds_its_needs(run, states) }
+
   var unmet = List<Violation>()
   for state, needed in run.requires {
     second = first_unmet(run, state, needed, states) else continue
