@@ -132,3 +132,48 @@ proof fn shares_add_up(load: Load, end: Second) {
 
   if end > 0 { shares_add_up(load, end - 1) }
 }
+
+pub spec fn never_overdraws(load: Load, levels: [Int], minimum: Int) -> Bool {
+  every second in 0..sequence.horizon { not overdraws(load, levels, minimum, second) }
+}
+
+// A reserve can't go below its minimum without some load being blamed for it.
+pub proof fn no_overdraw_is_missed(
+  levels: [Int],
+  loads: [Load],
+  initial: Int,
+  capacity: Int,
+  minimum: Int,
+) {
+  require are_levels(levels, loads, initial, capacity) and minimum <= initial <= capacity
+  claim if loads.all(load => never_overdraws(load, levels, minimum)) {
+    levels.all(level => level >= minimum)
+  }
+
+  if loads.all(load => never_overdraws(load, levels, minimum)) {
+    prove every second in 0..levels.size { levels[second] >= minimum } by {
+      stays_above(levels, loads, initial, capacity, minimum, second)
+    }
+  }
+}
+
+proof fn stays_above(
+  levels: [Int],
+  loads: [Load],
+  initial: Int,
+  capacity: Int,
+  minimum: Int,
+  second: Int,
+) {
+  require are_levels(levels, loads, initial, capacity) and minimum <= initial <= capacity
+  require loads.all(load => never_overdraws(load, levels, minimum)) and 0 <= second < levels.size
+  claim levels[second] >= minimum
+
+  if second > 0 {
+    stays_above(levels, loads, initial, capacity, minimum, second - 1)
+    if levels[second] < minimum {
+      prove every load in loads { not overdraws(load, levels, minimum, second - 1) }
+      prove loads.sum(load => share(load, second - 1)) <= 0
+    }
+  }
+}

@@ -47,6 +47,28 @@ pub fn play(planned: Sequence, activities: Dictionary) -> Timeline {
     every run in result.occurrences { needs_are_met(run, planned.states, result.occurrences) }
   }
 
+  // The levels count every activity, and run until the last has ended.
+  claim result.battery.size == result.end + 1 == result.free_memory.size
+  claim every run in result.occurrences { run.end <= result.end }
+  claim levels.are_levels(
+    result.battery,
+    result.occurrences.map(run => Load { start: run.start, end: run.end, units: run.energy }),
+    planned.battery.initial,
+    planned.battery.capacity,
+  )
+  claim levels.are_levels(
+    result.free_memory,
+    result.occurrences.map(run => Load { start: run.start, end: run.end, units: run.data }),
+    planned.memory.capacity - planned.memory.initial,
+    planned.memory.capacity,
+  )
+
+  claim if result.violations.is_empty() {
+    result.battery.all(level => level >= planned.battery.minimum)
+  }
+
+  claim if result.violations.is_empty() { result.free_memory.all(level => level >= 0) }
+
   expanded = expansion.expand(planned.steps, activities)
   occurrences = expanded.occurrences
   end = last_end(occurrences)
@@ -62,6 +84,21 @@ pub fn play(planned: Sequence, activities: Dictionary) -> Timeline {
     levels.simulate_reserve(occurrences.map(energy_load), battery.initial, battery.capacity, end)
   free = memory.capacity - memory.initial
   free_memory = levels.simulate_reserve(occurrences.map(data_load), free, memory.capacity, end)
+
+  proof levels.no_overdraw_is_missed(
+    charge,
+    occurrences.map(energy_load),
+    battery.initial,
+    battery.capacity,
+    battery.minimum,
+  )
+  proof levels.no_overdraw_is_missed(
+    free_memory,
+    occurrences.map(data_load),
+    free,
+    memory.capacity,
+    0,
+  )
 
   // The sort is stable, so within a second a cause comes before what may follow from it.
   violations = expanded.failures
@@ -202,12 +239,18 @@ fn conflicts(run: Occurrence, states: Map<Text, History>) -> List<Violation> {
 }
 
 fn battery_low(run: Occurrence, charge: [Int], battery: Battery) -> Violation? {
+  claim if result is none {
+    levels.never_overdraws(energy_load(run), charge, battery.minimum)
+  }
+
   second = try energy_load(run).first_overdraw(charge, battery.minimum)
   message = "the battery falls to {charge[second + 1]}, below its minimum of {battery.minimum}"
   Violation { second, kind: :battery_low, message, trace: run.trace }
 }
 
 fn memory_full(run: Occurrence, free: [Int], memory: Memory) -> Violation? {
+  claim if result is none { levels.never_overdraws(data_load(run), free, 0) }
+
   second = try data_load(run).first_overdraw(free, 0)
   message =
     "memory reaches {memory.capacity - free[second + 1]}, over its capacity of {memory.capacity}"
