@@ -34,9 +34,29 @@ data Fault { kind: Kind, message: Text, trace: Trace }
 // What's been spent of the limits. A step that fails doesn't give its share back.
 data Spent { occurrences: Int = 0, seconds: Int = 0 }
 
+// Whether each level after the first names a step of the activity above it.
+spec fn is_chain(links: [Link], activities: Dictionary) -> Bool {
+  links.size >= 1 and every level in 1..links.size {
+    activities.get(links[level - 1].activity) is some(outer)
+      and outer.steps.get(links[level].step)?.activity == links[level].activity
+  }
+}
+
+spec fn descends(links: [Link], root: Link, activities: Dictionary) -> Bool {
+  is_chain(links, activities) and links[0] == root
+}
+
+// Whether a trace begins with one of the planner's steps, and skips no level below it.
+pub spec fn is_traced(links: [Link], steps: [Step], activities: Dictionary) -> Bool {
+  is_chain(links, activities) and steps.get(links[0].step)?.activity == links[0].activity
+}
+
 // A step that can't be expanded fails as a whole, at its own start, and none of it happens. So
 // whatever else goes wrong for lack of it comes no earlier than its own violation.
 pub fn expand(steps: [Step], activities: Dictionary) -> Expansion {
+  claim every run in result.occurrences { is_traced(run.trace.value, steps, activities) }
+  claim every failure in result.failures { is_traced(failure.trace.value, steps, activities) }
+
   var expansion = Expansion { occurrences: [], failures: [] }, spent = Spent {}
   for index, step in steps {
     trace: Trace = Frozen.of([Link { step: index, activity: step.activity }])
@@ -63,6 +83,11 @@ fn place(
   start: Second,
   given: Map<Text, Value>,
 ) -> Second {
+  proved require is_chain(trace.value, activities)
+  proved require every run in placed { descends(run.trace.value, trace.value[0], activities) }
+  claim every run in placed { descends(run.trace.value, trace.value[0], activities) }
+  claim if fails Fault(fault) { descends(fault.trace.value, trace.value[0], activities) }
+
   name = trace.value[trace.size - 1].activity
   defined = activities.get(name)
     else fail Fault { kind: :unknown_activity, message: "{name} isn't defined", trace }

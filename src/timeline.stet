@@ -69,6 +69,10 @@ pub fn play(planned: Sequence, activities: Dictionary) -> Timeline {
 
   claim if result.violations.is_empty() { result.free_memory.all(level => level >= 0) }
 
+  claim every found in result.violations {
+    expansion.is_traced(found.trace.value, planned.steps, activities)
+  }
+
   expanded = expansion.expand(planned.steps, activities)
   occurrences = expanded.occurrences
   end = last_end(occurrences)
@@ -100,12 +104,8 @@ pub fn play(planned: Sequence, activities: Dictionary) -> Timeline {
     0,
   )
 
-  // The sort is stable, so within a second a cause comes before what may follow from it.
   violations = expanded.failures
-    + occurrences.flat_map(run => conflicts(run, states))
-    + occurrences.flat_map(run => unmet_needs(run, states))
-    + occurrences.filter_map(run => battery_low(run, charge, battery))
-    + occurrences.filter_map(run => memory_full(run, free_memory, memory))
+    + occurrences.flat_map(run => violations_of(run, planned, states, charge, free_memory))
 
   Timeline {
     occurrences,
@@ -113,7 +113,7 @@ pub fn play(planned: Sequence, activities: Dictionary) -> Timeline {
     states,
     battery: charge,
     free_memory,
-    violations: violations.sorted_by(found => found.second),
+    violations: violations.sorted_by(found => (found.second, Int(found.kind))),
   }
 }
 
@@ -210,8 +210,29 @@ proof fn found_needs_are_met(
   claim if finds_its_needs(run, states) { needs_are_met(run, initial, occurrences) }
 }
 
+fn violations_of(
+  run: Occurrence,
+  planned: Sequence,
+  states: Map<Text, History>,
+  charge: [Int],
+  free_memory: [Int],
+) -> List<Violation> {
+  claim every found in result { found.trace == run.trace }
+  claim if result.is_empty() {
+    finds_its_needs(run, states)
+      and levels.never_overdraws(energy_load(run), charge, planned.battery.minimum)
+      and levels.never_overdraws(data_load(run), free_memory, 0)
+  }
+
+  var found = conflicts(run, states) + unmet_needs(run, states)
+  if battery_low(run, charge, planned.battery) is some(low) { found.push(low) }
+  if memory_full(run, free_memory, planned.memory) is some(full) { found.push(full) }
+  found
+}
+
 fn unmet_needs(run: Occurrence, states: Map<Text, History>) -> List<Violation> {
   claim if result.is_empty() { finds_its_needs(run, states) }
+  claim every found in result { found.trace == run.trace }
 
   var unmet = List<Violation>()
   for state, needed in run.requires {
@@ -230,6 +251,8 @@ fn first_unmet(run: Occurrence, state: Str, needed: Str, states: Map<Text, Histo
 }
 
 fn conflicts(run: Occurrence, states: Map<Text, History>) -> List<Violation> {
+  claim every found in result { found.trace == run.trace }
+
   run.leaves.filter_map((state, value) => {
     if states.get(state)?.value_at(run.end) is not none { return none }
 

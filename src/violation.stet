@@ -9,14 +9,15 @@ pub data Link { step: Size, activity: Text, repetition: Int = 0 }
 // The planner's own step, and then each level below it.
 pub type Trace = Frozen<List<Link>>
 
+// Violations in the same second are listed in this order, so that a cause comes before its effects.
 pub type Kind =
   | unknown_activity
   | bad_argument
   | bad_formula
   | overrun
   | too_large
-  | state_not_held
   | state_conflict
+  | state_not_held
   | battery_low
   | memory_full
 
