@@ -115,7 +115,8 @@ pub State is saved_state.Stored {
     State { teams, rover_states, activities, revisions, reports, sequences } = after
 
     by_members = teams.all_old_rows(before.teams, team => team.members.has(tx.user_id))
-    tx.guard_rule("only its members can change a team", by_members)
+    kept_by_members = tx.keeps_rule("only its members can change a team", by_members)
+    proved require kept_by_members
 
     states_by_owners = rover_states.all_changes(before.rover_states, (_, earlier, later) => {
       later is some(declared)
@@ -123,7 +124,8 @@ pub State is saved_state.Stored {
         and (earlier is none or earlier?.team == declared.team)
     })
 
-    tx.guard_rule("only its team can declare a state", states_by_owners)
+    kept_states_by_owners = tx.keeps_rule("only its team can declare a state", states_by_owners)
+    proved require kept_states_by_owners
 
     // Saved definitions and sequences name these values.
     values_stay = rover_states.all_changes(before.rover_states, (_, earlier, later) => {
@@ -131,7 +133,8 @@ pub State is saved_state.Stored {
       later is some(declared) and declared.keeps_values_of(was)
     })
 
-    tx.guard_rule("a state never loses a value", values_stay)
+    kept_values_stay = tx.keeps_rule("a state never loses a value", values_stay)
+    proved require kept_values_stay
 
     activities_by_owners = activities.all_changes(before.activities, (_, earlier, later) => {
       later is some(current)
@@ -139,7 +142,9 @@ pub State is saved_state.Stored {
         and (earlier is none or earlier?.definition.team == current.definition.team)
     })
 
-    tx.guard_rule("only its team can define an activity", activities_by_owners)
+    kept_activities_by_owners =
+      tx.keeps_rule("only its team can define an activity", activities_by_owners)
+    proved require kept_activities_by_owners
 
     is_recorded = activities.all_changes(before.activities, (name, earlier, later) => {
       later is some(current)
@@ -147,15 +152,20 @@ pub State is saved_state.Stored {
         and revisions.get((name, current.revision))?.definition == current.definition
     })
 
-    tx.guard_rule("each change to an activity is kept as its next revision", is_recorded)
+    kept_is_recorded =
+      tx.keeps_rule("each change to an activity is kept as its next revision", is_recorded)
+    proved require kept_is_recorded
 
     history_is_fixed = revisions.all_old_rows(before.revisions, _ => false)
       and reports.all_old_rows(before.reports, _ => false)
-    tx.guard_rule("a saved revision and its report never change", history_is_fixed)
+    kept_history_is_fixed =
+      tx.keeps_rule("a saved revision and its report never change", history_is_fixed)
+    proved require kept_history_is_fixed
 
     by_planners = sequences.all_old_rows(before.sequences, saved => saved.owner == tx.user_id)
       and sequences.all_new_values(before.sequences, saved => saved.owner, id => id == tx.user_id)
-    tx.guard_rule("only its planner can change a sequence", by_planners)
+    kept_by_planners = tx.keeps_rule("only its planner can change a sequence", by_planners)
+    proved require kept_by_planners
 
     // A request can run into the rules below, so each has a message for its 409.
     tx.guard_rule(
