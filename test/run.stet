@@ -1,0 +1,118 @@
+// Runs the built server on real sockets and files, with the largest inputs that its limits allow.
+// The program's path is in PROGRAM, and its address is in URL.
+import exec
+import json
+import settings
+import web
+
+// Starts the server, and waits until it says that it's ready.
+fn start() -> exec.Child {
+  program = settings.program("PROGRAM") else panic("PROGRAM isn't set")
+  options = exec.Start { output: :pipe, error: :inherit, overrides: exec.any_environment() }
+  :started(server) = exec.start(program, options) else panic("the server didn't start")
+  if Exec.stream(server, :output)?.next() is none { panic("the server didn't start") }
+  server
+}
+
+// A body's JSON is written with single quotes. Fails unless the status is 2xx.
+fn call(api: web.Client, method: Str, path: Url, body: Str = "") -> json.Doc {
+  bytes = body.replace("'", "\"").into_bytes()
+  sent: web.Body = if body.is_empty() { :empty } else { :bytes("application/json", bytes) }
+  json.parse(
+    api.request(path, web.Request { method, body: sent, timeout: 2m, max_body: 200_000_000 }).body
+  )
+}
+
+fn define(api: web.Client, name: Str, fields: Str) -> json.Doc {
+  call(api, "PUT", "/activities/{name}", "\{'team':'camera',{fields}}")
+}
+
+// Saves a sequence with `count` steps of one activity, `gap` seconds apart, and returns its id.
+fn save(api: web.Client, activity: Str, count: Size, gap: Int) -> Text {
+  steps = List.filled_by(count, i => "\{'activity':'{activity}','at':{i * gap}}").join(",")
+  body = `{'title':'Sol','battery':{'capacity':1000000000000,'initial':1000000000000},`
+    + `'memory':{'capacity':1000000000000},'steps':[`
+    + steps
+    + "]}"
+  call(api, "POST", "/sequences", body).at("id").text()
+}
+
+fn check(what: Str, found: Int, expected: Int) {
+  if found != expected { panic("{what} is {found}, and not {expected}") }
+}
+
+// Fifty activities run for a million seconds each, and use up the battery to the last unit.
+fn longest_sequence(api: web.Client) {
+  _ = define(api, "heat", `'duration':1000000,'energy':20000000000,'data':7`)
+  id = save(api, "heat", 50, 0)
+  check(
+    "the long sequence's violations",
+    call(api, "GET", "/sequences/{id}").at("violation_count").int(),
+    0,
+  )
+
+  last = call(api, "GET", "/sequences/{id}/timeline?interval=1").at("levels").item(1_000_000).json()
+  check("the last battery level", json.parse(last).at("battery").int(), 0)
+  check("the last memory level", json.parse(last).at("memory").int(), 350)
+
+  report = define(api, "heat", `'duration':1000000,'energy':20000000001`)
+  check(
+    "the second it breaks",
+    report.at("report").at("broken").item(0).at("second").int(),
+    999_999,
+  )
+}
+
+// Ten thousand steps each need and leave 32 states, all with the longest names.
+fn widest_sequence(api: web.Client) {
+  (value, states) = ("v".repeat(64), List.filled_by(32, i => "s{i}".pad_end(64, '_')))
+  for state in states {
+    _ = call(api, "PUT", "/states/{state}", "\{'team':'camera','values':['{value}']}")
+  }
+
+  each_state = states.map(state => "'{state}':'{value}'").join(",")
+  name = "w".repeat(64)
+  _ = define(api, name, "'duration':1,'requires':\{{each_state}},'leaves':\{{each_state}}")
+  id = save(api, name, 10_000, 0)
+  check(
+    "the wide sequence's violations",
+    call(api, "GET", "/sequences/{id}").at("violation_count").int(),
+    320_000,
+  )
+  check("its end", call(api, "GET", "/sequences/{id}/timeline").at("end").int(), 1)
+}
+
+// A revision breaks 300 sequences that each fill a sol, and which use it sixteen levels down.
+fn many_sequences(api: web.Client) {
+  _ = define(api, "level_16", `'duration':60,'energy':1`)
+  for level in reverse 1..16 {
+    _ = define(api, "level_{level}", "'steps':[\{'activity':'level_{level + 1}'}]")
+  }
+
+  for _ in 0..300 { _ = save(api, "level_1", 88, 1_000) }
+  _ = define(api, "level_16", `'duration':60,'energy':1000000000000`)
+}
+
+fn main() {
+  url = settings.url("URL") else panic("URL isn't set")
+  var api = web.Client { site: web.site(url) }, server = start()
+  token =
+    call(api, "POST", "/join", `{'name':'ann','password':'a long password'}`).at("token").text()
+  api.auth = web.bearer_from_secret(token, url)
+  _ = call(api, "POST", "/teams", `{'name':'camera'}`)
+
+  longest_sequence(api)
+  widest_sequence(api)
+  many_sequences(api)
+
+  // The last report is really on the disk.
+  _ = exec.stop(server, :kill, 0s)
+  server = start()
+  report = call(api, "GET", "/activities/level_16/revisions/2/report")
+  check("the sequences checked", report.at("sequences_checked").int(), 300)
+  last = report.at("broken").item(299)
+  check("the second that the last breaks", last.at("second").int(), 1_000)
+  check("its deepest step", last.at("violation").at("trace").item(15).at("step").int(), 0)
+
+  if exec.stop(server, :term, 10s) is not :exited(0) { panic("the server didn't stop cleanly") }
+}
