@@ -12,6 +12,9 @@ The spec leaves these open. Each says what the service does today.
 - **When does an activity use its energy and make its data?** Evenly over its duration.
 - **When does a state change?** At the second that the activity ends. To show an arm as moving
   meanwhile, its owner builds the activity from a short step that leaves `moving` and a longer one.
+- **How many sequences must a revision cope with?** Its report is made within the request, which
+  has 60 s of CPU time. That's about 25,000 sequences of a sol each that use the activity, and far
+  fewer of the largest. Past that, the revision fails and isn't saved until planners delete some.
 
 ## Rules that must always hold
 1. A sequence is never called valid if a state that an activity needs fails to hold at any second of
@@ -26,3 +29,37 @@ The spec leaves these open. Each says what the service does today.
    wrong, and no other.
 6. Only my team can change our definitions, and only I can change my sequences.
 7. Whatever the service has said is saved survives a crash, and a saved revision never changes.
+
+## Other rules
+- A name is 1 to 64 of a-z, 0-9 and _, and begins with a letter.
+- Accounts, teams, states and activities are never removed. A state or an activity stays with its
+  team, and a team keeps at least one member.
+- A sequence always uses the latest revision of each activity.
+- A definition is refused if it names an unknown state, value or activity, passes arguments that
+  don't suit a step, or would be built from itself.
+- No parameter may be called `duration`, and no choice may have the name of one of its activity's
+  parameters.
+- A sequence is refused if it starts with an undeclared state or value, or with a level that's out
+  of bounds. One with an unknown activity or bad arguments is saved, as invalid.
+- A state that the sequence doesn't start with is unknown until an activity leaves it, and an unknown
+  state meets no requirement.
+- Activities that leave one state with different values at the same second each get a
+  `state_conflict`, even if one is a step of the other, and the state is then unknown.
+- An activity's requirement covers its steps too, so it fails if one of them changes that state
+  before the activity ends.
+- Use is rounded early, and charge or downlink late, so rounding never flatters a level.
+- Charge beyond the battery's capacity is lost, and a downlink can't take memory below zero. A level
+  isn't stopped at its other limit, so it shows the size of the shortfall.
+- A violation of a level is at the second during which it's out of bounds. Each activity that takes
+  from the battery or the memory then gets one.
+- An activity gets one violation for each state or level, at the first second that it goes wrong.
+- A step that can't be expanded (`unknown_activity`, `bad_argument`, `bad_formula`, `overrun` or
+  `too_large`) fails as a whole at the second that the planner gave it, and none of it happens.
+- Steps and repetitions in a trace count from 0.
+- A definition has at most 64 KiB, 200 steps, and 32 each of parameters, required states, states left
+  and arguments to a step. A formula has at most 500 bytes and 32 levels of nesting, and a choice or
+  a state has at most 100 values.
+- A sequence has at most 2 MB and 10,000 steps. It may expand to 10,000 activities in 16 levels, which
+  end by second 1,000,000 and last 50,000,000 seconds in all. Amounts go up to 10^12.
+- A member founds at most 100 teams and has at most 10,000 sequences. A team has at most 1,000 states
+  and 50,000 revisions.

@@ -1,4 +1,125 @@
 # Rover activity dictionary
 
-An HTTP service where instrument teams define rover activities, and planners' sequences are checked
-against those definitions. SPEC.md describes it.
+An HTTP service where instrument teams define rover activities, and planners save sequences of them.
+It expands each sequence into a timeline with battery and memory levels, and traces every violation
+to the planner's own step. When a team revises an activity, it reports which sequences stop working
+and at what second.
+
+## Running it
+
+    stet build
+    tmp/main
+
+It listens on http://127.0.0.1:8080 and keeps its data in data/. HOST, PORT and DATA change those.
+
+## A first session
+
+This is for a POSIX shell. Sign up, found a team, declare a state and define three activities:
+
+```sh
+TOKEN=$(curl -s 127.0.0.1:8080/join --json '{"name": "ann", "password": "a long password"}' |
+  sed 's/.*"token":"\([^"]*\)".*/\1/')
+api() { curl -s -X "$1" "127.0.0.1:8080$2" -H "Authorization: Bearer $TOKEN" ${3:+--json "$3"}; echo; }
+
+api POST /teams '{"name": "camera"}'
+api PUT /states/mast '{"team": "camera", "values": ["up", "down"]}'
+api PUT /activities/raise '{"team": "camera", "duration": 20, "leaves": {"mast": "up"}}'
+api PUT /activities/image '{"team": "camera",
+  "parameters": {"filter": {"type": "choice", "choices": ["red", "blue"], "default": "red"}},
+  "duration": "if(filter == red, 10, 15)", "energy": "2 * duration", "data": 100,
+  "requires": {"mast": "up"}}'
+api PUT /activities/panorama '{"team": "camera",
+  "parameters": {"frames": {"type": "integer", "min": 1, "max": 36}},
+  "steps": [{"activity": "raise"}, {"activity": "image", "repeat": "frames"}]}'
+```
+
+Save a sequence, which is valid, and look at its timeline:
+
+```sh
+ID=$(api POST /sequences '{"title": "Sol 12",
+  "battery": {"capacity": 200, "initial": 150, "minimum": 50},
+  "memory": {"capacity": 1000}, "states": {"mast": "down"},
+  "steps": [{"activity": "panorama", "at": 100, "arguments": {"frames": 4}}]}' |
+  sed 's/.*"id":"\([^"]*\)".*/\1/')
+api GET "/sequences/$ID/timeline"
+```
+
+Now make an image cost more. The reply lists Sol 12 under `broken`, at second 153, with a trace from
+its step 0 to the panorama's fourth image:
+
+```sh
+api PUT /activities/image '{"team": "camera", "duration": 10, "energy": 30, "data": 100,
+  "requires": {"mast": "up"}}'
+```
+
+## Routes
+
+All but /join, /login and /healthz need a bearer token. A list takes `limit`, and `from`, which is
+the `next` of the page before. A write may have an `Idempotency-Key` header.
+
+| Route | What it does |
+|-|-|
+| `POST /join`, `/login`, `/logout` | The first two take `name` and `password`, and return a `token` |
+| `GET`, `POST /teams` | Lists teams, or founds one |
+| `PUT`, `DELETE /teams/:name/members/:member` | A member adds or removes another |
+| `GET /states`, `PUT /states/:name` | Lists states, or declares one or adds to its values |
+| `GET /activities`, `GET /activities/:name` | Lists activities, or shows one's latest revision |
+| `PUT /activities/:name` | Defines or revises one, and returns the report. With `?based_on=N`, it gets 409 unless N is the latest revision |
+| `POST /activities/:name/preview` | Returns the same report, and saves nothing |
+| `GET /activities/:name/revisions/:number` | An earlier revision. Add `/report` for its report |
+| `GET /sequences` | Lists sequences, each with its first violation. `?mine=true` lists your own |
+| `POST /sequences`, `PUT`, `DELETE /sequences/:id` | Saves a sequence, valid or not, and returns its violations, or deletes it |
+| `GET /sequences/:id` | The sequence and its first 100 violations. `?skip_violations=100` gives the next |
+| `GET /sequences/:id/timeline` | Its activities at every level, its states, and its levels at each start and end. `?interval=60` adds the levels at each minute |
+
+A report has the sequences that are `broken`, `still_invalid` and `repaired`, and the `misfits`,
+which are activities whose steps no longer suit the revised one's parameters.
+
+## Definitions
+
+| Field | Meaning |
+|-|-|
+| `team`, `description` | The team that owns it, and any text |
+| `parameters` | Each is an `integer`, with an optional `min` and `max`, or a `choice`, with `choices`. Either may have a `default` |
+| `duration` | Seconds, at least 1. An activity with steps may leave it out, and then ends with the last of them |
+| `energy`, `data` | Whole units for the whole activity, on top of its steps'. Negative ones charge the battery or free memory. These two may use `duration` |
+| `requires` | The value that each state must have from the activity's start up to, but not including, its end |
+| `leaves` | The value that each state takes at its end |
+| `steps` | Each has an `activity`, and optional `arguments`, `repeat` and `at`. `at` is seconds into this activity, and without it a step follows the one before |
+
+Costs, durations, states' values, `arguments`, `repeat` and `at` are all formulas. They have
+`+ - * / %`, `== != < <= > >=` (which give 1 or 0), `abs(a)`, `min(a, b)`, `max(a, b)`,
+`ceil_div(a, b)` and `if(c, a, b)`. `/` rounds down. A name that isn't a parameter is a value of a
+choice or a state, such as `red`. NOTES.md has the finer rules and the limits.
+
+## What's proved and what's tested
+
+Proved, for the activities that a sequence expands to:
+
+- If it has no violations, then every state that an activity requires holds at every second of that
+  activity, the battery is never below its minimum, and the memory is never over its capacity.
+- Each second's levels follow from the last second's and the sum of the activities' shares. An
+  activity's shares add up to exactly its energy or data, and are always within one unit of an even
+  pace.
+- Every violation's trace begins with one of the planner's steps, and each later level names a step
+  of the activity above it.
+
+Proved of every route, assuming that the store's library works as it says:
+
+- Only a team's members can change the team, its states and its activities, and only its planner can
+  change a sequence.
+- Each change to an activity is kept as its next revision. A saved revision and its report never
+  change, and a state never loses a value.
+
+Only tested:
+
+- Formulas, and that expansion yields the right activities, times and costs.
+- That a violation is real, has the right second and blames the right activity, and so that a good
+  sequence is called valid.
+- That a revision's report is right and complete, even when others are saving at the same time.
+  Expansion, violations and reports are compared with a separate model on thousands of random
+  missions.
+- The refusal of bad definitions, the replies' JSON, and that saved data survives a crash, a power
+  loss or a full disk.
+
+Numbers' ranges, overflow in formulas, and quotas are checked at run time.
