@@ -22,6 +22,8 @@ pub TeamIndexes is store.Indexes<Text, Team> {
 pub data RoverState { team: Text, values: List<Name> }
 
 pub fn RoverState.keeps_values_of(self, earlier: RoverState) -> Bool {
+  claim result == every value in earlier.values { @values.has(value) }
+
   earlier.values.all(value => @values.has(value))
 }
 
@@ -79,6 +81,9 @@ pub type State {
 pub State is store.Tables
 
 pub fn State.is_in_team(self, member: Str, team: Str) -> Bool {
+  // The routes and the rules both rely on this, so a slip in it would get past them both.
+  claim result == (@teams.row(team) is some(found) and any id in found.members { id == member })
+
   @teams.get(team) is some(found) and found.members.has(member)
 }
 
