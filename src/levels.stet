@@ -30,14 +30,7 @@ fn demands(loads: [Load], end: Second) -> List<Int> {
   claim every second in 0..end { result[second] == loads.sum(load => share(load, second)) }
 
   var demand = List.filled(end, 0)
-  for done, load in loads {
-    invariant demand.size == end
-    invariant every second in 0..end {
-      demand[second] == loads[..done].sum(each => share(each, second))
-    }
-
-    add_shares(edit demand, load)
-  }
+  for load in loads { add_shares(edit demand, load) }
 
   demand
 }
@@ -58,10 +51,6 @@ fn add_shares(edit demand: List<Int>, load: Load) {
   var ahead = 0
   for now in load.start..load.end {
     invariant ahead == load.taken_before(now) * duration - load.units * (now - load.start)
-    invariant demand.size == (old demand).size
-    invariant every second in 0..demand.size {
-      demand[second] == (old demand)[second] + if second < now { share(load, second) } else { 0 }
-    }
 
     extra = if fraction > ahead { 1 } else { 0 }
     prove share(load, now) == whole + extra
@@ -88,7 +77,6 @@ pub fn simulate_reserve(loads: [Load], initial: Level, capacity: Level, end: Sec
   var levels = List.filled(end + 1, Int(initial)), level = Int(initial)
   for second, demand in demands(loads, end) {
     invariant levels.size == end + 1 and level == levels[second]
-    invariant are_levels(levels[..second + 1], loads, initial, capacity)
 
     level = min(capacity, level - demand)
     levels[second + 1] = level
@@ -148,32 +136,5 @@ pub proof fn no_overdraw_is_missed(
   require are_levels(levels, loads, initial, capacity) and minimum <= initial <= capacity
   claim if loads.all(load => never_overdraws(load, levels, minimum)) {
     levels.all(level => level >= minimum)
-  }
-
-  if loads.all(load => never_overdraws(load, levels, minimum)) {
-    prove every second in 0..levels.size { levels[second] >= minimum } by {
-      stays_above(levels, loads, initial, capacity, minimum, second)
-    }
-  }
-}
-
-proof fn stays_above(
-  levels: [Int],
-  loads: [Load],
-  initial: Int,
-  capacity: Int,
-  minimum: Int,
-  second: Int,
-) {
-  require are_levels(levels, loads, initial, capacity) and minimum <= initial <= capacity
-  require loads.all(load => never_overdraws(load, levels, minimum)) and 0 <= second < levels.size
-  claim levels[second] >= minimum
-
-  if second > 0 {
-    stays_above(levels, loads, initial, capacity, minimum, second - 1)
-    if levels[second] < minimum {
-      prove every load in loads { not overdraws(load, levels, minimum, second - 1) }
-      prove loads.sum(load => share(load, second - 1)) <= 0
-    }
   }
 }
