@@ -167,10 +167,39 @@ pub State is saved_state.Stored {
       tx.keeps_rule("a saved revision and its report never change", history_is_fixed)
     proved require kept_history_is_fixed
 
+    // With the rules above, this also keeps other teams out of an activity's history.
+    revisions_are_real = revisions.all_changes(before.revisions, ((name, number), _, later) => {
+      later is some(saved)
+        and saved.author == tx.user_id
+        and before.revision_of(name) != number
+        and after.revision_of(name) == number
+    })
+
+    kept_revisions_are_real =
+      tx.keeps_rule("a revision records its author's change to an activity", revisions_are_real)
+    proved require kept_revisions_are_real
+
+    is_reported = revisions.all_changes(before.revisions, (key, _, _) => reports.has(key))
+      and reports.all_changes(before.reports, (key, _, _) => {
+        revisions.has(key) and not before.revisions.has(key)
+      })
+
+    kept_is_reported = tx.keeps_rule("a revision and its report are saved together", is_reported)
+    proved require kept_is_reported
+
     by_planners = sequences.all_old_rows(before.sequences, saved => saved.owner == tx.user_id)
       and sequences.all_new_values(before.sequences, saved => saved.owner, id => id == tx.user_id)
     kept_by_planners = tx.keeps_rule("only its planner can change a sequence", by_planners)
     proved require kept_by_planners
+
+    // A Forecast takes a sequence to be unchanged for as long as its version is.
+    is_versioned = sequences.all_changes(before.sequences, (_, earlier, later) => {
+      (some(was), some(saved)) = (earlier, later) else return true
+      saved.version > was.version
+    })
+
+    kept_is_versioned = tx.keeps_rule("a changed sequence gets a later version", is_versioned)
+    proved require kept_is_versioned
 
     // A request can run into the rules below, so each has a message for its 409.
     tx.guard_rule(

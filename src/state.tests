@@ -2,21 +2,24 @@
 // would notice if a rule were weakened or removed.
 import ./samples
 
-// Returns whether the rules let `user_id` make this edit. At the start, Ann is alone in the team
+// Returns the first rule that this edit by `user_id` breaks. At the start, Ann is alone in the team
 // "camera", which has the state "mast" and the activity "image", Bo is alone in "drill", and Cy
 // has the sequence "sol".
-fn is_allowed(user_id: Str, make_edit: fn(edit State)) -> Bool {
+fn broken_rule(user_id: Str, make_edit: fn(edit State)) -> Text? {
   var before = State {}
   add_team(edit before, "camera", "ann")
   add_team(edit before, "drill", "bo")
   put_state(edit before, "mast", "camera", ["up", "down"])
-  put_activity(edit before, "image", "camera", 1)
-  before.reports.put(("image", 1), Report([], []))
+  put_activity(edit before, "image", "camera", 1, "ann")
   put_sequence(edit before, "sol", "cy", 1)
   var after = copy before, tx = saved_state.fake_tx(user_id, Moment.epoch())
   make_edit(edit after)
   saved_state.run_rules(before, after, edit tx)
-  tx.broken_rule is none
+  "{(try tx.broken_rule).text()}"
+}
+
+fn is_allowed(user_id: Str, make_edit: fn(edit State)) -> Bool {
+  broken_rule(user_id, make_edit) is none
 }
 
 fn add_team(edit state: State, name: Str, member: Str) {
@@ -26,6 +29,13 @@ fn add_team(edit state: State, name: Str, member: Str) {
 test "only its members can change a team" {
   expect is_allowed("bo", state => add_team(edit state, "radio", "bo"))
   expect not is_allowed("bo", state => add_team(edit state, "camera", "bo"))
+}
+
+test "a team keeps at least one member" {
+  expect not is_allowed("ann", state => state.teams.remove("camera"))
+  expect not is_allowed("ann", state => {
+    state.teams.put("camera", Team { founder: "ann", members: [] })
+  })
 }
 
 test "a member founds at most 100 teams" {
@@ -59,50 +69,91 @@ test "a team has at most 1,000 states" {
   )
 }
 
-fn put_activity(edit state: State, name: Str, team: Name, revision: Int) {
-  written = Definition { team, duration: :number(revision) }
-  state.activities.put(name, Current { revision, definition: written })
-  state.revisions.put((name, revision), Revision {
-    definition: written,
-    author: "",
-    saved_at: Moment.epoch(),
-  })
+fn definition_of(team: Name, revision: Int) -> Definition {
+  Definition { team, duration: :number(revision) }
+}
+
+// Adds a revision and its report, and leaves the activity as it is.
+fn put_history(edit state: State, name: Str, team: Name, revision: Int, author: Str) {
+  saved = Revision { definition: definition_of(team, revision), author, saved_at: Moment.epoch() }
+  state.revisions.put((name, revision), saved)
+  state.reports.put((name, revision), Report([], []))
+}
+
+fn put_activity(edit state: State, name: Str, team: Name, revision: Int, author: Str) {
+  state.activities.put(name, Current { revision, definition: definition_of(team, revision) })
+  put_history(edit state, name, team, revision, author)
 }
 
 test "only its team can define an activity" {
-  expect is_allowed("ann", state => put_activity(edit state, "image", "camera", 2))
-  expect not is_allowed(
-    "bo",
-    state => put_activity(edit state, "image", each("camera", "drill"), 2),
-  )
-  expect not is_allowed("bo", state => put_activity(edit state, "zoom", "camera", 1))
-  expect not is_allowed("bo", state => state.activities.remove("image"))
+  expect is_allowed("ann", state => put_activity(edit state, "image", "camera", 2, "ann"))
+
+  rule = "only its team can define an activity"
+  team: Name = each("camera", "drill")
+  expect broken_rule("bo", state => put_activity(edit state, "image", team, 2, "bo")) == rule
+  expect broken_rule("bo", state => put_activity(edit state, "zoom", "camera", 1, "bo")) == rule
+  expect broken_rule("bo", state => state.activities.remove("image")) == rule
 }
 
-test "each change to an activity is kept as its next revision, which never changes" {
-  expect not is_allowed("ann", state => put_activity(edit state, "image", "camera", 3))
-  expect not is_allowed("ann", state => {
-    state.activities.put("image", Current {
-      revision: 2,
-      definition: Definition { team: "camera" },
-    })
-  })
+test "each change to an activity is kept as its next revision" {
+  rule = "each change to an activity is kept as its next revision"
+  expect broken_rule("ann", state => put_activity(edit state, "image", "camera", 3, "ann")) == rule
 
-  expect not is_allowed("ann", state => state.revisions.remove(("image", 1)))
-  expect not is_allowed("ann", state => state.reports.remove(("image", 1)))
-  expect not is_allowed("ann", state => {
+  is_history_added = each(false, true)
+  expect rule == broken_rule("ann", state => {
+    if is_history_added { put_history(edit state, "image", "camera", 2, "ann") }
+    other = Definition { team: "camera" }
+    state.activities.put("image", Current { revision: 2, definition: other })
+  })
+}
+
+test "a saved revision and its report never change" {
+  rule = "a saved revision and its report never change"
+  expect broken_rule("ann", state => state.revisions.remove(("image", 1))) == rule
+  expect broken_rule("ann", state => state.reports.remove(("image", 1))) == rule
+  expect rule == broken_rule("ann", state => {
     _ = state.revisions.update(("image", 1), row => { row.author = "bo" })
   })
+
+  expect rule == broken_rule("ann", state => {
+    _ = state.reports.update(("image", 1), row => { row.sequences_checked = 1 })
+  })
+}
+
+test "a revision records its author's change to an activity" {
+  rule = "a revision records its author's change to an activity"
+  expect broken_rule("ann", state => put_activity(edit state, "image", "camera", 2, "bo")) == rule
+
+  (user, name, number) = (each("ann", "bo"), each("image", "zoom"), each(0, 2, 3))
+  team: Name = each("camera", "drill")
+  expect broken_rule(user, state => put_history(edit state, name, team, number, user)) == rule
+
+  // Nor can a real change bring another revision along.
+  expect rule == broken_rule("ann", state => {
+    put_activity(edit state, "image", "camera", 2, "ann")
+    put_history(edit state, "image", "camera", 3, "ann")
+  })
+}
+
+test "a revision and its report are saved together" {
+  rule = "a revision and its report are saved together"
+  expect rule == broken_rule("ann", state => {
+    put_activity(edit state, "image", "camera", 2, "ann")
+    state.reports.remove(("image", 2))
+  })
+
+  user = each("ann", "bo")
+  expect broken_rule(user, state => state.reports.put(("image", 2), Report([], []))) == rule
 }
 
 test "a team saves at most 50,000 revisions" {
   expect is_allowed(
     "bo",
-    state => for i in 0..50_000 { put_activity(edit state, "a{i}", "drill", 1) },
+    state => for i in 0..50_000 { put_activity(edit state, "a{i}", "drill", 1, "bo") },
   )
   expect not is_allowed(
     "bo",
-    state => for i in 0..50_001 { put_activity(edit state, "a{i}", "drill", 1) },
+    state => for i in 0..50_001 { put_activity(edit state, "a{i}", "drill", 1, "bo") },
   )
 }
 
@@ -121,6 +172,16 @@ test "only its planner can change a sequence" {
   expect not is_allowed("bo", state => put_sequence(edit state, "sol", each("bo", "cy"), 2))
   expect not is_allowed("bo", state => put_sequence(edit state, "new", "cy", 1))
   expect not is_allowed("bo", state => state.sequences.remove("sol"))
+}
+
+test "a changed sequence gets a later version" {
+  version = each(0, 1)
+  expect "a changed sequence gets a later version" == broken_rule("cy", state => {
+    _ = state.sequences.update("sol", row => {
+      row.sequence.title = "Sol 2"
+      row.version = version
+    })
+  })
 }
 
 test "a planner has at most 10,000 sequences" {
