@@ -1,6 +1,6 @@
 import json
 import random { Rng }
-import ./model { Planned, Recipe }
+import ./model { Planned, Recipe, Recipes }
 import ./samples { activity_with, definition_with, sequence_of }
 import ./sequence { Sequence }
 import ./state { Current }
@@ -46,18 +46,17 @@ test "an activity that's defined after a forecast was made isn't missed" {
 // A random mission, both as the server stores it and as the model has it.
 type Mission {
   state: State = State {},
-  recipes: List<Recipe> = [],
+  recipes: Recipes = Map(),
   plans: Map<Text, List<Planned>> = Map(),
 }
 
-fn Mission.replace_recipe(edit self, edit rng: Rng, position: Int) {
-  recipe = model.random_recipe(edit rng, position)
-  if position < @recipes.size { @recipes[position] = recipe } else { @recipes.push(recipe) }
+fn Mission.set_recipe(edit self, position: Int, recipe: Recipe) {
+  @recipes[position] = recipe
   define(edit @state, "a{position}", recipe.fields())
 }
 
 fn Mission.replace_plan(edit self, edit rng: Rng, id: Str) {
-  plan = model.random_plan(edit rng, @recipes.size)
+  plan = model.random_plan(edit rng, @recipes)
   save(edit @state, id, json.decode<Sequence>(model.sequence_json(plan)))
   @plans[id] = plan
 }
@@ -66,15 +65,19 @@ fn Mission.replace_plan(edit self, edit rng: Rng, id: Str) {
 // sequence. Returns how many are broken.
 fn compare_with_model(seed: u64) -> Int {
   var rng = random.new(seed), mission = Mission {}
-  for position in 0..5 { mission.replace_recipe(edit rng, position) }
+  for position, recipe in model.random_recipes(edit rng) { mission.set_recipe(position, recipe) }
   for id in 0..6 { mission.replace_plan(edit rng, "{id}") }
 
-  position = rng.below(5)
-  recipe = model.random_recipe(edit rng, position)
+  position = rng.below(model.positions)
+  recipe = model.random_recipe(edit rng, mission.recipes, position)
   (name, proposed) = ("a{position}", activity_with(recipe.fields()))
   early = Forecast().updated(mission.state, name, proposed)
 
-  if rng.below(2) == 0 { mission.replace_recipe(edit rng, rng.below(5)) }
+  if rng.below(2) == 0 {
+    other = rng.below(model.positions)
+    mission.set_recipe(other, model.random_recipe(edit rng, mission.recipes, other))
+  }
+
   for _ in 0..rng.below(3) { mission.replace_plan(edit rng, "{rng.below(7)}") }
   if rng.below(3) == 0 {
     mission.state.sequences.remove("0")

@@ -2,129 +2,267 @@
 // code, and steps through every second.
 import random { Rng }
 
-// An activity of the model has one parameter, n, from 0 to 3. The one at position i is called
-// "a{i}", and is only built from earlier ones. States are "s0" and "s1", with values "v0" and "v1".
+// An activity of the model has an integer parameter, n, and may have a choice, mode. The states are
+// "s0" and "s1". Their values and the modes are "v0" and "v1", which the model knows as 0 and 1.
 pub data Recipe {
+  n_max: Int,  // The least is 0.
+  n_default: Int?,
+  modes: Int,  // How many it has to choose from. With 0, it has no such parameter.
+  mode_default: Int?,
   seconds: Int?,  // It lasts this plus n.
-  energy: Int,    // It uses this times (n + 1).
-  data: Int,      // It makes this plus its duration.
-  requires: List<(Int, Int)>,
-  leaves: List<(Int, Int)>,
+  energy: Int,    // It uses this times (n + 1), and 3 more in mode 1.
+  data: Int,      // It makes this plus its duration, divided by `divisor`.
+  divisor: Number,
+  requires: List<(Int, Word)>,
+  leaves: List<(Int, Word)>,
   parts: List<Part>,
 }
 
-pub data Part { recipe: Int, at: Int?, repeat: Int, more: Int }  // It's passed n + more.
-pub data Planned { recipe: Int, at: Int, n: Int }
+// The one at position i is called "a{i}", and is only built from earlier ones. Some may be missing.
+pub type Recipes = Map<Int, Recipe>
+
+// The model's formulas. `by_n` is 1 if n is over 1, and otherwise 0.
+pub type Number = fixed(Int) | n_plus(Int)
+pub type Word = fixed(Int) | mode | by_n
+
+pub data Part { recipe: Int, at: Number?, repeat: Number, n: Number?, mode: Word? }
+pub data Planned { recipe: Int, at: Int, n: Int?, mode: Int? }
 
 // The battery holds 60, starts at 40 and has to keep 5. The memory holds 50 and starts at 10. The
 // state s0 starts as v0, and s1 is unknown.
 pub const start_json = `"title":"Sol","battery":{"capacity":60,"initial":40,"minimum":5},`
   + `"memory":{"capacity":50,"initial":10},"states":{"s0":"v0"}`
 
-fn random_states(edit rng: Rng) -> List<(Int, Int)> {
-  var states = List<(Int, Int)>()
-  if rng.below(3) == 0 { states.push((0, rng.below(3) / 2)) }
-  if rng.below(6) == 0 { states.push((1, rng.below(3) / 2)) }
+fn one_in(edit rng: Rng, count: Int) -> Bool { rng.below(count) == 0 }
+
+fn random_word(edit rng: Rng, modes: Int) -> Word {
+  if modes > 0 and one_in(edit rng, 3) { return :mode }
+  if one_in(edit rng, 5) { :by_n } else { :fixed(rng.below(3) / 2) }
+}
+
+fn random_states(edit rng: Rng, modes: Int) -> List<(Int, Word)> {
+  var states = List<(Int, Word)>()
+  if one_in(edit rng, 3) { states.push((0, random_word(edit rng, modes))) }
+  if one_in(edit rng, 6) { states.push((1, random_word(edit rng, modes))) }
   states
 }
 
-pub fn random_recipe(edit rng: Rng, position: Int) -> Recipe {
-  var parts = List<Part>()
-  for _ in 0..min(position, rng.below(3)) {
-    at: Int? = if rng.below(2) == 0 { rng.below(4) } else { none }
-    parts.push(Part {
-      recipe: rng.below(position),
-      at,
-      repeat: [1, 1, 1, 2, 0][rng.below(5)],
-      more: rng.below(4) / 3,
-    })
-  }
+// Returns whether to pass n and mode to this activity. It's now and then wrong.
+fn random_passing(edit rng: Rng, callee: Recipe?) -> (Bool, Bool) {
+  if one_in(edit rng, 20) { return (one_in(edit rng, 2), one_in(edit rng, 2)) }
 
+  known = callee else return (true, false)
+  passes_n = known.n_default is none or one_in(edit rng, 2)
+  (passes_n, known.modes > 0 and (known.mode_default is none or one_in(edit rng, 2)))
+}
+
+fn random_part(edit rng: Rng, recipes: Recipes, position: Int, modes: Int) -> Part {
+  recipe = rng.below(position)
+  (passes_n, passes_mode) = random_passing(edit rng, recipes.get(recipe))
+  starts: List<Number?> = [none, none, none, :fixed(0), :fixed(3), :n_plus(0)]
+  repeats: List<Number> = [:fixed(1), :fixed(1), :fixed(1), :fixed(2), :fixed(0), :n_plus(0)]
+  ns: List<Number> = [:n_plus(0), :n_plus(0), :n_plus(0), :n_plus(1), :fixed(1), :fixed(3)]
+  Part {
+    recipe,
+    at: if one_in(edit rng, 30) { :n_plus(-1) } else { starts[rng.below(6)] },
+    repeat: if one_in(edit rng, 30) { :n_plus(-1) } else { repeats[rng.below(6)] },
+    n: if passes_n { ns[rng.below(6)] } else { none },
+    mode: if passes_mode { random_word(edit rng, modes) } else { none },
+  }
+}
+
+pub fn random_recipe(edit rng: Rng, recipes: Recipes, position: Int) -> Recipe {
+  modes = [0, 0, 0, 1, 2, 2, 2, 2][rng.below(8)]
+  count = min(position, rng.below(4))
+  parts = List.filled_by(count, _ => random_part(edit rng, recipes, position, modes))
   seconds: Int? = if parts.is_empty() {
     1 + rng.below(5)
-  } else if rng.below(4) == 0 {
+  } else if one_in(edit rng, 4) {
     12
   } else {
     none
   }
 
   Recipe {
+    n_max: if one_in(edit rng, 8) { 2 } else { 3 },
+    n_default: if one_in(edit rng, 3) { none } else { rng.below(3) },
+    modes,
+    mode_default: if modes == 0 or one_in(edit rng, 3) { none } else { rng.below(modes) },
     seconds,
-    energy: rng.below(14) - 5,
+    energy: rng.below(14) - 6,
     data: rng.below(16) - 10,
-    requires: random_states(edit rng),
-    leaves: random_states(edit rng),
+    divisor: if one_in(edit rng, 10) { :n_plus(0) } else { :fixed(1) },
+    requires: random_states(edit rng, modes),
+    leaves: random_states(edit rng, modes),
     parts,
   }
 }
 
-pub fn random_plan(edit rng: Rng, recipes: Int) -> List<Planned> {
-  List.filled_by(1 + rng.below(4), _ => Planned {
-    recipe: rng.below(recipes),
-    at: rng.below(12),
-    n: rng.below(4),
+pub const positions = 5
+
+pub fn random_recipes(edit rng: Rng) -> Recipes {
+  var recipes = Recipes()
+  for position in 0..positions {
+    if not one_in(edit rng, 20) {
+      recipes[position] = random_recipe(edit rng, recipes, position)
+    }
+  }
+
+  recipes
+}
+
+pub fn random_plan(edit rng: Rng, recipes: Recipes) -> List<Planned> {
+  List.filled_by(1 + rng.below(4), _ => {
+    recipe = rng.below(positions)
+    (passes_n, passes_mode) = random_passing(edit rng, recipes.get(recipe))
+    Planned {
+      recipe,
+      at: rng.below(12),
+      n: if not passes_n { none } else if one_in(edit rng, 40) { -1 } else { rng.below(4) },
+      mode: if passes_mode { rng.below(3) / 2 } else { none },
+    }
   })
 }
 
-fn braced(members: [Text]) -> Text { "\{" + members.join(",").replace("'", "\"") + "}" }
+// Writes an object, without the members that are none. Single quotes stand for double ones.
+fn object(members: [(Text, Text?)]) -> Text {
+  written = members.filter_map(((name, value)) => "'{name}':{try value}")
+  "\{" + written.join(",").replace("'", "\"") + "}"
+}
+
+fn Number.written(self) -> Text {
+  match self {
+    :fixed(number) => "{number}"
+    :n_plus(more) => "'n + {more}'"
+  }
+}
+
+fn Word.written(self) -> Text {
+  match self {
+    :fixed(value) => "'v{value}'"
+    :mode => "'mode'"
+    :by_n => "'if(n > 1, v1, v0)'"
+  }
+}
+
+fn Part.written(self) -> Text {
+  object([
+    ("activity", "'a{@recipe}'"),
+    ("at", @at?.written()),
+    ("repeat", @repeat.written()),
+    ("arguments", object([("n", @n?.written()), ("mode", @mode?.written())])),
+  ])
+}
+
+fn states_written(states: [(Int, Word)]) -> Text {
+  object(states.map(((state, word)) => ("s{state}", some(word.written()))))
+}
 
 // Returns the inside of the definition's JSON, without its team.
 pub fn Recipe.fields(self) -> Text {
-  steps = @parts.map(part => {
-    var members: List<Text> = ["'activity':'a{part.recipe}'", "'repeat':{part.repeat}"]
-    if part.at is some(at) { members.push("'at':{at}") }
-    braced(members + ["'arguments':" + braced(["'n':'n + {part.more}'"])])
-  })
+  n = object([
+    ("type", "'integer'"),
+    ("min", "0"),
+    ("max", "{@n_max}"),
+    ("default", @n_default.map(number => "{number}")),
+  ])
 
-  var fields: List<Text> = [
-    `'parameters':{'n':{'type':'integer','min':0,'max':3}}`,
-    "'energy':'{@energy} * (n + 1)','data':'{@data} + duration','steps':[{steps.join(",")}]",
-    "'requires':" + braced(@requires.map(((state, value)) => "'s{state}':'v{value}'")),
-    "'leaves':" + braced(@leaves.map(((state, value)) => "'s{state}':'v{value}'")),
-  ]
+  mode = object([
+    ("type", "'choice'"),
+    ("choices", if @modes == 1 { "['v0']" } else { "['v0','v1']" }),
+    ("default", @mode_default.map(value => "'v{value}'")),
+  ])
 
-  if @seconds is some(seconds) { fields.push("'duration':'{seconds} + n'") }
-  fields.join(",").replace("'", "\"")
+  extra = if @modes == 2 { "if(mode == v1, 3, 0)" } else { "0" }
+  whole = object([
+    ("parameters", object([("n", n), ("mode", if @modes > 0 { mode } else { none })])),
+    ("duration", @seconds.map(seconds => "'{seconds} + n'")),
+    ("energy", "'{@energy} * (n + 1) + {extra}'"),
+    ("data", "'({@data} + duration) / ({@divisor.written().trim_chars("'")})'"),
+    ("requires", states_written(@requires)),
+    ("leaves", states_written(@leaves)),
+    ("steps", "[{@parts.map(part => part.written()).join(",")}]"),
+  ])
+
+  whole[1..whole.size - 1]
 }
 
 pub fn sequence_json(plan: [Planned]) -> Text {
   steps = plan.map(step => {
-    braced(["'activity':'a{step.recipe}','at':{step.at},'arguments':" + braced(["'n':{step.n}"])])
+    arguments =
+      object([("n", step.n.map(n => "{n}")), ("mode", step.mode.map(mode => "'v{mode}'"))])
+    object([("activity", "'a{step.recipe}'"), ("at", "{step.at}"), ("arguments", arguments)])
   })
 
-  braced([start_json, "'steps':[{steps.join(",")}]"])
+  "\{{start_json},\"steps\":[{steps.join(",")}]}"
 }
 
-data Run { path: Text, recipe: Recipe, start: Int, end: Int, energy: Int, data: Int }
+fn Number.given(self, n: Int) -> Int {
+  match self {
+    :fixed(number) => number
+    :n_plus(more) => n + more
+  }
+}
+
+fn Word.given(self, n: Int, mode: Int?) -> Int {
+  match self {
+    :fixed(value) => value
+    :mode => mode else panic("only an activity with modes uses one")
+    :by_n => if n > 1 { 1 } else { 0 }
+  }
+}
+
+data Run {
+  path: Text,
+  start: Int,
+  end: Int,
+  energy: Int,
+  data: Int,
+  requires: List<(Int, Int)>,
+  leaves: List<(Int, Int)>,
+}
+
 data Stopped { kind: Text, path: Text }
 
 // The last of the result is the activity itself.
-fn unfold(recipes: [Recipe], path: Str, recipe: Recipe, start: Int, n: Int) -> List<Run> {
-  if n > 3 { fail Stopped { kind: "bad_argument", path } }
+fn unfold(recipes: Recipes, path: Str, call: Planned) -> List<Run> {
+  recipe = recipes.get(call.recipe) else fail Stopped { kind: "unknown_activity", path }
+  (bad_argument, bad_formula) =
+    (Stopped { kind: "bad_argument", path }, Stopped { kind: "bad_formula", path })
+  n = call.n else recipe.n_default else fail bad_argument
+  mode = call.mode else recipe.mode_default
+  is_mode_good = if mode is some(chosen) { chosen < recipe.modes } else { recipe.modes == 0 }
+  if n < 0 or n > recipe.n_max or not is_mode_good { fail bad_argument }
 
+  start = call.at
   var runs = List<Run>(), next = start
   for index, part in recipe.parts {
-    if part.at is some(at) { next = start + at }
-    for count in 0..part.repeat {
+    if part.at is some(at) { next = start + at.given(n) }
+    if next < start or part.repeat.given(n) < 0 { fail bad_formula }
+    for count in 0..part.repeat.given(n) {
       inner = "{path} {index}:a{part.recipe}" + if count > 0 { "#{count}" } else { "" }
-      runs.append(unfold(recipes, inner, recipes[part.recipe], next, n + part.more))
+      (passed_n, passed_mode) = (part.n?.given(n), part.mode?.given(n, mode))
+      passed = Planned { recipe: part.recipe, at: next, n: passed_n, mode: passed_mode }
+      runs.append(unfold(recipes, inner, passed))
       next = runs[runs.size - 1].end
     }
   }
 
   parts_end = runs.map(run => run.end).max() else start
   end = if recipe.seconds is some(seconds) { start + seconds + n } else { parts_end }
-  if end == start { fail Stopped { kind: "bad_formula", path } }
+  if end == start { fail bad_formula }
   if end < parts_end { fail Stopped { kind: "overrun", path } }
+  if recipe.divisor.given(n) == 0 { fail bad_formula }
 
   runs + [
     Run {
       path,
-      recipe,
       start,
       end,
-      energy: recipe.energy * (n + 1),
-      data: recipe.data + end - start,
+      energy: recipe.energy * (n + 1) + if mode == 1 { 3 } else { 0 },
+      data: (recipe.data + end - start).floor_div(recipe.divisor.given(n)),
+      requires: recipe.requires.map(((state, word)) => (state, word.given(n, mode))),
+      leaves: recipe.leaves.map(((state, word)) => (state, word.given(n, mode))),
     },
   ]
 }
@@ -141,9 +279,15 @@ fn Run.during(self, second: Int, units: Int) -> Int {
   portion(units, done + 1, duration) - portion(units, done, duration)
 }
 
-// A violation is its second, its kind along with any state, and its path. The levels are for each
-// second, through the last activity's end.
-pub data Outcome { violations: List<(Int, Text, Text)>, battery: List<Int>, memory: List<Int> }
+// A violation is its second, its kind along with any state, and its path. An activity is its path,
+// its start and its end. The rest are for each second, through the last activity's end.
+pub data Outcome {
+  violations: List<(Int, Text, Text)> = [],
+  activities: List<(Text, Int, Int)> = [],
+  battery: List<Int> = [],
+  memory: List<Int> = [],
+  states: List<Text> = [],  // such as "v0 unknown"
+}
 
 fn Outcome.note(edit self, second: Int, kind: Str, path: Str) {
   if not @violations.any(found => found.1 == kind and found.2 == path) {
@@ -151,16 +295,10 @@ fn Outcome.note(edit self, second: Int, kind: Str, path: Str) {
   }
 }
 
-pub fn outcome(recipes: [Recipe], plan: [Planned]) -> Outcome {
-  var found = Outcome { violations: [], battery: [], memory: [] }, runs = List<Run>()
+pub fn outcome(recipes: Recipes, plan: [Planned]) -> Outcome {
+  var found = Outcome {}, runs = List<Run>()
   for index, step in plan {
-    runs += unfold(
-      recipes,
-      "{index}:a{step.recipe}",
-      recipes[step.recipe],
-      step.at,
-      step.n,
-    ) catch e {
+    runs += unfold(recipes, "{index}:a{step.recipe}", step) catch e {
       found.note(step.at, e.kind, e.path)
       continue
     }
@@ -169,9 +307,8 @@ pub fn outcome(recipes: [Recipe], plan: [Planned]) -> Outcome {
   var states: List<Int?> = [0, none], battery = 40, memory = 10
   for second in 0..=(runs.map(run => run.end).max() else 0) {
     for state in 0..2 {
-      setters =
-        runs.filter(run => run.end == second and run.recipe.leaves.any(pair => pair.0 == state))
-      values = [0, 1].filter(value => setters.any(run => run.recipe.leaves.has((state, value))))
+      setters = runs.filter(run => run.end == second and run.leaves.any(pair => pair.0 == state))
+      values = [0, 1].filter(value => setters.any(run => run.leaves.has((state, value))))
       if values.size == 1 { states[state] = values[0] }
       if values.size == 2 {
         states[state] = none
@@ -181,6 +318,7 @@ pub fn outcome(recipes: [Recipe], plan: [Planned]) -> Outcome {
 
     found.battery.push(battery)
     found.memory.push(memory)
+    found.states.push(states.map(known => known.map(value => "v{value}") else "unknown").join(" "))
     running = runs.filter(run => run.start <= second < run.end)
     battery = min(60, battery - running.sum(run => run.during(second, run.energy)))
     memory = max(0, memory + running.sum(run => run.during(second, run.data)))
@@ -193,12 +331,13 @@ pub fn outcome(recipes: [Recipe], plan: [Planned]) -> Outcome {
         found.note(second, "memory_full", run.path)
       }
 
-      for (state, value) in run.recipe.requires {
+      for (state, value) in run.requires {
         if states[state] != value { found.note(second, "state_not_held s{state}", run.path) }
       }
     }
   }
 
   found.violations.sort()
+  found.activities = runs.map(run => (run.path, run.start, run.end)).sorted()
   found
 }

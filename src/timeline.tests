@@ -69,10 +69,10 @@ test "a step that can't be expanded comes before what goes wrong without it" {
 // Returns the kinds of violation that this seed's mission has.
 fn compare_with_model(seed: u64) -> List<Text> {
   var rng = random.new(seed), activities = Dictionary()
-  recipes = List.filled_by(5, position => model.random_recipe(edit rng, position))
+  recipes = model.random_recipes(edit rng)
   for position, recipe in recipes { activities["a{position}"] = activity_with(recipe.fields()) }
 
-  plan = model.random_plan(edit rng, recipes.size)
+  plan = model.random_plan(edit rng, recipes)
   played = play(json.decode<Sequence>(model.sequence_json(plan)), activities)
   expect played.violations.map(found => found.second).is_sorted()
 
@@ -81,22 +81,34 @@ fn compare_with_model(seed: u64) -> List<Text> {
     (Int(found.second), Text(kind.trim()), path(found.trace))
   })
 
-  memory = played.free_memory.map(free => 50 - free)
-  expect model.Outcome { violations: violations.sorted(), battery: played.battery, memory }
-    == model.outcome(recipes, plan)
+  states = List.filled_by(played.end + 1, second => {
+    ["s0", "s1"].map(state => played.states.get(state)?.value_at(second) else "unknown").join(" ")
+  })
+
+  expect model.outcome(recipes, plan) == model.Outcome {
+    violations: violations.sorted(),
+    activities: played.occurrences
+      .map(run => (path(run.trace), Int(run.start), Int(run.end)))
+      .sorted(),
+    battery: played.battery,
+    memory: played.free_memory.map(free => 50 - free),
+    states,
+  }
+
   played.violations.map(found => Text(found.kind.name))
 }
 
 test "random missions agree with the model" (seed: u64) { _ = compare_with_model(seed) }
 
-test "two thousand fixed missions agree with the model, and cover each of its outcomes" {
+test "four thousand fixed missions agree with the model, and cover each of its outcomes" {
   set_time_limit(120s)
-  var kinds = Set<Text>(), valid = 0
-  for seed in 0..2_000 {
+  var kinds = Map<Text, Int>(), valid = 0
+  for seed in 0..4_000 {
     found = compare_with_model(u64(seed))
-    kinds.extend(found)
+    for kind in Set.of(found) { kinds.increment(kind) }
     if found.is_empty() { valid += 1 }
   }
 
-  expect kinds.size == 7 and valid > 200
+  // Only too_large is beyond these missions.
+  expect kinds.size == 8 and kinds.all((_, missions) => missions > 100) and valid > 500
 }
