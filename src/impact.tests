@@ -1,7 +1,7 @@
 import json
 import random { Rng }
-import ./model { Planned, Recipe, Recipes }
-import ./samples { activity_with, definition_with, sequence_of }
+import ./model { Effects, Planned, Recipe, Recipes }
+import ./samples { activity_with, definition_with, effects_of, sequence_of }
 import ./sequence { Sequence }
 import ./state { Current }
 
@@ -12,7 +12,12 @@ fn define(edit state: State, name: Str, fields: Str) {
 
 fn save(edit state: State, id: Str, planned: Sequence) {
   version = (state.sequences.get(id)?.version else 0) + 1
-  state.sequences.put(id, SavedSequence { owner: "", planner: "", version, sequence: planned })
+  state.sequences.put(id, SavedSequence {
+    owner: "",
+    planner: "cy_{id}",
+    version,
+    sequence: planned,
+  })
 }
 
 test "an activity whose step no longer suits the revision is reported once" {
@@ -62,8 +67,8 @@ fn Mission.replace_plan(edit self, edit rng: Rng, id: Str) {
 }
 
 // Makes a forecast, changes the mission, and compares the report with what the model says of every
-// sequence. Returns how many are broken.
-fn compare_with_model(seed: u64) -> Int {
+// sequence.
+fn compare_with_model(seed: u64) -> Effects {
   var rng = random.new(seed), mission = Mission {}
   for position, recipe in model.random_recipes(edit rng) { mission.set_recipe(position, recipe) }
   for id in 0..6 { mission.replace_plan(edit rng, "{id}") }
@@ -84,25 +89,31 @@ fn compare_with_model(seed: u64) -> Int {
     mission.plans.retain((id, _) => id != "0")
   }
 
-  var revised = copy mission.recipes, broken = List<(Text, Int?)>(), repaired = List<Text>()
-  revised[position] = recipe
-  for id, plan in mission.plans {
-    was_valid = model.outcome(mission.recipes, plan).violations.is_empty()
-    second = model.outcome(revised, plan).violations.map(found => found.0).min()
-    if was_valid and second is not none { broken.push((id, second)) }
-    if not was_valid and second is none { repaired.push(id) }
+  expected = model.effects(mission.recipes, mission.plans, position, recipe)
+  reported = early.report(mission.state, name, proposed)
+  expect effects_of(reported) == expected
+  expect reported == Forecast().report(mission.state, name, proposed)
+
+  // Each finding says what its planner would see, once the revision is saved.
+  mission.set_recipe(position, recipe)
+  for found in reported.broken + reported.still_invalid + reported.repaired {
+    saved = mission.state.sequences.get(found.id) else panic("the model has it")
+    played = timeline.play(saved.sequence, mission.state.dictionary_for(saved.sequence))
+    expect found.violation == played.violations.first()
+    expect (found.title, found.planner, found.version)
+      == (saved.sequence.title, saved.planner, saved.version)
   }
 
-  reported = early.report(mission.state, name, proposed)
-  expect reported.broken.map(found => (found.id, found.second)) == broken
-  expect reported.repaired.map(found => found.id) == repaired
-  expect reported == Forecast().report(mission.state, name, proposed)
-  broken.size
+  expected
 }
+
+test "a random report agrees with the model" (seed: u64) { _ = compare_with_model(seed) }
 
 test "a report agrees with the model, whatever changed since its forecast" {
   set_time_limit(120s)
-  var broken = 0
-  for seed in 0..1_000 { broken += compare_with_model(u64(seed)) }
-  expect broken > 200
+  all = List.filled_by(1_000, seed => compare_with_model(u64(seed)))
+  expect all.sum(effects => effects.broken.size) > 200
+  expect all.sum(effects => effects.repaired.size) > 100
+  expect all.sum(effects => effects.misfits.size) > 100
+  expect all.sum(effects => effects.still_invalid.count(found => found.1 != found.2)) > 200
 }

@@ -341,3 +341,71 @@ pub fn outcome(recipes: Recipes, plan: [Planned]) -> Outcome {
   found.activities = runs.map(run => (run.path, run.start, run.end)).sorted()
   found
 }
+
+fn uses(recipes: Recipes, user: Int, used: Int) -> Bool {
+  user == used
+    or recipes.get(user) is some(recipe)
+      and recipe.parts.any(part => uses(recipes, part.recipe, used))
+}
+
+// Whether a step's arguments suit its activity, as far as can be told without knowing n.
+fn suits(user: Recipe, part: Part, callee: Recipe) -> Bool {
+  n_suits = match part.n {
+    none => callee.n_default is not none
+    some(:fixed(n)) => n <= callee.n_max
+    some(:n_plus(_)) => true
+  }
+
+  n_suits and match part.mode {
+    none => callee.modes == 0 or callee.mode_default is not none
+    some(:fixed(mode)) => mode < callee.modes
+    some(:mode) => user.modes <= callee.modes
+    some(:by_n) => callee.modes == 2
+  }
+}
+
+// A finding is a sequence's id, and the first second that goes wrong without the revision and with
+// it. Each list is sorted.
+pub data Effects {
+  checked: Int = 0,
+  broken: List<(Text, Int?, Int?)> = [],
+  still_invalid: List<(Text, Int?, Int?)> = [],
+  repaired: List<(Text, Int?, Int?)> = [],
+  misfits: List<Text> = [],
+}
+
+pub fn first_wrong_second(recipes: Recipes, plan: [Planned]) -> Int? {
+  outcome(recipes, plan).violations.first()?.0
+}
+
+// Returns what it would do to put `recipe` at this position. It plays every plan, used or not.
+pub fn effects(
+  recipes: Recipes,
+  plans: Map<Text, List<Planned>>,
+  position: Int,
+  recipe: Recipe,
+) -> Effects {
+  var revised = copy recipes, found = Effects {}
+  revised[position] = recipe
+  for entry in plans.entry_list().sorted_by(entry => entry.key) {
+    (id, plan) = (entry.key, entry.value)
+    (was, now) = (first_wrong_second(recipes, plan), first_wrong_second(revised, plan))
+    is_user = plan.any(step => uses(recipes, step.recipe, position))
+    if is_user { found.checked += 1 }
+    match (was, now) {
+      (none, none) => {}
+      (none, some(_)) => found.broken.push((id, was, now))
+      (some(_), none) => found.repaired.push((id, was, now))
+      (some(_), some(_)) => if is_user { found.still_invalid.push((id, was, now)) }
+    }
+  }
+
+  for other, user in recipes {
+    if user.parts.any(part => part.recipe == position and not suits(user, part, recipe)) {
+      found.misfits.push("a{other}")
+    }
+  }
+
+  found.misfits.sort()
+  found
+}

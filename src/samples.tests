@@ -3,6 +3,8 @@ import json
 import ./activity { Activity }
 import ./definition { Definition }
 import ./dictionary { Dictionary }
+import ./model { Effects }
+import ./report { Finding, Report }
 import ./sequence { Sequence }
 import ./violation { Trace }
 
@@ -35,4 +37,19 @@ pub fn path(trace: Trace) -> Text {
       "{link.step}:{link.activity}" + if link.repetition > 0 { "#{link.repetition}" } else { "" }
     })
     .join(" ")
+}
+
+fn seconds_of(findings: [Finding]) -> List<(Text, Int?, Int?)> {
+  findings.map(found => (found.id, found.previous_second, found.second))
+}
+
+// Puts a report in the model's terms.
+pub fn effects_of(reported: Report) -> Effects {
+  Effects {
+    checked: reported.sequences_checked,
+    broken: seconds_of(reported.broken),
+    still_invalid: seconds_of(reported.still_invalid),
+    repaired: seconds_of(reported.repaired),
+    misfits: reported.misfits.map(misfit => misfit.activity),
+  }
 }
