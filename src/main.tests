@@ -1,9 +1,13 @@
 // These tests run the real server on a simulated network, disk and clock.
 import json
+import random { Rng }
 import tasks
 import server/access_test { Customer }
 import server/request_search
 import server/scenarios { Reply, TestClient, anonymous, as_user, kill, start }
+import ./model { Planned, Recipes }
+import ./report { Report }
+import ./samples
 
 with scenarios
 
@@ -310,6 +314,25 @@ test "if a sequence is saved during a revision that breaks it, one of the two re
   })
 }
 
+// The revision plays the first version early on, and mustn't go on to report from that.
+test "if a sequence is changed during a revision, the report is of the version that it names" {
+  with_server(() => {
+    (ann, bo) = (camera_with_activities(), sign_up("bo"))
+    id = bo.post("/sequences", plan([("panorama", 0)])).text_at("id")
+    replies = simulate(only: [], () => tasks.map_index(2, i => {
+      if i == 0 {
+        define(ann, "image", hungry_image)
+      } else {
+        bo.put("/sequences/{id}", plan([("panorama", 7)]))
+      }
+    }))
+
+    was_changed_first = replies[1].json_at("valid") == "true"
+    found = ["version", "second"].map(field => replies[0].int_at("report.broken.0.{field}"))
+    expect found == if was_changed_first { [2, 37] } else { [1, 30] }
+  })
+}
+
 test "if two revisions at once only break a sequence together, the later one reports it" {
   with_server(() => {
     ann = camera_with_activities()
@@ -350,6 +373,104 @@ test "whatever fails, what was acknowledged is kept, and a retry doesn't save it
     expect ann.get("/activities/image").int_at("revision") == 2
     expect ann.get("/activities/image/revisions/2/report").int_at("broken.size") == 1
     expect ann.get("/sequences").int_at("sequences.size") == 2
+  })
+}
+
+// What the server should have, in the model's terms.
+type Mission { recipes: Recipes = Map(), plans: Map<Text, List<Planned>> = Map() }
+
+fn Mission.revise(edit self, edit rng: Rng, ann: TestClient, position: Int) {
+  recipe = model.random_recipe(edit rng, @recipes, position)
+  foreseen = ann.post("/activities/a{position}/preview", of_camera(recipe.fields()))
+  revised = define(ann, "a{position}", recipe.fields())
+  if not model.fits(@recipes, recipe) {
+    expect foreseen.status() == 400 and revised.status() == 400
+    return
+  }
+
+  expect samples.effects_of(json.decode<Report>(foreseen.body))
+    == model.effects(@recipes, @plans, position, recipe)
+  stored = ann.get("/activities/a{position}/revisions/{revised.int_at("revision")}/report")
+  expect revised.json_at("report") == foreseen.body and stored.body == foreseen.body
+  @recipes[position] = recipe
+}
+
+fn Mission.expect_verdict(self, reply: Reply, id: Str) {
+  seconds = model.outcome(@recipes, @plans[id]).violations.map(found => found.0)
+  expect reply.json_at("valid") == "{seconds.is_empty()}"
+  expect reply.int_at("violation_count") == seconds.size
+  expect List.filled_by(reply.int_at("violations.size"), i => reply.int_at("violations.{i}.second"))
+    == seconds.first_items(100)
+}
+
+// Replaces the sequence with this id, or else saves a new one.
+fn Mission.save(edit self, edit rng: Rng, ann: TestClient, known: Text?) {
+  steps = model.random_plan(edit rng, @recipes)
+  body = model.sequence_json(steps)
+  saved = match known {
+    some(id) => ann.put("/sequences/{id}", body)
+    none => ann.post("/sequences", body)
+  }
+
+  @plans[saved.text_at("id")] = steps
+  @expect_verdict(saved, known else saved.text_at("id"))
+}
+
+// An id can't be brought back, since a Forecast would take the new sequence for the old one.
+fn Mission.delete(edit self, ann: TestClient, id: Str) {
+  expect ann.delete("/sequences/{id}").status() == 204
+  expect ann.put("/sequences/{id}", model.sequence_json([])).status() == 404
+  @plans.retain((other, _) => other != id)
+}
+
+data Sample is json.Json { battery: Int, memory: Int }
+
+fn Mission.expect_shown(self, ann: TestClient) {
+  listed = ann.get("/sequences")
+  expect listed.int_at("sequences.size") == @plans.size
+  for index, id in @plans.keys() {
+    @expect_verdict(ann.get("/sequences/{id}"), id)
+
+    expected = model.outcome(@recipes, @plans[id])
+    shown = ann.get("/sequences/{id}/timeline?interval=1")
+    valid = "{expected.violations.is_empty()}"
+    expect shown.json_at("valid") == valid and listed.json_at("sequences.{index}.valid") == valid
+    if expected.violations.first() is some(first) {
+      expect listed.int_at("sequences.{index}.first_violation.second") == first.0
+    }
+
+    levels = json.decode<List<Sample>>(shown.json_at("levels"))
+    expect levels.map(sample => sample.battery) == expected.battery
+    expect levels.map(sample => sample.memory) == expected.memory
+    expect shown.int_at("activities.size") == expected.activities.size
+  }
+}
+
+test "every verdict, timeline and report that the server sends agrees with the model" (seed: u64) {
+  set_time_limit(120s)
+  with_server(() => {
+    ann = camera_owner()
+    for state in ["s0", "s1"] {
+      _ = ann.put("/states/{state}", `{"team":"camera","values":["v0","v1"]}`)
+    }
+
+    var rng = random.new(seed), mission = Mission {}
+    for position in 0..model.positions { mission.revise(edit rng, ann, position) }
+    for _ in 0..4 { mission.save(edit rng, ann, none) }
+    for _ in 0..12 {
+      id = mission.plans.keys().get(rng.below(6))
+      match rng.below(8) {
+        0 => {
+          kill()
+          start([])
+        }
+        1 => if id is some(known) { mission.delete(ann, known) }
+        2 | 3 => mission.save(edit rng, ann, id)
+        else => mission.revise(edit rng, ann, rng.below(model.positions))
+      }
+    }
+
+    mission.expect_shown(ann)
   })
 }
 

@@ -364,6 +364,11 @@ fn suits(user: Recipe, part: Part, callee: Recipe) -> Bool {
   }
 }
 
+// Whether the service should accept this as a definition.
+pub fn fits(recipes: Recipes, recipe: Recipe) -> Bool {
+  recipe.parts.all(part => recipes.get(part.recipe) is some(callee) and suits(recipe, part, callee))
+}
+
 // A finding is a sequence's id, and the first second that goes wrong without the revision and with
 // it. Each list is sorted.
 pub data Effects {
