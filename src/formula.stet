@@ -175,8 +175,63 @@ fn both_numbers(first: Kind, second: Kind) -> Kind {
 
 pub type Undefined = overflow | division_by_zero
 
+pub type Bindings = SpecMap<Text, Value>
+
+// What a formula means, in exact arithmetic. It's none if any part that counts divides by zero or
+// doesn't fit in 64 bits.
+pub spec fn meaning(formula: Formula, bindings: Bindings) -> Value? {
+  match formula {
+    :number(number) => :number(number)
+    :name(name) => bindings.get(name) else :word(name)
+    :absolute(inner) => {
+      some(:number(number)) = meaning(inner, bindings) else return none
+      in_64_bits(max(number, -number))
+    }
+    :binary(operator, left, right) => {
+      match (try meaning(left, bindings), try meaning(right, bindings)) {
+        (:number(a), :number(b)) => in_64_bits(try arithmetic(operator, a, b))
+        (a, b) => :number(if operator is :equal { one_if(a == b) } else { one_if(a != b) })
+      }
+    }
+    :choose(condition, left, right) => {
+      some(:number(number)) = meaning(condition, bindings) else return none
+      if number == 0 { meaning(right, bindings) } else { meaning(left, bindings) }
+    }
+  }
+}
+
+spec fn arithmetic(operator: Operator, a: Int, b: Int) -> Int? {
+  match operator {
+    :equal => one_if(a == b)
+    :unequal => one_if(a != b)
+    :at_most => one_if(a <= b)
+    :at_least => one_if(a >= b)
+    :less => one_if(a < b)
+    :greater => one_if(a > b)
+    :add => a + b
+    :subtract => a - b
+    :multiply => a * b
+    :divide => if b == 0 { none } else { a.floor_div(b) }
+    :remainder => if b == 0 { none } else { a - a.floor_div(b) * b }
+    :ceil_div => if b == 0 { none } else { -(-a).floor_div(b) }
+    :min => if a < b { a } else { b }
+    :max => if a < b { b } else { a }
+  }
+}
+
+spec fn one_if(holds: Bool) -> Int {
+  if holds { 1 } else { 0 }
+}
+
+spec fn in_64_bits(number: Int) -> Value? {
+  if Int.min_value() <= number <= Int.max_value() { :number(number) } else { none }
+}
+
 // The formula must have passed `kind`, with the kinds of these arguments.
 pub fn Formula.value(self, arguments: Map<Text, Value>) -> Value {
+  claim if succeeds { meaning(self, SpecMap.of(arguments)) == result }
+  claim if fails { meaning(self, SpecMap.of(arguments)) is none }
+
   match self {
     :number(number) => :number(number)
     :name(name) => arguments.get(name) else :word(name)
@@ -197,11 +252,17 @@ pub fn Formula.value(self, arguments: Map<Text, Value>) -> Value {
 }
 
 pub fn Formula.number_for(self, arguments: Map<Text, Value>) -> Int {
+  claim if succeeds { meaning(self, SpecMap.of(arguments)) == Value.number(result) }
+  claim if fails { meaning(self, SpecMap.of(arguments)) is none }
+
   :number(number) = @value(arguments) else panic("the formula's kind was checked")
   number
 }
 
 fn Operator.apply(self, a: Int, b: Int) -> Int {
+  claim if succeeds { arithmetic(self, a, b) == result }
+  claim if fails and arithmetic(self, a, b) is some(number) { in_64_bits(number) is none }
+
   if b == 0 and self is :divide | :remainder | :ceil_div { fail Undefined.division_by_zero }
 
   match self {
