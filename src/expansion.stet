@@ -1,8 +1,9 @@
 // Expands a planner's steps into every activity that they come to, at every level.
 import ./activity { Activity, duration_name }
 import ./dictionary { Dictionary }
-import ./formula { Formula, Value }
+import ./formula { Bindings, Formula, Value }
 import ./sequence { Second, Step, horizon, max_units }
+import ./unfolding { Run, Unfolded }
 import ./violation { Kind, Link, Trace, Violation }
 
 // These bound the work that checking one sequence takes.
@@ -34,6 +35,48 @@ data Fault { kind: Kind, message: Text, trace: Trace }
 // What's been spent of the limits. A step that fails doesn't give its share back.
 data Spent { occurrences: Int = 0, seconds: Int = 0 }
 
+spec fn Spent.has_room_for(self, runs: [Run]) -> Bool {
+  @occurrences + runs.size <= max_occurrences
+    and @seconds + unfolding.seconds_in(runs) <= max_running_seconds
+}
+
+// `open` counts the activities that have been begun, and aren't yet among the runs.
+spec fn Spent.is_after(self, earlier: Spent, runs: [Run], open: Int) -> Bool {
+  @occurrences == earlier.occurrences + runs.size + open
+    and @seconds == earlier.seconds + unfolding.seconds_in(runs)
+}
+
+// Whether an occurrence is that run, in every respect.
+pub spec fn is_run(found: Occurrence, run: Run) -> Bool {
+  opaque
+
+  found.trace.value == run.trace
+    and found.revision == run.revision
+    and SpecMap.of(found.arguments) == run.arguments
+    and (found.start == run.start and found.end == run.end)
+    and (found.energy == run.energy and found.data == run.data)
+    and are_words(found.requires, run.requires)
+    and are_words(found.leaves, run.leaves)
+}
+
+// A definition that gives a state a number isn't saved, so this doesn't say how one is written.
+spec fn are_words(found: Map<Text, Text>, expected: Bindings) -> Bool {
+  every state: Text {
+    found.has(state) == expected.has(state)
+      and if expected.get(state) is some(:word(word)) { found.get(state) == word }
+  }
+}
+
+pub spec fn are_runs(found: [Occurrence], runs: [Run]) -> Bool {
+  found.size == runs.size and every i in 0..found.size { is_run(found[i], runs[i]) }
+}
+
+spec fn adds_runs(now: [Occurrence], before: [Occurrence], runs: [Run]) -> Bool {
+  now.size == before.size + runs.size
+    and (every i in 0..before.size { identical(now[i], before[i]) })
+    and every i in before.size..now.size { is_run(now[i], runs[i - before.size]) }
+}
+
 // Whether each level after the first names a step of the activity above it.
 spec fn is_chain(links: [Link], activities: Dictionary) -> Bool {
   links.size >= 1 and every level in 1..links.size {
@@ -51,16 +94,62 @@ pub spec fn is_traced(links: [Link], steps: [Step], activities: Dictionary) -> B
   is_chain(links, activities) and steps.get(links[0].step)?.activity == links[0].activity
 }
 
+// Whether each of the first `count` steps that can't be expanded has a violation at its start.
+pub spec fn are_reported(
+  count: Int,
+  steps: [Step],
+  violations: [Violation],
+  activities: Dictionary,
+) -> Bool {
+  every index, step in steps {
+    if index < count and unfolding.of_step(index, step, activities) is none {
+      any found in violations {
+        found.second == step.at and found.trace.value.first()?.step == index
+      }
+    }
+  }
+}
+
+// Whether a violation is at the start of a step that can't be expanded, or else is about size.
+pub spec fn is_real_failure(found: Violation, steps: [Step], activities: Dictionary) -> Bool {
+  found.trace.value.first() is some(link)
+    and steps.get(link.step) is some(step)
+    and found.second == step.at
+    and (found.kind is :too_large or unfolding.of_step(link.step, step, activities) is none)
+}
+
 // A step that can't be expanded fails as a whole, at its own start, and none of it happens. So
 // whatever else goes wrong for lack of it comes no earlier than its own violation.
 pub fn expand(steps: [Step], activities: Dictionary) -> Expansion {
   claim every run in result.occurrences { is_traced(run.trace.value, steps, activities) }
   claim every failure in result.failures { is_traced(failure.trace.value, steps, activities) }
 
+  // No step is dropped: each one either fails or is expanded in full.
+  claim are_reported(steps.size, steps, result.failures, activities)
+  claim if every failure in result.failures { failure.kind is not :too_large } {
+    are_runs(result.occurrences, unfolding.of_steps(steps.size, steps, activities))
+  }
+
+  // And none fails without cause.
+  claim every failure in result.failures { is_real_failure(failure, steps, activities) }
+  claim if unfolding.is_expandable(steps, activities) { result.failures.is_empty() }
+
   var expansion = Expansion { occurrences: [], failures: [] }, spent = Spent {}
   for index, step in steps {
+    invariant are_reported(index, steps, expansion.failures, activities)
+    invariant every failure in expansion.failures { is_real_failure(failure, steps, activities) }
+    invariant if every failure in expansion.failures { failure.kind is not :too_large } {
+      are_runs(expansion.occurrences, unfolding.of_steps(index, steps, activities))
+    }
+
+    invariant if unfolding.is_expandable(steps, activities) {
+      expansion.failures.is_empty()
+        and spent.is_after(Spent {}, unfolding.of_steps(index, steps, activities), 0)
+    }
+
+    proof unfolding.plan_only_adds(index + 1, steps.size, steps, activities)
     trace: Trace = Frozen.of([Link { step: index, activity: step.activity }])
-    given = Map.of_pairs(step.arguments.map((name, value) => (Text(name), value)))
+    given = given_by(step)
     var placed = List<Occurrence>()
     _ = place(edit placed, edit spent, activities, trace, step.at, given) catch fault {
       Fault { kind, message, .. } = fault
@@ -72,6 +161,26 @@ pub fn expand(steps: [Step], activities: Dictionary) -> Expansion {
   }
 
   expansion
+}
+
+fn given_by(step: Step) -> Map<Text, Value> {
+  claim identical(SpecMap.of(result), unfolding.bindings_of(step.arguments.entry_list()))
+
+  var given = Map<Text, Value>()
+  spec entries = step.arguments.entry_list()
+  spec var done = 0
+  for name, value in step.arguments {
+    invariant done == entries.size - _rest.size()
+    invariant identical(SpecMap.of(given), unfolding.bindings_of(entries[..done]))
+
+    prove identical(entries[done], MapEntry { key: name, value })
+    spec later = SpecMap.of(given).with_entry(name, value)
+    spec done += 1
+    given[name] = value
+    prove identical(SpecMap.of(given), later)
+  }
+
+  given
 }
 
 // Adds the activity at the end of `trace`, after all of its parts, and returns when it ends.
@@ -88,6 +197,16 @@ fn place(
   claim every run in placed { descends(run.trace.value, trace.value[0], activities) }
   claim if fails Fault(fault) { descends(fault.trace.value, trace.value[0], activities) }
 
+  spec expected = unfolding.whole(trace.value, start, SpecMap.of(given), activities)
+  claim if succeeds {
+    expected is some(all) and result == all.end and adds_runs(placed, old placed, all.runs)
+  }
+
+  claim if succeeds and expected is some(all) { spent.is_after(old spent, all.runs, 0) }
+  claim if fails Fault(fault) and expected is some(all) {
+    fault.kind is :too_large and not (old spent).has_room_for(all.runs)
+  }
+
   name = trace.value[trace.size - 1].activity
   defined = activities.get(name)
     else fail Fault { kind: :unknown_activity, message: "{name} isn't defined", trace }
@@ -103,20 +222,78 @@ fn place(
   arguments = bind(defined, given, trace)
 
   var next = start, last_end = start
+  spec bindings = SpecMap.of(arguments)
+  spec var done = Unfolded { runs: [], next: start, end: start }
   for index, step in defined.steps {
+    invariant identical(
+      unfolding.first_steps(index, defined, trace.value, start, bindings, activities),
+      some(done),
+    )
+    invariant every run in placed { descends(run.trace.value, trace.value[0], activities) }
+    invariant spent.is_after(old spent, done.runs, 1)
+    invariant done.next == next
+      and done.end == last_end
+      and adds_runs(placed, old placed, done.runs)
+
+    proof unfolding.steps_only_add(
+      index + 1,
+      defined.steps.size,
+      defined,
+      trace.value,
+      start,
+      bindings,
+      activities,
+    )
     if step.at is some(at) {
       next = later(start, number("steps[{index}].at", at, arguments, 0, horizon, trace), trace)
     }
 
     repeats = number("steps[{index}].repeat", step.repeat, arguments, 0, max_occurrences, trace)
+    spec done = Unfolded { ..done, next }
+    spec before = done
+    prove identical(
+      unfolding.first_steps(index + 1, defined, trace.value, start, bindings, activities),
+      unfolding.first_repeats(repeats, before, index, step, trace.value, bindings, activities),
+    )
     for repetition in 0..repeats {
+      invariant identical(
+        unfolding.first_repeats(repetition, before, index, step, trace.value, bindings, activities),
+        some(done),
+      )
+      invariant every run in placed { descends(run.trace.value, trace.value[0], activities) }
+      invariant spent.is_after(old spent, done.runs, 1)
+      invariant done.next == next
+        and done.end == last_end
+        and adds_runs(placed, old placed, done.runs)
+
+      proof unfolding.repeats_only_add(
+        repetition + 1,
+        repeats,
+        before,
+        index,
+        step,
+        trace.value,
+        bindings,
+        activities,
+      )
       inner: Trace =
         Frozen.of(copy trace.value + [Link { step: index, activity: step.activity, repetition }])
       passed = values("steps[{index}].arguments", step.arguments, arguments, trace)
 
+      prove inner.value[0] == trace.value[0]
+
       // allow(may-not-terminate): each level makes the trace longer, up to max_levels.
       next = place(edit placed, edit spent, activities, inner, next, passed)
       last_end = max(last_end, next)
+      spec done = unfolding.first_repeats(
+        repetition + 1,
+        before,
+        index,
+        step,
+        trace.value,
+        bindings,
+        activities,
+      ) else done
     }
   }
 
@@ -133,6 +310,11 @@ fn place(
 
 // Returns a value for each of the activity's parameters.
 fn bind(defined: Activity, given: Map<Text, Value>, trace: Trace) -> Map<Text, Value> {
+  spec expected = unfolding.bound(defined, SpecMap.of(given))
+  claim if succeeds { identical(expected, some(SpecMap.of(result))) }
+  claim if fails { expected is none }
+  claim if fails Fault(fault) { fault.trace == trace }
+
   for name, _ in given {
     if not defined.parameters.has(name) {
       fail Fault { kind: :bad_argument, message: "{name} isn't a parameter", trace }
@@ -140,7 +322,19 @@ fn bind(defined: Activity, given: Map<Text, Value>, trace: Trace) -> Map<Text, V
   }
 
   var arguments = Map<Text, Value>()
+  spec entries = defined.parameters.entry_list()
+  spec var done = 0
   for name, parameter in defined.parameters {
+    invariant done == entries.size - _rest.size()
+    invariant identical(
+      unfolding.each_bound(entries[..done], SpecMap.of(given)),
+      some(SpecMap.of(arguments)),
+    )
+
+    prove identical(entries[done], MapEntry { key: name, value: parameter })
+    spec earlier = SpecMap.of(arguments)
+    spec done += 1
+    proof unfolding.bound_stays_none(entries, done, SpecMap.of(given))
     value = given.get(name)
       else parameter.default()
       else fail Fault { kind: :bad_argument, message: "{name} is needed", trace }
@@ -150,6 +344,7 @@ fn bind(defined: Activity, given: Map<Text, Value>, trace: Trace) -> Map<Text, V
     }
 
     arguments[name] = value
+    prove identical(SpecMap.of(arguments), earlier.with_entry(name, value))
   }
 
   arguments
@@ -163,6 +358,12 @@ fn occur(
   last_end: Second,
   trace: Trace,
 ) -> Occurrence {
+  spec expected = unfolding.own_run(defined, trace.value, start, SpecMap.of(arguments), last_end)
+  claim if succeeds { expected is some(run) and is_run(result, run) }
+  claim if succeeds { result.trace == trace and result.start == start }
+  claim if fails { expected is none }
+  claim if fails Fault(fault) { fault.trace == trace }
+
   span = last_end - start
   duration = number("duration", defined.duration else :number(span), arguments, 1, horizon, trace)
   if span > duration {
@@ -175,6 +376,10 @@ fn occur(
 
   var with_duration = copy arguments
   with_duration[duration_name] = :number(duration)
+  prove identical(
+    SpecMap.of(with_duration),
+    SpecMap.of(arguments).with_entry("duration", :number(duration)),
+  )
   Occurrence {
     trace,
     revision: defined.revision,
@@ -214,6 +419,13 @@ fn number(
   trace: Trace,
 ) -> Int {
   claim if succeeds { low <= result <= high }
+  claim if succeeds {
+    unfolding.number(written, SpecMap.of(arguments), low, high) == result
+  }
+
+  claim if fails {
+    unfolding.number(written, SpecMap.of(arguments), low, high) is none
+  }
 
   found = written.number_for(arguments) catch reason { fail undefined(field, reason, trace) }
   if not low <= found <= high {
@@ -230,16 +442,39 @@ fn values(
   arguments: Map<Text, Value>,
   trace: Trace,
 ) -> Map<Text, Value> {
+  spec expected = unfolding.values(formulas.entry_list(), SpecMap.of(arguments))
+  claim if succeeds { identical(expected, some(SpecMap.of(result))) }
+  claim if fails { expected is none }
+  claim if fails Fault(fault) { fault.trace == trace }
+
   var found = Map<Text, Value>()
+  spec entries = formulas.entry_list()
+  spec var done = 0
   for name, written in formulas {
-    found[name] = written.value(arguments) catch reason {
+    invariant done == entries.size - _rest.size()
+    invariant identical(
+      unfolding.values(entries[..done], SpecMap.of(arguments)),
+      some(SpecMap.of(found)),
+    )
+
+    prove identical(entries[done], MapEntry { key: name, value: written })
+    spec earlier = SpecMap.of(found)
+    spec done += 1
+    proof unfolding.values_stay_none(entries, done, SpecMap.of(arguments))
+    value = written.value(arguments) catch reason {
       fail undefined("{field}.{name}", reason, trace)
     }
+
+    spec later = earlier.with_entry(name, value)
+    found[name] = value
+    prove identical(SpecMap.of(found), later)
   }
 
   found
 }
 
 fn words(of_states: Map<Text, Value>) -> Map<Text, Text> {
+  claim are_words(result, SpecMap.of(of_states))
+
   Map.of_pairs(of_states.map((state, value) => (state, "{value}")))
 }

@@ -5,6 +5,7 @@ import ./history { History, Setting }
 import ./levels { Load }
 import ./names { Name }
 import ./sequence { Battery, Memory, Second, Sequence }
+import ./unfolding
 import ./violation { Violation }
 
 // `battery` and `free_memory` have the level at each second from 0 through `end`.
@@ -43,6 +44,16 @@ spec fn needs_are_met(
 
 // The sequence is valid if the result has no violations.
 pub fn play(planned: Sequence, activities: Dictionary) -> Timeline {
+  // A step that can't be expanded has a violation. The activities are just what the other steps
+  // come to, unless the sequence is too large.
+  claim expansion.are_reported(planned.steps.size, planned.steps, result.violations, activities)
+  claim if every found in result.violations { found.kind is not :too_large } {
+    expansion.are_runs(
+      result.occurrences,
+      unfolding.of_steps(planned.steps.size, planned.steps, activities),
+    )
+  }
+
   claim if result.violations.is_empty() {
     every run in result.occurrences { needs_are_met(run, planned.states, result.occurrences) }
   }
