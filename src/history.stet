@@ -86,6 +86,9 @@ pub fn History.first_unmet(self, value: Str, start: Int, end: Int) -> Int? {
 // Returns none if the state hasn't been set yet, or its latest settings disagree.
 pub fn History.value_at(self, second: Int) -> Text? {
   claim if result is some(value) { holds(@settings, value, second) }
+  claim if result is none {
+    every value: Text { not holds(@settings, value, second) }
+  }
 
   first = try @latest(second)
   if @settings.get(@run_ends[first]) is some(change) and change.second <= second { return none }

@@ -138,3 +138,26 @@ pub proof fn no_overdraw_is_missed(
     levels.all(level => level >= minimum)
   }
 }
+
+// Nor can it go below before the first second at which one is blamed.
+pub proof fn no_overdraw_is_late(
+  levels: [Int],
+  loads: [Load],
+  initial: Int,
+  capacity: Int,
+  minimum: Int,
+  until: Second,
+) {
+  require are_levels(levels, loads, initial, capacity) and minimum <= initial <= capacity
+  require every load in loads {
+    every second in 0..until { not overdraws(load, levels, minimum, second) }
+  }
+
+  claim every second, level in levels {
+    if second <= until { level >= minimum }
+  }
+
+  if until > 0 {
+    no_overdraw_is_late(levels, loads, initial, capacity, minimum, until - 1)
+  }
+}

@@ -6,7 +6,7 @@ import ./levels { Load }
 import ./names { Name }
 import ./sequence { Battery, Memory, Second, Sequence }
 import ./unfolding
-import ./violation { Violation }
+import ./violation { Kind, Violation }
 
 // `battery` and `free_memory` have the level at each second from 0 through `end`.
 pub data Timeline {
@@ -40,6 +40,94 @@ spec fn needs_are_met(
       history.holds(settings_of(state, initial, occurrences), needed, second)
     }
   }
+}
+
+spec fn has_value(states: Map<Text, History>, state: Str, value: Str, second: Int) -> Bool {
+  states.get(state) is some(known) and history.holds(known.settings, value, second)
+}
+
+// What the activities are judged against.
+spec data Scene { states: Map<Text, History>, battery: [Int], minimum: Int, free_memory: [Int] }
+
+spec fn has_problem(
+  run: Occurrence,
+  kind: Kind,
+  state: Text?,
+  second: Second,
+  scene: Scene,
+) -> Bool {
+  match (kind, state) {
+    (:state_not_held, some(name)) => lacks(run, name, second, scene.states)
+    (:state_conflict, some(name)) => leaves_unknown(run, name, second, scene.states)
+    (:battery_low, none) => levels.overdraws(
+      Load { start: run.start, end: run.end, units: run.energy },
+      scene.battery,
+      scene.minimum,
+      second,
+    )
+    (:memory_full, none) => levels.overdraws(
+      Load { start: run.start, end: run.end, units: run.data },
+      scene.free_memory,
+      0,
+      second,
+    )
+    else => false
+  }
+}
+
+spec fn lacks(run: Occurrence, state: Str, second: Int, states: Map<Text, History>) -> Bool {
+  run.requires.get(state) is some(needed)
+    and run.start <= second < run.end
+    and not has_value(states, state, needed, second)
+}
+
+spec fn leaves_unknown(
+  run: Occurrence,
+  state: Str,
+  second: Int,
+  states: Map<Text, History>,
+) -> Bool {
+  run.leaves.has(state)
+    and second == run.end
+    and every value: Text { not has_value(states, state, value, second) }
+}
+
+// Whether a violation names this activity, and a problem that it has at that second.
+spec fn is_about(found: Violation, run: Occurrence, scene: Scene) -> Bool {
+  opaque
+
+  found.trace == run.trace and has_problem(run, found.kind, found.state, found.second, scene)
+}
+
+spec fn is_listed(
+  violations: [Violation],
+  run: Occurrence,
+  kind: Kind,
+  state: Text?,
+  second: Int,
+) -> Bool {
+  any found in violations {
+    found.trace == run.trace
+      and found.kind == kind
+      and found.state == state
+      and found.second <= second
+  }
+}
+
+// Whether each of the activity's problems has a violation, by the first second that it has it.
+spec fn has_all_listed(run: Occurrence, violations: [Violation], scene: Scene) -> Bool {
+  opaque
+
+  every kind: Kind, state: Text?, second: Second {
+    if has_problem(run, kind, state, second, scene) {
+      is_listed(violations, run, kind, state, second)
+    }
+  }
+}
+
+proof fn stays_listed(run: Occurrence, some_of: [Violation], all: [Violation], scene: Scene) {
+  require has_all_listed(run, some_of, scene), every found in some_of { all.has(found) }
+  claim has_all_listed(run, all, scene)
 }
 
 // The sequence is valid if the result has no violations.
@@ -84,6 +172,39 @@ pub fn play(planned: Sequence, activities: Dictionary) -> Timeline {
     expansion.is_traced(found.trace.value, planned.steps, activities)
   }
 
+  // The states follow from the start and from what each activity leaves.
+  claim every state: Text, value: Text, second: Int {
+    has_value(result.states, state, value, second)
+      == history.holds(settings_of(state, planned.states, result.occurrences), value, second)
+  }
+
+  // No problem is missed or reported late, no violation is made up, and the earliest comes first.
+  spec scene = Scene {
+    states: result.states,
+    battery: result.battery,
+    minimum: planned.battery.minimum,
+    free_memory: result.free_memory,
+  }
+
+  claim every run in result.occurrences { has_all_listed(run, result.violations, scene) }
+  claim every found in result.violations {
+    (any run in result.occurrences { is_about(found, run, scene) })
+      or (expansion.is_real_failure(found, planned.steps, activities)
+        and not unfolding.is_expandable(planned.steps, activities))
+  }
+
+  claim every found in result.violations { result.violations[0].second <= found.second }
+
+  // So the rover can safely follow even an invalid sequence, up to its first violation.
+  spec until = result.violations.first()?.second else sequence.horizon
+  claim every second, level in result.battery {
+    if second <= until { level >= planned.battery.minimum }
+  }
+
+  claim every second, level in result.free_memory {
+    if second <= until { level >= 0 }
+  }
+
   expanded = expansion.expand(planned.steps, activities)
   occurrences = expanded.occurrences
   end = last_end(occurrences)
@@ -115,17 +236,48 @@ pub fn play(planned: Sequence, activities: Dictionary) -> Timeline {
     0,
   )
 
-  violations = expanded.failures
-    + occurrences.flat_map(run => violations_of(run, planned, states, charge, free_memory))
-
-  Timeline {
-    occurrences,
-    end,
-    states,
-    battery: charge,
-    free_memory,
-    violations: violations.sorted_by(found => (found.second, Int(found.kind))),
+  violations = all_violations(expanded.failures, occurrences, planned, states, charge, free_memory)
+  spec first = violations.first()?.second else sequence.horizon
+  spec judged = Scene { states, battery: charge, minimum: battery.minimum, free_memory }
+  prove every run in occurrences { is_harmless_before(run, first, judged) } by {
+    harmless_until_listed(run, violations, first, judged)
   }
+
+  proof levels.no_overdraw_is_late(
+    charge,
+    occurrences.map(energy_load),
+    battery.initial,
+    battery.capacity,
+    battery.minimum,
+    first,
+  )
+  proof levels.no_overdraw_is_late(
+    free_memory,
+    occurrences.map(data_load),
+    free,
+    memory.capacity,
+    0,
+    first,
+  )
+  Timeline { occurrences, end, states, battery: charge, free_memory, violations }
+}
+
+spec fn is_harmless_before(run: Occurrence, until: Second, scene: Scene) -> Bool {
+  every second in 0..until {
+    not has_problem(run, :battery_low, none, second, scene)
+      and not has_problem(run, :memory_full, none, second, scene)
+  }
+}
+
+proof fn harmless_until_listed(
+  run: Occurrence,
+  violations: [Violation],
+  until: Second,
+  scene: Scene,
+) {
+  require has_all_listed(run, violations, scene),
+    every found in violations { until <= found.second }
+  claim is_harmless_before(run, until, scene)
 }
 
 fn last_end(occurrences: [Occurrence]) -> Second {
@@ -195,6 +347,9 @@ spec fn are_histories(
 
 fn histories(initial: Map<Name, Name>, occurrences: [Occurrence]) -> Map<Text, History> {
   claim are_histories(result, initial, occurrences)
+  claim every state: Text {
+    result.has(state) or settings_of(state, initial, occurrences).is_empty()
+  }
 
   var states = Map<Text, History>()
   for state, settings in settings_by_state(initial, occurrences) {
@@ -221,6 +376,43 @@ proof fn found_needs_are_met(
   claim if finds_its_needs(run, states) { needs_are_met(run, initial, occurrences) }
 }
 
+// Returns the failures and each activity's violations, in order of time.
+fn all_violations(
+  failures: [Violation],
+  occurrences: [Occurrence],
+  planned: Sequence,
+  states: Map<Text, History>,
+  charge: [Int],
+  free_memory: [Int],
+) -> List<Violation> {
+  spec scene = Scene { states, battery: charge, minimum: planned.battery.minimum, free_memory }
+  claim every found in failures { result.has(found) }
+  claim every run in occurrences { has_all_listed(run, result, scene) }
+  claim every found in result {
+    failures.has(found)
+      or any run in occurrences { found.trace == run.trace and is_about(found, run, scene) }
+  }
+
+  claim every found in result { result[0].second <= found.second }
+  claim if result.is_empty() {
+    every run in occurrences {
+      finds_its_needs(run, states)
+        and levels.never_overdraws(energy_load(run), charge, planned.battery.minimum)
+        and levels.never_overdraws(data_load(run), free_memory, 0)
+    }
+  }
+
+  of_runs = occurrences.flat_map(run => violations_of(run, planned, states, charge, free_memory))
+  spec unsorted = of_runs
+  in_order = (failures + of_runs).sorted_by(found => (found.second, Int(found.kind)))
+  prove every found in unsorted { in_order.has(found) }
+  prove every run in occurrences { has_all_listed(run, in_order, scene) } by {
+    stays_listed(run, violations_of(run, planned, states, charge, free_memory), in_order, scene)
+  }
+
+  in_order
+}
+
 fn violations_of(
   run: Occurrence,
   planned: Sequence,
@@ -235,6 +427,10 @@ fn violations_of(
       and levels.never_overdraws(data_load(run), free_memory, 0)
   }
 
+  spec scene = Scene { states, battery: charge, minimum: planned.battery.minimum, free_memory }
+  claim every found in result { is_about(found, run, scene) }
+  claim has_all_listed(run, result, scene)
+
   var found = conflicts(run, states) + unmet_needs(run, states)
   if battery_low(run, charge, planned.battery) is some(low) { found.push(low) }
   if memory_full(run, free_memory, planned.memory) is some(full) { found.push(full) }
@@ -244,6 +440,15 @@ fn violations_of(
 fn unmet_needs(run: Occurrence, states: Map<Text, History>) -> List<Violation> {
   claim if result.is_empty() { finds_its_needs(run, states) }
   claim every found in result { found.trace == run.trace }
+  claim every found in result {
+    found.kind is :state_not_held
+      and found.state is some(state)
+      and lacks(run, state, found.second, states)
+  }
+
+  claim every state: Text, second: Second {
+    if lacks(run, state, second, states) { is_listed(result, run, :state_not_held, state, second) }
+  }
 
   var unmet = List<Violation>()
   for state, needed in run.requires {
@@ -263,6 +468,17 @@ fn first_unmet(run: Occurrence, state: Str, needed: Str, states: Map<Text, Histo
 
 fn conflicts(run: Occurrence, states: Map<Text, History>) -> List<Violation> {
   claim every found in result { found.trace == run.trace }
+  claim every found in result {
+    found.kind is :state_conflict
+      and found.state is some(state)
+      and leaves_unknown(run, state, found.second, states)
+  }
+
+  claim every state: Text {
+    if leaves_unknown(run, state, run.end, states) {
+      is_listed(result, run, :state_conflict, state, run.end)
+    }
+  }
 
   run.leaves.filter_map((state, value) => {
     if states.get(state)?.value_at(run.end) is not none { return none }
@@ -272,9 +488,29 @@ fn conflicts(run: Occurrence, states: Map<Text, History>) -> List<Violation> {
   })
 }
 
+// Whether a violation is of this kind and activity, at the first second that its load overdraws.
+spec fn blames_overdraw(
+  found: Violation,
+  run: Occurrence,
+  kind: Kind,
+  load: Load,
+  reserve: [Int],
+  minimum: Int,
+) -> Bool {
+  found.trace == run.trace
+    and found.kind == kind
+    and found.state is none
+    and levels.overdraws(load, reserve, minimum, found.second)
+    and every second in 0..found.second { not levels.overdraws(load, reserve, minimum, second) }
+}
+
 fn battery_low(run: Occurrence, charge: [Int], battery: Battery) -> Violation? {
   claim if result is none {
     levels.never_overdraws(energy_load(run), charge, battery.minimum)
+  }
+
+  claim if result is some(found) {
+    blames_overdraw(found, run, :battery_low, energy_load(run), charge, battery.minimum)
   }
 
   second = try energy_load(run).first_overdraw(charge, battery.minimum)
@@ -284,6 +520,9 @@ fn battery_low(run: Occurrence, charge: [Int], battery: Battery) -> Violation? {
 
 fn memory_full(run: Occurrence, free: [Int], memory: Memory) -> Violation? {
   claim if result is none { levels.never_overdraws(data_load(run), free, 0) }
+  claim if result is some(found) {
+    blames_overdraw(found, run, :memory_full, data_load(run), free, 0)
+  }
 
   second = try data_load(run).first_overdraw(free, 0)
   message =
