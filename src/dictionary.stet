@@ -1,14 +1,46 @@
 // How activities fit with each other and with the declared states.
 import ./activity { Activity, Invalid, Step }
 import ./formula { Formula, Kind }
+import ./sequence { Sequence }
 
 // Some of the activities, by name, along with all that they're built from.
 pub type Dictionary = Map<Text, Activity>
 
+// Whether each activity is as `find` gives it, and has all of its parts that `find` knows.
+pub spec fn is_loaded(dictionary: Dictionary, find: fn(Str) -> Activity?) -> Bool {
+  every name, defined in dictionary {
+    identical(find(name), some(defined)) and every step in defined.steps {
+      dictionary.has(step.activity) or find(step.activity) is none
+    }
+  }
+}
+
+// Whether it has all that this sequence uses, at every level, as `find` gives them.
+pub spec fn is_for(dictionary: Dictionary, planned: Sequence, find: fn(Str) -> Activity?) -> Bool {
+  is_loaded(dictionary, find)
+    and every step in planned.steps { dictionary.has(step.activity) or find(step.activity) is none }
+}
+
 // Adds these activities and all that they're built from. One that's already in the dictionary is
 // kept, and is taken to have its parts there too. One that `find` doesn't have is left out.
 pub fn load(edit dictionary: Dictionary, take wanted: List<Text>, find: fn(Str) -> Activity?) {
+  claim if is_loaded(old dictionary, find) { is_loaded(dictionary, find) }
+  claim every name in old wanted { dictionary.has(name) or find(name) is none }
+  claim every name, _ in old dictionary { dictionary.has(name) }
+
   while wanted.pop() is some(name) {
+    invariant every other in old wanted {
+      dictionary.has(other) or wanted.has(other) or find(other) is none
+    }
+
+    invariant if is_loaded(old dictionary, find) {
+      every other, defined in dictionary {
+        identical(find(other), some(defined)) and every step in defined.steps {
+          dictionary.has(step.activity) or wanted.has(step.activity) or find(step.activity) is none
+        }
+      }
+    }
+
     if dictionary.has(name) { continue }
     found = find(name) else continue
     wanted.append(found.parts())

@@ -37,5 +37,7 @@ pub data Step { activity: Name, at: Second, arguments: Arguments = Map() }
 
 // The names of the activities that its own steps use.
 pub fn Sequence.activities(self) -> List<Text> {
+  claim every step in @steps { result.has(step.activity) }
+
   Set.of(@steps.map(step => Text(step.activity))).keys()
 }

@@ -14,7 +14,7 @@ import ./sequence { Sequence }
 import ./state { database, SavedSequence, State }
 import ./teams
 import ./timeline
-import ./timeline_view { Interval }
+import ./timeline_view { Interval, TimelineView }
 import ./violation { Violation }
 
 // For routes that play sequences through. The largest takes several seconds, and about half of
@@ -37,7 +37,17 @@ const violations_per_page = 100
 
 data Verdict is Json { valid: Bool, violation_count: Int, violations: List<Violation> }
 
+// Whether the verdict says what these violations do, and lists them from `skip` on.
+spec fn Verdict.tells(self, found: [Violation], skip: Int) -> Bool {
+  @valid == found.is_empty()
+    and @violation_count == found.size
+    and @violations.size == min(max(found.size - skip, 0), 100)
+    and every index, listed in @violations { listed == found[skip + index] }
+}
+
 fn judge(planned: Sequence, activities: Dictionary, skip: Size = 0) -> Verdict {
+  claim result.tells(timeline.play(planned, activities).violations, skip)
+
   violations = timeline.play(planned, activities).violations
   Verdict {
     valid: violations.is_empty(),
@@ -61,11 +71,20 @@ fn view(id: Str, saved: SavedSequence, verdict: Verdict) -> SequenceView {
 data Skip is http.Query { skip_violations: Size = 0 }
 
 fn show(_: SignedIn<Text>, request: Request, id: Str, skip: Skip) -> SequenceView {
-  database.read(request, state => {
-    saved = error.found(state.sequences.get(id))
-    verdict = judge(saved.sequence, state.dictionary_for(saved.sequence), skip.skip_violations)
-    SequenceView { ..view(id, saved, verdict), sequence: saved.sequence }
-  })
+  database.read(
+    request,
+    state => full_view(state, id, error.found(state.sequences.get(id)), skip.skip_violations),
+  )
+}
+
+fn full_view(state: State, id: Str, saved: SavedSequence, skip: Size) -> SequenceView {
+  claim result.verdict.value.tells(
+    timeline.play(saved.sequence, state.dictionary_for(saved.sequence)).violations,
+    skip,
+  )
+
+  verdict = judge(saved.sequence, state.dictionary_for(saved.sequence), skip)
+  SequenceView { ..view(id, saved, verdict), sequence: saved.sequence }
 }
 
 data Sampling is http.Query { interval: Interval? = none }
@@ -73,11 +92,16 @@ data Sampling is http.Query { interval: Interval? = none }
 fn show_timeline(_: SignedIn<Text>, request: Request, id: Str, sampling: Sampling) -> Response {
   body = database.read(request, state => {
     planned = error.found(state.sequences.get(id)).sequence
-    played = timeline.play(planned, state.dictionary_for(planned))
-    json.encode(timeline_view.of(played, planned.memory, sampling.interval))  // It may be large.
+    json.encode(timeline_of(state, planned, sampling.interval))  // It may be large.
   })
 
   http.json(200, body)
+}
+
+fn timeline_of(state: State, planned: Sequence, interval: Interval?) -> TimelineView {
+  claim result.valid == timeline.play(planned, state.dictionary_for(planned)).violations.is_empty()
+
+  timeline_view.of(timeline.play(planned, state.dictionary_for(planned)), planned.memory, interval)
 }
 
 data Summary is Json {
@@ -106,6 +130,9 @@ fn list(caller: SignedIn<Text>, request: Request, wanted: Wanted, filter: Filter
 }
 
 fn summary(state: State, id: Str, saved: SavedSequence) -> Summary {
+  spec found = timeline.play(saved.sequence, state.dictionary_for(saved.sequence)).violations
+  claim result.valid == found.is_empty() and result.first_violation == found.first()
+
   Verdict { valid, violations, .. } = judge(saved.sequence, state.dictionary_for(saved.sequence))
   Summary {
     id,
@@ -132,6 +159,10 @@ fn check_initial_states(state: State, planned: Sequence) {
 data EarlyVerdict { activities: Dictionary, verdict: Verdict }
 
 fn judge_early(request: Request, planned: Sequence) -> EarlyVerdict {
+  claim if succeeds {
+    result.verdict.tells(timeline.play(planned, result.activities).violations, 0)
+  }
+
   database.read(request, state => {
     activities = state.dictionary_for(planned)
     EarlyVerdict { verdict: judge(planned, activities), activities }
@@ -140,9 +171,17 @@ fn judge_early(request: Request, planned: Sequence) -> EarlyVerdict {
 
 // Without this, a revision could come between the verdict and the save, and break the sequence
 // with neither its planner nor the revision's report saying so.
-fn EarlyVerdict.confirmed(self, state: State, planned: Sequence) -> Verdict {
-  activities = state.dictionary_for(planned)
-  if activities == @activities { @verdict } else { judge(planned, activities) }
+fn EarlyVerdict.confirmed_view(self, state: State, id: Str, saved: SavedSequence) -> SequenceView {
+  spec current = state.dictionary_for(saved.sequence)
+  claim (current == @activities and result.verdict.value == @verdict)
+    or result.verdict.value.tells(timeline.play(saved.sequence, current).violations, 0)
+
+  activities = state.dictionary_for(saved.sequence)
+  view(
+    id,
+    saved,
+    if activities == @activities { @verdict } else { judge(saved.sequence, activities) },
+  )
 }
 
 fn create(caller: SignedIn<Text>, request: Request, planned: Sequence) -> Response {
@@ -152,7 +191,7 @@ fn create(caller: SignedIn<Text>, request: Request, planned: Sequence) -> Respon
     (id, planner) = (tx.new_id(), teams.member_name(tx.members, tx.user_id))
     saved = SavedSequence { owner: tx.user_id, planner, version: 1, sequence: planned }
     state.sequences.insert(id, saved)
-    Created(view(id, saved, early.confirmed(state, planned))).respond()
+    Created(early.confirmed_view(state, id, saved)).respond()
   })
 }
 
@@ -163,7 +202,7 @@ fn update(caller: SignedIn<Text>, request: Request, id: Str, planned: Sequence) 
     check_initial_states(state, planned)
     saved = SavedSequence { ..earlier, version: earlier.version + 1, sequence: planned }
     state.sequences.put(id, saved)
-    http.json_of(200, view(id, saved, early.confirmed(state, planned)))
+    http.json_of(200, early.confirmed_view(state, id, saved))
   })
 }
 

@@ -104,6 +104,8 @@ pub fn State.activity(self, name: Str) -> Activity? {
 }
 
 pub fn State.dictionary_for(self, planned: Sequence) -> Dictionary {
+  claim dictionary.is_for(result, planned, name => @activity(name))
+
   var activities = Dictionary()
   dictionary.load(edit activities, planned.activities(), name => @activity(name))
   activities

@@ -38,6 +38,8 @@ pub type Interval = Int where it >= 1
 
 // The levels are sampled wherever an activity starts or ends, and at each multiple of `interval`.
 pub fn of(played: Timeline, memory: Memory, interval: Interval?) -> TimelineView {
+  claim result.valid == played.violations.is_empty()
+
   var seconds: List<Int> = [0]
   for run in played.occurrences { seconds.extend([run.start, run.end]) }
   if interval is some(step) {
