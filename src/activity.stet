@@ -26,6 +26,11 @@ pub const duration_name = "duration"
 
 // Checks all that can be checked without the rest of the dictionary.
 pub fn compile(written: Definition, revision: Int) -> Activity {
+  // A revision finds its users by their written steps, and it's the compiled ones that are played.
+  claim if succeeds {
+    result.parts() == written.steps.map(step => Text(step.activity))
+  }
+
   var parameters = Map<Text, Parameter>()
   for name, parameter in written.parameters {
     check_parameter(name, parameter, written.parameters.keys().map(other => Text(other)))

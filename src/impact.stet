@@ -49,18 +49,106 @@ pub fn Forecast.report(self, state: State, name: Str, proposed: Activity) -> Rep
   Report(@updated(state, name, proposed).findings.values(), misfits(state, name, proposed))
 }
 
+// Whether `user` is this part, or is built from it in at most so many levels.
+spec fn is_built_from(state: State, user: Str, part: Str, levels: Size) -> Bool {
+  decreases levels
+
+  user == part
+    or (levels > 0
+      and state.activities.row(user) is some(current)
+      and any step in current.definition.steps {
+        is_built_from(state, step.activity, part, levels - 1)
+      })
+}
+
+// Whether the sequence with this id uses the activity, at any level.
+spec fn is_user(state: State, id: Str, name: Str) -> Bool {
+  state.sequences.row(id) is some(saved) and any step in saved.sequence.steps {
+    any levels: Size { is_built_from(state, step.activity, name, levels) }
+  }
+}
+
 // Returns the ids of the sequences that use this activity at any level, oldest first.
 fn sequences_using(state: State, name: Str) -> List<Text> {
+  claim every id: Text {
+    if is_user(state, id, name) { result.has(id) }
+  }
+
   var ids = Set<Text>(), seen = Set<Text>(), waiting: List<Text> = [name]
   while waiting.pop() is some(part) {
+    invariant seen.has(name) or waiting.has(name)
+    invariant every user: Text {
+      if has_part_in(state, user, seen) { seen.has(user) or waiting.has(user) }
+    }
+
+    invariant every id: Text {
+      if has_step_in(state, id, seen) { ids.has(id) }
+    }
+
     if seen.has(part) { continue }
 
     seen.add(part)
-    ids.extend(state.sequences.all_with_key(it => it.activity, part).keys())
-    waiting.append(state.activities.all_with_key(it => it.part, part).keys())
+    ids.extend(sequences_with_step(state, part))
+    waiting.append(activities_with_step(state, part))
+  }
+
+  prove every user: Text, levels: Size {
+    if is_built_from(state, user, name, levels) { seen.has(user) }
+  } by {
+    users_are_seen(state, user, name, levels, seen)
   }
 
   ids.keys().sorted()
+}
+
+fn sequences_with_step(state: State, part: Str) -> List<Text> {
+  claim every id: Text {
+    if state.sequences.row(id) is some(saved)
+        and any step in saved.sequence.steps { step.activity == part } {
+      result.has(id)
+    }
+  }
+
+  state.sequences.all_with_key(it => it.activity, part).keys()
+}
+
+fn activities_with_step(state: State, part: Str) -> List<Text> {
+  claim every user: Text {
+    if state.activities.row(user) is some(current)
+        and any step in current.definition.steps { step.activity == part } {
+      result.has(user)
+    }
+  }
+
+  state.activities.all_with_key(it => it.part, part).keys()
+}
+
+spec fn has_part_in(state: State, user: Str, names: Set<Text>) -> Bool {
+  state.activities.row(user) is some(current)
+    and any step in current.definition.steps { names.has(step.activity) }
+}
+
+spec fn has_step_in(state: State, id: Str, names: Set<Text>) -> Bool {
+  state.sequences.row(id) is some(saved)
+    and any step in saved.sequence.steps { names.has(step.activity) }
+}
+
+proof fn users_are_seen(state: State, user: Str, name: Str, levels: Size, seen: Set<Text>) {
+  require seen.has(name),
+    every other: Text {
+      if has_part_in(state, other, seen) { seen.has(other) }
+    }
+
+  claim if is_built_from(state, user, name, levels) { seen.has(user) }
+  decreases levels
+
+  if levels > 0 and state.activities.row(user) is some(current) {
+    prove every step in current.definition.steps {
+      if is_built_from(state, step.activity, name, levels - 1) { seen.has(step.activity) }
+    } by {
+      users_are_seen(state, step.activity, name, levels - 1, seen)
+    }
+  }
 }
 
 fn compare(id: Str, saved: SavedSequence, before: Dictionary, after: Dictionary) -> Finding {
@@ -80,7 +168,7 @@ fn compare(id: Str, saved: SavedSequence, before: Dictionary, after: Dictionary)
 // These are reported even if no sequence uses them yet.
 fn misfits(state: State, name: Str, proposed: Activity) -> List<Misfit> {
   var found = List<Misfit>()
-  for user_name in state.activities.all_with_key(it => it.part, name).keys() {
+  for user_name in activities_with_step(state, name) {
     user = state.activity(user_name) else panic("an index only has rows that exist")
     for index, step in user.steps {
       if step.activity != name { continue }

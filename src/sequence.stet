@@ -38,6 +38,9 @@ pub data Step { activity: Name, at: Second, arguments: Arguments = Map() }
 // The names of the activities that its own steps use.
 pub fn Sequence.activities(self) -> List<Text> {
   claim every step in @steps { result.has(step.activity) }
+  claim every name in result {
+    any step in @steps { step.activity == name }
+  }
 
   Set.of(@steps.map(step => Text(step.activity))).keys()
 }

@@ -40,6 +40,11 @@ pub data CurrentIndexes { part: store.Index<Text> }
 
 pub CurrentIndexes is store.Indexes<Text, Current> {
   fn add_keys(edit self, _name: Text, current: Current) {
+    claim every part: Text {
+      @part.has(part)
+        == ((old @part).has(part) or any step in current.definition.steps { step.activity == part })
+    }
+
     for step in current.definition.steps { @part.add(step.activity) }
   }
 }
@@ -60,8 +65,22 @@ pub data SequenceIndexes { owner: store.Index<Text>, activity: store.Index<Text>
 
 pub SequenceIndexes is store.Indexes<Text, SavedSequence> {
   fn add_keys(edit self, _id: Text, saved: SavedSequence) {
+    claim every name: Text {
+      @activity.has(name)
+        == ((old @activity).has(name) or any step in saved.sequence.steps { step.activity == name })
+    }
+
     @owner.add(saved.owner)
-    for name in saved.sequence.activities() { @activity.add(name) }
+    spec used = saved.sequence.activities()
+    spec var done = 0
+    for name in saved.sequence.activities() {
+      invariant every other: Text {
+        @activity.has(other) == ((old @activity).has(other) or used[..done].has(other))
+      }
+
+      @activity.add(name)
+      spec done += 1
+    }
   }
 }
 
