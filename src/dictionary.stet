@@ -22,30 +22,53 @@ pub spec fn is_for(dictionary: Dictionary, planned: Sequence, find: fn(Str) -> A
 }
 
 // Adds these activities and all that they're built from. One that's already in the dictionary is
-// kept, and is taken to have its parts there too. One that `find` doesn't have is left out.
-pub fn load(edit dictionary: Dictionary, take wanted: List<Text>, find: fn(Str) -> Activity?) {
-  claim if is_loaded(old dictionary, find) { is_loaded(dictionary, find) }
-  claim every name in old wanted { dictionary.has(name) or find(name) is none }
-  claim every name, _ in old dictionary { dictionary.has(name) }
+// kept, and is taken to have its parts there too. One that `find` doesn't have is left out. Returns
+// the names that it looked up.
+pub fn load(
+  edit dictionary: Dictionary,
+  take wanted: List<Text>,
+  find: fn(Str) -> Activity?,
+) -> List<Text> {
+  claim every name, defined in old dictionary { identical(dictionary.get(name), some(defined)) }
+  claim every name in result { identical(dictionary.get(name), find(name)) }
+  claim every name in old wanted { (old dictionary).has(name) or result.has(name) }
+  claim every name, defined in dictionary {
+    if not (old dictionary).has(name) {
+      result.has(name) and every step in defined.steps {
+        (old dictionary).has(step.activity) or result.has(step.activity)
+      }
+    }
+  }
 
+  var looked_up = List<Text>()
   while wanted.pop() is some(name) {
-    invariant every other in old wanted {
-      dictionary.has(other) or wanted.has(other) or find(other) is none
+    invariant every other, defined in old dictionary {
+      identical(dictionary.get(other), some(defined))
     }
 
-    invariant if is_loaded(old dictionary, find) {
-      every other, defined in dictionary {
-        identical(find(other), some(defined)) and every step in defined.steps {
-          dictionary.has(step.activity) or wanted.has(step.activity) or find(step.activity) is none
+    invariant every other in looked_up { identical(dictionary.get(other), find(other)) }
+    invariant every other in old wanted {
+      (old dictionary).has(other) or looked_up.has(other) or wanted.has(other)
+    }
+
+    invariant every other, defined in dictionary {
+      if not (old dictionary).has(other) {
+        looked_up.has(other) and every step in defined.steps {
+          (old dictionary).has(step.activity)
+            or looked_up.has(step.activity)
+            or wanted.has(step.activity)
         }
       }
     }
 
     if dictionary.has(name) { continue }
+    looked_up.push(name)
     found = find(name) else continue
     wanted.append(found.parts())
     dictionary[name] = found
   }
+
+  looked_up
 }
 
 // Checks that `new` can be saved under this name. `values_of` gives a declared state's values.
@@ -69,7 +92,7 @@ pub fn check_fits(
   var parts = Dictionary()
   for index, step in new.steps {
     field = "steps[{index}].activity"
-    load(edit parts, [step.activity], find)
+    _ = load(edit parts, [step.activity], find)
     if step.activity == name or parts.has(name) {
       fail Invalid { field, reason: "{name} would be built from itself" }
     }

@@ -28,9 +28,9 @@ fn refused(name: Str, fields: Str) -> Text {
 
 test "loading an activity loads its parts at every level, and nothing else" {
   var loaded = Dictionary()
-  load(edit loaded, ["pair", "unknown"], find_sample)
+  expect load(edit loaded, ["pair", "unknown"], find_sample) == ["unknown", "pair", "image"]
   expect loaded.keys() == ["pair", "image"]
-  load(edit loaded, ["survey"], find_sample)
+  expect load(edit loaded, ["survey"], find_sample) == ["survey"]
   expect loaded.size == 3
 }
 

@@ -28,7 +28,19 @@ pub data Report {
 
 pub Report is Json
 
+// Whether the report counts these findings, and each list has just those that belong in it.
+pub spec fn Report.lists(self, findings: [Finding]) -> Bool {
+  @sequences_checked == findings.size and every found: Finding {
+    (was_valid, is_valid) = (found.previous_second is none, found.second is none)
+    @broken.has(found) == (findings.has(found) and was_valid and not is_valid)
+      and @still_invalid.has(found) == (findings.has(found) and not was_valid and not is_valid)
+      and @repaired.has(found) == (findings.has(found) and not was_valid and is_valid)
+  }
+}
+
 pub fn Report.new(findings: [Finding], misfits: List<Misfit>) -> Report {
+  claim result.lists(findings)
+
   Report {
     sequences_checked: findings.size,
     broken: findings.filter(found => found.previous_second is none and found.second is not none),

@@ -126,8 +126,23 @@ pub fn State.dictionary_for(self, planned: Sequence) -> Dictionary {
   claim dictionary.is_for(result, planned, name => @activity(name))
 
   var activities = Dictionary()
-  dictionary.load(edit activities, planned.activities(), name => @activity(name))
+  _ = dictionary.load(edit activities, planned.activities(), name => @activity(name))
   activities
+}
+
+// Whether each activity and sequence that's in both is either unchanged or has a later number.
+// Every change is proved to follow the state before it. Then so does any run of changes, as long as
+// a deleted sequence's id is never used again.
+pub spec fn State.follows(self, earlier: State) -> Bool {
+  (every name: Text {
+    @revision_of(name) > earlier.revision_of(name)
+      or identical(@activities.row(name), earlier.activities.row(name))
+  })
+    and every id: Text {
+      if @sequences.row(id) is some(now) and earlier.sequences.row(id) is some(was) {
+        now.version > was.version or identical(now, was)
+      }
+    }
 }
 
 pub const database = saved_state.Database<State>.new()
@@ -221,6 +236,9 @@ pub State is saved_state.Stored {
 
     kept_is_versioned = tx.keeps_rule("a changed sequence gets a later version", is_versioned)
     proved require kept_is_versioned
+    if not tx.skips_proof {
+      proved require after.follows(before)
+    }
 
     // A request can run into the rules below, so each has a message for its 409.
     tx.guard_rule(
