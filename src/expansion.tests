@@ -61,6 +61,10 @@ test "a step that can't be expanded is traced to the level at fault" {
     .starts_with("bad_argument")
   expect failure(`"steps":[{"activity":"image","arguments":{"n":"1 / 0"}}]`)
     == "bad_formula at 0:top: steps[0].arguments.n divides by zero"
+  expect failure(`"duration":1,"energy":"9223372036854775807 + duration"`)
+    == "bad_formula at 0:top: energy overflows"
+  expect failure(`"steps":[{"activity":"wait","arguments":{"s":"red"}}]`)
+    == "bad_argument at 0:top 0:wait: s is red, but must be an integer"
   expect failure(`"duration":3,"steps":[{"activity":"image","repeat":2}]`)
     == "overrun at 0:top: it lasts 3 s, but its steps take 4 s"
   expect failure(`"duration":4,"steps":[{"activity":"image","repeat":2}]`) == "none"
@@ -94,6 +98,12 @@ test "an expansion may reach each limit, but not pass it" {
     steps = List.filled(count, `{"activity":"top","at":0}`).join(",")
     expect expanded(`"duration":1000000`, steps).failures.size == failures
   }
+
+  // The limit is on the whole sequence, and the step that passes it is the one that fails.
+  three = `{"activity":"top","at":0},{"activity":"image","at":3},{"activity":"image","at":7}`
+  full = expanded(`"steps":[{"activity":"image","repeat":9998}]`, three)
+  expect full.occurrences.size == 10_000
+  expect full.failures.map(found => "{found.second} {found.kind.name}") == ["7 too_large"]
 
   // The routes refuse a cycle, so this stands for a long chain.
   [deep] = expanded(`"steps":[{"activity":"top"}]`, `{"activity":"top","at":0}`).failures

@@ -1,3 +1,5 @@
+import random { Rng }
+
 // These formulas have two parameters: n is 7, and filter is red, out of red and blue.
 
 fn kind_of(text: Str) -> Kind {
@@ -79,4 +81,55 @@ test "a formula that passes its check never panics" (formula: Formula, n: Int) {
     :number(_) => expect kind is :number
     :word(word) => expect kind is :words(words) and words.has(word)
   }
+}
+
+// How tightly a formula binds as it's written: 0 for a comparison, up to 3 for an operand.
+fn tightness(formula: Formula) -> Int {
+  match formula {
+    :binary(:equal | :unequal | :at_most | :at_least | :less | :greater, _, _) => 0
+    :binary(:add | :subtract, _, _) => 1
+    :binary(:multiply | :divide | :remainder, _, _) => 2
+    else => 3
+  }
+}
+
+// Writes it with only the parentheses that it needs, in a place that binds as tightly as `place`.
+fn written(formula: Formula, place: Int, space: Str) -> Text {
+  own = tightness(formula)
+  text = match formula {
+    :number(number) => "{number}"
+    :name(name) => "{name}"
+    :absolute(inner) => call("abs", [inner], space)
+    :choose(condition, a, b) => call("if", [condition, a, b], space)
+    :binary(operator, a, b) if own == 3 => call(operator.symbol, [a, b], space)
+    :binary(operator, a, b) =>
+      [written(a, max(own, 1), space), operator.symbol, written(b, own + 1, space)].join(space)
+  }
+
+  if own < place { "({text})" } else { text }
+}
+
+fn call(name: Str, arguments: [Formula], space: Str) -> Text {
+  "{name}({arguments.map(argument => written(argument, 0, space)).join(",{space}")})"
+}
+
+fn random_formula(edit rng: Rng, levels: Int) -> Formula {
+  if levels == 0 or rng.below(5) == 0 {
+    leaves: List<Formula> = [:number(rng.below(1_000)), :name("n"), :name("min"), :name("max_2")]
+    return leaves[rng.below(leaves.size)]
+  }
+
+  parts = List.filled_by(3, _ => random_formula(edit rng, levels - 1))
+  match rng.below(10) {
+    0 => :absolute(parts[0])
+    1 => :choose(parts[0], parts[1], parts[2])
+    else => :binary(Operator.all[rng.below(Operator.all.size)], parts[0], parts[1])
+  }
+}
+
+// What a formula means is proved, so this is about getting from its text to the right one.
+test "a formula reads back from its text, with or without spaces" (seed: u64, is_spaced: Bool) {
+  var rng = random.new(seed)
+  formula = random_formula(edit rng, 4)
+  expect parse(written(formula, 0, if is_spaced { " " } else { "" })) == formula
 }
