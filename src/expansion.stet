@@ -173,7 +173,6 @@ fn given_by(step: Step) -> Map<Text, Value> {
     invariant done == entries.size - _rest.size()
     invariant identical(SpecMap.of(given), unfolding.bindings_of(entries[..done]))
 
-    prove identical(entries[done], MapEntry { key: name, value })
     spec later = SpecMap.of(given).with_entry(name, value)
     spec done += 1
     given[name] = value
@@ -260,7 +259,6 @@ fn place(
         unfolding.first_repeats(repetition, before, index, step, trace.value, bindings, activities),
         some(done),
       )
-      invariant every run in placed { descends(run.trace.value, trace.value[0], activities) }
       invariant spent.is_after(old spent, done.runs, 1)
       invariant done.next == next
         and done.end == last_end
@@ -325,7 +323,6 @@ fn bind(defined: Activity, given: Map<Text, Value>, trace: Trace) -> Map<Text, V
   spec entries = defined.parameters.entry_list()
   spec var done = 0
   for name, parameter in defined.parameters {
-    invariant done == entries.size - _rest.size()
     invariant identical(
       unfolding.each_bound(entries[..done], SpecMap.of(given)),
       some(SpecMap.of(arguments)),
@@ -451,13 +448,11 @@ fn values(
   spec entries = formulas.entry_list()
   spec var done = 0
   for name, written in formulas {
-    invariant done == entries.size - _rest.size()
     invariant identical(
       unfolding.values(entries[..done], SpecMap.of(arguments)),
       some(SpecMap.of(found)),
     )
 
-    prove identical(entries[done], MapEntry { key: name, value: written })
     spec earlier = SpecMap.of(found)
     spec done += 1
     proof unfolding.values_stay_none(entries, done, SpecMap.of(arguments))

@@ -184,11 +184,7 @@ fn load(
   claim every name, _ in old consulted { consulted.has(name) }
 
   looked_up = dictionary.load(edit activities, planned.activities(), find)
-  for done, name in looked_up {
-    invariant every i in 0..done { consulted.has(looked_up[i]) }
-
-    consulted[name] = state.revision_of(name)
-  }
+  for name in looked_up { consulted[name] = state.revision_of(name) }
 
   prove every name in looked_up { consulted.has(name) }
   prove every name, _ in old consulted { consulted.has(name) }
@@ -198,7 +194,6 @@ fn load(
     }
   } by {
     prove if (old activities).get(name) is some(was) { identical(was, defined) }
-    cases (old activities).has(name)
   }
 }
 
@@ -223,12 +218,7 @@ pub proof fn forecast_stays_safe(
   claim made.is_safe_in(later, name, proposed)
 
   if are_current(made.consulted, later) {
-    prove every other, _ in made.consulted {
-      identical(later.activities.row(other), earlier.activities.row(other))
-    }
-
     findings_stay(earlier, later, name, proposed, made.consulted, made.consulted)
-    prove every id, found in made.findings { earlier.sequences.row(id)?.version == found.version }
   }
 }
 

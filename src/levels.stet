@@ -53,7 +53,7 @@ fn add_shares(edit demand: List<Int>, load: Load) {
     invariant ahead == load.taken_before(now) * duration - load.units * (now - load.start)
 
     extra = if fraction > ahead { 1 } else { 0 }
-    prove share(load, now) == whole + extra
+    prove share(load, now) == whole + extra  // just as dividing would give
     demand[now] += whole + extra
     ahead += extra * duration - fraction
   }

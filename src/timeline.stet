@@ -209,32 +209,12 @@ pub fn play(planned: Sequence, activities: Dictionary) -> Timeline {
   occurrences = expanded.occurrences
   end = last_end(occurrences)
   states = histories(planned.states, occurrences)
-  prove every run in occurrences {
-    if finds_its_needs(run, states) { needs_are_met(run, planned.states, occurrences) }
-  } by {
-    found_needs_are_met(run, states, planned.states, occurrences)
-  }
 
   (battery, memory) = (planned.battery, planned.memory)
   charge =
     levels.simulate_reserve(occurrences.map(energy_load), battery.initial, battery.capacity, end)
   free = memory.capacity - memory.initial
   free_memory = levels.simulate_reserve(occurrences.map(data_load), free, memory.capacity, end)
-
-  proof levels.no_overdraw_is_missed(
-    charge,
-    occurrences.map(energy_load),
-    battery.initial,
-    battery.capacity,
-    battery.minimum,
-  )
-  proof levels.no_overdraw_is_missed(
-    free_memory,
-    occurrences.map(data_load),
-    free,
-    memory.capacity,
-    0,
-  )
 
   violations = all_violations(expanded.failures, occurrences, planned, states, charge, free_memory)
   spec first = violations.first()?.second else sequence.horizon
@@ -366,16 +346,6 @@ spec fn finds_its_needs(run: Occurrence, states: Map<Text, History>) -> Bool {
   }
 }
 
-proof fn found_needs_are_met(
-  run: Occurrence,
-  states: Map<Text, History>,
-  initial: Map<Name, Name>,
-  occurrences: [Occurrence],
-) {
-  require are_histories(states, initial, occurrences)
-  claim if finds_its_needs(run, states) { needs_are_met(run, initial, occurrences) }
-}
-
 // Returns the failures and each activity's violations, in order of time.
 fn all_violations(
   failures: [Violation],
@@ -403,9 +373,7 @@ fn all_violations(
   }
 
   of_runs = occurrences.flat_map(run => violations_of(run, planned, states, charge, free_memory))
-  spec unsorted = of_runs
   in_order = (failures + of_runs).sorted_by(found => (found.second, Int(found.kind)))
-  prove every found in unsorted { in_order.has(found) }
   prove every run in occurrences { has_all_listed(run, in_order, scene) } by {
     stays_listed(run, violations_of(run, planned, states, charge, free_memory), in_order, scene)
   }
