@@ -18,7 +18,7 @@ The spec leaves these open. Each says what the service does today.
 
 ## Rules that must always hold
 1. A sequence is never called valid if a state that an activity needs fails to hold at any second of
-   that activity.
+   that activity, or if any of its steps can't be expanded in full.
 2. No unit of energy or data is lost or invented by rounding, and activities that overlap add
    together.
 3. A sequence is never called valid if it takes the battery below its minimum or overfills the
@@ -27,8 +27,11 @@ The spec leaves these open. Each says what the service does today.
    fault.
 5. A revision reports every sequence that it stops from working, with the first second that goes
    wrong, and no other.
-6. Only my team can change our definitions, and only I can change my sequences.
-7. Whatever the service has said is saved survives a crash, and a saved revision never changes.
+6. Only my team can change our definitions or add to their history, and only I can change my
+   sequences.
+7. Whatever the service has said is saved survives a crash. A revision is saved with its report, and
+   neither ever changes.
+8. A changed sequence gets a later version, and a deleted one's id is never used again.
 
 ## Other rules
 - A name is 1 to 64 of a-z, 0-9 and _, and begins with a letter.
@@ -60,6 +63,7 @@ The spec leaves these open. Each says what the service does today.
   and arguments to a step. A formula has at most 500 bytes and 32 levels of nesting, and a choice or
   a state has at most 100 values.
 - A sequence has at most 2 MB and 10,000 steps. It may expand to 10,000 activities in 16 levels, which
-  end by second 1,000,000 and last 50,000,000 seconds in all. Amounts go up to 10^12.
+  end by second 1,000,000 and last 50,000,000 seconds in all. What a step had expanded to before it
+  failed counts toward those totals. Amounts go up to 10^12.
 - A member founds at most 100 teams and has at most 10,000 sequences. A team has at most 1,000 states
   and 50,000 revisions.

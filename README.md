@@ -94,32 +94,66 @@ choice or a state, such as `red`. NOTES.md has the finer rules and the limits.
 
 ## What's proved and what's tested
 
-Proved, for the activities that a sequence expands to:
+The proofs start from definitions whose formulas have been parsed, and end at a reply's record. They
+cover the requests that finish, and assume that the store's library works as it says.
 
-- If it has no violations, then every state that an activity requires holds at every second of that
-  activity, the battery is never below its minimum, and the memory is never over its capacity.
-- Each second's levels follow from the last second's and the sum of the activities' shares. An
-  activity's shares add up to exactly its energy or data, and are always within one unit of an even
-  pace.
+Proved of expansion, against the plain rules in src/unfolding.stet:
+
+- A formula comes to its exact value, and fails only if it divides by zero or overflows.
+- A step that can't be expanded has a violation at its start. Unless there's a `too_large`, the
+  activities are exactly those that the other steps come to, with their arguments, times, costs and
+  states. So no step is dropped from a valid sequence.
+- If every step can be expanded and the sequence is within its limits, no step fails.
 - Every violation's trace begins with one of the planner's steps, and each later level names a step
   of the activity above it.
 
-Proved of every route, assuming that the store's library works as it says:
+Proved of those activities:
+
+- If there are no violations, then every state that an activity requires holds at every second of
+  that activity, the battery is never below its minimum, and the memory is never over its capacity.
+  In an invalid sequence, the two levels are in bounds up to the first violation.
+- Each second's levels follow from the last second's and the sum of the activities' shares. An
+  activity's shares add up to exactly its energy or data, and are always within one unit of an even
+  pace.
+- An activity that lacks a state, leaves one in conflict, or takes from a level that's out of bounds
+  has a violation at the first second that it does. Each such violation is true of the activity and
+  the second that it names, and the earliest violation comes first.
+
+Proved of verdicts and reports:
+
+- `valid` is true just when playing the sequence with the stored definitions gives no violations.
+  That covers a sequence's own reply, the list, the timeline and the reply to a save. A save reuses
+  the verdict that it reached beforehand only if the definitions are still the same.
+- A report covers every sequence that uses the activity, at any level. Each one's `second` and
+  `previous_second` are those of its first violation with the revision and without it, and they
+  alone decide whether it's `broken`, `still_invalid` or `repaired`.
+- A finding that was worked out before the revision is saved is only reused if it's still true. That
+  assumes that the store never gives out a sequence's id twice.
+
+Proved of every route:
 
 - Only a team's members can change the team, its states and its activities, and only its planner can
   change a sequence.
-- Each change to an activity is kept as its next revision. A saved revision and its report never
-  change, and a state never loses a value.
+- Each change to an activity is kept as its next revision, with its author and a report. Nothing else
+  adds a revision or a report, and neither ever changes.
+- A changed sequence gets a later version, and a state never loses a value.
 
 Only tested:
 
-- Formulas, and that expansion yields the right activities, times and costs.
-- That a violation is real, has the right second and blames the right activity, and so that a good
-  sequence is called valid.
-- That a revision's report is right and complete, even when others are saving at the same time.
-  Expansion, violations and reports are compared with a separate model on thousands of random
-  missions.
-- The refusal of bad definitions, the replies' JSON, and that saved data survives a crash, a power
-  loss or a full disk.
+- Reading a definition and parsing its formulas, and the refusal of bad ones.
+- Why a step can't be expanded, and which level is blamed for it. That a sequence over its limits
+  gets `too_large`, and which of its activities are then kept.
+- That an activity has only one violation for each state or level, the order of those after the
+  first, and their messages.
+- That a report leaves out the sequences that don't use the activity, that those aren't affected,
+  and its `misfits`. That the definitions which a sequence doesn't use make no difference to it.
+- That each route gives the proved functions the right sequence, definition and data, and sends and
+  saves what they return, even when others are saving at the same time. The replies' JSON, and all
+  of a timeline's reply but `valid`.
+- That a fair request is accepted, and that saved data survives a crash, a power loss or a full
+  disk.
 
-Numbers' ranges, overflow in formulas, and quotas are checked at run time.
+Expansion, violations and whole reports are also compared with a separate model on thousands of
+random missions, and on a smaller number through the server's routes.
+
+Numbers' ranges, the quotas, and that a team keeps a member are checked at run time.
