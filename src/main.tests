@@ -297,6 +297,16 @@ test "a revision reports which sequences stop working and at what second" {
   })
 }
 
+test "a revision that makes a step too large is reported at that step, wherever it's listed" {
+  with_server(() => {
+    ann = camera_with_activities()
+    _ = ann.post("/sequences", plan([("panorama", 5_000), ("raise", 0)]))
+    revised = define(ann, "panorama", `"steps":[{"activity":"raise","repeat":10000}]`)
+    expect revised.int_at("report.broken.0.second") == 5_000
+    expect revised.text_at("report.broken.0.violation.trace.0.activity") == "panorama"
+  })
+}
+
 test "if a sequence is saved during a revision that breaks it, one of the two replies says so" {
   with_server(() => {
     (ann, bo) = (camera_with_activities(), sign_up("bo"))
