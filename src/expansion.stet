@@ -134,6 +134,11 @@ pub fn expand(steps: [Step], activities: Dictionary) -> Expansion {
   claim every failure in result.failures { is_real_failure(failure, steps, activities) }
   claim if unfolding.is_expandable(steps, activities) { result.failures.is_empty() }
 
+  // Nor for a cause that only comes later.
+  claim every failure in result.failures {
+    not unfolding.is_expandable_through(failure.second, steps, activities)
+  }
+
   var expansion = Expansion { occurrences: [], failures: [] }, spent = Spent {}
   for index, step in steps {
     invariant are_reported(index, steps, expansion.failures, activities)

@@ -1,3 +1,4 @@
+import random
 import ./samples { dictionary_of, path, sequence_of }
 
 const basics: [(Str, Str)] = [
@@ -109,4 +110,36 @@ test "an expansion may reach each limit, but not pass it" {
   [deep] = expanded(`"steps":[{"activity":"top"}]`, `{"activity":"top","at":0}`).failures
     else panic("it fails")
   expect deep.kind is :too_large and deep.trace.size == 17
+}
+
+// This comes to n activities beside itself, and lasts s seconds. It overruns if n is over s.
+const bulk = `"parameters":{"n":{"type":"integer"},"s":{"type":"integer"}},"duration":"s",`
+  + `"steps":[{"activity":"wait","repeat":"n","arguments":{"s":1}}]`
+
+data Bulk { at: Int, n: Int, s: Int }
+
+test "a sequence first fails when the steps that have started pass a limit, in any order" (
+  seed: u64,
+) {
+  set_time_limit(120s)
+  var rng = random.new(seed)
+  plan = if rng.below(2) == 0 {
+    List.filled_by(4, _ => Bulk { at: rng.below(9), n: rng.below(7_000), s: 6_000 })
+  } else {
+    List.filled_by(70, _ => Bulk { at: rng.below(9), n: 0, s: 500_000 + rng.below(499_000) })
+  }
+
+  expected = List.filled_by(9, second => second).find_where(second => {
+    started = plan.filter(step => step.at <= second)
+    started.any(step => step.n > step.s)
+      or started.sum(step => step.n + 1) > 10_000
+      or started.sum(step => step.n + step.s) > 50_000_000
+  })
+
+  steps = plan.map(step => {
+    "\{'activity':'top','at':{step.at},'arguments':\{'n':{step.n},'s':{step.s}}}"
+  })
+
+  failures = expanded(bulk, steps.join(",").replace("'", "\"")).failures
+  expect failures.map(found => Int(found.second)).min() == expected
 }

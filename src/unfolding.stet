@@ -45,6 +45,23 @@ pub spec fn is_expandable(steps: [Step], activities: Dictionary) -> Bool {
     and seconds_in(runs) <= 50_000_000
 }
 
+// Whether the steps that have started by this second can all be expanded, and together are within
+// a sequence's limits.
+pub spec fn is_expandable_through(second: Int, steps: [Step], activities: Dictionary) -> Bool {
+  all = range_list(0, steps.size)
+  (every index, step in steps {
+    if step.at <= second { of_step(index, step, activities) is not none }
+  })
+    and all.sum(index => if_started(second, index, steps, activities).size) <= 10_000
+    and all.sum(index => seconds_in(if_started(second, index, steps, activities))) <= 50_000_000
+}
+
+// What the step at `index` comes to, if it has started by this second.
+spec fn if_started(second: Int, index: Int, steps: [Step], activities: Dictionary) -> [Run] {
+  step = steps.get(index) else return []
+  if step.at <= second { of_step(index, step, activities)?.runs else [] } else { [] }
+}
+
 pub spec fn seconds_in(runs: [Run]) -> Int {
   claim result >= 0
 
