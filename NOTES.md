@@ -15,6 +15,9 @@ The spec leaves these open. Each says what the service does today.
 - **How many sequences must a revision cope with?** Its report is made within the request, which
   has 60 s of CPU time. That's about 25,000 sequences of a sol each that use the activity, and far
   fewer of the largest. Past that, the revision fails and isn't saved until planners delete some.
+- **Should a step that fails give back its share of the size limits?** It doesn't, which is what
+  bounds the work of checking a sequence. So the steps after it may get a `too_large` that goes away
+  once it's mended. Those never come before its own violation.
 
 ## Rules that must always hold
 1. A sequence is never called valid if a state that an activity needs fails to hold at any second of
@@ -63,7 +66,7 @@ The spec leaves these open. Each says what the service does today.
   and arguments to a step. A formula has at most 500 bytes and 32 levels of nesting, and a choice or
   a state has at most 100 values.
 - A sequence has at most 2 MB and 10,000 steps. It may expand to 10,000 activities in 16 levels, which
-  end by second 1,000,000 and last 50,000,000 seconds in all. What a step had expanded to before it
-  failed counts toward those totals. Amounts go up to 10^12.
+  end by second 1,000,000 and last 50,000,000 seconds in all. Steps count toward those totals in the
+  order that they start. Amounts go up to 10^12.
 - A member founds at most 100 teams and has at most 10,000 sequences. A team has at most 1,000 states
   and 50,000 revisions.

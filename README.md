@@ -103,7 +103,8 @@ Proved of expansion, against the plain rules in src/unfolding.stet:
 - A step that can't be expanded has a violation at its start. Unless there's a `too_large`, the
   activities are exactly those that the other steps come to, with their arguments, times, costs and
   states. So no step is dropped from a valid sequence.
-- If every step can be expanded and the sequence is within its limits, no step fails.
+- A step only fails if, of the steps that have started by then, one can't be expanded or together
+  they're over the sequence's limits. That holds in whatever order they're listed.
 - Every violation's trace begins with one of the planner's steps, and each later level names a step
   of the activity above it.
 

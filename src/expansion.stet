@@ -94,15 +94,15 @@ pub spec fn is_traced(links: [Link], steps: [Step], activities: Dictionary) -> B
   is_chain(links, activities) and steps.get(links[0].step)?.activity == links[0].activity
 }
 
-// Whether each of the first `count` steps that can't be expanded has a violation at its start.
+// Whether each of the steps at these positions that can't be expanded has a violation at its start.
 pub spec fn are_reported(
-  count: Int,
+  positions: [Int],
   steps: [Step],
   violations: [Violation],
   activities: Dictionary,
 ) -> Bool {
   every index, step in steps {
-    if index < count and unfolding.of_step(index, step, activities) is none {
+    if positions.has(index) and unfolding.of_step(index, step, activities) is none {
       any found in violations {
         found.second == step.at and found.trace.value.first()?.step == index
       }
@@ -119,20 +119,23 @@ pub spec fn is_real_failure(found: Violation, steps: [Step], activities: Diction
 }
 
 // A step that can't be expanded fails as a whole, at its own start, and none of it happens. So
-// whatever else goes wrong for lack of it comes no earlier than its own violation.
+// whatever else goes wrong for lack of it comes no earlier than its own violation. The steps are
+// taken in order of time, so that none has its share of the limits spent by a later one.
 pub fn expand(steps: [Step], activities: Dictionary) -> Expansion {
   claim every run in result.occurrences { is_traced(run.trace.value, steps, activities) }
   claim every failure in result.failures { is_traced(failure.trace.value, steps, activities) }
 
   // No step is dropped: each one either fails or is expanded in full.
-  claim are_reported(steps.size, steps, result.failures, activities)
+  claim are_reported(range_list(0, steps.size), steps, result.failures, activities)
   claim if every failure in result.failures { failure.kind is not :too_large } {
-    are_runs(result.occurrences, unfolding.of_steps(steps.size, steps, activities))
+    are_runs(result.occurrences, unfolding.of_steps(sequence.by_start(steps), steps, activities))
   }
 
   // And none fails without cause.
   claim every failure in result.failures { is_real_failure(failure, steps, activities) }
-  claim if unfolding.is_expandable(steps, activities) { result.failures.is_empty() }
+  claim if unfolding.is_expandable_through(horizon, steps, activities) {
+    result.failures.is_empty()
+  }
 
   // Nor for a cause that only comes later.
   claim every failure in result.failures {
@@ -140,19 +143,36 @@ pub fn expand(steps: [Step], activities: Dictionary) -> Expansion {
   }
 
   var expansion = Expansion { occurrences: [], failures: [] }, spent = Spent {}
-  for index, step in steps {
-    invariant are_reported(index, steps, expansion.failures, activities)
+  order = sequence.by_start(steps)
+  for done, index in order {
+    invariant are_reported(order[..done], steps, expansion.failures, activities)
     invariant every failure in expansion.failures { is_real_failure(failure, steps, activities) }
     invariant if every failure in expansion.failures { failure.kind is not :too_large } {
-      are_runs(expansion.occurrences, unfolding.of_steps(index, steps, activities))
+      are_runs(expansion.occurrences, unfolding.of_steps(order[..done], steps, activities))
     }
 
-    invariant if unfolding.is_expandable(steps, activities) {
-      expansion.failures.is_empty()
-        and spent.is_after(Spent {}, unfolding.of_steps(index, steps, activities), 0)
+    invariant every failure in expansion.failures {
+      not unfolding.is_expandable_through(failure.second, steps, activities)
     }
 
-    proof unfolding.plan_only_adds(index + 1, steps.size, steps, activities)
+    invariant every second: Int {
+      if unfolding.is_expandable_through(second, steps, activities)
+          and (done == 0 or steps[order[done - 1]].at <= second) {
+        expansion.failures.is_empty()
+          and spent.is_after(Spent {}, unfolding.of_steps(order[..done], steps, activities), 0)
+      }
+    }
+
+    step = steps[index]
+    spec so_far = unfolding.of_steps(order[..done + 1], steps, activities)
+    prove every second: Int {
+      if unfolding.is_expandable_through(second, steps, activities) and step.at <= second {
+        Spent {}.has_room_for(so_far)
+      }
+    } by {
+      unfolding.started_steps_fit(second, order, done + 1, steps, activities)
+    }
+
     trace: Trace = Frozen.of([Link { step: index, activity: step.activity }])
     given = given_by(step)
     var placed = List<Occurrence>()

@@ -33,8 +33,8 @@ test "arguments and defaults decide the duration, the costs and the states" {
     `{"activity":"image","at":5,"arguments":{"n":4}},{"activity":"image","at":0},{"activity":"top","at":0,"arguments":{"to":"off"}}`,
   ).occurrences
   expect runs.map(run => (run.start, run.end, run.energy, run.data))
-    == [(5, 13, 24, 15), (0, 2, 6, 60), (0, 1, 0, 0)]
-  expect runs[2].leaves.get("heater") == "off"
+    == [(0, 2, 6, 60), (0, 1, 0, 0), (5, 13, 24, 15)]
+  expect runs[1].leaves.get("heater") == "off"
 }
 
 test "steps follow each other, unless they say when, and the whole lasts until the last ends" {

@@ -35,6 +35,19 @@ pub data Memory { capacity: Level, initial: Level = 0 }
 
 pub data Step { activity: Name, at: Second, arguments: Arguments = Map() }
 
+// Returns the steps' positions, in the order that they start.
+pub fn by_start(steps: [Step]) -> List<Int> {
+  claim is_permutation(result, range_list(0, steps.size))
+  claim every index: Int { result.has(index) == (0 <= index < steps.size) }
+  claim every i in 0..result.size {
+    every j in i..result.size { steps[result[i]].at <= steps[result[j]].at }
+  }
+
+  positions = List.filled_by(steps.size, index => Int(index))
+  prove positions == range_list(0, steps.size)
+  positions.sorted_by(index => steps[index].at)
+}
+
 // The names of the activities that its own steps use.
 pub fn Sequence.activities(self) -> List<Text> {
   claim every step in @steps { result.has(step.activity) }

@@ -134,11 +134,16 @@ proof fn stays_listed(run: Occurrence, some_of: [Violation], all: [Violation], s
 pub fn play(planned: Sequence, activities: Dictionary) -> Timeline {
   // A step that can't be expanded has a violation. The activities are just what the other steps
   // come to, unless the sequence is too large.
-  claim expansion.are_reported(planned.steps.size, planned.steps, result.violations, activities)
+  claim expansion.are_reported(
+    range_list(0, planned.steps.size),
+    planned.steps,
+    result.violations,
+    activities,
+  )
   claim if every found in result.violations { found.kind is not :too_large } {
     expansion.are_runs(
       result.occurrences,
-      unfolding.of_steps(planned.steps.size, planned.steps, activities),
+      unfolding.of_steps(sequence.by_start(planned.steps), planned.steps, activities),
     )
   }
 
@@ -190,7 +195,7 @@ pub fn play(planned: Sequence, activities: Dictionary) -> Timeline {
   claim every found in result.violations {
     (any run in result.occurrences { is_about(found, run, scene) })
       or (expansion.is_real_failure(found, planned.steps, activities)
-        and not unfolding.is_expandable(planned.steps, activities))
+        and not unfolding.is_expandable_through(found.second, planned.steps, activities))
   }
 
   claim every found in result.violations { result.violations[0].second <= found.second }
@@ -373,7 +378,9 @@ fn all_violations(
   }
 
   of_runs = occurrences.flat_map(run => violations_of(run, planned, states, charge, free_memory))
-  in_order = (failures + of_runs).sorted_by(found => (found.second, Int(found.kind)))
+  in_order = (failures + of_runs).sorted_by(
+    found => (found.second, Int(found.kind), found.trace.value[0].step)
+  )
   prove every run in occurrences { has_all_listed(run, in_order, scene) } by {
     stays_listed(run, violations_of(run, planned, states, charge, free_memory), in_order, scene)
   }

@@ -55,6 +55,13 @@ test "each activity that draws on a low battery is at fault, and a charge has to
   expect problems(drills + [("charge", 29)]).size == 3
 }
 
+test "violations of one kind in one second are in the order that their steps are listed" {
+  expect problems([("drill", 25), ("deploy", 0), ("drill", 10), ("drill", 10)])
+    == [0, 2, 3].map(step => {
+      "28 {step}:drill: the battery falls to 8, below its minimum of 10"
+    })
+}
+
 test "a downlink frees only the memory that's in use" {
   expect problems([("downlink", 0), ("image", 10), ("image", 20)])
     == ["26 2:image: memory reaches 102, over its capacity of 100"]

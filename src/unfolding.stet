@@ -31,18 +31,11 @@ pub spec fn of_step(index: Size, step: Step, activities: Dictionary) -> Unfolded
   whole(trace, step.at, bindings_of(step.arguments.entry_list()), activities)
 }
 
-// What the planner's first `count` steps come to, apart from those that can't be expanded.
-pub spec fn of_steps(count: Size, steps: [Step], activities: Dictionary) -> [Run] {
-  step = steps.get(count - 1) else return []
-  of_steps(count - 1, steps, activities) + (of_step(count - 1, step, activities)?.runs else [])
-}
-
-// Whether every step can be expanded, and together they're within a sequence's limits.
-pub spec fn is_expandable(steps: [Step], activities: Dictionary) -> Bool {
-  runs = of_steps(steps.size, steps, activities)
-  (every index, step in steps { of_step(index, step, activities) is not none })
-    and runs.size <= 10_000
-    and seconds_in(runs) <= 50_000_000
+// What the planner's steps at these positions come to, apart from those that can't be expanded.
+pub spec fn of_steps(order: [Int], steps: [Step], activities: Dictionary) -> [Run] {
+  index = order.last() else return []
+  of_steps(order[..order.size - 1], steps, activities)
+    + if_started(horizon, index, steps, activities)
 }
 
 // Whether the steps that have started by this second can all be expanded, and together are within
@@ -58,8 +51,8 @@ pub spec fn is_expandable_through(second: Int, steps: [Step], activities: Dictio
 
 // What the step at `index` comes to, if it has started by this second.
 spec fn if_started(second: Int, index: Int, steps: [Step], activities: Dictionary) -> [Run] {
-  step = steps.get(index) else return []
-  if step.at <= second { of_step(index, step, activities)?.runs else [] } else { [] }
+  (some(position), some(step)) = (Size.of(index), steps.get(index)) else return []
+  if step.at <= second { of_step(position, step, activities)?.runs else [] } else { [] }
 }
 
 pub spec fn seconds_in(runs: [Run]) -> Int {
@@ -288,11 +281,41 @@ pub proof fn repeats_only_add(
   }
 }
 
-pub proof fn plan_only_adds(count: Size, more: Size, steps: [Step], activities: Dictionary) {
-  require count <= more <= steps.size
-  claim of_steps(count, steps, activities).size <= of_steps(more, steps, activities).size
-  claim seconds_in(of_steps(count, steps, activities))
-    <= seconds_in(of_steps(more, steps, activities))
+// Any of the steps that have started are within the limits, if all of them together are.
+pub proof fn started_steps_fit(
+  second: Int,
+  order: [Int],
+  count: Size,
+  steps: [Step],
+  activities: Dictionary,
+) {
+  require is_permutation(order, range_list(0, steps.size)) and count <= order.size
+  require every index in order[..count] { steps.get(index) is some(step) and step.at <= second }
+  require is_expandable_through(second, steps, activities)
+  claim of_steps(order[..count], steps, activities).size <= 10_000
+  claim seconds_in(of_steps(order[..count], steps, activities)) <= 50_000_000
 
-  if count < more { plan_only_adds(count, more - 1, steps, activities) }
+  steps_add_up(second, order, count, steps, activities)
+  all = range_list(0, steps.size)
+  permutation_sum(order, all, index => if_started(second, index, steps, activities).size)
+  permutation_sum(order, all, index => seconds_in(if_started(second, index, steps, activities)))
+}
+
+proof fn steps_add_up(
+  second: Int,
+  order: [Int],
+  count: Size,
+  steps: [Step],
+  activities: Dictionary,
+) {
+  require count <= order.size
+  require every index in order[..count] { steps.get(index) is some(step) and step.at <= second }
+  claim of_steps(order[..count], steps, activities).size
+    <= order.sum(index => if_started(second, index, steps, activities).size)
+  claim seconds_in(of_steps(order[..count], steps, activities))
+    <= order.sum(index => seconds_in(if_started(second, index, steps, activities)))
+
+  if order.size > 0 {
+    steps_add_up(second, order[..order.size - 1], min(count, order.size - 1), steps, activities)
+  }
 }
