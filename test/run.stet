@@ -41,6 +41,28 @@ fn check(what: Str, found: Int, expected: Int) {
   if found != expected { panic("{what} is {found}, and not {expected}") }
 }
 
+// One step of "sums" has 50 million additions to work out, which takes about half a second.
+fn define_sums(api: web.Client) {
+  _ = define(api, "tick", `'duration':1`)
+  sum = List.filled(250, "n").join("+")
+  steps = List.filled(100, "\{'activity':'tick','repeat':'{sum}'}").join(",")
+  parameters = `'parameters':{'n':{'type':'integer','default':0}}`
+  _ = define(api, "sum", "{parameters},'duration':1,'steps':[{steps}]")
+  _ = define(api, "sums", `'steps':[{'activity':'sum','repeat':2000}]`)
+}
+
+// Sequences that take seconds to play, between them, aren't all played for one page of the list.
+fn costly_list(api: web.Client) {
+  ids = List.filled_by(4, _ => save(api, "sums", 1, 0))
+  if call(api, "GET", "/sequences").at("next").opt_text() is none {
+    panic("one page played every costly sequence")
+  }
+
+  for id in ids {
+    _ = api.request("/sequences/{id}", web.Request { method: "DELETE" })
+  }
+}
+
 // Fifty activities run for a million seconds each, and use up the battery to the last unit.
 fn longest_sequence(api: web.Client) {
   _ = define(api, "heat", `'duration':1000000,'energy':20000000000,'data':7`)
@@ -101,6 +123,8 @@ fn main() {
   api.auth = web.bearer_from_secret(token, url)
   _ = call(api, "POST", "/teams", `{'name':'camera'}`)
 
+  define_sums(api)
+  costly_list(api)
   longest_sequence(api)
   widest_sequence(api)
   many_sequences(api)
