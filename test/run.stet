@@ -51,11 +51,24 @@ fn define_sums(api: web.Client) {
   _ = define(api, "sums", `'steps':[{'activity':'sum','repeat':2000}]`)
 }
 
-// Sequences that take seconds to play, between them, aren't all played for one page of the list.
-fn costly_list(api: web.Client) {
-  ids = List.filled_by(4, _ => save(api, "sums", 1, 0))
-  if call(api, "GET", "/sequences").at("next").opt_text() is none {
-    panic("one page played every costly sequence")
+// Returns the ids on each page of the list.
+fn pages(api: web.Client, mine: Bool) -> List<List<Text>> {
+  var found = List<List<Text>>(), from = ""
+  loop {
+    page = call(api, "GET", "/sequences?limit=200&mine={mine}&from={from}")
+    found.push(page.at("sequences").items().map(listed => listed.at("id").text()))
+    from = page.at("next").opt_text() else return found
+  }
+}
+
+// Saves `copies` of a sequence, which between them take over a second to play. Whatever makes them
+// costly, no page of either list plays them all, and its pages have each one once.
+fn check_costly_list(api: web.Client, activity: Str, steps: Size, copies: Size) {
+  ids = List.filled_by(copies, _ => save(api, activity, steps, 0))
+  for mine in [false, true] {
+    listed = pages(api, mine).map(page => page.filter(id => ids.has(id)))
+    if listed.has(ids) { panic("one page played every sequence of {activity}") }
+    if listed.flat_map(page => page) != ids { panic("the pages of {activity} are wrong") }
   }
 
   for id in ids {
@@ -66,6 +79,7 @@ fn costly_list(api: web.Client) {
 // Fifty activities run for a million seconds each, and use up the battery to the last unit.
 fn longest_sequence(api: web.Client) {
   _ = define(api, "heat", `'duration':1000000,'energy':20000000000,'data':7`)
+  check_costly_list(api, "heat", steps: 50, copies: 12)
   id = save(api, "heat", 50, 0)
   check(
     "the long sequence's violations",
@@ -95,6 +109,7 @@ fn widest_sequence(api: web.Client) {
   each_state = states.map(state => "'{state}':'{value}'").join(",")
   name = "w".repeat(64)
   _ = define(api, name, "'duration':1,'requires':\{{each_state}},'leaves':\{{each_state}}")
+  check_costly_list(api, name, steps: 10_000, copies: 5)
   id = save(api, name, 10_000, 0)
   check(
     "the wide sequence's violations",
@@ -124,7 +139,7 @@ fn main() {
   _ = call(api, "POST", "/teams", `{'name':'camera'}`)
 
   define_sums(api)
-  costly_list(api)
+  check_costly_list(api, "sums", steps: 1, copies: 4)
   longest_sequence(api)
   widest_sequence(api)
   many_sequences(api)
