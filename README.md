@@ -55,7 +55,8 @@ api PUT /activities/image '{"team": "camera", "duration": 10, "energy": 30, "dat
 ## Routes
 
 All but /join, /login and /healthz need a bearer token. A list takes `limit`, and `from`, which is
-the `next` of the page before. A write may have an `Idempotency-Key` header.
+the `next` of the page before. A page of sequences is cut short if they're slow to check, so go on
+until there's no `next`. A write may have an `Idempotency-Key` header.
 
 | Route | What it does |
 |-|-|

@@ -205,6 +205,26 @@ test "a planner saves a sequence, sees what's wrong with it, and mends it" {
   })
 }
 
+test "a list's pages are full, apart from the last, and have each sequence once" {
+  with_server(() => {
+    (ann, bo) = (camera_owner(), sign_up("bo"))
+    ids = [ann, bo, ann, ann, bo, ann].map(who => who.post("/sequences", plan([])).text_at("id"))
+    for (mine, expected) in [(false, ids), (true, [0, 2, 3, 5].map(i => ids[i]))] {
+      for limit in 1..=7 {
+        var from: Text? = ""
+        for chunk in expected.chunks(limit) {
+          cursor = from else panic("the list ended early")
+          page = json.parse(ann.get("/sequences?mine={mine}&limit={limit}&from={cursor}").body)
+          expect page.at("sequences").items().map(listed => listed.at("id").text()) == chunk
+          from = page.at("next").opt_text()
+        }
+
+        expect from is none
+      }
+    }
+  })
+}
+
 test "a sequence with an impossible start is refused" {
   with_server(() => {
     ann = camera_owner()

@@ -115,18 +115,35 @@ data Summary is Json {
 data SequenceList is Json { sequences: List<Summary>, next: Text? }
 data Filter is http.Query { mine: Bool = false }
 
-fn list(caller: SignedIn<Text>, request: Request, wanted: Wanted, filter: Filter) -> SequenceList {
-  database.read(request, state => {
-    page = if filter.mine {
-      rows = state.sequences.all_with_key(it => it.owner, caller.id)
-      rows.page(wanted.from, wanted.limit, (id, saved) => summary(state, id, saved))
-    } else {
-      state.sequences.all()
-        .page(wanted.from, wanted.limit, (id, saved) => summary(state, id, saved))
-    }
+const time_per_page = 250ms
 
-    SequenceList { sequences: page.items, next: page.next }
-  })
+// One sequence can take seconds to play, so a page ends early once it has used its time. Otherwise
+// one planner's sequences could keep everyone from reading the list.
+fn list(caller: SignedIn<Text>, request: Request, wanted: Wanted, filter: Filter) -> SequenceList {
+  started = Clock.monotonic()
+  var listed = SequenceList { sequences: [], next: wanted.from }
+  while listed.sequences.size < wanted.limit and listed.next is some(from) {
+    one = database.read(request, state => list_one(state, caller.id, filter, from))
+    listed.sequences += one.sequences
+    listed.next = one.next
+    if Clock.monotonic() - started >= time_per_page { break }
+  }
+
+  listed
+}
+
+fn list_one(state: State, member: Str, filter: Filter, from: Str) -> SequenceList {
+  // `page` also looks at the row after its last, so nothing is played inside it.
+  page = if filter.mine {
+    state.sequences.all_with_key(it => it.owner, member).page(from, 1, (id, saved) => (id, saved))
+  } else {
+    state.sequences.all().page(from, 1, (id, saved) => (id, saved))
+  }
+
+  SequenceList {
+    sequences: page.items.map(((id, saved)) => summary(state, id, saved)),
+    next: page.next,
+  }
 }
 
 fn summary(state: State, id: Str, saved: SavedSequence) -> Summary {

@@ -41,14 +41,14 @@ fn check(what: Str, found: Int, expected: Int) {
   if found != expected { panic("{what} is {found}, and not {expected}") }
 }
 
-// One step of "sums" has 50 million additions to work out, which takes about half a second.
+// One step of "sums" has 12 million additions to work out.
 fn define_sums(api: web.Client) {
   _ = define(api, "tick", `'duration':1`)
   sum = List.filled(250, "n").join("+")
   steps = List.filled(100, "\{'activity':'tick','repeat':'{sum}'}").join(",")
   parameters = `'parameters':{'n':{'type':'integer','default':0}}`
   _ = define(api, "sum", "{parameters},'duration':1,'steps':[{steps}]")
-  _ = define(api, "sums", `'steps':[{'activity':'sum','repeat':2000}]`)
+  _ = define(api, "sums", `'steps':[{'activity':'sum','repeat':500}]`)
 }
 
 // Returns the ids on each page of the list.
@@ -61,25 +61,40 @@ fn pages(api: web.Client, mine: Bool) -> List<List<Text>> {
   }
 }
 
-// Saves `copies` of a sequence, which between them take over a second to play. Whatever makes them
-// costly, no page of either list plays them all, and its pages have each one once.
-fn check_costly_list(api: web.Client, activity: Str, steps: Size, copies: Size) {
-  ids = List.filled_by(copies, _ => save(api, activity, steps, 0))
+// Saves copies of a sequence that take at least 1.5 s to play between them, and returns their ids.
+fn save_costly(api: web.Client, activity: Str, steps: Size) -> List<Text> {
+  started = Clock.monotonic()
+  var ids = List<Text>()
+  while ids.size < 4 or Clock.monotonic() - started < 1.5s {
+    ids.push(save(api, activity, steps, 0))
+  }
+
+  ids
+}
+
+fn delete_all(api: web.Client, ids: [Text]) {
+  for id in ids {
+    _ = api.request("/sequences/{id}", web.Request { method: "DELETE" })
+  }
+}
+
+// Whatever makes sequences costly, no page of either list plays them all, and its pages have each
+// one once.
+fn check_costly_list(api: web.Client, activity: Str, steps: Size) {
+  ids = save_costly(api, activity, steps)
   for mine in [false, true] {
     listed = pages(api, mine).map(page => page.filter(id => ids.has(id)))
     if listed.has(ids) { panic("one page played every sequence of {activity}") }
     if listed.flat_map(page => page) != ids { panic("the pages of {activity} are wrong") }
   }
 
-  for id in ids {
-    _ = api.request("/sequences/{id}", web.Request { method: "DELETE" })
-  }
+  delete_all(api, ids)
 }
 
 // Fifty activities run for a million seconds each, and use up the battery to the last unit.
 fn longest_sequence(api: web.Client) {
   _ = define(api, "heat", `'duration':1000000,'energy':20000000000,'data':7`)
-  check_costly_list(api, "heat", steps: 50, copies: 12)
+  check_costly_list(api, "heat", steps: 50)
   id = save(api, "heat", 50, 0)
   check(
     "the long sequence's violations",
@@ -109,7 +124,7 @@ fn widest_sequence(api: web.Client) {
   each_state = states.map(state => "'{state}':'{value}'").join(",")
   name = "w".repeat(64)
   _ = define(api, name, "'duration':1,'requires':\{{each_state}},'leaves':\{{each_state}}")
-  check_costly_list(api, name, steps: 10_000, copies: 5)
+  check_costly_list(api, name, steps: 10_000)
   id = save(api, name, 10_000, 0)
   check(
     "the wide sequence's violations",
@@ -139,7 +154,7 @@ fn main() {
   _ = call(api, "POST", "/teams", `{'name':'camera'}`)
 
   define_sums(api)
-  check_costly_list(api, "sums", steps: 1, copies: 4)
+  check_costly_list(api, "sums", steps: 1)
   longest_sequence(api)
   widest_sequence(api)
   many_sequences(api)
