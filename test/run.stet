@@ -3,6 +3,7 @@
 import exec
 import json
 import settings
+import tasks
 import web
 
 // Starts the server, and waits until it says that it's ready.
@@ -91,6 +92,43 @@ fn check_costly_list(api: web.Client, activity: Str, steps: Size) {
   delete_all(api, ids)
 }
 
+// Saves an activity again as it is, and returns how long that took.
+fn time_revision(api: web.Client, name: Str) -> Duration {
+  definition = call(api, "GET", "/activities/{name}").at("definition").json()
+  started = Clock.monotonic()
+  _ = call(api, "PUT", "/activities/{name}", definition)
+  Clock.monotonic() - started
+}
+
+// Makes small writes until each activity has a second revision, and returns the longest one's time.
+fn longest_wait(api: web.Client, names: [Text]) -> Duration {
+  var longest = 0s
+  for name in names {
+    while call(api, "GET", "/activities/{name}").at("revision").int() < 2 {
+      started = Clock.monotonic()
+      _ = call(api, "PUT", "/teams/camera/members/ann")
+      longest = max(longest, Clock.monotonic() - started)
+      _ = tasks.sleep(50ms)
+    }
+  }
+
+  longest
+}
+
+// Each of these revisions outdates what the others have worked out. Other writers don't have to
+// wait while the sequences are played again, which takes as long as the quickest revision does.
+fn revisions_at_once(api: web.Client) {
+  ids = save_costly(api, "sums", 1)
+  names: List<Text> = ["tick", "sum", "sums"]
+  (waited, times) = tasks.all(
+    () => longest_wait(api, names),
+    () => tasks.map(names, name => time_revision(api, name)),
+  )
+  if times.any(time => waited > time / 2) { panic("a write waited {waited} for revisions") }
+
+  delete_all(api, ids)
+}
+
 // Fifty activities run for a million seconds each, and use up the battery to the last unit.
 fn longest_sequence(api: web.Client) {
   _ = define(api, "heat", `'duration':1000000,'energy':20000000000,'data':7`)
@@ -155,6 +193,7 @@ fn main() {
 
   define_sums(api)
   check_costly_list(api, "sums", steps: 1)
+  revisions_at_once(api)
   longest_sequence(api)
   widest_sequence(api)
   many_sequences(api)
