@@ -1,6 +1,7 @@
 // The rover activity dictionary: teams define activities, and planners' sequences are checked
 // against them. NOTES.md lists the rules that must always hold.
 import cores
+import semaphore
 import settings
 import system
 import server/auth
@@ -8,13 +9,21 @@ import server/config
 import server/http
 import server/members
 import server/saved_state
+import server/store
 import ./accounts
 import ./activities
 import ./refusals
 import ./rover_states
 import ./sequences
-import ./state { database }
+import ./state { Current, CurrentIndexes, database }
 import ./teams
+
+// No definition changes, by any route, while a revision has its turn to catch up and be saved.
+claim before store.Table<Text, Current, store.InMemory, CurrentIndexes>.put(
+  _, _, _,
+) inside semaphore.with_permit {
+  true
+}
 
 fn add_routes(edit router: http.Router<Text>) {
   accounts.add_routes(edit router)
