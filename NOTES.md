@@ -41,6 +41,8 @@ The spec leaves these open. Each says what the service does today.
 - Accounts, teams, states and activities are never removed. A state or an activity stays with its
   team, and a team keeps at least one member.
 - A sequence always uses the latest revision of each activity.
+- Revisions that arrive together are saved in turn, and each checks its sequences again if an earlier
+  one changed what they use. Other writes don't wait for that.
 - A definition is refused if it names an unknown state, value or activity, passes arguments that
   don't suit a step, or would be built from itself.
 - No parameter may be called `duration`, and no choice may have the name of one of its activity's

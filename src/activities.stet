@@ -1,6 +1,8 @@
 // The routes that define, revise and show activities.
 import error
 import json { Json }
+import semaphore
+import tasks
 import server/http { Request, Response, SignedIn }
 import server/verbs { Verbs }
 import ./access
@@ -107,9 +109,13 @@ fn preview(
 
 data Revised is Json { name: Text, revision: Int, report: Report }
 
-// The report has to be true of the moment that the revision is saved, but other writers wait while
-// a change runs. So the sequences are played beforehand, a second pass catches up with whatever
-// was saved during the first, and the change only plays what has come in since.
+// One revision at a time has the turn to catch up and be saved.
+pub locked port Turn = semaphore.Semaphore
+
+// The report has to be true of the moment that the revision is saved, but all other writers wait
+// while a change runs. So the sequences are played beforehand. Another revision may outdate that
+// work, but not once this one has the turn. One pass then catches up with the definitions, a second
+// with the sequences that were saved meanwhile, and the change only plays what has come in since.
 fn revise(
   caller: SignedIn<Text>,
   request: Request,
@@ -117,15 +123,28 @@ fn revise(
   basis: Basis,
   written: Definition,
 ) -> Response {
-  var forecast = Forecast()
-  for _ in 0..2 {
-    forecast = database.read(request, state => {
-      // Refusing is left to the change, which knows if this repeats a request that succeeded.
-      proposed = propose(state, caller.id, name, basis, written) catch _ { return Forecast() }
-      forecast.updated(state, name, proposed)
-    })
+  draft = Draft { name, basis, written }
+  early = draft.catch_up(caller, request, Forecast())
+  semaphore.with_permit(Turn, () => {
+    current = draft.catch_up(caller, request, early)
+    draft.save(caller, request, draft.catch_up(caller, request, current))
+  }) catch tasks.CancelReason(_) {
+    fail error.unavailable("a revision didn't get its turn in time")
   }
+}
 
+data Draft { name: Name, basis: Basis, written: Definition }
+
+fn Draft.catch_up(self, caller: SignedIn<Text>, request: Request, forecast: Forecast) -> Forecast {
+  database.read(request, state => {
+    // Refusing is left to the change, which knows if this repeats a request that succeeded.
+    proposed = propose(state, caller.id, @name, @basis, @written) catch _ { return Forecast() }
+    forecast.updated(state, @name, proposed)
+  })
+}
+
+fn Draft.save(self, caller: SignedIn<Text>, request: Request, forecast: Forecast) -> Response {
+  Draft { name, basis, written } = self
   database.write(request, caller, (state, tx) => {
     proposed = propose(state, tx.user_id, name, basis, written)
     (revision, effects) = (proposed.revision, forecast.report(state, name, proposed))

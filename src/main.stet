@@ -18,7 +18,7 @@ import ./sequences
 import ./state { Current, CurrentIndexes, database }
 import ./teams
 
-// No definition changes, by any route, while a revision has its turn to catch up and be saved.
+// Whatever changes a definition has to hold `activities.Turn`, which is our only semaphore.
 claim before store.Table<Text, Current, store.InMemory, CurrentIndexes>.put(
   _, _, _,
 ) inside semaphore.with_permit {
@@ -47,7 +47,7 @@ fn main() {
 
   // Check the settings first, since opening the data may upgrade it, and that can't be undone.
   http_config.validate(host)
-  with saved_state.Store = database.open() {
+  with saved_state.Store = database.open(), activities.Turn = semaphore.Semaphore.new(1) {
     cores.each(config.core_count(port), _ => {
       http.serve(
         host,
