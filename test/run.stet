@@ -7,9 +7,15 @@ import tasks
 import web
 
 // Starts the server, and waits until it says that it's ready.
-fn start() -> exec.Child {
+fn start(variables: List<exec.EnvVar> = []) -> exec.Child {
   program = settings.program("PROGRAM") else panic("PROGRAM isn't set")
-  options = exec.Start { output: :pipe, error: :inherit, overrides: exec.any_environment() }
+  options = exec.Start {
+    output: :pipe,
+    error: :inherit,
+    settings: variables,
+    overrides: exec.any_environment(),
+  }
+
   :started(server) = exec.start(program, options) else panic("the server didn't start")
   if Exec.stream(server, :output)?.next() is none { panic("the server didn't start") }
   server
@@ -183,13 +189,37 @@ fn many_sequences(api: web.Client) {
   _ = define(api, "level_16", `'duration':60,'energy':1000000000000`)
 }
 
+// Each of these revisions has a report of 2 MB, which is kept for good. Together they're more than
+// the 96 MB that a server with 128 MB lets its data take.
+fn many_reports(api: web.Client) {
+  choices = List.filled_by(100, i => "'{"c{i}".pad_end(64, '_')}'").join(",")
+  _ = define(api, "aim", `'duration':1,'parameters':{'at':{'type':'integer'}}`)
+  _ = define(api, "look", `'steps':[{'activity':'aim','arguments':{'at':1}}]`)
+  for _ in 0..300 { _ = save(api, "look", 1, 0) }
+  for _ in 0..50 {
+    _ = define(
+      api,
+      "aim",
+      "'duration':1,'parameters':\{'at':\{'type':'choice','choices':[{choices}]}}",
+    )
+  }
+
+  last = call(api, "GET", "/activities/aim/revisions/51/report")
+  check("the sequences that are still invalid", last.at("still_invalid").items().count(), 300)
+}
+
 fn main() {
   url = settings.url("URL") else panic("URL isn't set")
-  var api = web.Client { site: web.site(url) }, server = start()
+  var api = web.Client { site: web.site(url) }
+  var server = start([exec.EnvVar { name: "STET_MEMORY", value: "128M" }])
   token =
     call(api, "POST", "/join", `{'name':'ann','password':'a long password'}`).at("token").text()
   api.auth = web.bearer_from_secret(token, url)
   _ = call(api, "POST", "/teams", `{'name':'camera'}`)
+
+  many_reports(api)
+  _ = exec.stop(server, :kill, 0s)
+  server = start()
 
   define_sums(api)
   check_costly_list(api, "sums", steps: 1)
