@@ -11,6 +11,8 @@ and at what second.
     tmp/main
 
 It listens on http://127.0.0.1:8080 and keeps its data in data/. HOST, PORT and DATA change those.
+Reports are read from the disk, where it also holds up to 350 MB in reserve. The rest of the data has
+to fit in half of the machine's memory, or of STET_MEMORY if that's set.
 
 ## A first session
 

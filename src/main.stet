@@ -9,6 +9,7 @@ import server/config
 import server/http
 import server/members
 import server/saved_state
+import server/saved_state_disk
 import server/store
 import ./accounts
 import ./activities
@@ -47,7 +48,8 @@ fn main() {
 
   // Check the settings first, since opening the data may upgrade it, and that can't be undone.
   http_config.validate(host)
-  with saved_state.Store = database.open(), activities.Turn = semaphore.Semaphore.new(1) {
+  with saved_state.Store = saved_state_disk.open(database),
+      activities.Turn = semaphore.Semaphore.new(1) {
     cores.each(config.core_count(port), _ => {
       http.serve(
         host,

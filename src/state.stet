@@ -93,7 +93,8 @@ pub type State {
   pub activities: store.Table<Text, Current, store.InMemory, CurrentIndexes> = store.Table(),
   pub revisions: store.Table<(Text, Int), Revision, store.InMemory, RevisionIndexes> =
     store.Table(),
-  pub reports: store.Table<(Text, Int), Report> = store.Table(),  // by revision
+  // By revision. A small request can make a report of many megabytes, and none is ever removed.
+  pub reports: store.Table<(Text, Int), Report, store.OnDisk> = store.Table(),
   pub sequences: store.Table<Text, SavedSequence, store.InMemory, SequenceIndexes> = store.Table(),
 }
 
