@@ -139,6 +139,18 @@ test "a bad definition is refused with its field and the reason" {
   })
 }
 
+test "a revision whose basis isn't the latest, or isn't a number, isn't saved" {
+  with_server(() => {
+    ann = camera_owner()
+    expect define(ann, "image?based_on=0", `"duration":1`).status() == 201
+    for (basis, status) in [("0", 409), ("2", 409), ("-1", 409), ("one", 400), ("", 400)] {
+      expect define(ann, "image?based_on={basis}", `"duration":2`).status() == status
+    }
+
+    expect define(ann, "image?based_on=1", `"duration":2`).int_at("revision") == 2
+  })
+}
+
 test "of two revisions at once that share a basis, or that would make a cycle, one is refused" {
   with_server(() => {
     ann = camera_owner()
