@@ -75,7 +75,8 @@ fn show_report(_: SignedIn<Text>, request: Request, name: Name, number: Int) -> 
 
 // `based_on` is the revision that the author started from, or 0 for a new activity. It keeps them
 // from undoing a teammate's work unawares.
-data Basis is http.Query { based_on: Int? = none }
+data Basis { based_on: Int? = none }
+Basis is http.Query { null_is_none = false }  // An empty value mustn't turn the check off.
 
 // Returns the activity as it would be, or fails if this member can't save it.
 fn propose(state: State, member: Str, name: Str, basis: Basis, written: Definition) -> Activity {
