@@ -10,6 +10,10 @@ The spec leaves these open. Each says what the service does today.
 - **Who sets the size of the battery and of the memory?** Each sequence states them, with its
   starting levels and states. Nothing is carried over from one sequence to the next.
 - **When does an activity use its energy and make its data?** Evenly over its duration.
+- **May rounding favor a level?** Levels are whole units at every second. If the battery fills or the
+  memory empties while activities run, what they were rounded by is dropped with the surplus. The
+  level can then be better than at an exactly even pace, by less than one unit for each of them. So
+  units should be small, or planners should leave that margin. The alternative is to keep fractions.
 - **When does a state change?** At the second that the activity ends. To show an arm as moving
   meanwhile, its owner builds the activity from a short step that leaves `moving` and a longer one.
 - **How many sequences must a revision cope with?** Its report is made within the request, which
@@ -55,7 +59,7 @@ The spec leaves these open. Each says what the service does today.
   `state_conflict`, even if one is a step of the other, and the state is then unknown.
 - An activity's requirement covers its steps too, so it fails if one of them changes that state
   before the activity ends.
-- Use is rounded early, and charge or downlink late, so rounding never flatters a level.
+- Use is rounded early, and charge or downlink late.
 - Charge beyond the battery's capacity is lost, and a downlink can't take memory below zero. A level
   isn't stopped at its other limit, so it shows the size of the shortfall.
 - A violation of a level is at the second during which it's out of bounds. Each activity that takes

@@ -7,7 +7,7 @@ import ./sequence { Level, Second }
 pub data Load { start: Second, end: Second, units: Amount } where start < end
 
 // Returns what the load has taken before this second. It's the running total that's rounded, so
-// the errors can't build up, and it's rounded up, so they're never in the rover's favor.
+// the errors can't build up, and it's rounded up, so use is counted early and charge late.
 pub fn Load.taken_before(self, second: Int) -> Amount {
   claim if second <= @start { result == 0 }
   claim if second >= @end { result == @units }

@@ -16,6 +16,12 @@ test "what a full reserve is given can't be used later" {
   expect simulate_reserve(loads_of([(0, 2, -100), (2, 3, 11)]), 9, 10, 3) == [9, 10, 10, -1]
 }
 
+// At an exactly even pace, these would end at 9.5 and 9.25. NOTES.md has this as an open question.
+test "rounding can favor a reserve that's full while a load is under way" {
+  expect simulate_reserve(loads_of([(0, 4, 1), (1, 2, -9)]), 10, 10, 4) == [10, 9, 10, 10, 10]
+  expect simulate_reserve(loads_of([(0, 4, -1), (3, 4, 1)]), 10, 10, 4) == [10, 10, 10, 10, 10]
+}
+
 test "a load is blamed only while it takes from a reserve that's too low" {
   loads = loads_of([(0, 1, 5), (1, 4, 3), (3, 5, 2), (3, 5, 0), (4, 5, -1)])
   levels = simulate_reserve(loads, 10, 10, 5)
