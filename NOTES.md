@@ -16,9 +16,16 @@ The spec leaves these open. Each says what the service does today.
   units should be small, or planners should leave that margin. The alternative is to keep fractions.
 - **When does a state change?** At the second that the activity ends. To show an arm as moving
   meanwhile, its owner builds the activity from a short step that leaves `moving` and a longer one.
-- **How many sequences must a revision cope with?** Its report is made within the request, which
-  has 60 s of CPU time. That's about 25,000 sequences of a sol each that use the activity, and far
-  fewer of the largest. Past that, the revision fails and isn't saved until planners delete some.
+- **May one planner's sequences hold up a team's revision?** Its report is made within the request,
+  which has two minutes. A sequence of a sol takes 1 to 2 ms, but the costliest take 6 s or more, so
+  about twenty of those get it a 503 until their planner deletes them. Saving them one after another
+  during a revision can do the same, and holds up other revisions meanwhile, and other writes for
+  about 10 s. The alternatives are a limit on each planner's work, or a report that's made after the
+  revision is saved.
+- **How long are reports kept, and how much may a member store?** Reports are kept on disk for good,
+  and one can take many megabytes. The quotas count rows and not bytes, so a member can fill the disk
+  with reports, or the memory with large sequences and definitions, and nobody else can remove them.
+  The alternatives are quotas in bytes, an expiry for reports, or an administrator.
 - **Should a step that fails give back its share of the size limits?** It doesn't, which is what
   bounds the work of checking a sequence. So the steps after it may get a `too_large` that goes away
   once it's mended. Those never come before its own violation.
@@ -48,7 +55,8 @@ The spec leaves these open. Each says what the service does today.
 - Revisions that arrive together are saved in turn, and each checks its sequences again if an earlier
   one changed what they use. Other writes don't wait for that.
 - A definition is refused if it names an unknown state, value or activity, passes arguments that
-  don't suit a step, or would be built from itself.
+  don't suit a step, or would be built from itself. A duration or a cost that's out of range, such
+  as a duration of 0, only shows as a violation of the sequences that use it.
 - No parameter may be called `duration`, and no choice may have the name of one of its activity's
   parameters.
 - A sequence is refused if it starts with an undeclared state or value, or with a level that's out
@@ -74,5 +82,7 @@ The spec leaves these open. Each says what the service does today.
 - A sequence has at most 2 MB and 10,000 steps. It may expand to 10,000 activities in 16 levels, which
   end by second 1,000,000 and last 50,000,000 seconds in all. Steps count toward those totals in the
   order that they start. Amounts go up to 10^12.
+- A write that repeats an `Idempotency-Key` within a day gets the first reply, or 409 `already_done`
+  if that was over 1 MiB.
 - A member founds at most 100 teams and has at most 10,000 sequences. A team has at most 1,000 states
   and 50,000 revisions.

@@ -141,6 +141,7 @@ Proved of every route:
 - Each change to an activity is kept as its next revision, with its author and a report. Nothing else
   adds a revision or a report, and neither ever changes.
 - A changed sequence gets a later version, and a state never loses a value.
+- An activity is only saved by a request that has waited for its turn.
 
 Only tested:
 
@@ -156,6 +157,8 @@ Only tested:
   of a timeline's reply but `valid`.
 - That a fair request is accepted, and that saved data survives a crash, a power loss or a full
   disk.
+- That costly sequences shorten a page of the list, that revisions which arrive together don't hold up
+  other writes, and that reports don't fill the memory.
 
 Expansion, violations and whole reports are also compared with a separate model on thousands of
 random missions, and on a smaller number through the server's routes.
