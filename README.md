@@ -141,7 +141,6 @@ Proved of every route:
 - Each change to an activity is kept as its next revision, with its author and a report. Nothing else
   adds a revision or a report, and neither ever changes.
 - A changed sequence gets a later version, and a state never loses a value.
-- An activity is only saved by a request that has waited for its turn.
 
 Only tested:
 

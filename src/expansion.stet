@@ -195,6 +195,7 @@ fn given_by(step: Step) -> Map<Text, Value> {
   spec entries = step.arguments.entry_list()
   spec var done = 0
   for name, value in step.arguments {
+    // `given` has the arguments so far.
     invariant done == entries.size - _rest.size()
     invariant identical(SpecMap.of(given), unfolding.bindings_of(entries[..done]))
 

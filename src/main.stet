@@ -19,7 +19,8 @@ import ./sequences
 import ./state { Current, CurrentIndexes, database }
 import ./teams
 
-// Whatever changes a definition has to hold `activities.Turn`, which is our only semaphore.
+// Whatever changes a definition has to hold `activities.Turn`, which is our only semaphore. This
+// only covers `put`, so save one with that.
 claim before store.Table<Text, Current, store.InMemory, CurrentIndexes>.put(
   _, _, _,
 ) inside semaphore.with_permit {

@@ -296,6 +296,8 @@ pub proof fn started_steps_fit(
   claim seconds_in(of_steps(order[..count], steps, activities)) <= 50_000_000
 
   steps_add_up(second, order, count, steps, activities)
+
+  // The totals are the same in any order.
   all = range_list(0, steps.size)
   permutation_sum(order, all, index => if_started(second, index, steps, activities).size)
   permutation_sum(order, all, index => seconds_in(if_started(second, index, steps, activities)))
