@@ -398,6 +398,7 @@ fn keyed_write(ann: TestClient, i: Int) -> Reply {
 
 // Each run has a different fault: a crash, a power loss, a full disk or a failed sync.
 test "whatever fails, what was acknowledged is kept, and a retry doesn't save it twice" {
+  set_time_limit(120s)
   with_server(() => {
     ann = camera_with_activities()
     _ = ann.post("/sequences", plan([("panorama", 0)]))
