@@ -1,34 +1,7 @@
 # Notes
 
 ## Open questions
-The spec leaves these open. Each says what the service does today.
-
-- **Who may join?** Anyone who can reach the service can sign up, and every member can read
-  everything. So it belongs on the mission's own network.
-- **Should a revision that breaks sequences be refused?** It's saved, and the reply reports the
-  damage. An owner can ask for the same report first, without saving.
-- **Who sets the size of the battery and of the memory?** Each sequence states them, with its
-  starting levels and states. Nothing is carried over from one sequence to the next.
-- **When does an activity use its energy and make its data?** Evenly over its duration.
-- **May rounding favor a level?** Levels are whole units at every second. If the battery fills or the
-  memory empties while activities run, what they were rounded by is dropped with the surplus. The
-  level can then be better than at an exactly even pace, by less than one unit for each of them. So
-  units should be small, or planners should leave that margin. The alternative is to keep fractions.
-- **When does a state change?** At the second that the activity ends. To show an arm as moving
-  meanwhile, its owner builds the activity from a short step that leaves `moving` and a longer one.
-- **May one planner's sequences hold up a team's revision?** Its report is made within the request,
-  which has two minutes. A sequence of a sol takes 1 to 2 ms, but the costliest take 6 s or more, so
-  about twenty of those get it a 503 until their planner deletes them. Saving them one after another
-  during a revision can do the same, and holds up other revisions meanwhile, and other writes for
-  about 10 s. The alternatives are a limit on each planner's work, or a report that's made after the
-  revision is saved.
-- **How long are reports kept, and how much may a member store?** Reports are kept on disk for good,
-  and one can take many megabytes. The quotas count rows and not bytes, so a member can fill the disk
-  with reports, or the memory with large sequences and definitions, and nobody else can remove them.
-  The alternatives are quotas in bytes, an expiry for reports, or an administrator.
-- **Should a step that fails give back its share of the size limits?** It doesn't, which is what
-  bounds the work of checking a sequence. So the steps after it may get a `too_large` that goes away
-  once it's mended. Those never come before its own violation.
+None.
 
 ## Rules that must always hold
 1. A sequence is never called valid if a state that an activity needs fails to hold at any second of
@@ -39,21 +12,31 @@ The spec leaves these open. Each says what the service does today.
    memory.
 4. Every violation names the planner's own step, and each level between it and the activity at
    fault.
-5. A revision reports every sequence that it stops from working, with the first second that goes
-   wrong, and no other.
+5. A revision, or a change to a sequence, reports every other sequence that it stops from working,
+   and no other, however far down the chain, with the first second that goes wrong, even while others
+   are saving.
 6. Only my team can change our definitions or add to their history, and only I can change my
    sequences.
 7. Whatever the service has said is saved survives a crash. A revision is saved with its report, and
    neither ever changes.
 8. A changed sequence gets a later version, and a deleted one's id is never used again.
+9. A sequence that follows another is valid just when that one is valid and it would itself be valid
+   with that one's present ending written in as its start.
+10. No sequence ever follows a missing one or itself, and no chain is longer than 30, whatever
+    requests arrive together.
 
 ## Other rules
+- Members are trusted, and there's no administrator. Anyone who can reach the service can sign up,
+  and every member can read everything. So it belongs on the mission's own network.
 - A name is 1 to 64 of a-z, 0-9 and _, and begins with a letter.
 - Accounts, teams, states and activities are never removed. A state or an activity stays with its
   team, and a team keeps at least one member.
 - A sequence always uses the latest revision of each activity.
-- Revisions that arrive together are saved in turn, and each checks its sequences again if an earlier
-  one changed what they use. Other writes don't wait for that.
+- A revision, or a change to a sequence, is saved even if it breaks sequences, and their versions
+  stay as they are.
+- Revisions, and changes to sequences that others follow, are saved in turn if they arrive together.
+  Each checks its sequences again if an earlier one changed what they use or inherit. Other writes
+  don't wait for that.
 - A definition is refused if it names an unknown state, value or activity, passes arguments that
   don't suit a step, or would be built from itself. A duration or a cost that's out of range, such
   as a duration of 0, only shows as a violation of the sequences that use it.
@@ -61,13 +44,21 @@ The spec leaves these open. Each says what the service does today.
   parameters.
 - A sequence is refused if it starts with an undeclared state or value, or with a level that's out
   of bounds. One with an unknown activity or bad arguments is saved, as invalid.
+- An empty `states` may go with `follows`, and reading such a sequence shows one. A `follows`,
+  `battery` or `memory` that's null counts as left out.
+- A state changes at the second that the activity ends. To show an arm as moving meanwhile, its owner
+  builds the activity from a short step that leaves `moving` and a longer one.
 - A state that the sequence doesn't start with is unknown until an activity leaves it, and an unknown
   state meets no requirement.
 - Activities that leave one state with different values at the same second each get a
   `state_conflict`, even if one is a step of the other, and the state is then unknown.
 - An activity's requirement covers its steps too, so it fails if one of them changes that state
   before the activity ends.
-- Use is rounded early, and charge or downlink late.
+- An activity uses its energy and makes its data evenly over its duration. Levels are whole units at
+  every second. Use is rounded early, and charge or downlink late.
+- If the battery fills or the memory empties while activities run, what they were rounded by is
+  dropped with the surplus. The level can then be better than at an exactly even pace, by less than
+  one unit for each of them. So units should be small, or planners should leave that margin.
 - Charge beyond the battery's capacity is lost, and a downlink can't take memory below zero. A level
   isn't stopped at its other limit, so it shows the size of the shortfall.
 - A violation of a level is at the second during which it's out of bounds. Each activity that takes
@@ -76,13 +67,26 @@ The spec leaves these open. Each says what the service does today.
 - A step that can't be expanded (`unknown_activity`, `bad_argument`, `bad_formula`, `overrun` or
   `too_large`) fails as a whole at the second that the planner gave it, and none of it happens.
 - Steps and repetitions in a trace count from 0.
+
+### Limits
 - A definition has at most 64 KiB, 200 steps, and 32 each of parameters, required states, states left
   and arguments to a step. A formula has at most 500 bytes and 32 levels of nesting, and a choice or
   a state has at most 100 values.
 - A sequence has at most 2 MB and 10,000 steps. It may expand to 10,000 activities in 16 levels, which
   end by second 1,000,000 and last 50,000,000 seconds in all. Steps count toward those totals in the
   order that they start. Amounts go up to 10^12.
+- A step that fails doesn't give back its share of those totals, which is what bounds the work of
+  checking a sequence. So the steps after it may get a `too_large` that goes away once it's mended.
+  Those never come before its own violation.
+- A report is made within its request, which has two minutes. A sequence of a sol takes 1 to 2 ms,
+  but the costliest take 6 s or more, so about twenty of those get it a 503 until their planner
+  deletes them. Saving them one after another during a revision can do the same, and holds up other
+  revisions meanwhile, and other writes for about 10 s.
+- Checking a sequence also plays those before it in its chain, within the same two minutes.
 - A write that repeats an `Idempotency-Key` within a day gets the first reply, or 409 `already_done`
   if that was over 1 MiB.
 - A member founds at most 100 teams and has at most 10,000 sequences. A team has at most 1,000 states
   and 50,000 revisions.
+- Revisions' reports are kept on disk for good, and one can take many megabytes. The quotas count rows
+  and not bytes, so a member can fill the disk with reports, or the memory with large sequences and
+  definitions, and nobody else can remove them.

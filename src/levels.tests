@@ -16,7 +16,7 @@ test "what a full reserve is given can't be used later" {
   expect simulate_reserve(loads_of([(0, 2, -100), (2, 3, 11)]), 9, 10, 3) == [9, 10, 10, -1]
 }
 
-// At an exactly even pace, these would end at 9.5 and 9.25. NOTES.md has this as an open question.
+// At an exactly even pace, these would end at 9.5 and 9.25. NOTES.md has this as a rule.
 test "rounding can favor a reserve that's full while a load is under way" {
   expect simulate_reserve(loads_of([(0, 4, 1), (1, 2, -9)]), 10, 10, 4) == [10, 9, 10, 10, 10]
   expect simulate_reserve(loads_of([(0, 4, -1), (3, 4, 1)]), 10, 10, 4) == [10, 10, 10, 10, 10]
