@@ -322,9 +322,9 @@ fn compare(id: Str, saved: SavedSequence, before: Dictionary, after: Dictionary)
 }
 
 fn first_violation(planned: Sequence, activities: Dictionary) -> Violation? {
-  claim result == timeline.play(planned, activities).violations.first()
+  claim result == timeline.play(planned.start(), planned.steps, activities).violations.first()
 
-  timeline.play(planned, activities).violations.first()
+  timeline.play(planned.start(), planned.steps, activities).violations.first()
 }
 
 // These are reported even if no sequence uses them yet.

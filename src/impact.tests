@@ -98,7 +98,11 @@ fn compare_with_model(seed: u64) -> Effects {
   mission.set_recipe(position, recipe)
   for found in reported.broken + reported.still_invalid + reported.repaired {
     saved = mission.state.sequences.get(found.id) else panic("the model has it")
-    played = timeline.play(saved.sequence, mission.state.dictionary_for(saved.sequence))
+    played = timeline.play(
+      saved.sequence.start(),
+      saved.sequence.steps,
+      mission.state.dictionary_for(saved.sequence),
+    )
     expect found.violation == played.violations.first()
     expect (found.title, found.planner, found.version)
       == (saved.sequence.title, saved.planner, saved.version)

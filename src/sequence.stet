@@ -27,6 +27,13 @@ pub data Sequence {
 
 pub Sequence is Json
 
+// How the rover stands at a sequence's second 0. A state that's left out is unknown.
+pub data Start { battery: Battery, memory: Memory, states: Map<Name, Name> }
+
+pub fn Sequence.start(self) -> Start {
+  Start { battery: @battery, memory: @memory, states: @states }
+}
+
 pub data Battery { capacity: Level, initial: Level, minimum: Level = 0 }
   where minimum <= initial <= capacity, "must start between its minimum and its capacity"
 

@@ -46,9 +46,9 @@ spec fn Verdict.tells(self, found: [Violation], skip: Int) -> Bool {
 }
 
 fn judge(planned: Sequence, activities: Dictionary, skip: Size = 0) -> Verdict {
-  claim result.tells(timeline.play(planned, activities).violations, skip)
+  claim result.tells(timeline.play(planned.start(), planned.steps, activities).violations, skip)
 
-  violations = timeline.play(planned, activities).violations
+  violations = timeline.play(planned.start(), planned.steps, activities).violations
   Verdict {
     valid: violations.is_empty(),
     violation_count: violations.size,
@@ -79,7 +79,11 @@ fn show(_: SignedIn<Text>, request: Request, id: Str, skip: Skip) -> SequenceVie
 
 fn full_view(state: State, id: Str, saved: SavedSequence, skip: Size) -> SequenceView {
   claim result.verdict.value.tells(
-    timeline.play(saved.sequence, state.dictionary_for(saved.sequence)).violations,
+    timeline.play(
+      saved.sequence.start(),
+      saved.sequence.steps,
+      state.dictionary_for(saved.sequence),
+    ).violations,
     skip,
   )
 
@@ -99,9 +103,15 @@ fn show_timeline(_: SignedIn<Text>, request: Request, id: Str, sampling: Samplin
 }
 
 fn timeline_of(state: State, planned: Sequence, interval: Interval?) -> TimelineView {
-  claim result.valid == timeline.play(planned, state.dictionary_for(planned)).violations.is_empty()
+  claim result.valid
+    == timeline.play(planned.start(), planned.steps, state.dictionary_for(planned)).violations
+      .is_empty()
 
-  timeline_view.of(timeline.play(planned, state.dictionary_for(planned)), planned.memory, interval)
+  timeline_view.of(
+    timeline.play(planned.start(), planned.steps, state.dictionary_for(planned)),
+    planned.memory,
+    interval,
+  )
 }
 
 data Summary is Json {
@@ -147,7 +157,11 @@ fn list_one(state: State, member: Str, filter: Filter, from: Str) -> SequenceLis
 }
 
 fn summary(state: State, id: Str, saved: SavedSequence) -> Summary {
-  spec found = timeline.play(saved.sequence, state.dictionary_for(saved.sequence)).violations
+  spec found = timeline.play(
+    saved.sequence.start(),
+    saved.sequence.steps,
+    state.dictionary_for(saved.sequence),
+  ).violations
   claim result.valid == found.is_empty() and result.first_violation == found.first()
 
   Verdict { valid, violations, .. } = judge(saved.sequence, state.dictionary_for(saved.sequence))
@@ -177,7 +191,10 @@ data EarlyVerdict { activities: Dictionary, verdict: Verdict }
 
 fn judge_early(request: Request, planned: Sequence) -> EarlyVerdict {
   claim if succeeds {
-    result.verdict.tells(timeline.play(planned, result.activities).violations, 0)
+    result.verdict.tells(
+      timeline.play(planned.start(), planned.steps, result.activities).violations,
+      0,
+    )
   }
 
   database.read(request, state => {
@@ -191,7 +208,10 @@ fn judge_early(request: Request, planned: Sequence) -> EarlyVerdict {
 fn EarlyVerdict.confirmed_view(self, state: State, id: Str, saved: SavedSequence) -> SequenceView {
   spec current = state.dictionary_for(saved.sequence)
   claim (current == @activities and result.verdict.value == @verdict)
-    or result.verdict.value.tells(timeline.play(saved.sequence, current).violations, 0)
+    or result.verdict.value.tells(
+      timeline.play(saved.sequence.start(), saved.sequence.steps, current).violations,
+      0,
+    )
 
   activities = state.dictionary_for(saved.sequence)
   view(

@@ -4,7 +4,7 @@ import ./expansion { Occurrence }
 import ./history { History, Setting }
 import ./levels { Load }
 import ./names { Name }
-import ./sequence { Battery, Memory, Second, Sequence }
+import ./sequence { Battery, Memory, Second, Start, Step }
 import ./unfolding
 import ./violation { Kind, Violation }
 
@@ -131,24 +131,19 @@ proof fn stays_listed(run: Occurrence, some_of: [Violation], all: [Violation], s
 }
 
 // The sequence is valid if the result has no violations.
-pub fn play(planned: Sequence, activities: Dictionary) -> Timeline {
+pub fn play(start: Start, steps: [Step], activities: Dictionary) -> Timeline {
   // A step that can't be expanded has a violation. The activities are just what the other steps
   // come to, unless the sequence is too large.
-  claim expansion.are_reported(
-    range_list(0, planned.steps.size),
-    planned.steps,
-    result.violations,
-    activities,
-  )
+  claim expansion.are_reported(range_list(0, steps.size), steps, result.violations, activities)
   claim if every found in result.violations { found.kind is not :too_large } {
     expansion.are_runs(
       result.occurrences,
-      unfolding.of_steps(sequence.by_start(planned.steps), planned.steps, activities),
+      unfolding.of_steps(sequence.by_start(steps), steps, activities),
     )
   }
 
   claim if result.violations.is_empty() {
-    every run in result.occurrences { needs_are_met(run, planned.states, result.occurrences) }
+    every run in result.occurrences { needs_are_met(run, start.states, result.occurrences) }
   }
 
   // The levels count every activity, and run until the last has ended.
@@ -157,45 +152,45 @@ pub fn play(planned: Sequence, activities: Dictionary) -> Timeline {
   claim levels.are_levels(
     result.battery,
     result.occurrences.map(run => Load { start: run.start, end: run.end, units: run.energy }),
-    planned.battery.initial,
-    planned.battery.capacity,
+    start.battery.initial,
+    start.battery.capacity,
   )
   claim levels.are_levels(
     result.free_memory,
     result.occurrences.map(run => Load { start: run.start, end: run.end, units: run.data }),
-    planned.memory.capacity - planned.memory.initial,
-    planned.memory.capacity,
+    start.memory.capacity - start.memory.initial,
+    start.memory.capacity,
   )
 
   claim if result.violations.is_empty() {
-    result.battery.all(level => level >= planned.battery.minimum)
+    result.battery.all(level => level >= start.battery.minimum)
   }
 
   claim if result.violations.is_empty() { result.free_memory.all(level => level >= 0) }
 
   claim every found in result.violations {
-    expansion.is_traced(found.trace.value, planned.steps, activities)
+    expansion.is_traced(found.trace.value, steps, activities)
   }
 
   // The states follow from the start and from what each activity leaves.
   claim every state: Text, value: Text, second: Int {
     has_value(result.states, state, value, second)
-      == history.holds(settings_of(state, planned.states, result.occurrences), value, second)
+      == history.holds(settings_of(state, start.states, result.occurrences), value, second)
   }
 
   // No problem is missed or reported late, no violation is made up, and the earliest comes first.
   spec scene = Scene {
     states: result.states,
     battery: result.battery,
-    minimum: planned.battery.minimum,
+    minimum: start.battery.minimum,
     free_memory: result.free_memory,
   }
 
   claim every run in result.occurrences { has_all_listed(run, result.violations, scene) }
   claim every found in result.violations {
     (any run in result.occurrences { is_about(found, run, scene) })
-      or (expansion.is_real_failure(found, planned.steps, activities)
-        and not unfolding.is_expandable_through(found.second, planned.steps, activities))
+      or (expansion.is_real_failure(found, steps, activities)
+        and not unfolding.is_expandable_through(found.second, steps, activities))
   }
 
   claim every found in result.violations { result.violations[0].second <= found.second }
@@ -203,25 +198,25 @@ pub fn play(planned: Sequence, activities: Dictionary) -> Timeline {
   // So the rover can safely follow even an invalid sequence, up to its first violation.
   spec until = result.violations.first()?.second else sequence.horizon
   claim every second, level in result.battery {
-    if second <= until { level >= planned.battery.minimum }
+    if second <= until { level >= start.battery.minimum }
   }
 
   claim every second, level in result.free_memory {
     if second <= until { level >= 0 }
   }
 
-  expanded = expansion.expand(planned.steps, activities)
+  expanded = expansion.expand(steps, activities)
   occurrences = expanded.occurrences
   end = last_end(occurrences)
-  states = histories(planned.states, occurrences)
+  states = histories(start.states, occurrences)
 
-  (battery, memory) = (planned.battery, planned.memory)
+  (battery, memory) = (start.battery, start.memory)
   charge =
     levels.simulate_reserve(occurrences.map(energy_load), battery.initial, battery.capacity, end)
   free = memory.capacity - memory.initial
   free_memory = levels.simulate_reserve(occurrences.map(data_load), free, memory.capacity, end)
 
-  violations = all_violations(expanded.failures, occurrences, planned, states, charge, free_memory)
+  violations = all_violations(expanded.failures, occurrences, start, states, charge, free_memory)
   spec first = violations.first()?.second else sequence.horizon
   spec judged = Scene { states, battery: charge, minimum: battery.minimum, free_memory }
   prove every run in occurrences { is_harmless_before(run, first, judged) } by {
@@ -245,6 +240,35 @@ pub fn play(planned: Sequence, activities: Dictionary) -> Timeline {
     first,
   )
   Timeline { occurrences, end, states, battery: charge, free_memory, violations }
+}
+
+// Whether `next` has the same limits as `start`, and the levels and states at the timeline's end.
+pub spec fn Timeline.ends_with(self, start: Start, next: Start) -> Bool {
+  (next.battery.capacity == start.battery.capacity
+      and next.battery.minimum == start.battery.minimum)
+    and next.memory.capacity == start.memory.capacity
+    and @battery.get(@end) == next.battery.initial
+    and @free_memory.get(@end) == next.memory.capacity - next.memory.initial
+    and every state: Name, value: Name {
+      (next.states.get(state) == value) == has_value(@states, state, value, @end)
+    }
+}
+
+// Returns how a valid sequence leaves the rover, given how it started.
+pub fn Timeline.ending(self, start: Start) -> Start {
+  require @violations.is_empty()
+  claim @ends_with(start, result)
+
+  var states = Map<Name, Name>()
+  for state, known in @states {
+    if known.value_at(@end) is some(value) { states[state] = value }
+  }
+
+  Start {
+    battery: Battery { ..start.battery, initial: @battery[@end] },
+    memory: Memory { ..start.memory, initial: start.memory.capacity - @free_memory[@end] },
+    states,
+  }
 }
 
 spec fn is_harmless_before(run: Occurrence, until: Second, scene: Scene) -> Bool {
@@ -355,12 +379,12 @@ spec fn finds_its_needs(run: Occurrence, states: Map<Text, History>) -> Bool {
 fn all_violations(
   failures: [Violation],
   occurrences: [Occurrence],
-  planned: Sequence,
+  start: Start,
   states: Map<Text, History>,
   charge: [Int],
   free_memory: [Int],
 ) -> List<Violation> {
-  spec scene = Scene { states, battery: charge, minimum: planned.battery.minimum, free_memory }
+  spec scene = Scene { states, battery: charge, minimum: start.battery.minimum, free_memory }
   claim every found in failures { result.has(found) }
   claim every run in occurrences { has_all_listed(run, result, scene) }
   claim every found in result {
@@ -372,17 +396,17 @@ fn all_violations(
   claim if result.is_empty() {
     every run in occurrences {
       finds_its_needs(run, states)
-        and levels.never_overdraws(energy_load(run), charge, planned.battery.minimum)
+        and levels.never_overdraws(energy_load(run), charge, start.battery.minimum)
         and levels.never_overdraws(data_load(run), free_memory, 0)
     }
   }
 
-  of_runs = occurrences.flat_map(run => violations_of(run, planned, states, charge, free_memory))
+  of_runs = occurrences.flat_map(run => violations_of(run, start, states, charge, free_memory))
   in_order = (failures + of_runs).sorted_by(
     found => (found.second, Int(found.kind), found.trace.value[0].step)
   )
   prove every run in occurrences { has_all_listed(run, in_order, scene) } by {
-    stays_listed(run, violations_of(run, planned, states, charge, free_memory), in_order, scene)
+    stays_listed(run, violations_of(run, start, states, charge, free_memory), in_order, scene)
   }
 
   in_order
@@ -390,7 +414,7 @@ fn all_violations(
 
 fn violations_of(
   run: Occurrence,
-  planned: Sequence,
+  start: Start,
   states: Map<Text, History>,
   charge: [Int],
   free_memory: [Int],
@@ -398,17 +422,17 @@ fn violations_of(
   claim every found in result { found.trace == run.trace }
   claim if result.is_empty() {
     finds_its_needs(run, states)
-      and levels.never_overdraws(energy_load(run), charge, planned.battery.minimum)
+      and levels.never_overdraws(energy_load(run), charge, start.battery.minimum)
       and levels.never_overdraws(data_load(run), free_memory, 0)
   }
 
-  spec scene = Scene { states, battery: charge, minimum: planned.battery.minimum, free_memory }
+  spec scene = Scene { states, battery: charge, minimum: start.battery.minimum, free_memory }
   claim every found in result { is_about(found, run, scene) }
   claim has_all_listed(run, result, scene)
 
   var found = conflicts(run, states) + unmet_needs(run, states)
-  if battery_low(run, charge, planned.battery) is some(low) { found.push(low) }
-  if memory_full(run, free_memory, planned.memory) is some(full) { found.push(full) }
+  if battery_low(run, charge, start.battery) is some(low) { found.push(low) }
+  if memory_full(run, free_memory, start.memory) is some(full) { found.push(full) }
   found
 }
 

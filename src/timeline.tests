@@ -2,6 +2,7 @@ import json
 import random
 import ./model
 import ./samples { activity_with, dictionary_of, path, sequence_of }
+import ./sequence { Sequence }
 
 const definitions: [(Str, Str)] = [
   ("deploy", `"duration":10,"requires":{"arm":"in"},"leaves":{"arm":"out"}`),
@@ -16,10 +17,14 @@ const definitions: [(Str, Str)] = [
 ]
 
 // Each step is an activity and its start.
-fn problems(steps: [(Str, Int)]) -> List<Text> {
+fn timeline_of(steps: [(Str, Int)]) -> Timeline {
   written = steps.map(((name, at)) => "\{\"activity\":\"{name}\",\"at\":{at}}").join(",")
-  play(sequence_of(written), dictionary_of(definitions)).violations
-    .map(found => "{found.second} {path(found.trace)}: {found.message}")
+  planned = sequence_of(written)
+  play(planned.start(), planned.steps, dictionary_of(definitions))
+}
+
+fn problems(steps: [(Str, Int)]) -> List<Text> {
+  timeline_of(steps).violations.map(found => "{found.second} {path(found.trace)}: {found.message}")
 }
 
 test "a sequence that just keeps within its limits is valid, and so is an empty one" {
@@ -73,6 +78,16 @@ test "a step that can't be expanded comes before what goes wrong without it" {
     == ["5 1:unfold: unfold isn't defined", "5 0:drill: arm must be out, but is in"]
 }
 
+test "a sequence ends with its last levels, and the states that are left at that very second" {
+  start = sequence_of("").start()
+  expect timeline_of([]).ending(start) == start
+  expect timeline_of([("sample", 0), ("image", 3), ("deploy", 40)]).ending(start) == Start {
+    battery: Battery { capacity: 100, initial: 30, minimum: 10 },
+    memory: Memory { capacity: 100, initial: 60 },
+    states: Map.of_pairs([("arm", "out")]),
+  }
+}
+
 // Returns the kinds of violation that this seed's mission has.
 fn compare_with_model(seed: u64) -> List<Text> {
   var rng = random.new(seed), activities = Dictionary()
@@ -80,7 +95,8 @@ fn compare_with_model(seed: u64) -> List<Text> {
   for position, recipe in recipes { activities["a{position}"] = activity_with(recipe.fields()) }
 
   plan = model.random_plan(edit rng, recipes)
-  played = play(json.decode<Sequence>(model.sequence_json(plan)), activities)
+  planned = json.decode<Sequence>(model.sequence_json(plan))
+  played = play(planned.start(), planned.steps, activities)
   expect played.violations.map(found => found.second).is_sorted()
 
   violations = played.violations.map(found => {
