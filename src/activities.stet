@@ -140,7 +140,7 @@ fn Draft.catch_up(self, caller: SignedIn<Text>, request: Request, forecast: Fore
   database.read(request, state => {
     // Refusing is left to the change, which knows if this repeats a request that succeeded.
     proposed = propose(state, caller.id, @name, @basis, @written) catch _ { return Forecast() }
-    forecast.updated(state, @name, proposed)
+    forecast.updated(state, :activity(@name, proposed))
   })
 }
 

@@ -3,7 +3,8 @@ import random { Rng }
 import ./model { Effects, Planned, Recipe, Recipes }
 import ./samples { activity_with, definition_with, effects_of, sequence_of }
 import ./sequence { Sequence }
-import ./state { Current }
+import ./state { Current, SavedSequence }
+import ./timeline
 
 fn define(edit state: State, name: Str, fields: Str) {
   current = Current { revision: state.revision_of(name) + 1, definition: definition_with(fields) }
@@ -41,7 +42,7 @@ test "an activity that's defined after a forecast was made isn't missed" {
   var state = State {}
   save(edit state, "sol", sequence_of(`{"activity":"a","at":0},{"activity":"b","at":7}`))
   proposed = activity_with(`"duration":1`)
-  early = Forecast().updated(state, "a", proposed)
+  early = Forecast().updated(state, :activity("a", proposed))
   expect early.report(state, "a", proposed).still_invalid.map(found => found.second) == [some(7)]
 
   define(edit state, "b", `"duration":1`)
@@ -76,7 +77,7 @@ fn compare_with_model(seed: u64) -> Effects {
   position = rng.below(model.positions)
   recipe = model.random_recipe(edit rng, mission.recipes, position)
   (name, proposed) = ("a{position}", activity_with(recipe.fields()))
-  early = Forecast().updated(mission.state, name, proposed)
+  early = Forecast().updated(mission.state, :activity(name, proposed))
 
   if rng.below(2) == 0 {
     other = rng.below(model.positions)

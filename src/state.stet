@@ -132,9 +132,9 @@ pub fn State.dictionary_for(self, planned: Sequence) -> Dictionary {
 }
 
 // Whether each activity and sequence that's in both is either unchanged or has a later number.
-// Every change is proved to follow the state before it. Then so does any run of changes, as long as
-// a deleted sequence's id is never used again.
-pub spec fn State.follows(self, earlier: State) -> Bool {
+// Every change is proved to come after the state before it. Then so does any run of changes, as
+// long as a deleted sequence's id is never used again.
+pub spec fn State.comes_after(self, earlier: State) -> Bool {
   (every name: Text {
     @revision_of(name) > earlier.revision_of(name)
       or identical(@activities.row(name), earlier.activities.row(name))
@@ -238,7 +238,7 @@ pub State is saved_state.Stored {
     kept_is_versioned = tx.keeps_rule("a changed sequence gets a later version", is_versioned)
     proved require kept_is_versioned
     if not tx.skips_proof {
-      proved require after.follows(before)
+      proved require after.comes_after(before)
     }
 
     // A request can run into the rules below, so each has a message for its 409.

@@ -1,0 +1,176 @@
+// Plays saved sequences, and keeps what came of each for as long as it's still true. So a request
+// can do its slow work early, and catch up cheaply with what others have saved since.
+part proofs/replay
+
+import ./activity { Activity }
+import ./dictionary { Dictionary }
+import ./sequence { Sequence }
+import ./state { SavedSequence, State }
+import ./timeline
+import ./violation { Violation }
+
+// What's played in place of something that's stored.
+pub type Proposal = nothing | activity(name: Text, proposed: Activity)
+
+pub fn Proposal.find(self, state: State, name: Str) -> Activity? {
+  if self is :activity(revised, proposed) and revised == name {
+    proposed
+  } else {
+    state.activity(name)
+  }
+}
+
+// What came of one version of a sequence. `violation` is its first.
+pub data Outcome { version: Int, violation: Violation? }
+
+// The outcomes under one proposal, by the sequence's id. `consulted` has the revision of each
+// activity that they depend on, or 0 for one that didn't exist.
+pub type Replay {
+  pub readonly outcomes: Map<Text, Outcome> = Map(),
+  consulted: Map<Text, Int> = Map(),
+}
+
+pub spec fn Replay.is_true_of(self, state: State, proposal: Proposal) -> Bool {
+  are_current(@consulted, state) and every id, found in @outcomes {
+    state.sequences.row(id) is some(saved)
+      and saved.version == found.version
+      and is_outcome(found, saved.sequence, state, proposal, @consulted)
+  }
+}
+
+// Whether the outcomes that `updated` would keep in this state are still true.
+pub spec fn Replay.is_safe_in(self, state: State, proposal: Proposal) -> Bool {
+  if are_current(@consulted, state) {
+    every id, found in @outcomes {
+      if state.sequences.row(id) is some(saved) and saved.version == found.version {
+        is_outcome(found, saved.sequence, state, proposal, @consulted)
+      }
+    }
+  }
+}
+
+spec fn are_current(consulted: Map<Text, Int>, state: State) -> Bool {
+  every name, revision in consulted { state.revision_of(name) == revision }
+}
+
+// Whether this is what comes of playing the sequence. It depends on no activity that wasn't
+// consulted.
+spec fn is_outcome(
+  found: Outcome,
+  planned: Sequence,
+  state: State,
+  proposal: Proposal,
+  consulted: Map<Text, Int>,
+) -> Bool {
+  opaque
+
+  any activities: Dictionary {
+    dictionary.is_for(activities, planned, name => proposal.find(state, name))
+      and rests_on(activities, planned, consulted)
+      and found.violation == first_violation(planned, activities)
+  }
+}
+
+spec fn rests_on(activities: Dictionary, planned: Sequence, consulted: Map<Text, Int>) -> Bool {
+  (every step in planned.steps { consulted.has(step.activity) })
+    and is_consulted(activities, consulted)
+}
+
+spec fn is_consulted(activities: Dictionary, consulted: Map<Text, Int>) -> Bool {
+  every name, defined in activities {
+    consulted.has(name) and every step in defined.steps { consulted.has(step.activity) }
+  }
+}
+
+pub fn Replay.new() -> Replay {
+  claim every state: State, proposal: Proposal { result.is_safe_in(state, proposal) }
+
+  Replay {}
+}
+
+// Returns the replay of these sequences in `state`. It only plays those that this one, which was
+// made for an earlier state and the same proposal, doesn't still cover.
+pub fn Replay.updated(self, state: State, proposal: Proposal, ids: [Text]) -> Replay {
+  claim if @is_safe_in(state, proposal) { result.is_true_of(state, proposal) }
+  claim every id in ids { result.outcomes.has(id) }
+
+  is_usable = @consulted.all((name, revision) => state.revision_of(name) == revision)
+  var next = Replay { consulted: if is_usable { @consulted } else { Map() } }
+  var activities = Dictionary()
+  for id in ids {
+    invariant are_current(next.consulted, state)
+    invariant if is_usable {
+      every name, _ in @consulted { next.consulted.has(name) }
+    }
+
+    invariant dictionary.is_loaded(activities, name => proposal.find(state, name))
+    invariant is_consulted(activities, next.consulted)
+    invariant if @is_safe_in(state, proposal) { next.is_true_of(state, proposal) }
+
+    if is_usable
+        and @outcomes.get(id) is some(found)
+        and state.sequences.read(id, saved => saved.version) == found.version {
+      proof outcomes_stay(state, state, proposal, @consulted, next.consulted)
+      next.outcomes[id] = found
+      continue
+    }
+
+    saved = state.sequences.get(id) else panic("only saved sequences are played")
+    planned = saved.sequence
+    spec consulted = next.consulted
+    load(edit activities, edit next.consulted, planned, state, name => proposal.find(state, name))
+    proof outcomes_stay(state, state, proposal, consulted, next.consulted)
+
+    found = Outcome { version: saved.version, violation: first_violation(planned, activities) }
+    proof is_outcome_by(found, planned, state, proposal, next.consulted, activities)
+    next.outcomes[id] = found
+  }
+
+  next
+}
+
+// Adds what the sequence uses, and notes the revision of each activity that's looked up.
+fn load(
+  edit activities: Dictionary,
+  edit consulted: Map<Text, Int>,
+  planned: Sequence,
+  state: State,
+  find: fn(Str) -> Activity?,
+) {
+  claim if dictionary.is_loaded(old activities, find) {
+    dictionary.is_for(activities, planned, find)
+  }
+
+  claim if is_consulted(old activities, old consulted) { rests_on(activities, planned, consulted) }
+  claim if are_current(old consulted, state) { are_current(consulted, state) }
+  claim every name, _ in old consulted { consulted.has(name) }
+
+  looked_up = dictionary.load(edit activities, planned.activities(), find)
+  for name in looked_up { consulted[name] = state.revision_of(name) }
+
+  prove every name in looked_up { consulted.has(name) }
+  prove every name, _ in old consulted { consulted.has(name) }
+  prove every name, defined in activities {
+    if is_consulted(old activities, old consulted) {
+      consulted.has(name) and every step in defined.steps { consulted.has(step.activity) }
+    }
+  } by {
+    prove if (old activities).get(name) is some(was) { identical(was, defined) }
+  }
+}
+
+fn first_violation(planned: Sequence, activities: Dictionary) -> Violation? {
+  claim result == timeline.play(planned.start(), planned.steps, activities).violations.first()
+
+  timeline.play(planned.start(), planned.steps, activities).violations.first()
+}
+
+// No stale outcome is kept, whatever is saved after the replay is made.
+pub proof fn replay_stays_safe(made: Replay, earlier: State, later: State, proposal: Proposal) {
+  require made.is_true_of(earlier, proposal) and later.comes_after(earlier)
+  claim made.is_safe_in(later, proposal)
+
+  if are_current(made.consulted, later) {
+    outcomes_stay(earlier, later, proposal, made.consulted, made.consulted)
+  }
+}
