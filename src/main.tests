@@ -254,6 +254,21 @@ test "a sequence with an impossible start is refused" {
   })
 }
 
+test "a sequence that follows no other needs its battery and its memory" {
+  with_server(() => {
+    ann = camera_owner()
+    for (field, written) in [
+      ("battery", `"battery":{"capacity":100,"initial":50},`),
+      ("memory", `"memory":{"capacity":1000},`),
+    ] {
+      refusal = ann.post("/sequences", plan([]).replace(written, ""))
+      expect refusal.status() == 400
+      expect refusal.body
+        == `{"error":"bad_request","message":"X: is needed","field":"X"}`.replace("X", field)
+    }
+  })
+}
+
 test "violations come a hundred at a time" {
   with_server(() => {
     ann = camera_owner()

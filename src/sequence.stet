@@ -17,10 +17,12 @@ pub type Title = Text where 1 <= it.size <= 200, "must be 1 to 200 bytes"
 pub type Arguments = Map<Name, Value> where it.size <= 32, "must have at most 32 entries"
 pub type Steps = List<Step> where it.size <= 10_000, "must have at most 10,000 steps"
 
+// One that's saved has either the id of the sequence that it `follows`, or a start of its own.
 pub data Sequence {
   title: Title,
-  battery: Battery,
-  memory: Memory,
+  follows: Text? = none,
+  battery: Battery?,
+  memory: Memory?,
   states: Map<Name, Name> = Map(),  // at the start. One that's left out is unknown.
   steps: Steps,
 }
@@ -30,8 +32,12 @@ pub Sequence is Json
 // How the rover stands at a sequence's second 0. A state that's left out is unknown.
 pub data Start { battery: Battery, memory: Memory, states: Map<Name, Name> }
 
+// This is only for a sequence that follows no other.
 pub fn Sequence.start(self) -> Start {
-  Start { battery: @battery, memory: @memory, states: @states }
+  claim result.battery == @battery and result.memory == @memory and result.states == @states
+
+  (some(battery), some(memory)) = (@battery, @memory) else panic("it has no start of its own")
+  Start { battery, memory, states: @states }
 }
 
 pub data Battery { capacity: Level, initial: Level, minimum: Level = 0 }

@@ -109,7 +109,7 @@ fn timeline_of(state: State, planned: Sequence, interval: Interval?) -> Timeline
 
   timeline_view.of(
     timeline.play(planned.start(), planned.steps, state.dictionary_for(planned)),
-    planned.memory,
+    planned.start().memory,
     interval,
   )
 }
@@ -174,6 +174,15 @@ fn summary(state: State, id: Str, saved: SavedSequence) -> Summary {
   }
 }
 
+fn check_one_start(planned: Sequence) {
+  if planned.follows is none {
+    _ = error.check_field("battery", planned.battery, "is needed")
+    _ = error.check_field("memory", planned.memory, "is needed")
+  } else {
+    fail refusals.bad_input(Invalid { field: "follows", reason: "it can't be played yet" })
+  }
+}
+
 fn check_initial_states(state: State, planned: Sequence) {
   for name, value in planned.states {
     field = "states.{name}"
@@ -222,6 +231,7 @@ fn EarlyVerdict.confirmed_view(self, state: State, id: Str, saved: SavedSequence
 }
 
 fn create(caller: SignedIn<Text>, request: Request, planned: Sequence) -> Response {
+  check_one_start(planned)
   early = judge_early(request, planned)
   database.write(request, caller, (state, tx) => {
     check_initial_states(state, planned)
@@ -233,6 +243,7 @@ fn create(caller: SignedIn<Text>, request: Request, planned: Sequence) -> Respon
 }
 
 fn update(caller: SignedIn<Text>, request: Request, id: Str, planned: Sequence) -> Response {
+  check_one_start(planned)
   early = judge_early(request, planned)
   database.write(request, caller, (state, tx) => {
     earlier = access.own_sequence(state, tx.user_id, id)

@@ -2,6 +2,7 @@
 import server/saved_state { Tx }
 import server/store
 import ./activity { Activity }
+import ./chains
 import ./definition { Definition }
 import ./dictionary { Dictionary }
 import ./names { Name }
@@ -61,7 +62,11 @@ pub RevisionIndexes is store.Indexes<(Text, Int), Revision> {
 // `owner` is the planner's id, and `planner` is their name, which never changes.
 pub data SavedSequence { owner: Text, planner: Text, version: Int, sequence: Sequence }
 
-pub data SequenceIndexes { owner: store.Index<Text>, activity: store.Index<Text> }
+pub data SequenceIndexes {
+  owner: store.Index<Text>,
+  activity: store.Index<Text>,
+  follows: store.Index<Text>,
+}
 
 pub SequenceIndexes is store.Indexes<Text, SavedSequence> {
   fn add_keys(edit self, _id: Text, saved: SavedSequence) {
@@ -70,7 +75,12 @@ pub SequenceIndexes is store.Indexes<Text, SavedSequence> {
         == ((old @activity).has(name) or any step in saved.sequence.steps { step.activity == name })
     }
 
+    claim every id: Text {
+      @follows.has(id) == ((old @follows).has(id) or saved.sequence.follows == id)
+    }
+
     @owner.add(saved.owner)
+    if saved.sequence.follows is some(earlier) { @follows.add(earlier) }
     spec used = saved.sequence.activities()
     spec var done = 0
     for name in saved.sequence.activities() {
@@ -240,6 +250,15 @@ pub State is saved_state.Stored {
     if not tx.skips_proof {
       proved require after.comes_after(before)
     }
+
+    // A chain can be broken by saving a sequence, or by removing one.
+    tx.guard_rule(
+      "a chain has a first sequence, and at most 30 in all",
+      sequences.all_changes(before.sequences, (id, _, later) => {
+        saved = later else return chains.followers(after, id).is_empty()
+        chains.bad_link(after, id, saved.sequence) is none
+      }),
+    )
 
     // A request can run into the rules below, so each has a message for its 409.
     tx.guard_rule(

@@ -191,3 +191,45 @@ test "a planner has at most 10,000 sequences" {
     state => for i in 0..10_001 { put_sequence(edit state, "{i}", "bo", 1) },
   )
 }
+
+fn put_follower(edit state: State, id: Str, follows: Str, version: Int = 1) {
+  planned = Sequence { title: "Sol", follows, battery: none, memory: none, steps: [] }
+  state.sequences.put(id, SavedSequence { owner: "cy", planner: "cy", version, sequence: planned })
+}
+
+// Adds "1", which follows "sol", "2", which follows "1", and so on.
+fn put_chain(edit state: State, count: Int) {
+  for i in 1..=count {
+    put_follower(edit state, "{i}", if i == 1 { "sol" } else { "{i - 1}" })
+  }
+}
+
+test "a chain has a first sequence, and at most 30 in all" {
+  rule = "a chain has a first sequence, and at most 30 in all"
+  expect is_allowed("cy", state => put_chain(edit state, 29))
+  expect broken_rule("cy", state => put_chain(edit state, 30)) == rule
+  for follows in ["gone", "new"] {
+    expect broken_rule("cy", state => put_follower(edit state, "new", follows)) == rule
+  }
+
+  expect rule == broken_rule("cy", state => {
+    put_chain(edit state, 3)
+    put_follower(edit state, "sol", "3", version: 2)
+  })
+}
+
+test "a chain can't be broken or made too long by a change to its first sequence" {
+  var before = State {}, tx = saved_state.fake_tx("cy", Moment.epoch())
+  for id in ["sol", "other"] { put_sequence(edit before, id, "cy", 1) }
+  put_chain(edit before, 29)
+  var after = copy before
+  if each(false, true) {
+    after.sequences.remove("sol")
+  } else {
+    put_follower(edit after, "sol", "other", version: 2)
+  }
+
+  saved_state.run_rules(before, after, edit tx)
+  expect tx.broken_rule.map(rule => "{rule.text()}")
+    == "a chain has a first sequence, and at most 30 in all"
+}

@@ -1,0 +1,44 @@
+// How saved sequences follow one another.
+import ./sequence { Sequence }
+import ./state { State }
+
+// The most sequences in a chain, with its first and its last.
+pub const max_length = 30
+
+// Returns the ids of the sequences that directly follow this one, oldest first.
+pub fn followers(state: State, id: Str) -> List<Text> {
+  claim every other: Text { result.has(other) == is_next(state, other, id) }
+
+  state.sequences.all_with_key(it => it.follows, id).keys()
+}
+
+pub spec fn is_next(state: State, later: Str, earlier: Str) -> Bool {
+  state.sequences.row(later) is some(saved) and saved.sequence.follows == earlier
+}
+
+pub table BadLink | reason: Str {
+  missing         | "there is no such sequence"
+  circular        | "the sequence would follow itself"
+  too_long        | "a chain would have more than 30 sequences"
+}
+
+// Returns why `planned` can't follow what it does, if it's saved under this id.
+pub fn bad_link(state: State, id: Str, planned: Sequence) -> BadLink? {
+  var earlier = try planned.follows
+  for length in 2..=max_length {
+    if earlier == id { return :circular }
+
+    next = state.sequences.read(earlier, saved => saved.sequence.follows) else return :missing
+    earlier = next
+      else return if ends_within(state, id, max_length - length) { none } else { :too_long }
+  }
+
+  if earlier == id { :circular } else { :too_long }
+}
+
+// Whether no chain has more than `room` sequences after this one.
+fn ends_within(state: State, id: Str, room: Size) -> Bool {
+  decreases room
+
+  followers(state, id).all(later => room > 0 and ends_within(state, later, room - 1))
+}
