@@ -16,6 +16,34 @@ pub spec fn is_next(state: State, later: Str, earlier: Str) -> Bool {
   state.sequences.row(later) is some(saved) and saved.sequence.follows == earlier
 }
 
+// Whether `later` is `earlier`, or follows it at no more than this distance.
+pub spec fn descends(state: State, later: Str, earlier: Str, distance: Size) -> Bool {
+  decreases distance
+
+  later == earlier
+    or (distance > 0
+      and state.sequences.row(later) is some(saved)
+      and saved.sequence.follows is some(between)
+      and descends(state, between, earlier, distance - 1))
+}
+
+// Returns these sequences, and all that follow them at any distance.
+pub fn with_followers(state: State, ids: [Text]) -> Set<Text> {
+  claim every later: Text, earlier: Text, distance: Size {
+    if ids.has(earlier) and descends(state, later, earlier, distance) { result.has(later) }
+  }
+
+  var found = Set<Text>(), waiting = copy ids
+  while waiting.pop() is some(id) {
+    if found.has(id) { continue }
+
+    found.add(id)
+    waiting.append(followers(state, id))
+  }
+
+  found
+}
+
 pub table BadLink | reason: Str {
   missing         | "there is no such sequence"
   circular        | "the sequence would follow itself"

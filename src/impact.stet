@@ -6,6 +6,7 @@ import ./dictionary
 import ./replay { Proposal, Replay }
 import ./report { Finding, Misfit, Report }
 import ./state { State }
+import ./chains
 
 // The sequences that one proposal affects, played without it and with it.
 pub type Forecast { before: Replay, after: Replay }
@@ -42,8 +43,8 @@ spec fn Forecast.shows(self, found: Finding) -> Bool {
   @before.outcomes.get(found.id) is some(was)
     and @after.outcomes.get(found.id) is some(now)
     and found.version == now.version
-    and found.previous_second == was.violation?.second
-    and found.violation == now.violation
+    and found.previous_second == was.ending.violation?.second
+    and found.violation == now.ending.violation
     and found.second == found.violation?.second
 }
 
@@ -74,9 +75,9 @@ fn Forecast.finding(self, state: State, id: Str) -> Finding {
     title,
     planner,
     version: now.version,
-    second: now.violation?.second,
-    previous_second: was.violation?.second,
-    violation: now.violation,
+    second: now.ending.violation?.second,
+    previous_second: was.ending.violation?.second,
+    violation: now.ending.violation,
   }
 }
 
@@ -95,20 +96,32 @@ pub proof fn forecast_stays_safe(made: Forecast, earlier: State, later: State, p
   replay.replay_stays_safe(made.after, earlier, later, proposal)
 }
 
-// Whether a report has to cover the sequence with this id.
-spec fn is_affected(state: State, id: Str, proposal: Proposal) -> Bool {
-  proposal is :activity(name, _) and is_user(state, id, name)
+// Whether a report has to cover the sequence with this id, whatever comes before it.
+spec fn is_directly_affected(state: State, id: Str, proposal: Proposal) -> Bool {
+  match proposal {
+    :nothing => false
+    :activity(name, _) => is_user(state, id, name)
+  }
 }
 
+spec fn is_affected(state: State, id: Str, proposal: Proposal) -> Bool {
+  any first: Text, distance: Size {
+    is_directly_affected(state, first, proposal) and chains.descends(state, id, first, distance)
+  }
+}
+
+// Returns the ids of the sequences that a report covers, oldest first.
 fn affected_by(state: State, proposal: Proposal) -> List<Text> {
   claim every id: Text {
     if is_affected(state, id, proposal) { result.has(id) }
   }
 
-  match proposal {
+  directly: List<Text> = match proposal {
     :nothing => []
     :activity(name, _) => sequences_using(state, name)
   }
+
+  chains.with_followers(state, directly).keys().sorted()
 }
 
 // Whether `user` is this part, or is built from it in at most so many levels.
@@ -130,7 +143,7 @@ spec fn is_user(state: State, id: Str, name: Str) -> Bool {
   }
 }
 
-// Returns the ids of the sequences that use this activity at any level, oldest first.
+// Returns the ids of the sequences that use this activity at any level.
 fn sequences_using(state: State, name: Str) -> List<Text> {
   claim every id: Text {
     if is_user(state, id, name) { result.has(id) }
@@ -160,7 +173,7 @@ fn sequences_using(state: State, name: Str) -> List<Text> {
     users_are_seen(state, user, name, levels, seen)
   }
 
-  ids.keys().sorted()
+  ids.keys()
 }
 
 fn sequences_with_step(state: State, part: Str) -> List<Text> {

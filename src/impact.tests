@@ -1,10 +1,10 @@
 import json
 import random { Rng }
-import ./model { Effects, Planned, Recipe, Recipes }
+import ./handover
+import ./model { Effects, Recipe, Recipes, Sols }
 import ./samples { activity_with, definition_with, effects_of, sequence_of }
 import ./sequence { Sequence }
 import ./state { Current, SavedSequence }
-import ./timeline
 
 fn define(edit state: State, name: Str, fields: Str) {
   current = Current { revision: state.revision_of(name) + 1, definition: definition_with(fields) }
@@ -49,12 +49,30 @@ test "an activity that's defined after a forecast was made isn't missed" {
   expect early.report(state, "a", proposed).repaired.size == 1
 }
 
-// A random mission, both as the server stores it and as the model has it.
-type Mission {
-  state: State = State {},
-  recipes: Recipes = Map(),
-  plans: Map<Text, List<Planned>> = Map(),
+test "a follower is played again if the one before it has changed since a forecast was made" {
+  var state = State {}
+  define(edit state, "a", `"duration":1`)
+  once = sequence_of(`{"activity":"a","at":4}`)
+  save(edit state, "first", sequence_of(""))
+  save(edit state, "next", Sequence {
+    ..once,
+    follows: "first",
+    battery: none,
+    memory: none,
+    states: Map(),
+  })
+
+  proposed = activity_with(`"duration":1,"energy":30`)
+  early = Forecast().updated(state, :activity("a", proposed))
+  expect early.report(state, "a", proposed).broken.is_empty()
+
+  save(edit state, "first", once)
+  expect effects_of(early.report(state, "a", proposed))
+    == Effects { checked: 2, broken: [("next", none, 4)] }
 }
+
+// A random mission, both as the server stores it and as the model has it.
+type Mission { state: State = State {}, recipes: Recipes = Map(), plans: Sols = Map() }
 
 fn Mission.set_recipe(edit self, position: Int, recipe: Recipe) {
   @recipes[position] = recipe
@@ -62,9 +80,9 @@ fn Mission.set_recipe(edit self, position: Int, recipe: Recipe) {
 }
 
 fn Mission.replace_plan(edit self, edit rng: Rng, id: Str) {
-  plan = model.random_plan(edit rng, @recipes)
-  save(edit @state, id, json.decode<Sequence>(model.sequence_json(plan)))
-  @plans[id] = plan
+  sol = model.random_sol(edit rng, @recipes, @plans, id)
+  save(edit @state, id, json.decode<Sequence>(model.sequence_json(sol.plan, sol.follows)))
+  @plans[id] = sol
 }
 
 // Makes a forecast, changes the mission, and compares the report with what the model says of every
@@ -85,7 +103,7 @@ fn compare_with_model(seed: u64) -> Effects {
   }
 
   for _ in 0..rng.below(3) { mission.replace_plan(edit rng, "{rng.below(7)}") }
-  if rng.below(3) == 0 {
+  if rng.below(3) == 0 and mission.plans.all((_, sol) => sol.follows != "0") {
     mission.state.sequences.remove("0")
     mission.plans.retain((id, _) => id != "0")
   }
@@ -99,12 +117,15 @@ fn compare_with_model(seed: u64) -> Effects {
   mission.set_recipe(position, recipe)
   for found in reported.broken + reported.still_invalid + reported.repaired {
     saved = mission.state.sequences.get(found.id) else panic("the model has it")
-    played = timeline.play(
-      saved.sequence.start(),
-      saved.sequence.steps,
-      mission.state.dictionary_for(saved.sequence),
-    )
-    expect found.violation == played.violations.first()
+    planned = saved.sequence
+    inherited = Replay().updated(mission.state, :nothing, [found.id]).handed_on_by(planned.follows)
+    expect found.violation
+      == handover.violations(planned, inherited, mission.state.dictionary_for(planned)).first()
+    if found.violation?.cause is some(cause) {
+      expect model.outcome_in_chain(mission.recipes, mission.plans, found.id).violations[0].1
+        == "earlier_invalid {cause.id} {cause.second}"
+    }
+
     expect (found.title, found.planner, found.version)
       == (saved.sequence.title, saved.planner, saved.version)
   }

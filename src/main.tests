@@ -5,7 +5,7 @@ import tasks
 import server/access_test { Customer }
 import server/request_search
 import server/scenarios { Reply, TestClient, anonymous, as_user, kill, start }
-import ./model { Planned, Recipes }
+import ./model { Recipes, Sol, Sols }
 import ./report { Report }
 import ./samples
 
@@ -435,7 +435,7 @@ test "whatever fails, what was acknowledged is kept, and a retry doesn't save it
 }
 
 // What the server should have, in the model's terms.
-type Mission { recipes: Recipes = Map(), plans: Map<Text, List<Planned>> = Map() }
+type Mission { recipes: Recipes = Map(), plans: Sols = Map() }
 
 fn Mission.revise(edit self, edit rng: Rng, ann: TestClient, position: Int) {
   recipe = model.random_recipe(edit rng, @recipes, position)
@@ -454,7 +454,7 @@ fn Mission.revise(edit self, edit rng: Rng, ann: TestClient, position: Int) {
 }
 
 fn Mission.expect_verdict(self, reply: Reply, id: Str) {
-  seconds = model.outcome(@recipes, @plans[id]).violations.map(found => found.0)
+  seconds = model.outcome_in_chain(@recipes, @plans, id).violations.map(found => found.0)
   expect reply.json_at("valid") == "{seconds.is_empty()}"
   expect reply.int_at("violation_count") == seconds.size
   expect List.filled_by(reply.int_at("violations.size"), i => reply.int_at("violations.{i}.second"))
@@ -470,7 +470,7 @@ fn Mission.save(edit self, edit rng: Rng, ann: TestClient, known: Text?) {
     none => ann.post("/sequences", body)
   }
 
-  @plans[saved.text_at("id")] = steps
+  @plans[saved.text_at("id")] = Sol { plan: steps, follows: none }
   @expect_verdict(saved, known else saved.text_at("id"))
 }
 
@@ -489,7 +489,7 @@ fn Mission.expect_shown(self, ann: TestClient) {
   for index, id in @plans.keys() {
     @expect_verdict(ann.get("/sequences/{id}"), id)
 
-    expected = model.outcome(@recipes, @plans[id])
+    expected = model.outcome_in_chain(@recipes, @plans, id)
     shown = ann.get("/sequences/{id}/timeline?interval=1")
     valid = "{expected.violations.is_empty()}"
     expect shown.json_at("valid") == valid and listed.json_at("sequences.{index}.valid") == valid

@@ -28,10 +28,16 @@ pub type Word = fixed(Int) | mode | by_n
 pub data Part { recipe: Int, at: Number?, repeat: Number, n: Number?, mode: Word? }
 pub data Planned { recipe: Int, at: Int, n: Int?, mode: Int? }
 
+// The saved sequences, by their ids.
+pub data Sol { plan: List<Planned>, follows: Text? }
+pub type Sols = Map<Text, Sol>
+
 // The battery holds 60, starts at 40 and has to keep 5. The memory holds 50 and starts at 10. The
 // state s0 starts as v0, and s1 is unknown.
-pub const start_json = `"title":"Sol","battery":{"capacity":60,"initial":40,"minimum":5},`
+const start_json = `"battery":{"capacity":60,"initial":40,"minimum":5},`
   + `"memory":{"capacity":50,"initial":10},"states":{"s0":"v0"}`
+
+pub data Rover { battery: Int = 40, memory: Int = 10, states: List<Int?> = [0, none] }
 
 fn one_in(edit rng: Rng, count: Int) -> Bool { rng.below(count) == 0 }
 
@@ -187,14 +193,15 @@ pub fn Recipe.fields(self) -> Text {
   whole[1..whole.size - 1]
 }
 
-pub fn sequence_json(plan: [Planned]) -> Text {
+pub fn sequence_json(plan: [Planned], follows: Text? = none) -> Text {
   steps = plan.map(step => {
     arguments =
       object([("n", step.n.map(n => "{n}")), ("mode", step.mode.map(mode => "'v{mode}'"))])
     object([("activity", "'a{step.recipe}'"), ("at", "{step.at}"), ("arguments", arguments)])
   })
 
-  "\{{start_json},\"steps\":[{steps.join(",")}]}"
+  start = follows.map(id => "\"follows\":\"{id}\"") else start_json
+  "\{\"title\":\"Sol\",{start},\"steps\":[{steps.join(",")}]}"
 }
 
 fn Number.given(self, n: Int) -> Int {
@@ -295,7 +302,7 @@ fn Outcome.note(edit self, second: Int, kind: Str, path: Str) {
   }
 }
 
-pub fn outcome(recipes: Recipes, plan: [Planned]) -> Outcome {
+pub fn outcome(recipes: Recipes, plan: [Planned], start: Rover = Rover {}) -> Outcome {
   var found = Outcome {}, runs = List<Run>()
   for index, step in plan {
     runs += unfold(recipes, "{index}:a{step.recipe}", step) catch e {
@@ -304,7 +311,7 @@ pub fn outcome(recipes: Recipes, plan: [Planned]) -> Outcome {
     }
   }
 
-  var states: List<Int?> = [0, none], battery = 40, memory = 10
+  var states = copy start.states, battery = start.battery, memory = start.memory
   for second in 0..=(runs.map(run => run.end).max() else 0) {
     for state in 0..2 {
       setters = runs.filter(run => run.end == second and run.leaves.any(pair => pair.0 == state))
@@ -340,6 +347,45 @@ pub fn outcome(recipes: Recipes, plan: [Planned]) -> Outcome {
   found.violations.sort()
   found.activities = runs.map(run => (run.path, run.start, run.end)).sorted()
   found
+}
+
+// The ids of a sol's chain, from the first through its own.
+pub fn chain(sols: Sols, id: Str) -> List<Text> {
+  var ids: List<Text> = [id]
+  while sols[ids[0]].follows is some(earlier) { ids.insert(0, earlier) }
+  ids
+}
+
+// Plays a sol's whole chain, copying each ending into the next start as a planner would. After an
+// invalid sol there's only a violation, whose kind also gives its cause.
+pub fn outcome_in_chain(recipes: Recipes, sols: Sols, id: Str) -> Outcome {
+  var rover = Rover {}
+  for earlier in chain(sols, id) {
+    found = outcome(recipes, sols[earlier].plan, rover)
+    if earlier == id { return found }
+    if found.violations.first() is some(first) {
+      return Outcome { violations: [(0, "earlier_invalid {earlier} {first.0}", "")] }
+    }
+
+    end = found.battery.size - 1
+    states: List<Int?> = found.states[end].words().map(word => word.trim_prefix("v").to_int())
+    rover = Rover { battery: found.battery[end], memory: found.memory[end], states }
+  }
+
+  panic("a sol is in its own chain")
+}
+
+// Half of these follow another sol, and many are valid, so that chains get some way.
+pub fn random_sol(edit rng: Rng, recipes: Recipes, sols: Sols, id: Str) -> Sol {
+  others = sols.keys().filter(other => not chain(sols, other).has(id))
+  follows: Text? = if one_in(edit rng, 2) { none } else { rng.choice(others) }
+  var tried = copy sols
+  for _ in 0..[1, 6][rng.below(2)] {
+    tried[id] = Sol { plan: random_plan(edit rng, recipes), follows }
+    if first_wrong_second(recipes, tried, id) is none { break }
+  }
+
+  tried[id]
 }
 
 fn uses(recipes: Recipes, user: Int, used: Int) -> Bool {
@@ -379,30 +425,33 @@ pub data Effects {
   misfits: List<Text> = [],
 }
 
-pub fn first_wrong_second(recipes: Recipes, plan: [Planned]) -> Int? {
-  outcome(recipes, plan).violations.first()?.0
+fn first_wrong_second(recipes: Recipes, sols: Sols, id: Str) -> Int? {
+  outcome_in_chain(recipes, sols, id).violations.first()?.0
 }
 
-// Returns what it would do to put `recipe` at this position. It plays every plan, used or not.
-pub fn effects(
-  recipes: Recipes,
-  plans: Map<Text, List<Planned>>,
-  position: Int,
-  recipe: Recipe,
-) -> Effects {
+fn Effects.note(edit self, id: Str, was: Int?, now: Int?, is_checked: Bool) {
+  if is_checked { @checked += 1 }
+  match (was, now) {
+    (none, none) => {}
+    (none, some(_)) => @broken.push((id, was, now))
+    (some(_), none) => @repaired.push((id, was, now))
+    (some(_), some(_)) => if is_checked { @still_invalid.push((id, was, now)) }
+  }
+}
+
+// Returns what it would do to put `recipe` at this position. It plays every sol, used or not.
+pub fn effects(recipes: Recipes, sols: Sols, position: Int, recipe: Recipe) -> Effects {
   var revised = copy recipes, found = Effects {}
   revised[position] = recipe
-  for entry in plans.entry_list().sorted_by(entry => entry.key) {
-    (id, plan) = (entry.key, entry.value)
-    (was, now) = (first_wrong_second(recipes, plan), first_wrong_second(revised, plan))
-    is_user = plan.any(step => uses(recipes, step.recipe, position))
-    if is_user { found.checked += 1 }
-    match (was, now) {
-      (none, none) => {}
-      (none, some(_)) => found.broken.push((id, was, now))
-      (some(_), none) => found.repaired.push((id, was, now))
-      (some(_), some(_)) => if is_user { found.still_invalid.push((id, was, now)) }
-    }
+  for id in sols.keys().sorted() {
+    is_checked = chain(sols, id)
+      .any(earlier => sols[earlier].plan.any(step => uses(recipes, step.recipe, position)))
+    found.note(
+      id,
+      first_wrong_second(recipes, sols, id),
+      first_wrong_second(revised, sols, id),
+      is_checked,
+    )
   }
 
   for other, user in recipes {

@@ -4,10 +4,9 @@ part proofs/replay
 
 import ./activity { Activity }
 import ./dictionary { Dictionary }
+import ./handover { Ending, Handover }
 import ./sequence { Sequence }
 import ./state { SavedSequence, State }
-import ./timeline
-import ./violation { Violation }
 
 // What's played in place of something that's stored.
 pub type Proposal = nothing | activity(name: Text, proposed: Activity)
@@ -20,8 +19,8 @@ pub fn Proposal.find(self, state: State, name: Str) -> Activity? {
   }
 }
 
-// What came of one version of a sequence. `violation` is its first.
-pub data Outcome { version: Int, violation: Violation? }
+// What came of one version of a sequence, given what it inherited.
+pub data Outcome { version: Int, inherited: Handover?, ending: Ending }
 
 // The outcomes under one proposal, by the sequence's id. `consulted` has the revision of each
 // activity that they depend on, or 0 for one that didn't exist.
@@ -30,12 +29,28 @@ pub type Replay {
   consulted: Map<Text, Int> = Map(),
 }
 
+// Whether each outcome is what comes of playing its sequence, from its own start or else from the
+// outcome of the one that it follows.
 pub spec fn Replay.is_true_of(self, state: State, proposal: Proposal) -> Bool {
   are_current(@consulted, state) and every id, found in @outcomes {
     state.sequences.row(id) is some(saved)
       and saved.version == found.version
-      and is_outcome(found, saved.sequence, state, proposal, @consulted)
+      and @hands_on(saved.sequence.follows, found.inherited)
+      and is_outcome(found, id, saved.sequence, state, proposal, @consulted)
   }
+}
+
+// Whether a sequence with this `follows` inherits this.
+pub spec fn Replay.hands_on(self, follows: Text?, inherited: Handover?) -> Bool {
+  id = follows else return inherited is none
+  @outcomes.get(id) is some(earlier) and inherited == earlier.ending.handed_on
+}
+
+pub fn Replay.handed_on_by(self, follows: Text?) -> Handover? {
+  claim @hands_on(follows, result)
+
+  earlier = @outcomes.get(try follows) else panic("a sequence is played before its followers")
+  earlier.ending.handed_on
 }
 
 // Whether the outcomes that `updated` would keep in this state are still true.
@@ -43,7 +58,7 @@ pub spec fn Replay.is_safe_in(self, state: State, proposal: Proposal) -> Bool {
   if are_current(@consulted, state) {
     every id, found in @outcomes {
       if state.sequences.row(id) is some(saved) and saved.version == found.version {
-        is_outcome(found, saved.sequence, state, proposal, @consulted)
+        is_outcome(found, id, saved.sequence, state, proposal, @consulted)
       }
     }
   }
@@ -57,6 +72,7 @@ spec fn are_current(consulted: Map<Text, Int>, state: State) -> Bool {
 // consulted.
 spec fn is_outcome(
   found: Outcome,
+  id: Str,
   planned: Sequence,
   state: State,
   proposal: Proposal,
@@ -67,7 +83,7 @@ spec fn is_outcome(
   any activities: Dictionary {
     dictionary.is_for(activities, planned, name => proposal.find(state, name))
       and rests_on(activities, planned, consulted)
-      and found.violation == first_violation(planned, activities)
+      and known_ending(id, planned, found.inherited, activities) == found.ending
   }
 }
 
@@ -88,8 +104,9 @@ pub fn Replay.new() -> Replay {
   Replay {}
 }
 
-// Returns the replay of these sequences in `state`. It only plays those that this one, which was
-// made for an earlier state and the same proposal, doesn't still cover.
+// Returns the replay of these sequences in `state`, and of all that they follow. Each is played
+// once at most, and not at all if this replay, of an earlier state and the same proposal, still
+// covers it.
 pub fn Replay.updated(self, state: State, proposal: Proposal, ids: [Text]) -> Replay {
   claim if @is_safe_in(state, proposal) { result.is_true_of(state, proposal) }
   claim every id in ids { result.outcomes.has(id) }
@@ -97,7 +114,7 @@ pub fn Replay.updated(self, state: State, proposal: Proposal, ids: [Text]) -> Re
   is_usable = @consulted.all((name, revision) => state.revision_of(name) == revision)
   var next = Replay { consulted: if is_usable { @consulted } else { Map() } }
   var activities = Dictionary()
-  for id in ids {
+  for id in with_earlier(state, ids) {
     invariant are_current(next.consulted, state)
     invariant if is_usable {
       every name, _ in @consulted { next.consulted.has(name) }
@@ -107,8 +124,10 @@ pub fn Replay.updated(self, state: State, proposal: Proposal, ids: [Text]) -> Re
     invariant is_consulted(activities, next.consulted)
     invariant if @is_safe_in(state, proposal) { next.is_true_of(state, proposal) }
 
+    inherited = next.handed_on_by(predecessor(state, id))
     if is_usable
         and @outcomes.get(id) is some(found)
+        and found.inherited == inherited
         and state.sequences.read(id, saved => saved.version) == found.version {
       proof outcomes_stay(state, state, proposal, @consulted, next.consulted)
       next.outcomes[id] = found
@@ -121,12 +140,34 @@ pub fn Replay.updated(self, state: State, proposal: Proposal, ids: [Text]) -> Re
     load(edit activities, edit next.consulted, planned, state, name => proposal.find(state, name))
     proof outcomes_stay(state, state, proposal, consulted, next.consulted)
 
-    found = Outcome { version: saved.version, violation: first_violation(planned, activities) }
-    proof is_outcome_by(found, planned, state, proposal, next.consulted, activities)
+    ending = handover.ending(id, planned, inherited, activities)
+    found = Outcome { version: saved.version, inherited, ending }
+    proof is_outcome_by(found, id, planned, state, proposal, next.consulted, activities)
     next.outcomes[id] = found
   }
 
   next
+}
+
+fn predecessor(state: State, id: Str) -> Text? {
+  try state.sequences.read(id, saved => saved.sequence.follows)
+}
+
+// Returns these sequences and all that they follow, once each, and each after the one it follows.
+fn with_earlier(state: State, ids: [Text]) -> List<Text> {
+  claim every id in ids { result.has(id) }
+
+  var ordered = Set<Text>()
+  for id in ids { add_chain(edit ordered, state, id) }
+  ordered.keys()
+}
+
+fn add_chain(edit ordered: Set<Text>, state: State, id: Str) {
+  claim ordered.has(id) and every other in old ordered { ordered.has(other) }
+
+  if ordered.has(id) { return }
+  if predecessor(state, id) is some(earlier) { add_chain(edit ordered, state, earlier) }
+  ordered.add(id)
 }
 
 // Adds what the sequence uses, and notes the revision of each activity that's looked up.
@@ -159,10 +200,14 @@ fn load(
   }
 }
 
-fn first_violation(planned: Sequence, activities: Dictionary) -> Violation? {
-  claim result == timeline.play(planned.start(), planned.steps, activities).violations.first()
-
-  timeline.play(planned.start(), planned.steps, activities).violations.first()
+// To a proof, this is none if the play never returns, which lets a spec function call it.
+fn known_ending(
+  id: Str,
+  planned: Sequence,
+  inherited: Handover?,
+  activities: Dictionary,
+) -> Ending? {
+  handover.ending(id, planned, inherited, activities)
 }
 
 // No stale outcome is kept, whatever is saved after the replay is made.

@@ -20,6 +20,19 @@ pub type Kind =
   | state_not_held
   | battery_low
   | memory_full
+  | earlier_invalid
 
-pub data Violation { second: Second, kind: Kind, state: Text? = none, message: Text, trace: Trace }
+// The earliest invalid sequence in a chain, and the second of its first violation.
+pub data Cause { id: Text, second: Second }
+
+// Only `earlier_invalid` has a cause, and its trace is into that sequence.
+pub data Violation {
+  second: Second,
+  kind: Kind,
+  state: Text? = none,
+  message: Text,
+  trace: Trace,
+  cause: Cause? = none,
+}
+
 pub Violation is Json

@@ -3,6 +3,7 @@ part of replay
 
 proof fn is_outcome_by(
   found: Outcome,
+  id: Str,
   planned: Sequence,
   state: State,
   proposal: Proposal,
@@ -11,8 +12,8 @@ proof fn is_outcome_by(
 ) {
   require dictionary.is_for(activities, planned, name => proposal.find(state, name))
   require rests_on(activities, planned, consulted)
-  require found.violation == first_violation(planned, activities)
-  claim is_outcome(found, planned, state, proposal, consulted)
+  require known_ending(id, planned, found.inherited, activities) == found.ending
+  claim is_outcome(found, id, planned, state, proposal, consulted)
 }
 
 proof fn outcomes_stay(
@@ -26,20 +27,20 @@ proof fn outcomes_stay(
     more.has(name) and identical(later.activities.row(name), earlier.activities.row(name))
   }
 
-  claim every found: Outcome, planned: Sequence {
-    if is_outcome(found, planned, earlier, proposal, consulted) {
-      is_outcome(found, planned, later, proposal, more)
+  claim every found: Outcome, id: Text, planned: Sequence {
+    if is_outcome(found, id, planned, earlier, proposal, consulted) {
+      is_outcome(found, id, planned, later, proposal, more)
     }
   } by {
     prove every name, _ in consulted { identical(later.activity(name), earlier.activity(name)) }
     prove every activities: Dictionary {
       if dictionary.is_for(activities, planned, name => proposal.find(earlier, name))
           and rests_on(activities, planned, consulted)
-          and found.violation == first_violation(planned, activities) {
-        is_outcome(found, planned, later, proposal, more)
+          and known_ending(id, planned, found.inherited, activities) == found.ending {
+        is_outcome(found, id, planned, later, proposal, more)
       }
     } by {
-      is_outcome_by(found, planned, later, proposal, more, activities)
+      is_outcome_by(found, id, planned, later, proposal, more, activities)
     }
   }
 }
