@@ -118,7 +118,7 @@ fn compare_with_model(seed: u64) -> Effects {
   for found in reported.broken + reported.still_invalid + reported.repaired {
     saved = mission.state.sequences.get(found.id) else panic("the model has it")
     planned = saved.sequence
-    inherited = Replay().updated(mission.state, :nothing, [found.id]).handed_on_by(planned.follows)
+    inherited = replay.inherited_by(mission.state, planned)
     expect found.violation
       == handover.violations(planned, inherited, mission.state.dictionary_for(planned)).first()
     if found.violation?.cause is some(cause) {

@@ -401,6 +401,167 @@ test "if two revisions at once only break a sequence together, the later one rep
   })
 }
 
+const measured_start = `"battery":{"capacity":100,"initial":100,"minimum":20},`
+  + `"memory":{"capacity":100,"initial":0},"states":{"arm":"stowed"}`
+
+const unstow = `"duration":10,"energy":10,"requires":{"arm":"stowed"},"leaves":{"arm":"out"}`
+
+fn after(id: Str) -> Text { "\"follows\":\"{id}\"" }
+
+// `opening` is the inside of a JSON object. Each step is an activity and its start.
+fn sol(opening: Str, steps: [(Str, Int)] = []) -> Text {
+  written = steps.map(((name, at)) => json.object().put("activity", name).put("at", at).finish())
+  "\{\"title\":\"Sol\",{opening},\"steps\":[{written.join(",")}]}"
+}
+
+fn add(planner: TestClient, body: Str) -> Text { planner.post("/sequences", body).text_at("id") }
+
+// Ann's sequence `a` unstows the arm. Bo's `b`, `c` and `d` follow it in turn, and the first two
+// drill.
+data Chain { ann: TestClient, bo: TestClient, a: Text, b: Text, c: Text, d: Text }
+
+fn Chain.new() -> Chain {
+  (ann, bo) = (camera_owner(), sign_up("bo"))
+  _ = ann.put("/states/arm", `{"team":"camera","values":["stowed","out"]}`)
+  _ = define(ann, "unstow", unstow)
+  _ = define(ann, "drill", `"duration":10,"energy":30,"data":40,"requires":{"arm":"out"}`)
+  _ = define(ann, "rest", `"duration":10,"energy":-50,"data":-100`)
+  a = add(ann, sol(measured_start, [("unstow", 7)]))
+  b = add(bo, sol(after(a), [("drill", 0)]))
+  c = add(bo, sol(after(b), [("drill", 5)]))
+  Chain { ann, bo, a, b, c, d: add(bo, sol(after(c))) }
+}
+
+// Saves `a` again with this start.
+fn Chain.restart(self, opening: Str) -> Reply {
+  @ann.put("/sequences/{@a}", sol(opening, [("unstow", 7)]))
+}
+
+// Returns a valid sequence's battery and memory at its start, and then at its end.
+fn Chain.levels(self, id: Str) -> List<Int> {
+  shown = @bo.get("/sequences/{id}/timeline")
+  expect shown.json_at("valid") == "true"
+  last = shown.int_at("levels.size") - 1
+  ["0.battery", "0.memory", "{last}.battery", "{last}.memory"].map(
+    at => shown.int_at("levels.{at}")
+  )
+}
+
+fn is_bad_follows(reply: Reply) -> Bool {
+  reply.status() == 400 and reply.text_at("field") == "follows"
+}
+
+test "a sol starts where the one before it ended" {
+  with_server(() => {
+    chain = Chain()
+    Chain { bo, a, b, c, d, .. } = chain
+    listed = bo.get("/sequences")
+    expect listed.text_at("sequences.1.follows") == a and listed.body.count(`"valid":true`) == 4
+
+    written = bo.get("/sequences/{b}").json_at("sequence")
+    expect written.contains(after(a)) and not written.contains("battery")
+    expect bo.put("/sequences/{b}", written).json_at("valid") == "true"
+    for _ in 0..2 {
+      expect chain.levels(b) == [90, 0, 60, 40] and chain.levels(c) == [60, 40, 30, 80]
+      expect chain.levels(d) == [30, 80, 30, 80]
+      for (id, end) in [(b, 10), (c, 15), (d, 0)] {
+        shown = bo.get("/sequences/{id}/timeline")
+        expect shown.int_at("end") == end
+        expect shown.json_at("states") == `{"arm":[{"second":0,"value":"out"}]}`
+      }
+
+      kill()
+      start([])
+    }
+  })
+}
+
+test "each sol after an invalid one has one violation, which names the earliest" {
+  with_server(() => {
+    chain = Chain()
+    Chain { bo, a, b, c, d, .. } = chain
+    broken = chain.restart(measured_start.replace("stowed", "out"))
+    expect broken.text_at("violations.0.kind") == "state_not_held"
+      and broken.int_at("violations.0.second") == 7
+
+    e = add(bo, sol(after(d), [("unknown", 0), ("unknown", 1)]))
+    for id in [b, c, d, e] {
+      shown = bo.get("/sequences/{id}")
+      expect shown.json_at("valid") == "false" and shown.int_at("violation_count") == 1
+      expect shown.text_at("violations.0.kind") == "earlier_invalid"
+        and shown.int_at("violations.0.second") == 0
+      expect shown.text_at("violations.0.cause.id") == a
+        and shown.int_at("violations.0.cause.second") == 7
+      expect shown.json_at("violations.0.trace")
+        == `[{"step":0,"activity":"unstow","repetition":0}]`
+
+      refusal = bo.get("/sequences/{id}/timeline")
+      expect refusal.status() == 409 and refusal.text_at("error") == "earlier_invalid"
+    }
+
+    expect bo.get("/sequences/{a}/timeline").status() == 200
+  })
+}
+
+test "a sol can't follow a missing one or itself, or have its own start as well" {
+  with_server(() => {
+    Chain { ann, bo, a, b, d, .. } = Chain()
+    listed = bo.get("/sequences").body
+    for id in ["unknown", "", "x".repeat(100_000)] {
+      expect is_bad_follows(bo.post("/sequences", sol(after(id))))
+      expect is_bad_follows(bo.put("/sequences/{b}", sol(after(id))))
+    }
+
+    for own in [
+      `"battery":{"capacity":1,"initial":1}`,
+      `"memory":{"capacity":1}`,
+      `"states":{"arm":"out"}`,
+    ] {
+      expect is_bad_follows(bo.post("/sequences", sol("{after(a)},{own}")))
+      expect is_bad_follows(bo.put("/sequences/{b}", sol("{after(a)},{own}")))
+    }
+
+    expect is_bad_follows(bo.put("/sequences/{b}", sol(after(b))))
+    expect is_bad_follows(ann.put("/sequences/{a}", sol(after(d))))
+    expect bo.get("/sequences").body == listed and bo.get("/sequences/{b}").int_at("version") == 1
+  })
+}
+
+test "a sol can't be deleted while another follows it" {
+  with_server(() => {
+    chain = Chain()
+    Chain { ann, bo, a, b, c, .. } = chain
+    refusal = ann.delete("/sequences/{a}")
+    expect refusal.status() == 409 and bo.delete("/sequences/{a}").status() == 403
+    expect refusal.body
+      == `{"error":"followed","message":"The sequence B follows it."}`.replace("B", b)
+
+    _ = bo.put("/sequences/{b}", sol(measured_start.replace("stowed", "out"), [("drill", 0)]))
+    expect chain.levels(c) == [70, 40, 40, 80] and ann.delete("/sequences/{a}").status() == 204
+  })
+}
+
+// Adds empty sequences after `d`, each following the last, and returns the last one's id.
+fn Chain.extend_to(self, length: Int) -> Text {
+  var last = @d
+  for _ in 4..length { last = add(@bo, sol(after(last))) }
+  last
+}
+
+test "no save makes a chain longer than 30" {
+  with_server(() => {
+    chain = Chain()
+    Chain { ann, bo, b, .. } = chain
+    expect is_bad_follows(bo.post("/sequences", sol(after(chain.extend_to(30)))))
+
+    x = add(ann, sol(measured_start))
+    expect is_bad_follows(chain.restart(after(x)))
+    moved = bo.put("/sequences/{b}", sol(after(x), [("drill", 0)]))
+    expect moved.text_at("violations.0.kind") == "state_not_held"
+      and moved.int_at("violations.0.second") == 0
+  })
+}
+
 // Saves a sequence or a revision, with an idempotency key.
 fn keyed_write(ann: TestClient, i: Int) -> Reply {
   client = ann.with_header("idempotency-key", "key-{i}")

@@ -149,6 +149,21 @@ pub fn Replay.updated(self, state: State, proposal: Proposal, ids: [Text]) -> Re
   next
 }
 
+// Returns the replay, as they're stored, of all the sequences that this one follows.
+pub fn Replay.up_to(self, state: State, planned: Sequence) -> Replay {
+  claim if @is_safe_in(state, :nothing) { result.is_true_of(state, :nothing) }
+
+  @updated(state, :nothing, [planned.follows else return Replay {}])
+}
+
+// Returns what this sequence inherits from those that are stored.
+pub fn inherited_by(state: State, planned: Sequence) -> Handover? {
+  spec earlier = Replay().up_to(state, planned)
+  claim earlier.is_true_of(state, :nothing) and earlier.hands_on(planned.follows, result)
+
+  Replay().up_to(state, planned).handed_on_by(planned.follows)
+}
+
 fn predecessor(state: State, id: Str) -> Text? {
   try state.sequences.read(id, saved => saved.sequence.follows)
 }

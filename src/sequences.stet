@@ -1,5 +1,5 @@
-// The routes for planners' sequences. A verdict is never stored, so it always follows the
-// definitions as they are now.
+// The routes for planners' sequences. A verdict is never stored, so it always goes by the
+// definitions, and the sequences before it, as they are now.
 import error
 import format
 import json { Json }
@@ -7,9 +7,12 @@ import server/http { Created, Reply, Request, Response, SignedIn }
 import server/verbs { Verbs }
 import ./access
 import ./activity { Invalid }
+import ./chains
 import ./dictionary { Dictionary }
+import ./handover { Handover }
 import ./paging { Wanted }
 import ./refusals
+import ./replay { Replay }
 import ./sequence { Sequence }
 import ./state { database, SavedSequence, State }
 import ./teams
@@ -45,10 +48,15 @@ spec fn Verdict.tells(self, found: [Violation], skip: Int) -> Bool {
     and every index, listed in @violations { listed == found[skip + index] }
 }
 
-fn judge(planned: Sequence, activities: Dictionary, skip: Size = 0) -> Verdict {
-  claim result.tells(timeline.play(planned.start(), planned.steps, activities).violations, skip)
+fn judge(
+  planned: Sequence,
+  inherited: Handover?,
+  activities: Dictionary,
+  skip: Size = 0,
+) -> Verdict {
+  claim result.tells(handover.violations(planned, inherited, activities), skip)
 
-  violations = timeline.play(planned.start(), planned.steps, activities).violations
+  violations = handover.violations(planned, inherited, activities)
   Verdict {
     valid: violations.is_empty(),
     violation_count: violations.size,
@@ -79,15 +87,16 @@ fn show(_: SignedIn<Text>, request: Request, id: Str, skip: Skip) -> SequenceVie
 
 fn full_view(state: State, id: Str, saved: SavedSequence, skip: Size) -> SequenceView {
   claim result.verdict.value.tells(
-    timeline.play(
-      saved.sequence.start(),
-      saved.sequence.steps,
+    handover.violations(
+      saved.sequence,
+      replay.inherited_by(state, saved.sequence),
       state.dictionary_for(saved.sequence),
-    ).violations,
+    ),
     skip,
   )
 
-  verdict = judge(saved.sequence, state.dictionary_for(saved.sequence), skip)
+  inherited = replay.inherited_by(state, saved.sequence)
+  verdict = judge(saved.sequence, inherited, state.dictionary_for(saved.sequence), skip)
   SequenceView { ..view(id, saved, verdict), sequence: saved.sequence }
 }
 
@@ -103,21 +112,28 @@ fn show_timeline(_: SignedIn<Text>, request: Request, id: Str, sampling: Samplin
 }
 
 fn timeline_of(state: State, planned: Sequence, interval: Interval?) -> TimelineView {
-  claim result.valid
-    == timeline.play(planned.start(), planned.steps, state.dictionary_for(planned)).violations
-      .is_empty()
+  spec inherited = replay.inherited_by(state, planned)
+  claim fails == (inherited is some(:failure(_)))
+  claim if succeeds {
+    result.valid
+      == handover.violations(planned, inherited, state.dictionary_for(planned)).is_empty()
+  }
 
-  timeline_view.of(
-    timeline.play(planned.start(), planned.steps, state.dictionary_for(planned)),
-    planned.start().memory,
-    interval,
-  )
+  match handover.opening(planned, replay.inherited_by(state, planned)) {
+    :failure(only) =>
+      fail refusals.with_reason(error.conflict(code: "earlier_invalid"), only.message)
+    :start(start) => {
+      played = timeline.play(start.value, planned.steps, state.dictionary_for(planned))
+      timeline_view.of(played, start.memory, interval)
+    }
+  }
 }
 
 data Summary is Json {
   id: Text,
   title: Text,
   planner: Text,
+  follows: Text?,
   valid: Bool,
   first_violation: Violation?,
 }
@@ -132,8 +148,11 @@ const time_per_page = 250ms
 fn list(caller: SignedIn<Text>, request: Request, wanted: Wanted, filter: Filter) -> SequenceList {
   started = Clock.monotonic()
   var listed = SequenceList { sequences: [], next: wanted.from }
+  var earlier = Replay()  // so that a chain isn't played afresh for each of its sequences
   while listed.sequences.size < wanted.limit and listed.next is some(from) {
-    one = database.read(request, state => list_one(state, caller.id, filter, from))
+    (one, played) =
+      database.read(request, state => list_one(state, caller.id, filter, from, earlier))
+    earlier = played
     listed.sequences += one.sequences
     listed.next = one.next
     if Clock.monotonic() - started >= time_per_page { break }
@@ -142,7 +161,13 @@ fn list(caller: SignedIn<Text>, request: Request, wanted: Wanted, filter: Filter
   listed
 }
 
-fn list_one(state: State, member: Str, filter: Filter, from: Str) -> SequenceList {
+fn list_one(
+  state: State,
+  member: Str,
+  filter: Filter,
+  from: Str,
+  earlier: Replay,
+) -> (SequenceList, Replay) {
   // `page` also looks at the row after its last, so nothing is played inside it.
   page = if filter.mine {
     state.sequences.all_with_key(it => it.owner, member).page(from, 1, (id, saved) => (id, saved))
@@ -150,25 +175,26 @@ fn list_one(state: State, member: Str, filter: Filter, from: Str) -> SequenceLis
     state.sequences.all().page(from, 1, (id, saved) => (id, saved))
   }
 
-  SequenceList {
-    sequences: page.items.map(((id, saved)) => summary(state, id, saved)),
-    next: page.next,
-  }
+  followed = earlier.outcomes.keys().filter(id => state.sequences.has(id))
+    + page.items.filter_map(((_, saved)) => saved.sequence.follows)
+  played = earlier.updated(state, :nothing, followed)
+  sequences = page.items.map(
+    ((id, saved)) => summary(state, id, saved, played.handed_on_by(saved.sequence.follows))
+  )
+  (SequenceList { sequences, next: page.next }, played)
 }
 
-fn summary(state: State, id: Str, saved: SavedSequence) -> Summary {
-  spec found = timeline.play(
-    saved.sequence.start(),
-    saved.sequence.steps,
-    state.dictionary_for(saved.sequence),
-  ).violations
+fn summary(state: State, id: Str, saved: SavedSequence, inherited: Handover?) -> Summary {
+  spec found = handover.violations(saved.sequence, inherited, state.dictionary_for(saved.sequence))
   claim result.valid == found.is_empty() and result.first_violation == found.first()
 
-  Verdict { valid, violations, .. } = judge(saved.sequence, state.dictionary_for(saved.sequence))
+  Verdict { valid, violations, .. } =
+    judge(saved.sequence, inherited, state.dictionary_for(saved.sequence))
   Summary {
     id,
     title: saved.sequence.title,
     planner: saved.planner,
+    follows: saved.sequence.follows,
     valid,
     first_violation: violations.first(),
   }
@@ -178,8 +204,17 @@ fn check_one_start(planned: Sequence) {
   if planned.follows is none {
     _ = error.check_field("battery", planned.battery, "is needed")
     _ = error.check_field("memory", planned.memory, "is needed")
-  } else {
-    fail refusals.bad_input(Invalid { field: "follows", reason: "it can't be played yet" })
+  } else if planned.battery is not none
+      or planned.memory is not none
+      or not planned.states.is_empty() {
+    reason = "it can't be given with battery, memory or states"
+    fail refusals.bad_input(Invalid { field: "follows", reason })
+  }
+}
+
+fn check_link(state: State, id: Str, planned: Sequence) {
+  if chains.bad_link(state, id, planned) is some(bad) {
+    fail refusals.bad_input(Invalid { field: "follows", reason: bad.reason })
   }
 }
 
@@ -195,39 +230,50 @@ fn check_initial_states(state: State, planned: Sequence) {
 }
 
 // A verdict that's reached before the change that saves a sequence, so that other writers don't
-// wait for it, along with the definitions that it rests on.
-data EarlyVerdict { activities: Dictionary, verdict: Verdict }
-
-fn judge_early(request: Request, planned: Sequence) -> EarlyVerdict {
-  claim if succeeds {
-    result.verdict.tells(
-      timeline.play(planned.start(), planned.steps, result.activities).violations,
-      0,
-    )
-  }
-
-  database.read(request, state => {
-    activities = state.dictionary_for(planned)
-    EarlyVerdict { verdict: judge(planned, activities), activities }
-  })
+// wait for it, along with all that it rests on. `earlier` has the sequences that this one follows.
+data EarlyVerdict {
+  earlier: Replay,
+  inherited: Handover?,
+  activities: Dictionary,
+  verdict: Verdict,
 }
 
-// Without this, a revision could come between the verdict and the save, and break the sequence
-// with neither its planner nor the revision's report saying so.
-fn EarlyVerdict.confirmed_view(self, state: State, id: Str, saved: SavedSequence) -> SequenceView {
-  spec current = state.dictionary_for(saved.sequence)
-  claim (current == @activities and result.verdict.value == @verdict)
-    or result.verdict.value.tells(
-      timeline.play(saved.sequence.start(), saved.sequence.steps, current).violations,
-      0,
-    )
+// The change calls this too. Otherwise a revision, or a change further up the chain, could come
+// between the verdict and the save, and break the sequence with neither reply saying so.
+fn judge_again(state: State, planned: Sequence, last: EarlyVerdict?) -> EarlyVerdict {
+  spec current = state.dictionary_for(planned)
+  claim (last is some(was) and not was.earlier.is_safe_in(state, :nothing))
+    or result.earlier.is_true_of(state, :nothing)
+  claim result.earlier.hands_on(planned.follows, result.inherited) and result.activities == current
+  claim (last is some(was)
+      and was.inherited == result.inherited
+      and was.activities == current
+      and was.verdict == result.verdict)
+    or result.verdict.tells(handover.violations(planned, result.inherited, current), 0)
 
-  activities = state.dictionary_for(saved.sequence)
-  view(
-    id,
-    saved,
-    if activities == @activities { @verdict } else { judge(saved.sequence, activities) },
-  )
+  earlier = (last?.earlier else Replay()).up_to(state, planned)
+  (inherited, activities) = (earlier.handed_on_by(planned.follows), state.dictionary_for(planned))
+  verdict = if last is some(was) and was.inherited == inherited and was.activities == activities {
+    was.verdict
+  } else {
+    judge(planned, inherited, activities)
+  }
+
+  EarlyVerdict { earlier, inherited, activities, verdict }
+}
+
+fn judge_early(request: Request, planned: Sequence) -> EarlyVerdict? {
+  // A chain takes longer, so a second pass catches up with what was saved during the first.
+  var early: EarlyVerdict? = none
+  for _ in 0..if planned.follows is none { 1 } else { 2 } {
+    early = database.read(request, state => {
+      // Refusing is left to the change, which knows if this repeats a request that succeeded.
+      if planned.follows is some(id) and not state.sequences.has(id) { return none }
+      some(judge_again(state, planned, early))
+    })
+  }
+
+  early
 }
 
 fn create(caller: SignedIn<Text>, request: Request, planned: Sequence) -> Response {
@@ -236,9 +282,10 @@ fn create(caller: SignedIn<Text>, request: Request, planned: Sequence) -> Respon
   database.write(request, caller, (state, tx) => {
     check_initial_states(state, planned)
     (id, planner) = (tx.new_id(), teams.member_name(tx.members, tx.user_id))
+    check_link(state, id, planned)
     saved = SavedSequence { owner: tx.user_id, planner, version: 1, sequence: planned }
     state.sequences.insert(id, saved)
-    Created(early.confirmed_view(state, id, saved)).respond()
+    Created(view(id, saved, judge_again(state, planned, early).verdict)).respond()
   })
 }
 
@@ -248,15 +295,23 @@ fn update(caller: SignedIn<Text>, request: Request, id: Str, planned: Sequence) 
   database.write(request, caller, (state, tx) => {
     earlier = access.own_sequence(state, tx.user_id, id)
     check_initial_states(state, planned)
+    check_link(state, id, planned)
     saved = SavedSequence { ..earlier, version: earlier.version + 1, sequence: planned }
     state.sequences.put(id, saved)
-    http.json_of(200, early.confirmed_view(state, id, saved))
+    http.json_of(200, view(id, saved, judge_again(state, planned, early).verdict))
   })
 }
 
 fn delete(caller: SignedIn<Text>, request: Request, id: Str) -> Response {
   database.write(request, caller, (state, tx) => {
     _ = access.own_sequence(state, tx.user_id, id)
+    if chains.followers(state, id).first() is some(follower) {
+      fail refusals.with_reason(
+        error.conflict(code: "followed"),
+        "The sequence {follower} follows it.",
+      )
+    }
+
     state.sequences.remove(id)
     http.empty(204)
   })
