@@ -9,7 +9,7 @@ import ./access
 import ./activity { Activity }
 import ./definition { Definition }
 import ./dictionary
-import ./impact { Forecast }
+import ./impact { Forecast, Turn }
 import ./names { Name }
 import ./paging { Wanted }
 import ./refusals
@@ -24,7 +24,7 @@ pub fn add_routes(edit router: http.Router<Text>) {
   router.read("GET /activities/:name/revisions/:number", show_revision)
   router.read("GET /activities/:name/revisions/:number/report", show_report)
 
-  // These play every sequence that uses the activity.
+  // These play every sequence that uses the activity, and the others in their chains.
   router.with(sequences.playing_limits, group => {
     group.read("POST /activities/:name/preview", preview)
     group.write("PUT /activities/:name", revise)
@@ -110,11 +110,8 @@ fn preview(
 
 data Revised is Json { name: Text, revision: Int, report: Report }
 
-// One revision at a time has the turn to catch up and be saved.
-pub locked port Turn = semaphore.Semaphore
-
 // The report has to be true of the moment that the revision is saved, but all other writers wait
-// while a change runs. So the sequences are played beforehand. Another revision may outdate that
+// while a change runs. So the sequences are played beforehand. Another proposal may outdate that
 // work, but not once this one has the turn. One pass then catches up with the definitions, a second
 // with the sequences that were saved meanwhile, and the change only plays what has come in since.
 fn revise(

@@ -1,12 +1,18 @@
-// Works out what a revision would do, by playing each sequence that uses it with it and without.
+// Works out what a revision or a change to a sequence would do, by playing each sequence that it
+// affects with it and without.
 part proofs/impact
 
+import semaphore
 import ./activity { Activity }
 import ./dictionary
 import ./replay { Proposal, Replay }
 import ./report { Finding, Misfit, Report }
 import ./state { State }
 import ./chains
+
+// One proposal at a time has the turn to catch up and be saved, since each may outdate another's
+// whole forecast.
+pub locked port Turn = semaphore.Semaphore
 
 // The sequences that one proposal affects, played without it and with it.
 pub type Forecast { before: Replay, after: Replay }
@@ -101,6 +107,7 @@ spec fn is_directly_affected(state: State, id: Str, proposal: Proposal) -> Bool 
   match proposal {
     :nothing => false
     :activity(name, _) => is_user(state, id, name)
+    :sequence(changed, _) => chains.is_next(state, id, changed)
   }
 }
 
@@ -119,6 +126,7 @@ fn affected_by(state: State, proposal: Proposal) -> List<Text> {
   directly: List<Text> = match proposal {
     :nothing => []
     :activity(name, _) => sequences_using(state, name)
+    :sequence(changed, _) => chains.followers(state, changed)
   }
 
   chains.with_followers(state, directly).keys().sorted()

@@ -13,13 +13,14 @@ import server/saved_state_disk
 import server/store
 import ./accounts
 import ./activities
+import ./impact
 import ./refusals
 import ./rover_states
 import ./sequences
 import ./state { Current, CurrentIndexes, database }
 import ./teams
 
-// Whatever changes a definition has to hold `activities.Turn`, which is our only semaphore. This
+// Whatever changes a definition has to hold `impact.Turn`, which is our only semaphore. This
 // only covers `put`, so save one with that.
 claim before store.Table<Text, Current, store.InMemory, CurrentIndexes>.put(
   _, _, _,
@@ -50,7 +51,7 @@ fn main() {
   // Check the settings first, since opening the data may upgrade it, and that can't be undone.
   http_config.validate(host)
   with saved_state.Store = saved_state_disk.open(database),
-      activities.Turn = semaphore.Semaphore.new(1) {
+      impact.Turn = semaphore.Semaphore.new(1) {
     cores.each(config.core_count(port), _ => {
       http.serve(
         host,

@@ -5,8 +5,8 @@ import tasks
 import server/access_test { Customer }
 import server/request_search
 import server/scenarios { Reply, TestClient, anonymous, as_user, kill, start }
-import ./model { Recipes, Sol, Sols }
-import ./report { Report }
+import ./model { Effects, Recipes, Sol, Sols }
+import ./report { FollowerReport, Report }
 import ./samples
 
 with scenarios
@@ -447,6 +447,15 @@ fn Chain.levels(self, id: Str) -> List<Int> {
   )
 }
 
+data Reported is json.Json { report: FollowerReport }
+
+// Returns what a revision or a change to a sequence says of the sequences.
+fn effects_in(reply: Reply) -> Effects {
+  FollowerReport { sequences_checked, broken, still_invalid, repaired } =
+    json.decode<Reported>(reply.body).report
+  samples.effects_of(Report { sequences_checked, broken, still_invalid, repaired, misfits: [] })
+}
+
 fn is_bad_follows(reply: Reply) -> Bool {
   reply.status() == 400 and reply.text_at("field") == "follows"
 }
@@ -476,6 +485,61 @@ test "a sol starts where the one before it ended" {
   })
 }
 
+test "a revision reports the sols that it breaks further down the chain" {
+  with_server(() => {
+    Chain { ann, c, d, .. } = Chain()
+    hungry = unstow.replace(`"energy":10`, `"energy":25`)
+    foreseen = ann.post("/activities/unstow/preview", of_camera(hungry))
+    revised = define(ann, "unstow", hungry)
+    expect revised.json_at("report") == foreseen.body
+    expect effects_in(revised) == Effects { checked: 4, broken: [(c, none, 13), (d, none, 0)] }
+    expect foreseen.text_at("broken.0.violation.kind") == "battery_low"
+
+    at = "broken.1.violation"
+    expect foreseen.text_at("{at}.kind") == "earlier_invalid"
+    expect foreseen.text_at("{at}.cause.id") == c and foreseen.int_at("{at}.cause.second") == 13
+    expect foreseen.json_at("{at}.trace") == `[{"step":0,"activity":"drill","repetition":0}]`
+    expect effects_in(define(ann, "unstow", unstow))
+      == Effects { checked: 4, repaired: [(c, 13, none), (d, 0, none)] }
+
+    kill()
+    start([])
+    expect ann.get("/activities/unstow/revisions/2/report").body == foreseen.body
+  })
+}
+
+fn with_memory(initial: Int) -> Text {
+  measured_start.replace(`"initial":0`, "\"initial\":{initial}")
+}
+
+test "a change to a sol reports on those that follow it, and leaves their versions alone" {
+  with_server(() => {
+    chain = Chain()
+    Chain { bo, b, c, d, .. } = chain
+    changed = chain.restart(with_memory(30))
+    expect changed.json_at("valid") == "true" and not changed.contains("misfits")
+    expect effects_in(changed) == Effects { checked: 3, broken: [(c, none, 12), (d, none, 0)] }
+    expect changed.text_at("report.broken.0.violation.kind") == "memory_full"
+    expect [b, c, d].all(id => bo.get("/sequences/{id}").int_at("version") == 1)
+    expect effects_in(chain.restart(with_memory(34)))
+      == Effects { checked: 3, still_invalid: [(c, 12, 11), (d, 0, 0)] }
+    expect effects_in(bo.put("/sequences/{d}", sol(after(b)))) == Effects {}
+  })
+}
+
+test "several sols may follow one, and a sol may move from one to another" {
+  with_server(() => {
+    chain = Chain()
+    Chain { bo, b, c, d, .. } = chain
+    e = add(bo, sol(after(b), [("rest", 0)]))
+    f = add(bo, sol(after(e), [("drill", 0)]))
+    expect chain.levels(f) == [100, 0, 70, 40] and chain.levels(c) == [60, 40, 30, 80]
+    expect effects_in(bo.put("/sequences/{c}", sol(after(e), [("drill", 5)])))
+      == Effects { checked: 1 }
+    expect chain.levels(d) == [70, 40, 70, 40]
+  })
+}
+
 test "each sol after an invalid one has one violation, which names the earliest" {
   with_server(() => {
     chain = Chain()
@@ -500,6 +564,16 @@ test "each sol after an invalid one has one violation, which names the earliest"
     }
 
     expect bo.get("/sequences/{a}/timeline").status() == 200
+    expect effects_in(broken)
+      == Effects { checked: 3, broken: [(b, none, 0), (c, none, 0), (d, none, 0)] }
+    for index, id in [b, c, d] {
+      expect broken.json_at("report.broken.{index}.violation")
+        == bo.get("/sequences/{id}").json_at("violations.0")
+    }
+
+    _ = bo.delete("/sequences/{e}")
+    expect effects_in(chain.restart(measured_start))
+      == Effects { checked: 3, repaired: [(b, 0, none), (c, 0, none), (d, 0, none)] }
   })
 }
 
@@ -559,6 +633,7 @@ test "no save makes a chain longer than 30" {
     moved = bo.put("/sequences/{b}", sol(after(x), [("drill", 0)]))
     expect moved.text_at("violations.0.kind") == "state_not_held"
       and moved.int_at("violations.0.second") == 0
+    expect moved.int_at("report.broken.size") == 28
   })
 }
 

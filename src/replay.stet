@@ -9,14 +9,21 @@ import ./sequence { Sequence }
 import ./state { SavedSequence, State }
 
 // What's played in place of something that's stored.
-pub type Proposal = nothing | activity(name: Text, proposed: Activity)
+pub type Proposal =
+  | nothing
+  | activity(name: Text, proposed: Activity)
+  | sequence(id: Text, planned: Sequence)
 
-pub fn Proposal.find(self, state: State, name: Str) -> Activity? {
+pub fn Proposal.activity_in(self, state: State, name: Str) -> Activity? {
   if self is :activity(revised, proposed) and revised == name {
     proposed
   } else {
     state.activity(name)
   }
+}
+
+pub fn Proposal.sequence_for(self, id: Str, saved: SavedSequence) -> read Sequence {
+  if self is :sequence(changed, planned) and changed == id { planned } else { saved.sequence }
 }
 
 // What came of one version of a sequence, given what it inherited.
@@ -35,8 +42,8 @@ pub spec fn Replay.is_true_of(self, state: State, proposal: Proposal) -> Bool {
   are_current(@consulted, state) and every id, found in @outcomes {
     state.sequences.row(id) is some(saved)
       and saved.version == found.version
-      and @hands_on(saved.sequence.follows, found.inherited)
-      and is_outcome(found, id, saved.sequence, state, proposal, @consulted)
+      and @hands_on(proposal.sequence_for(id, saved).follows, found.inherited)
+      and is_outcome(found, id, proposal.sequence_for(id, saved), state, proposal, @consulted)
   }
 }
 
@@ -58,7 +65,7 @@ pub spec fn Replay.is_safe_in(self, state: State, proposal: Proposal) -> Bool {
   if are_current(@consulted, state) {
     every id, found in @outcomes {
       if state.sequences.row(id) is some(saved) and saved.version == found.version {
-        is_outcome(found, id, saved.sequence, state, proposal, @consulted)
+        is_outcome(found, id, proposal.sequence_for(id, saved), state, proposal, @consulted)
       }
     }
   }
@@ -81,7 +88,7 @@ spec fn is_outcome(
   opaque
 
   any activities: Dictionary {
-    dictionary.is_for(activities, planned, name => proposal.find(state, name))
+    dictionary.is_for(activities, planned, name => proposal.activity_in(state, name))
       and rests_on(activities, planned, consulted)
       and known_ending(id, planned, found.inherited, activities) == found.ending
   }
@@ -114,17 +121,17 @@ pub fn Replay.updated(self, state: State, proposal: Proposal, ids: [Text]) -> Re
   is_usable = @consulted.all((name, revision) => state.revision_of(name) == revision)
   var next = Replay { consulted: if is_usable { @consulted } else { Map() } }
   var activities = Dictionary()
-  for id in with_earlier(state, ids) {
+  for id in with_earlier(state, proposal, ids) {
     invariant are_current(next.consulted, state)
     invariant if is_usable {
       every name, _ in @consulted { next.consulted.has(name) }
     }
 
-    invariant dictionary.is_loaded(activities, name => proposal.find(state, name))
+    invariant dictionary.is_loaded(activities, name => proposal.activity_in(state, name))
     invariant is_consulted(activities, next.consulted)
     invariant if @is_safe_in(state, proposal) { next.is_true_of(state, proposal) }
 
-    inherited = next.handed_on_by(predecessor(state, id))
+    inherited = next.handed_on_by(predecessor(state, proposal, id))
     if is_usable
         and @outcomes.get(id) is some(found)
         and found.inherited == inherited
@@ -135,9 +142,15 @@ pub fn Replay.updated(self, state: State, proposal: Proposal, ids: [Text]) -> Re
     }
 
     saved = state.sequences.get(id) else panic("only saved sequences are played")
-    planned = saved.sequence
+    planned = proposal.sequence_for(id, saved)
     spec consulted = next.consulted
-    load(edit activities, edit next.consulted, planned, state, name => proposal.find(state, name))
+    load(
+      edit activities,
+      edit next.consulted,
+      planned,
+      state,
+      name => proposal.activity_in(state, name),
+    )
     proof outcomes_stay(state, state, proposal, consulted, next.consulted)
 
     ending = handover.ending(id, planned, inherited, activities)
@@ -164,24 +177,27 @@ pub fn inherited_by(state: State, planned: Sequence) -> Handover? {
   Replay().up_to(state, planned).handed_on_by(planned.follows)
 }
 
-fn predecessor(state: State, id: Str) -> Text? {
-  try state.sequences.read(id, saved => saved.sequence.follows)
+fn predecessor(state: State, proposal: Proposal, id: Str) -> Text? {
+  try state.sequences.read(id, saved => proposal.sequence_for(id, saved).follows)
 }
 
 // Returns these sequences and all that they follow, once each, and each after the one it follows.
-fn with_earlier(state: State, ids: [Text]) -> List<Text> {
+fn with_earlier(state: State, proposal: Proposal, ids: [Text]) -> List<Text> {
   claim every id in ids { result.has(id) }
 
   var ordered = Set<Text>()
-  for id in ids { add_chain(edit ordered, state, id) }
+  for id in ids { add_chain(edit ordered, state, proposal, id) }
   ordered.keys()
 }
 
-fn add_chain(edit ordered: Set<Text>, state: State, id: Str) {
+fn add_chain(edit ordered: Set<Text>, state: State, proposal: Proposal, id: Str) {
   claim ordered.has(id) and every other in old ordered { ordered.has(other) }
 
   if ordered.has(id) { return }
-  if predecessor(state, id) is some(earlier) { add_chain(edit ordered, state, earlier) }
+  if predecessor(state, proposal, id) is some(earlier) {
+    add_chain(edit ordered, state, proposal, earlier)
+  }
+
   ordered.add(id)
 }
 

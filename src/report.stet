@@ -1,9 +1,10 @@
-// What a revision does to the saved sequences, and to the activities that are built from it.
+// What a revision does to the saved sequences, and to the activities that are built from it, or
+// what a change to a sequence does to those that follow it.
 import json { Json }
 import ./violation { Violation }
 
-// A sequence that uses the activity, at any level. `second` is when it first goes wrong with the
-// revision, and `violation` is how. `previous_second` is when it did without the revision.
+// A sequence that's affected. `second` is when it first goes wrong with the revision or the change,
+// and `violation` is how. `previous_second` is when it did without it.
 pub data Finding {
   id: Text,
   title: Text,
@@ -50,4 +51,21 @@ pub fn Report.new(findings: [Finding], misfits: List<Misfit>) -> Report {
     repaired: findings.filter(found => found.previous_second is not none and found.second is none),
     misfits,
   }
+}
+
+// The report on a changed sequence's followers, which has no misfits and isn't kept.
+pub data FollowerReport {
+  sequences_checked: Int,
+  broken: List<Finding>,
+  still_invalid: List<Finding>,
+  repaired: List<Finding>,
+}
+
+pub fn FollowerReport.new(findings: [Finding]) -> FollowerReport {
+  spec whole = Report(findings, [])
+  claim result.sequences_checked == whole.sequences_checked and result.broken == whole.broken
+  claim result.still_invalid == whole.still_invalid and result.repaired == whole.repaired
+
+  Report { sequences_checked, broken, still_invalid, repaired, .. } = Report(findings, [])
+  FollowerReport { sequences_checked, broken, still_invalid, repaired }
 }

@@ -3,6 +3,8 @@
 import error
 import format
 import json { Json }
+import semaphore
+import tasks
 import server/http { Created, Reply, Request, Response, SignedIn }
 import server/verbs { Verbs }
 import ./access
@@ -10,9 +12,11 @@ import ./activity { Invalid }
 import ./chains
 import ./dictionary { Dictionary }
 import ./handover { Handover }
+import ./impact { Forecast, Turn }
 import ./paging { Wanted }
 import ./refusals
 import ./replay { Replay }
+import ./report { FollowerReport }
 import ./sequence { Sequence }
 import ./state { database, SavedSequence, State }
 import ./teams
@@ -69,7 +73,8 @@ data SequenceView is Json {
   planner: Text,
   version: Int,
   verdict: format.Flat<Verdict>,
-  sequence: Sequence? = none,  // A reply to a save doesn't repeat it.
+  sequence: Sequence? = none,      // A reply to a save doesn't repeat it.
+  report: FollowerReport? = none,  // Only the reply to a change has one.
 }
 
 fn view(id: Str, saved: SavedSequence, verdict: Verdict) -> SequenceView {
@@ -262,9 +267,12 @@ fn judge_again(state: State, planned: Sequence, last: EarlyVerdict?) -> EarlyVer
   EarlyVerdict { earlier, inherited, activities, verdict }
 }
 
-fn judge_early(request: Request, planned: Sequence) -> EarlyVerdict? {
+fn judge_early(
+  request: Request,
+  planned: Sequence,
+  take early: EarlyVerdict? = none,
+) -> EarlyVerdict? {
   // A chain takes longer, so a second pass catches up with what was saved during the first.
-  var early: EarlyVerdict? = none
   for _ in 0..if planned.follows is none { 1 } else { 2 } {
     early = database.read(request, state => {
       // Refusing is left to the change, which knows if this repeats a request that succeeded.
@@ -289,16 +297,57 @@ fn create(caller: SignedIn<Text>, request: Request, planned: Sequence) -> Respon
   })
 }
 
+// The report is made as a revision's is, mostly before the change. A sequence that no other follows
+// can't outdate much of anyone's forecast, so it doesn't wait for the turn.
 fn update(caller: SignedIn<Text>, request: Request, id: Str, planned: Sequence) -> Response {
   check_one_start(planned)
-  early = judge_early(request, planned)
+  (draft, early) = (Draft { id, planned }, judge_early(request, planned))
+  if database.read(request, state => chains.followers(state, id).is_empty()) {
+    return draft.save(caller, request, early, Forecast())
+  }
+
+  forecast = draft.catch_up(caller, request, Forecast())
+  semaphore.with_permit(Turn, () => {
+    current = draft.catch_up(caller, request, forecast)
+    judged = judge_early(request, planned, early)
+    draft.save(caller, request, judged, draft.catch_up(caller, request, current))
+  }) catch tasks.CancelReason(_) {
+    fail error.unavailable("a change to a sequence didn't get its turn in time")
+  }
+}
+
+data Draft { id: Text, planned: Sequence }
+
+// Returns the row that it would replace, or fails if this member can't save it.
+fn Draft.check(self, state: State, member: Str) -> SavedSequence {
+  earlier = access.own_sequence(state, member, @id)
+  check_initial_states(state, @planned)
+  check_link(state, @id, @planned)
+  earlier
+}
+
+fn Draft.catch_up(self, caller: SignedIn<Text>, request: Request, forecast: Forecast) -> Forecast {
+  database.read(request, state => {
+    _ = @check(state, caller.id) catch _ { return Forecast() }  // The change refuses it.
+    forecast.updated(state, :sequence(@id, @planned))
+  })
+}
+
+fn Draft.save(
+  self,
+  caller: SignedIn<Text>,
+  request: Request,
+  early: EarlyVerdict?,
+  forecast: Forecast,
+) -> Response {
+  Draft { id, planned } = self
   database.write(request, caller, (state, tx) => {
-    earlier = access.own_sequence(state, tx.user_id, id)
-    check_initial_states(state, planned)
-    check_link(state, id, planned)
+    earlier = @check(state, tx.user_id)
+    effects = FollowerReport(forecast.findings(state, :sequence(id, planned)))
+    verdict = judge_again(state, planned, early).verdict
     saved = SavedSequence { ..earlier, version: earlier.version + 1, sequence: planned }
     state.sequences.put(id, saved)
-    http.json_of(200, view(id, saved, judge_again(state, planned, early).verdict))
+    http.json_of(200, SequenceView { ..view(id, saved, verdict), report: effects })
   })
 }
 

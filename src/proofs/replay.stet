@@ -10,7 +10,7 @@ proof fn is_outcome_by(
   consulted: Map<Text, Int>,
   activities: Dictionary,
 ) {
-  require dictionary.is_for(activities, planned, name => proposal.find(state, name))
+  require dictionary.is_for(activities, planned, name => proposal.activity_in(state, name))
   require rests_on(activities, planned, consulted)
   require known_ending(id, planned, found.inherited, activities) == found.ending
   claim is_outcome(found, id, planned, state, proposal, consulted)
@@ -34,7 +34,7 @@ proof fn outcomes_stay(
   } by {
     prove every name, _ in consulted { identical(later.activity(name), earlier.activity(name)) }
     prove every activities: Dictionary {
-      if dictionary.is_for(activities, planned, name => proposal.find(earlier, name))
+      if dictionary.is_for(activities, planned, name => proposal.activity_in(earlier, name))
           and rests_on(activities, planned, consulted)
           and known_ending(id, planned, found.inherited, activities) == found.ending {
         is_outcome(found, id, planned, later, proposal, more)
