@@ -143,3 +143,46 @@ test "a report agrees with the model, whatever changed since its forecast" {
   expect all.sum(effects => effects.misfits.size) > 100
   expect all.sum(effects => effects.still_invalid.count(found => found.1 != found.2)) > 200
 }
+
+// The same for a change to a sequence.
+fn compare_change_with_model(seed: u64) -> Effects {
+  var rng = random.new(seed), mission = Mission {}
+  for position, recipe in model.random_recipes(edit rng) { mission.set_recipe(position, recipe) }
+  for id in 0..8 { mission.replace_plan(edit rng, "{id}") }
+
+  id = "{rng.below(3)}"
+  var sol = model.random_sol(edit rng, mission.recipes, mission.plans, id)
+
+  // A random change seldom repairs a follower, so some undo an earlier change.
+  if rng.below(2) == 0 {
+    sol = mission.plans[id]
+    mission.replace_plan(edit rng, id)
+  }
+
+  planned = json.decode<Sequence>(model.sequence_json(sol.plan, sol.follows))
+  early = Forecast().updated(mission.state, :sequence(id, planned))
+
+  if rng.below(3) == 0 {
+    other = rng.below(model.positions)
+    mission.set_recipe(other, model.random_recipe(edit rng, mission.recipes, other))
+  }
+
+  for _ in 0..rng.below(3) { mission.replace_plan(edit rng, "{rng.below(9)}") }
+  is_circular = sol.follows is some(earlier) and model.chain(mission.plans, earlier).has(id)
+  expect chains.bad_link(mission.state, id, planned) == if is_circular { :circular } else { none }
+  if is_circular { return Effects {} }
+
+  expected = model.effects_of_change(mission.recipes, mission.plans, id, sol)
+  findings = early.findings(mission.state, :sequence(id, planned))
+  expect effects_of(Report(findings, [])) == expected
+  expect findings == Forecast().findings(mission.state, :sequence(id, planned))
+  expected
+}
+
+test "a changed sequence's report agrees with the model, whatever changed since its forecast" {
+  set_time_limit(120s)
+  all = List.filled_by(2_000, seed => compare_change_with_model(u64(seed)))
+  expect all.sum(effects => effects.broken.size) > 50
+  expect all.sum(effects => effects.repaired.size) > 30
+  expect all.sum(effects => effects.still_invalid.count(found => found.1 != found.2)) > 50
+}

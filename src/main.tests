@@ -5,7 +5,7 @@ import tasks
 import server/access_test { Customer }
 import server/request_search
 import server/scenarios { Reply, TestClient, anonymous, as_user, kill, start }
-import ./model { Effects, Recipes, Sol, Sols }
+import ./model { Effects, Recipes, Sols }
 import ./report { FollowerReport, Report }
 import ./samples
 
@@ -637,6 +637,78 @@ test "no save makes a chain longer than 30" {
   })
 }
 
+fn at_once(first: fn() -> Reply, second: fn() -> Reply) -> List<Reply> {
+  simulate(only: [], () => tasks.map_index(2, i => if i == 0 { first() } else { second() }))
+}
+
+test "of two changes at once that would make a circle, one is refused" {
+  with_server(() => {
+    chain = Chain()
+    x = add(chain.bo, sol(measured_start))
+    replies = at_once(
+      () => chain.restart(after(x)),
+      () => chain.bo.put("/sequences/{x}", sol(after(chain.d))),
+    )
+    expect replies.map(reply => reply.status()).sorted() == [200, 400]
+  })
+}
+
+test "of two saves at once that would lengthen a chain of 29 at each end, one is refused" {
+  set_time_limit(120s)
+  with_server(() => {
+    chain = Chain()
+    (x, last) = (add(chain.ann, sol(measured_start)), chain.extend_to(29))
+    replies =
+      at_once(() => chain.restart(after(x)), () => chain.bo.post("/sequences", sol(after(last))))
+    expect replies.map(reply => reply.status()) is [200, 400] | [400, 201]
+  })
+}
+
+test "a sol is either deleted or followed, if both are asked at once" {
+  with_server(() => {
+    Chain { ann, bo, d, .. } = Chain()
+    replies =
+      at_once(() => bo.delete("/sequences/{d}"), () => ann.post("/sequences", sol(after(d))))
+    expect replies.map(reply => reply.status()) is [204, 400] | [409, 201]
+  })
+}
+
+test "if a sol is saved while a change or a revision breaks its chain, one of the replies says so" {
+  set_time_limit(120s)
+  is_revision = each(false, true)
+  with_server(() => {
+    chain = Chain()
+    replies = at_once(
+      () => if is_revision {
+        define(chain.ann, "unstow", `"duration":1`)
+      } else {
+        chain.restart(with_memory(30))
+      },
+      () => chain.bo.post("/sequences", sol(after(chain.d))),
+    )
+    expect replies[0].contains(replies[1].text_at("id")) == (replies[1].json_at("valid") == "true")
+  })
+}
+
+test "if two writes at once only break a chain together, the later one reports it" {
+  set_time_limit(120s)
+  is_revision = each(false, true)
+  with_server(() => {
+    chain = Chain()
+    Chain { ann, bo, a, b, c, d } = chain
+    _ = define(ann, "note", `"duration":1,"data":15`)
+    replies = at_once(
+      () => chain.restart(with_memory(15)),
+      () => if is_revision {
+        define(ann, "unstow", unstow + `,"data":15`)
+      } else {
+        bo.put("/sequences/{b}", sol(after(a), [("drill", 0), ("note", 0)]))
+      },
+    )
+    expect replies.flat_map(reply => effects_in(reply).broken) == [(c, none, 12), (d, none, 0)]
+  })
+}
+
 // Saves a sequence or a revision, with an idempotency key.
 fn keyed_write(ann: TestClient, i: Int) -> Reply {
   client = ann.with_header("idempotency-key", "key-{i}")
@@ -699,19 +771,28 @@ fn Mission.expect_verdict(self, reply: Reply, id: Str) {
 
 // Replaces the sequence with this id, or else saves a new one.
 fn Mission.save(edit self, edit rng: Rng, ann: TestClient, known: Text?) {
-  steps = model.random_plan(edit rng, @recipes)
-  body = model.sequence_json(steps)
+  written = model.random_sol(edit rng, @recipes, @plans, known else "new")
+  body = model.sequence_json(written.plan, written.follows)
   saved = match known {
     some(id) => ann.put("/sequences/{id}", body)
     none => ann.post("/sequences", body)
   }
 
-  @plans[saved.text_at("id")] = Sol { plan: steps, follows: none }
+  if known is some(id) {
+    expect effects_in(saved) == model.effects_of_change(@recipes, @plans, id, written)
+  }
+
+  @plans[saved.text_at("id")] = written
   @expect_verdict(saved, known else saved.text_at("id"))
 }
 
 // An id can't be brought back, since a Forecast would take the new sequence for the old one.
 fn Mission.delete(edit self, ann: TestClient, id: Str) {
+  if @plans.any((_, other) => other.follows == id) {
+    expect ann.delete("/sequences/{id}").status() == 409
+    return
+  }
+
   expect ann.delete("/sequences/{id}").status() == 204
   expect ann.put("/sequences/{id}", model.sequence_json([])).status() == 404
   @plans.retain((other, _) => other != id)
@@ -728,11 +809,17 @@ fn Mission.expect_shown(self, ann: TestClient) {
     expected = model.outcome_in_chain(@recipes, @plans, id)
     shown = ann.get("/sequences/{id}/timeline?interval=1")
     valid = "{expected.violations.is_empty()}"
-    expect shown.json_at("valid") == valid and listed.json_at("sequences.{index}.valid") == valid
+    expect listed.json_at("sequences.{index}.valid") == valid
     if expected.violations.first() is some(first) {
       expect listed.int_at("sequences.{index}.first_violation.second") == first.0
     }
 
+    if expected.violations.any(found => found.1.starts_with("earlier_invalid")) {
+      expect shown.status() == 409
+      continue
+    }
+
+    expect shown.json_at("valid") == valid
     levels = json.decode<List<Sample>>(shown.json_at("levels"))
     expect levels.map(sample => sample.battery) == expected.battery
     expect levels.map(sample => sample.memory) == expected.memory
@@ -781,6 +868,7 @@ fn set_up_member(name: Str) -> Customer {
   expect member.get("/activities/{name}_glow/revisions/1").status() == 200
   planned = plan([("{name}_glow", 0)]).replace(`"mast":"down"`, "").replace("Sol", name)
   id = member.post("/sequences", planned).text_at("id")
+  expect member.post("/sequences", sol(after(id))).status() == 201
   expect member.put("/sequences/{id}", planned).status() == 200
   expect member.post("/activities/{name}_glow/preview", glow).status() == 200
   expect member.put("/activities/{name}_glow", glow.replace(":2", ":200")).status() == 200

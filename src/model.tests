@@ -463,3 +463,18 @@ pub fn effects(recipes: Recipes, sols: Sols, position: Int, recipe: Recipe) -> E
   found.misfits.sort()
   found
 }
+
+// Returns what it would do to every other sol to save `sol` under this id.
+pub fn effects_of_change(recipes: Recipes, sols: Sols, id: Str, sol: Sol) -> Effects {
+  var changed = copy sols, found = Effects {}
+  changed[id] = sol
+  for other in sols.keys().sorted() {
+    if other == id { continue }
+
+    (was, now) =
+      (first_wrong_second(recipes, sols, other), first_wrong_second(recipes, changed, other))
+    found.note(other, was, now, chain(sols, other).has(id))
+  }
+
+  found
+}
