@@ -49,8 +49,8 @@ spec fn Forecast.shows(self, found: Finding) -> Bool {
   @before.outcomes.get(found.id) is some(was)
     and @after.outcomes.get(found.id) is some(now)
     and found.version == now.version
-    and found.previous_second == was.ending.violation?.second
-    and found.violation == now.ending.violation
+    and found.previous_second == was.violation?.second
+    and found.violation == now.violation
     and found.second == found.violation?.second
 }
 
@@ -81,9 +81,9 @@ fn Forecast.finding(self, state: State, id: Str) -> Finding {
     title,
     planner,
     version: now.version,
-    second: now.ending.violation?.second,
-    previous_second: was.ending.violation?.second,
-    violation: now.ending.violation,
+    second: now.violation?.second,
+    previous_second: was.violation?.second,
+    violation: now.violation,
   }
 }
 

@@ -7,6 +7,7 @@ import ./dictionary { Dictionary }
 import ./handover { Ending, Handover }
 import ./sequence { Sequence }
 import ./state { SavedSequence, State }
+import ./violation { Violation }
 
 // What's played in place of something that's stored.
 pub type Proposal =
@@ -26,8 +27,9 @@ pub fn Proposal.sequence_for(self, id: Str, saved: SavedSequence) -> read Sequen
   if self is :sequence(changed, planned) and changed == id { planned } else { saved.sequence }
 }
 
-// What came of one version of a sequence, given what it inherited.
-pub data Outcome { version: Int, inherited: Handover?, ending: Ending }
+// What came of one version of a sequence, given what it inherited. `violation` is its first. What
+// it hands on may have many states, so that's only worked out if another follows it.
+pub data Outcome { version: Int, inherited: Handover?, violation: Violation?, handed_on: Handover? }
 
 // The outcomes under one proposal, by the sequence's id. `consulted` has the revision of each
 // activity that they depend on, or 0 for one that didn't exist.
@@ -50,14 +52,13 @@ pub spec fn Replay.is_true_of(self, state: State, proposal: Proposal) -> Bool {
 // Whether a sequence with this `follows` inherits this.
 pub spec fn Replay.hands_on(self, follows: Text?, inherited: Handover?) -> Bool {
   id = follows else return inherited is none
-  @outcomes.get(id) is some(earlier) and inherited == earlier.ending.handed_on
+  @outcomes.get(id) is some(earlier) and inherited is not none and inherited == earlier.handed_on
 }
 
 pub fn Replay.handed_on_by(self, follows: Text?) -> Handover? {
   claim @hands_on(follows, result)
 
-  earlier = @outcomes.get(try follows) else panic("a sequence is played before its followers")
-  earlier.ending.handed_on
+  @outcomes.get(try follows)?.handed_on else panic("a sequence is played before its followers")
 }
 
 // Whether the outcomes that `updated` would keep in this state are still true.
@@ -90,7 +91,15 @@ spec fn is_outcome(
   any activities: Dictionary {
     dictionary.is_for(activities, planned, name => proposal.activity_in(state, name))
       and rests_on(activities, planned, consulted)
-      and known_ending(id, planned, found.inherited, activities) == found.ending
+      and is_play(found, id, planned, activities)
+  }
+}
+
+spec fn is_play(found: Outcome, id: Str, planned: Sequence, activities: Dictionary) -> Bool {
+  opaque
+
+  any place: Place {
+    identical(known_play(id, place, planned, found.inherited, activities), some(found))
   }
 }
 
@@ -114,14 +123,20 @@ pub fn Replay.new() -> Replay {
 // Returns the replay of these sequences in `state`, and of all that they follow. Each is played
 // once at most, and not at all if this replay, of an earlier state and the same proposal, still
 // covers it.
-pub fn Replay.updated(self, state: State, proposal: Proposal, ids: [Text]) -> Replay {
+pub fn Replay.updated(
+  self,
+  state: State,
+  proposal: Proposal,
+  ids: [Text],
+  are_followed: Bool = false,
+) -> Replay {
   claim if @is_safe_in(state, proposal) { result.is_true_of(state, proposal) }
   claim every id in ids { result.outcomes.has(id) }
 
   is_usable = @consulted.all((name, revision) => state.revision_of(name) == revision)
   var next = Replay { consulted: if is_usable { @consulted } else { Map() } }
   var activities = Dictionary()
-  for id in with_earlier(state, proposal, ids) {
+  for id, place in with_earlier(state, proposal, ids, are_followed) {
     invariant are_current(next.consulted, state)
     invariant if is_usable {
       every name, _ in @consulted { next.consulted.has(name) }
@@ -131,11 +146,11 @@ pub fn Replay.updated(self, state: State, proposal: Proposal, ids: [Text]) -> Re
     invariant is_consulted(activities, next.consulted)
     invariant if @is_safe_in(state, proposal) { next.is_true_of(state, proposal) }
 
-    inherited = next.handed_on_by(predecessor(state, proposal, id))
+    inherited = next.handed_on_by(place.follows)
     if is_usable
         and @outcomes.get(id) is some(found)
-        and found.inherited == inherited
-        and state.sequences.read(id, saved => saved.version) == found.version {
+        and (found.version == place.version and found.inherited == inherited)
+        and (found.handed_on is not none or not place.is_followed) {
       proof outcomes_stay(state, state, proposal, @consulted, next.consulted)
       next.outcomes[id] = found
       continue
@@ -153,8 +168,7 @@ pub fn Replay.updated(self, state: State, proposal: Proposal, ids: [Text]) -> Re
     )
     proof outcomes_stay(state, state, proposal, consulted, next.consulted)
 
-    ending = handover.ending(id, planned, inherited, activities)
-    found = Outcome { version: saved.version, inherited, ending }
+    found = play(id, place, planned, inherited, activities)
     proof is_outcome_by(found, id, planned, state, proposal, next.consulted, activities)
     next.outcomes[id] = found
   }
@@ -166,7 +180,7 @@ pub fn Replay.updated(self, state: State, proposal: Proposal, ids: [Text]) -> Re
 pub fn Replay.up_to(self, state: State, planned: Sequence) -> Replay {
   claim if @is_safe_in(state, :nothing) { result.is_true_of(state, :nothing) }
 
-  @updated(state, :nothing, [planned.follows else return Replay {}])
+  @updated(state, :nothing, [planned.follows else return Replay {}], are_followed: true)
 }
 
 // Returns what this sequence inherits from those that are stored.
@@ -177,28 +191,55 @@ pub fn inherited_by(state: State, planned: Sequence) -> Handover? {
   Replay().up_to(state, planned).handed_on_by(planned.follows)
 }
 
-fn predecessor(state: State, proposal: Proposal, id: Str) -> Text? {
-  try state.sequences.read(id, saved => proposal.sequence_for(id, saved).follows)
+// Where a sequence stands in its chain.
+data Place { version: Int, follows: Text?, is_followed: Bool }
+
+spec fn are_places(places: Map<Text, Place>, state: State, proposal: Proposal) -> Bool {
+  every id, place in places {
+    state.sequences.row(id) is some(saved)
+      and place.version == saved.version
+      and place.follows == proposal.sequence_for(id, saved).follows
+  }
 }
 
-// Returns these sequences and all that they follow, once each, and each after the one it follows.
-fn with_earlier(state: State, proposal: Proposal, ids: [Text]) -> List<Text> {
-  claim every id in ids { result.has(id) }
+// Returns these sequences and all that they follow, each after the one that it follows.
+fn with_earlier(
+  state: State,
+  proposal: Proposal,
+  ids: [Text],
+  are_followed: Bool,
+) -> Map<Text, Place> {
+  claim are_places(result, state, proposal) and every id in ids { result.has(id) }
 
-  var ordered = Set<Text>()
-  for id in ids { add_chain(edit ordered, state, proposal, id) }
-  ordered.keys()
+  var places = Map<Text, Place>()
+  for id in ids { add_chain(edit places, state, proposal, id, are_followed) }
+  places
 }
 
-fn add_chain(edit ordered: Set<Text>, state: State, proposal: Proposal, id: Str) {
-  claim ordered.has(id) and every other in old ordered { ordered.has(other) }
+fn add_chain(
+  edit places: Map<Text, Place>,
+  state: State,
+  proposal: Proposal,
+  id: Str,
+  is_followed: Bool,
+) {
+  claim places.has(id) and every other, _ in old places { places.has(other) }
+  claim if are_places(old places, state, proposal) { are_places(places, state, proposal) }
 
-  if ordered.has(id) { return }
-  if predecessor(state, proposal, id) is some(earlier) {
-    add_chain(edit ordered, state, proposal, earlier)
+  if places.has(id) {
+    if is_followed { places[id].is_followed = true }
+    return
   }
 
-  ordered.add(id)
+  place = state.sequences.read(id, saved => {
+    Place { version: saved.version, follows: proposal.sequence_for(id, saved).follows, is_followed }
+  }) else panic("only saved sequences are played")
+
+  if place.follows is some(earlier) {
+    add_chain(edit places, state, proposal, earlier, is_followed: true)
+  }
+
+  places[id] = place
 }
 
 // Adds what the sequence uses, and notes the revision of each activity that's looked up.
@@ -231,14 +272,38 @@ fn load(
   }
 }
 
-// To a proof, this is none if the play never returns, which lets a spec function call it.
-fn known_ending(
+fn play(
   id: Str,
+  place: Place,
   planned: Sequence,
   inherited: Handover?,
   activities: Dictionary,
-) -> Ending? {
-  handover.ending(id, planned, inherited, activities)
+) -> Outcome {
+  claim result.version == place.version and result.inherited == inherited
+  claim result.violation == handover.violations(planned, inherited, activities).first()
+  claim if result.handed_on is some(next) {
+    next == handover.ending(id, planned, inherited, activities).handed_on
+  }
+
+  version = place.version
+  if place.is_followed {
+    Ending { violation, handed_on } = handover.ending(id, planned, inherited, activities)
+    Outcome { version, inherited, violation, handed_on }
+  } else {
+    violation = handover.violations(planned, inherited, activities).first()
+    Outcome { version, inherited, violation, handed_on: none }
+  }
+}
+
+// To a proof, this is none if `play` doesn't return, which lets a spec function call it.
+fn known_play(
+  id: Str,
+  place: Place,
+  planned: Sequence,
+  inherited: Handover?,
+  activities: Dictionary,
+) -> Outcome? {
+  play(id, place, planned, inherited, activities)
 }
 
 // No stale outcome is kept, whatever is saved after the replay is made.

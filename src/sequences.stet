@@ -182,7 +182,7 @@ fn list_one(
 
   followed = earlier.outcomes.keys().filter(id => state.sequences.has(id))
     + page.items.filter_map(((_, saved)) => saved.sequence.follows)
-  played = earlier.updated(state, :nothing, followed)
+  played = earlier.updated(state, :nothing, followed, are_followed: true)
   sequences = page.items.map(
     ((id, saved)) => summary(state, id, saved, played.handed_on_by(saved.sequence.follows))
   )

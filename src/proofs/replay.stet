@@ -12,7 +12,7 @@ proof fn is_outcome_by(
 ) {
   require dictionary.is_for(activities, planned, name => proposal.activity_in(state, name))
   require rests_on(activities, planned, consulted)
-  require known_ending(id, planned, found.inherited, activities) == found.ending
+  require is_play(found, id, planned, activities)
   claim is_outcome(found, id, planned, state, proposal, consulted)
 }
 
@@ -36,7 +36,7 @@ proof fn outcomes_stay(
     prove every activities: Dictionary {
       if dictionary.is_for(activities, planned, name => proposal.activity_in(earlier, name))
           and rests_on(activities, planned, consulted)
-          and known_ending(id, planned, found.inherited, activities) == found.ending {
+          and is_play(found, id, planned, activities) {
         is_outcome(found, id, planned, later, proposal, more)
       }
     } by {
