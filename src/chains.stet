@@ -1,4 +1,6 @@
 // How saved sequences follow one another.
+part proofs/chains
+
 import ./sequence { Sequence }
 import ./state { State }
 
@@ -35,10 +37,23 @@ pub fn with_followers(state: State, ids: [Text]) -> Set<Text> {
 
   var found = Set<Text>(), waiting = copy ids
   while waiting.pop() is some(id) {
+    invariant every first in ids { found.has(first) or waiting.has(first) }
+    invariant every later: Text, earlier: Text {
+      if found.has(earlier) and is_next(state, later, earlier) {
+        found.has(later) or waiting.has(later)
+      }
+    }
+
     if found.has(id) { continue }
 
     found.add(id)
     waiting.append(followers(state, id))
+  }
+
+  prove every later: Text, earlier: Text, distance: Size {
+    if ids.has(earlier) and descends(state, later, earlier, distance) { found.has(later) }
+  } by {
+    followers_are_found(state, later, earlier, distance, found)
   }
 
   found
@@ -68,5 +83,6 @@ pub fn bad_link(state: State, id: Str, planned: Sequence) -> BadLink? {
 fn ends_within(state: State, id: Str, room: Size) -> Bool {
   decreases room
 
+  // allow(deep-input): `room` is less than max_length.
   followers(state, id).all(later => room > 0 and ends_within(state, later, room - 1))
 }

@@ -136,7 +136,12 @@ pub fn Replay.updated(
   is_usable = @consulted.all((name, revision) => state.revision_of(name) == revision)
   var next = Replay { consulted: if is_usable { @consulted } else { Map() } }
   var activities = Dictionary()
-  for id, place in with_earlier(state, proposal, ids, are_followed) {
+  places = with_earlier(state, proposal, ids, are_followed)
+  for id, place in places {
+    invariant every other: Text {
+      next.outcomes.has(other) == (places.has(other) and not _rest.has(other))
+    }
+
     invariant are_current(next.consulted, state)
     invariant if is_usable {
       every name, _ in @consulted { next.consulted.has(name) }
@@ -236,6 +241,7 @@ fn add_chain(
   }) else panic("only saved sequences are played")
 
   if place.follows is some(earlier) {
+    // allow(may-not-terminate): a chain, stored or proposed, has passed `chains.bad_link`.
     add_chain(edit places, state, proposal, earlier, is_followed: true)
   }
 
@@ -279,7 +285,7 @@ fn play(
   inherited: Handover?,
   activities: Dictionary,
 ) -> Outcome {
-  claim result.version == place.version and result.inherited == inherited
+  claim result.version == place.version and identical(result.inherited, inherited)
   claim result.violation == handover.violations(planned, inherited, activities).first()
   claim if result.handed_on is some(next) {
     next == handover.ending(id, planned, inherited, activities).handed_on

@@ -243,28 +243,28 @@ data EarlyVerdict {
   verdict: Verdict,
 }
 
+spec fn is_right(early: EarlyVerdict?, planned: Sequence) -> Bool {
+  if early is some(it) {
+    it.verdict.tells(handover.violations(planned, it.inherited, it.activities), 0)
+  }
+}
+
 // The change calls this too. Otherwise a revision, or a change further up the chain, could come
 // between the verdict and the save, and break the sequence with neither reply saying so.
 fn judge_again(state: State, planned: Sequence, last: EarlyVerdict?) -> EarlyVerdict {
-  spec current = state.dictionary_for(planned)
   claim (last is some(was) and not was.earlier.is_safe_in(state, :nothing))
     or result.earlier.is_true_of(state, :nothing)
-  claim result.earlier.hands_on(planned.follows, result.inherited) and result.activities == current
-  claim (last is some(was)
-      and was.inherited == result.inherited
-      and was.activities == current
-      and was.verdict == result.verdict)
-    or result.verdict.tells(handover.violations(planned, result.inherited, current), 0)
+  claim result.earlier.hands_on(planned.follows, result.inherited)
+  claim result.activities == state.dictionary_for(planned)
+  claim if is_right(last, planned) { is_right(result, planned) }
 
   earlier = (last?.earlier else Replay()).up_to(state, planned)
   (inherited, activities) = (earlier.handed_on_by(planned.follows), state.dictionary_for(planned))
-  verdict = if last is some(was) and was.inherited == inherited and was.activities == activities {
-    was.verdict
-  } else {
-    judge(planned, inherited, activities)
+  if last is some(was) and was.inherited == inherited and was.activities == activities {
+    return EarlyVerdict { ..was, earlier }
   }
 
-  EarlyVerdict { earlier, inherited, activities, verdict }
+  EarlyVerdict { earlier, inherited, activities, verdict: judge(planned, inherited, activities) }
 }
 
 fn judge_early(
@@ -272,8 +272,12 @@ fn judge_early(
   planned: Sequence,
   take early: EarlyVerdict? = none,
 ) -> EarlyVerdict? {
+  claim if succeeds and is_right(old early, planned) { is_right(result, planned) }
+
   // A chain takes longer, so a second pass catches up with what was saved during the first.
   for _ in 0..if planned.follows is none { 1 } else { 2 } {
+    invariant if is_right(old early, planned) { is_right(early, planned) }
+
     early = database.read(request, state => {
       // Refusing is left to the change, which knows if this repeats a request that succeeded.
       if planned.follows is some(id) and not state.sequences.has(id) { return none }

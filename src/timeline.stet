@@ -261,6 +261,10 @@ pub fn Timeline.ending(self, start: Start) -> Start {
 
   var states = Map<Name, Name>()
   for state, known in @states {
+    invariant every name: Name, value: Name {
+      (states.get(name) == value) == (not _rest.has(name) and has_value(@states, name, value, @end))
+    }
+
     if known.value_at(@end) is some(value) { states[state] = value }
   }
 
