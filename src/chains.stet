@@ -2,7 +2,7 @@
 part proofs/chains
 
 import ./sequence { Sequence }
-import ./state { State }
+import ./state { Sequences, State }
 
 // The most sequences in a chain, with its first and its last.
 pub const max_length = 30
@@ -59,6 +59,33 @@ pub fn with_followers(state: State, ids: [Text]) -> Set<Text> {
   found
 }
 
+// No sequence follows a missing one or itself, and no chain is longer than 30.
+pub spec fn are_sound(rows: Sequences) -> Bool {
+  opaque
+
+  every id: Text {
+    if rows.row(id) is not none { starts_within(rows, id, 30) }
+  }
+}
+
+// Whether the chain that ends with this sequence has a first one, and at most `length` in all.
+spec fn starts_within(rows: Sequences, id: Str, length: Int) -> Bool {
+  decreases max(length, 0)
+
+  length > 0
+    and rows.row(id) is some(saved)
+    and if saved.sequence.follows is some(earlier) { starts_within(rows, earlier, length - 1) }
+}
+
+// This covers a new server, and data from before sequences could follow each other.
+pub proof fn separate_ones_are_sound(rows: Sequences) {
+  require every id: Text {
+    if rows.row(id) is some(saved) { saved.sequence.follows is none }
+  }
+
+  claim are_sound(rows)
+}
+
 pub table BadLink | reason: Str {
   missing         | "there is no such sequence"
   circular        | "the sequence would follow itself"
@@ -67,8 +94,22 @@ pub table BadLink | reason: Str {
 
 // Returns why `planned` can't follow what it does, if it's saved under this id.
 pub fn bad_link(state: State, id: Str, planned: Sequence) -> BadLink? {
+  claim if result is none and planned.follows is not none {
+    every after: Sequences {
+      if is_relinked(after, state.sequences, id, planned.follows) { fits(after, state, id) }
+    }
+  }
+
   var earlier = try planned.follows
   for length in 2..=max_length {
+    invariant every after: Sequences, rest: Size {
+      if is_relinked(after, state.sequences, id, planned.follows)
+          and rest <= 31 - length
+          and starts_within(after, earlier, rest) {
+        starts_within(after, id, rest + length - 1)
+      }
+    }
+
     if earlier == id { return :circular }
 
     next = state.sequences.read(earlier, saved => saved.sequence.follows) else return :missing
@@ -81,8 +122,16 @@ pub fn bad_link(state: State, id: Str, planned: Sequence) -> BadLink? {
 
 // Whether no chain has more than `room` sequences after this one.
 fn ends_within(state: State, id: Str, room: Size) -> Bool {
+  claim result == has_room(state, id, room)
   decreases room
 
-  // allow(deep-input): `room` is less than max_length.
-  followers(state, id).all(later => room > 0 and ends_within(state, later, room - 1))
+  next = followers(state, id)
+  for done, later in next {
+    invariant every i in 0..done { has_room(state, next[i], room - 1) }
+
+    // allow(deep-input): `room` is less than max_length.
+    if room == 0 or not ends_within(state, later, room - 1) { return false }
+  }
+
+  true
 }

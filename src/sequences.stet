@@ -18,7 +18,7 @@ import ./refusals
 import ./replay { Replay }
 import ./report { FollowerReport }
 import ./sequence { Sequence }
-import ./state { database, SavedSequence, State }
+import ./state { database, SavedSequence, Sequences, State }
 import ./teams
 import ./timeline
 import ./timeline_view { Interval, TimelineView }
@@ -218,8 +218,35 @@ fn check_one_start(planned: Sequence) {
 }
 
 fn check_link(state: State, id: Str, planned: Sequence) {
+  claim every after: Sequences {
+    if succeeds
+        and chains.is_relinked(after, state.sequences, id, planned.follows)
+        and chains.are_sound(state.sequences) {
+      chains.are_sound(after)
+    }
+  } by {
+    chains.saving_is_sound(state, after, id, planned.follows)
+  }
+
   if chains.bad_link(state, id, planned) is some(bad) {
     fail refusals.bad_input(Invalid { field: "follows", reason: bad.reason })
+  }
+}
+
+fn check_unfollowed(state: State, id: Str) {
+  claim every after: Sequences {
+    if succeeds
+        and chains.is_removal(after, state.sequences, id)
+        and chains.are_sound(state.sequences) {
+      chains.are_sound(after)
+    }
+  } by {
+    chains.removing_is_sound(state, after, id)
+  }
+
+  if chains.followers(state, id).first() is some(follower) {
+    reason = "The sequence {follower} follows it."
+    fail refusals.with_reason(error.conflict(code: "followed"), reason)
   }
 }
 
@@ -358,13 +385,7 @@ fn Draft.save(
 fn delete(caller: SignedIn<Text>, request: Request, id: Str) -> Response {
   database.write(request, caller, (state, tx) => {
     _ = access.own_sequence(state, tx.user_id, id)
-    if chains.followers(state, id).first() is some(follower) {
-      fail refusals.with_reason(
-        error.conflict(code: "followed"),
-        "The sequence {follower} follows it.",
-      )
-    }
-
+    check_unfollowed(state, id)
     state.sequences.remove(id)
     http.empty(204)
   })

@@ -94,6 +94,8 @@ pub SequenceIndexes is store.Indexes<Text, SavedSequence> {
   }
 }
 
+pub type Sequences = store.Table<Text, SavedSequence, store.InMemory, SequenceIndexes>
+
 // Every member may read all of this, so no row is private.
 pub type State {
   pub teams: store.Table<Text, Team, store.InMemory, TeamIndexes> = store.Table(),  // by name
@@ -259,6 +261,10 @@ pub State is saved_state.Stored {
         chains.bad_link(after, id, saved.sequence) is none
       }),
     )
+
+    if not tx.skips_proof {
+      proved require if chains.are_sound(before.sequences) { chains.are_sound(sequences) }
+    }
 
     // A request can run into the rules below, so each has a message for its 409.
     tx.guard_rule(

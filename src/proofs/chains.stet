@@ -17,3 +17,123 @@ proof fn followers_are_found(state: State, id: Str, first: Str, distance: Size, 
     prove is_next(state, id, earlier)
   }
 }
+
+// Whether the only change is that the sequence with this id was saved, with this `follows`.
+pub spec fn is_relinked(after: Sequences, before: Sequences, id: Str, follows: Text?) -> Bool {
+  (after.row(id) is some(saved) and saved.sequence.follows == follows) and every other: Text {
+    other == id or identical(after.row(other), before.row(other))
+  }
+}
+
+spec fn has_room(state: State, id: Str, room: Int) -> Bool {
+  decreases max(room + 1, 0)
+
+  room >= 0 and every later: Text {
+    if is_next(state, later, id) { has_room(state, later, room - 1) }
+  }
+}
+
+// Whether this sequence's place in `after` leaves room for the followers that it had before.
+pub spec fn fits(after: Sequences, before: State, id: Str) -> Bool {
+  any length in 1..=30 {
+    starts_within(after, id, length) and has_room(before, id, 30 - length)
+  }
+}
+
+proof fn fits_at(after: Sequences, before: State, id: Str, length: Int) {
+  claim if starts_within(after, id, length) and has_room(before, id, 30 - length) {
+    fits(after, before, id)
+  }
+}
+
+proof fn starts_within_more(rows: Sequences, id: Str, length: Int, more: Int) {
+  require length <= more
+  claim if starts_within(rows, id, length) { starts_within(rows, id, more) }
+  decreases max(length, 0)
+
+  if length > 0 and rows.row(id) is some(saved) and saved.sequence.follows is some(earlier) {
+    starts_within_more(rows, earlier, length - 1, more - 1)
+  }
+}
+
+pub proof fn saving_is_sound(before: State, after: Sequences, changed: Str, follows: Text?) {
+  require is_relinked(after, before.sequences, changed, follows)
+  require follows is none or fits(after, before, changed)
+  claim if are_sound(before.sequences) { are_sound(after) }
+
+  prove every id: Text {
+    if id == changed or starts_within(before.sequences, id, 30) { starts_within(after, id, 30) }
+  } by {
+    stays_or_fits(before, after, changed, follows, id, 30)
+    prove every length in 1..=30 {
+      if starts_within(after, id, length) { starts_within(after, id, 30) }
+    } by {
+      starts_within_more(after, id, length, 30)
+    }
+  }
+}
+
+// A sequence's chain is either no longer than it was, or runs through the changed one.
+proof fn stays_or_fits(
+  before: State,
+  after: Sequences,
+  changed: Str,
+  follows: Text?,
+  id: Str,
+  length: Int,
+) {
+  require is_relinked(after, before.sequences, changed, follows)
+  require follows is none or fits(after, before, changed)
+  claim if starts_within(before.sequences, id, length) {
+    starts_within(after, id, length) or fits(after, before, id)
+  }
+
+  decreases max(length, 0)
+
+  if id != changed
+      and length > 0
+      and before.sequences.row(id) is some(saved)
+      and saved.sequence.follows is some(earlier) {
+    stays_or_fits(before, after, changed, follows, earlier, length - 1)
+    prove is_next(before, id, earlier)
+    prove every place in 1..=30 {
+      if starts_within(after, earlier, place) and has_room(before, earlier, 30 - place) {
+        fits(after, before, id)
+      }
+    } by {
+      fits_at(after, before, id, place + 1)
+    }
+  }
+}
+
+pub spec fn is_removal(after: Sequences, before: Sequences, id: Str) -> Bool {
+  after.row(id) is none and every other: Text {
+    other == id or identical(after.row(other), before.row(other))
+  }
+}
+
+pub proof fn removing_is_sound(before: State, after: Sequences, removed: Str) {
+  require every later: Text { not is_next(before, later, removed) }
+  require is_removal(after, before.sequences, removed)
+  claim if are_sound(before.sequences) { are_sound(after) }
+
+  prove every id: Text {
+    if id != removed and starts_within(before.sequences, id, 30) { starts_within(after, id, 30) }
+  } by {
+    outlasts_removal(before, after, removed, id, 30)
+  }
+}
+
+proof fn outlasts_removal(before: State, after: Sequences, removed: Str, id: Str, length: Int) {
+  require every later: Text { not is_next(before, later, removed) }
+  require is_removal(after, before.sequences, removed), id != removed
+  claim if starts_within(before.sequences, id, length) { starts_within(after, id, length) }
+  decreases max(length, 0)
+
+  if length > 0
+      and before.sequences.row(id) is some(saved)
+      and saved.sequence.follows is some(earlier) {
+    prove is_next(before, id, earlier)
+    outlasts_removal(before, after, removed, earlier, length - 1)
+  }
+}
