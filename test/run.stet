@@ -34,14 +34,18 @@ fn define(api: web.Client, name: Str, fields: Str) -> json.Doc {
   call(api, "PUT", "/activities/{name}", "\{'team':'camera',{fields}}")
 }
 
-// Saves a sequence with `count` steps of one activity, `gap` seconds apart, and returns its id.
-fn save(api: web.Client, activity: Str, count: Size, gap: Int) -> Text {
+// A sequence with `count` steps of one activity, `gap` seconds apart.
+fn sol(activity: Str, count: Size, gap: Int, follows: Text?) -> Text {
   steps = List.filled_by(count, i => "\{'activity':'{activity}','at':{i * gap}}").join(",")
-  body = `{'title':'Sol','battery':{'capacity':1000000000000,'initial':1000000000000},`
-    + `'memory':{'capacity':1000000000000},'steps':[`
-    + steps
-    + "]}"
-  call(api, "POST", "/sequences", body).at("id").text()
+  own = `'battery':{'capacity':1000000000000,'initial':1000000000000},`
+    + `'memory':{'capacity':1000000000000}`
+  opening = follows.map(id => "'follows':'{id}'") else own
+  "\{'title':'Sol',{opening},'steps':[{steps}]}"
+}
+
+// Saves such a sequence, and returns its id.
+fn save(api: web.Client, activity: Str, count: Size, gap: Int, follows: Text? = none) -> Text {
+  call(api, "POST", "/sequences", sol(activity, count, gap, follows)).at("id").text()
 }
 
 fn check(what: Str, found: Int, expected: Int) {
@@ -106,11 +110,11 @@ fn time_revision(api: web.Client, name: Str) -> Duration {
   Clock.monotonic() - started
 }
 
-// Makes small writes until each activity has a second revision, and returns the longest one's time.
-fn longest_wait(api: web.Client, names: [Text]) -> Duration {
+// Makes small writes until each of these has a second version, and returns the longest one's time.
+fn longest_wait<E>(api: web.Client, names: [Text], version_of: fn(Str) -> Int fails E) -> Duration {
   var longest = 0s
   for name in names {
-    while call(api, "GET", "/activities/{name}").at("revision").int() < 2 {
+    while version_of(name) < 2 {
       started = Clock.monotonic()
       _ = call(api, "PUT", "/teams/camera/members/ann")
       longest = max(longest, Clock.monotonic() - started)
@@ -127,7 +131,11 @@ fn revisions_at_once(api: web.Client) {
   ids = save_costly(api, "sums", 1)
   names: List<Text> = ["tick", "sum", "sums"]
   (waited, times) = tasks.all(
-    () => longest_wait(api, names),
+    () => longest_wait(
+      api,
+      names,
+      name => call(api, "GET", "/activities/{name}").at("revision").int(),
+    ),
     () => tasks.map(names, name => time_revision(api, name)),
   )
   if times.any(time => waited > time / 2) { panic("a write waited {waited} for revisions") }
@@ -189,6 +197,69 @@ fn many_sequences(api: web.Client) {
   _ = define(api, "level_16", `'duration':60,'energy':1000000000000`)
 }
 
+fn save_chain(api: web.Client, length: Int, activity: Str, steps: Size, gap: Int) -> List<Text> {
+  var ids = List<Text>()
+  for _ in 0..length { ids.push(save(api, activity, steps, gap, ids.last())) }
+  ids
+}
+
+// Saves 3,000 sols in chains of this length, and returns the best time of three revisions over
+// them.
+fn time_chains(api: web.Client, length: Int) -> Duration {
+  name = "in_chains_of_{length}"
+  _ = define(api, name, `'duration':60,'energy':1`)
+  _ = tasks.map_index(
+    10,
+    _ => for _ in 0..300 / length { _ = save_chain(api, length, name, 10, 1_000) },
+  )
+  best = List.filled_by(3, _ => time_revision(api, name)).sorted()[0]
+  report = call(api, "GET", "/activities/{name}/revisions/4/report")
+  check("the sols checked", report.at("sequences_checked").int(), 3_000)
+  best
+}
+
+fn many_chains(api: web.Client) {
+  (separate, chained) = (time_chains(api, 1), time_chains(api, 30))
+  if chained > separate * 3 {
+    panic("a revision took {chained} over chains, and {separate} without")
+  }
+}
+
+// Like `revisions_at_once`, for changes to the first three sols of a costly chain.
+fn changes_at_once(api: web.Client) {
+  _ = define(api, "warm", `'duration':1000000,'energy':7,'data':7`)
+  var ids = save_chain(api, 3, "warm", 0, 0)
+  for _ in 0..4 { ids.push(save(api, "warm", 40, 0, ids.last())) }
+  (waited, times) = tasks.all(
+    () => longest_wait(
+      api,
+      ids[..3],
+      id => call(api, "GET", "/sequences/{id}").at("version").int(),
+    ),
+    () => tasks.map_index(3, i => {
+      started = Clock.monotonic()
+      _ = call(api, "PUT", "/sequences/{ids[i]}", sol("warm", 1, 0, ids.get(i - 1)))
+      Clock.monotonic() - started
+    }),
+  )
+  if times.any(time => waited > time / 2) { panic("a write waited {waited} for changes") }
+}
+
+// Thirty sols have ten thousand steps each, and use all but 100,000 units of the battery.
+fn longest_chain(api: web.Client) {
+  _ = define(api, "drive", `'duration':100,'energy':3333333`)
+  _ = define(api, "climb", `'duration':100,'energy':3333344`)
+  ids = save_chain(api, 30, "drive", 10_000, 100)
+  shown = call(api, "GET", "/sequences/{ids[29]}/timeline")
+  check("the last sol's battery", shown.at("lowest_battery").at("battery").int(), 100_000)
+
+  changed = call(api, "PUT", "/sequences/{ids[0]}", sol("climb", 10_000, 100, none))
+  report = changed.at("report")
+  check("the followers checked", report.at("sequences_checked").int(), 29)
+  check("the followers broken", report.at("broken").items().count(), 1)
+  check("the second that the last breaks", report.at("broken").item(0).at("second").int(), 999_999)
+}
+
 // Each of these revisions has a report of 2 MB, which is kept for good. Together they're more than
 // the 96 MB that a server with 128 MB lets its data take.
 fn many_reports(api: web.Client) {
@@ -226,6 +297,9 @@ fn main() {
   revisions_at_once(api)
   longest_sequence(api)
   widest_sequence(api)
+  many_chains(api)
+  changes_at_once(api)
+  longest_chain(api)
   many_sequences(api)
 
   // The last report is really on the disk.
