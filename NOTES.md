@@ -82,7 +82,9 @@ None.
   but the costliest take 6 s or more, so about twenty of those get it a 503 until their planner
   deletes them. Saving them one after another during a revision can do the same, and holds up other
   revisions meanwhile, and other writes for about 10 s.
-- Checking a sequence also plays those before it in its chain, within the same two minutes.
+- Saving, reading or listing a sequence also plays those before it in its chain, so a chain's sequences
+  share one request's time. A report holds in memory the states that each sequence hands on, at up to
+  400 bytes a state, and fails if there's no room for them.
 - A write that repeats an `Idempotency-Key` within a day gets the first reply, or 409 `already_done`
   if that was over 1 MiB.
 - A member founds at most 100 teams and has at most 10,000 sequences. A team has at most 1,000 states

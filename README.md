@@ -2,8 +2,8 @@
 
 An HTTP service where instrument teams define rover activities, and planners save sequences of them.
 It expands each sequence into a timeline with battery and memory levels, and traces every violation
-to the planner's own step. When a team revises an activity, it reports which sequences stop working
-and at what second.
+to the planner's own step. A sequence may start where another ends. When a team revises an activity,
+or a planner changes a sequence, it reports which sequences stop working and at what second.
 
 ## Running it
 
@@ -70,13 +70,34 @@ until there's no `next`. A write may have an `Idempotency-Key` header.
 | `PUT /activities/:name` | Defines or revises one, and returns the report. With `?based_on=N`, it gets 409 unless N is the latest revision |
 | `POST /activities/:name/preview` | Returns the same report, and saves nothing |
 | `GET /activities/:name/revisions/:number` | An earlier revision. Add `/report` for its report |
-| `GET /sequences` | Lists sequences, each with its first violation. `?mine=true` lists your own |
-| `POST /sequences`, `PUT`, `DELETE /sequences/:id` | Saves a sequence, valid or not, and returns its violations, or deletes it |
+| `GET /sequences` | Lists sequences, each with its first violation and what it `follows`. `?mine=true` lists your own |
+| `POST /sequences`, `PUT /sequences/:id` | Saves a sequence, valid or not, and returns its violations. `PUT` adds a `report` on those that follow it |
+| `DELETE /sequences/:id` | Deletes it, or gets 409 `followed` if another follows it |
 | `GET /sequences/:id` | The sequence and its first 100 violations. `?skip_violations=100` gives the next |
 | `GET /sequences/:id/timeline` | Its activities at every level, its states, and its levels at each start and end. `?interval=60` adds the levels at each minute |
 
-A report has the sequences that are `broken`, `still_invalid` and `repaired`, and the `misfits`,
-which are activities whose steps no longer suit the revised one's parameters.
+A report has `sequences_checked`, and those that are `broken`, `still_invalid` and `repaired`. A
+revision's also has the `misfits`, which are activities whose steps no longer suit the revised one's
+parameters.
+
+## Sols that follow others
+
+In place of `battery`, `memory` and `states`, a sequence may give the id of any planner's sequence:
+
+```sh
+api POST /sequences '{"title": "Sol 13", "follows": "'$ID'", "steps": [{"activity": "image", "at": 0}]}'
+```
+
+It inherits that one's capacities and minimum, and starts with the levels and states at the `end` of
+its timeline, as they are now. Each sequence counts its seconds from 0, and has its own size limits.
+Several may follow the same one. A report covers followers at any distance.
+
+After an invalid sequence, each follower has just one violation, `earlier_invalid` at second 0. Its
+`cause` has the `id` of the earliest invalid sequence and the `second` of that one's first violation,
+whose `trace` it shares. The follower's timeline gets 409 `earlier_invalid`.
+
+A save gets 400 with the field `follows` if no sequence has that id, if it gives a start of its own
+too, if it would follow itself, or if any chain would have more than 30 sequences.
 
 ## Definitions
 
@@ -109,7 +130,7 @@ Proved of expansion, against the plain rules in src/unfolding.stet:
 - A step only fails if, of the steps that have started by then, one can't be expanded or together
   they're over the sequence's limits. That holds in whatever order they're listed.
 - Every violation's trace begins with one of the planner's steps, and each later level names a step
-  of the activity above it.
+  of the activity above it. For `earlier_invalid`, that's a step of the sequence in its `cause`.
 
 Proved of those activities:
 
@@ -123,16 +144,25 @@ Proved of those activities:
   has a violation at the first second that it does. Each such violation is true of the activity and
   the second that it names, and the earliest violation comes first.
 
+Proved of chains:
+
+- A valid sequence hands on its capacities and minimum, and exactly the levels and states at its end.
+  Its follower has just the violations that it would have with those as its own start.
+- An invalid one hands on one `earlier_invalid`, with its id and its first violation's second and
+  trace. That's its follower's only violation, and is handed on unchanged.
+
 Proved of verdicts and reports:
 
-- `valid` is true just when playing the sequence with the stored definitions gives no violations.
-  That covers a sequence's own reply, the list, the timeline and the reply to a save. A save reuses
-  the verdict that it reached beforehand only if the definitions are still the same.
-- A report covers every sequence that uses the activity, at any level. Each one's `second` and
-  `previous_second` are those of its first violation with the revision and without it, and they
-  alone decide whether it's `broken`, `still_invalid` or `repaired`.
-- A finding that was worked out before the revision is saved is only reused if it's still true. That
-  assumes that the store never gives out a sequence's id twice.
+- `valid` is true just when playing the sequence with the stored definitions, from what it inherits,
+  gives no violations. That covers a sequence's own reply, the list, the timeline and the reply to a
+  save, though it's only tested that the list gives each sequence what it inherits. A save reuses the
+  verdict that it reached beforehand only if the definitions and what it inherits are still the same.
+- A revision's report covers every sequence that uses the activity, at any level, and all that follow
+  those. A change's report covers all that follow the changed sequence. Each one's `second` and
+  `previous_second` are those of its first violation with the revision or change and without it, and
+  they alone decide whether it's `broken`, `still_invalid` or `repaired`.
+- What was worked out for a sequence before the save is only reused if it's still true. That assumes
+  that the store never gives out a sequence's id twice.
 
 Proved of every route:
 
@@ -141,6 +171,7 @@ Proved of every route:
 - Each change to an activity is kept as its next revision, with its author and a report. Nothing else
   adds a revision or a report, and neither ever changes.
 - A changed sequence gets a later version, and a state never loses a value.
+- No sequence ever follows a missing one or itself, and no chain is longer than 30.
 
 Only tested:
 
@@ -149,17 +180,19 @@ Only tested:
   gets `too_large`, and which of its activities are then kept.
 - That an activity has only one violation for each state or level, the order of those after the
   first, and their messages.
-- That a report leaves out the sequences that don't use the activity, that those aren't affected,
-  and its `misfits`. That the definitions which a sequence doesn't use make no difference to it.
+- That a report leaves out the other sequences, that those aren't affected, that each sequence counts
+  once, and its `misfits`. That the definitions which a sequence doesn't use make no difference to it,
+  and nor does the order of the states that it inherits.
 - That each route gives the proved functions the right sequence, definition and data, and sends and
   saves what they return, even when others are saving at the same time. The replies' JSON, and all
   of a timeline's reply but `valid`.
 - That a fair request is accepted, and that saved data survives a crash, a power loss or a full
   disk.
-- That costly sequences shorten a page of the list, that revisions which arrive together don't hold up
-  other writes, and that reports don't fill the memory.
+- That costly sequences shorten a page of the list, that revisions or changes which arrive together
+  don't hold up other writes, that chains don't slow a revision, and that reports don't fill the
+  memory.
 
-Expansion, violations and whole reports are also compared with a separate model on thousands of
-random missions, and on a smaller number through the server's routes.
+Expansion, violations, chains and whole reports are also compared with a separate model on thousands
+of random missions, and on a smaller number through the server's routes.
 
 Numbers' ranges, the quotas, and that a team keeps a member are checked at run time.
