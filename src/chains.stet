@@ -125,10 +125,7 @@ fn ends_within(state: State, id: Str, room: Size) -> Bool {
   claim result == has_room(state, id, room)
   decreases room
 
-  next = followers(state, id)
-  for done, later in next {
-    invariant every i in 0..done { has_room(state, next[i], room - 1) }
-
+  for later in followers(state, id) {
     // allow(deep-input): `room` is less than max_length.
     if room == 0 or not ends_within(state, later, room - 1) { return false }
   }

@@ -98,6 +98,7 @@ pub proof fn forecast_stays_safe(made: Forecast, earlier: State, later: State, p
   require made.is_true_of(earlier, proposal) and later.comes_after(earlier)
   claim made.is_safe_in(later, proposal)
 
+  // Each of its replays stays safe by itself.
   replay.replay_stays_safe(made.before, earlier, later, :nothing)
   replay.replay_stays_safe(made.after, earlier, later, proposal)
 }

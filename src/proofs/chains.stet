@@ -14,7 +14,6 @@ proof fn followers_are_found(state: State, id: Str, first: Str, distance: Size, 
       and state.sequences.row(id) is some(saved)
       and saved.sequence.follows is some(earlier) {
     followers_are_found(state, earlier, first, distance - 1, found)
-    prove is_next(state, id, earlier)
   }
 }
 
@@ -37,12 +36,6 @@ spec fn has_room(state: State, id: Str, room: Int) -> Bool {
 pub spec fn fits(after: Sequences, before: State, id: Str) -> Bool {
   any length in 1..=30 {
     starts_within(after, id, length) and has_room(before, id, 30 - length)
-  }
-}
-
-proof fn fits_at(after: Sequences, before: State, id: Str, length: Int) {
-  claim if starts_within(after, id, length) and has_room(before, id, 30 - length) {
-    fits(after, before, id)
   }
 }
 
@@ -95,14 +88,6 @@ proof fn stays_or_fits(
       and before.sequences.row(id) is some(saved)
       and saved.sequence.follows is some(earlier) {
     stays_or_fits(before, after, changed, follows, earlier, length - 1)
-    prove is_next(before, id, earlier)
-    prove every place in 1..=30 {
-      if starts_within(after, earlier, place) and has_room(before, earlier, 30 - place) {
-        fits(after, before, id)
-      }
-    } by {
-      fits_at(after, before, id, place + 1)
-    }
   }
 }
 
@@ -133,7 +118,6 @@ proof fn outlasts_removal(before: State, after: Sequences, removed: Str, id: Str
   if length > 0
       and before.sequences.row(id) is some(saved)
       and saved.sequence.follows is some(earlier) {
-    prove is_next(before, id, earlier)
     outlasts_removal(before, after, removed, earlier, length - 1)
   }
 }
