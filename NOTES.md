@@ -1,7 +1,10 @@
 # Notes
 
 ## Open questions
-None.
+- May a planner carry over into another planner's sequence? The ticket has `carry_over=true` rewrite
+  each direct follower, but rule 6 lets only its planner change a sequence, and the ticket doesn't
+  lift that. So the rule is kept: if a direct follower is another planner's, the request gets 409
+  `followed` and changes nothing. That planner has to move it or give it a start of its own first.
 
 ## Rules that must always hold
 1. A sequence is never called valid if a state that an activity needs fails to hold at any second of
@@ -24,6 +27,9 @@ None.
    with that one's present ending written in as its start.
 10. No sequence ever follows a missing one or itself, and no chain is longer than 30, whatever
     requests arrive together.
+11. Carrying over changes no remaining sequence's violations or timeline, even while others are
+    saving.
+12. A carry-over happens whole or not at all, even if the service crashes.
 
 ## Other rules
 - Members are trusted, and there's no administrator. Anyone who can reach the service can sign up,
@@ -34,9 +40,13 @@ None.
 - A sequence always uses the latest revision of each activity.
 - A revision, or a change to a sequence, is saved even if it breaks sequences, and their versions
   stay as they are.
-- Revisions, and changes to sequences that others follow, are saved in turn if they arrive together.
-  Each checks its sequences again if an earlier one changed what they use or inherit. Other writes
-  don't wait for that.
+- Revisions, and changes to or carry-overs from sequences that others follow, are saved in turn if
+  they arrive together. Each checks its sequences again if an earlier one changed what they use or
+  inherit. Other writes don't wait for that.
+- A sequence that comes after an invalid one is invalid too, so it has no ending to carry over. An
+  invalid sequence gets `earlier_invalid` whoever its followers belong to.
+- Other planners' sequences further down the chain don't stop a carry-over, since they don't change.
+- `carry_over` is `true` or `false`. An empty one gets 400.
 - A definition is refused if it names an unknown state, value or activity, passes arguments that
   don't suit a step, or would be built from itself. A duration or a cost that's out of range, such
   as a duration of 0, only shows as a violation of the sequences that use it.
