@@ -72,7 +72,7 @@ until there's no `next`. A write may have an `Idempotency-Key` header.
 | `GET /activities/:name/revisions/:number` | An earlier revision. Add `/report` for its report |
 | `GET /sequences` | Lists sequences, each with its first violation and what it `follows`. `?mine=true` lists your own |
 | `POST /sequences`, `PUT /sequences/:id` | Saves a sequence, valid or not, and returns its violations. `PUT` adds a `report` on those that follow it |
-| `DELETE /sequences/:id` | Deletes it, or gets 409 `followed` if another follows it |
+| `DELETE /sequences/:id` | Deletes it, or gets 409 `followed` if another follows it. With `?carry_over=true`, its followers get its ending as their own start |
 | `GET /sequences/:id` | The sequence and its first 100 violations. `?skip_violations=100` gives the next |
 | `GET /sequences/:id/timeline` | Its activities at every level, its states, and its levels at each start and end. `?interval=60` adds the levels at each minute |
 
@@ -98,6 +98,15 @@ whose `trace` it shares. The follower's timeline gets 409 `earlier_invalid`.
 
 A save gets 400 with the field `follows` if no sequence has that id, if it gives a start of its own
 too, if it would follow itself, or if any chain would have more than 30 sequences.
+
+Once a sol is flown, `DELETE /sequences/:id?carry_over=true` clears it off its chain. Each sequence
+that directly follows it loses its `follows`, gets what it inherited as its own `battery`, `memory`
+and `states`, and goes up a version. No other sequence changes, and nor do any violations or
+timelines. The deleted one needn't be the first of its chain.
+
+An invalid sequence has no ending to carry over, so if it's followed, the request gets 409
+`earlier_invalid`. If a direct follower is another planner's, it gets 409 `followed`, since only they
+may change that one. Either way, nothing changes.
 
 ## Definitions
 

@@ -416,16 +416,24 @@ fn sol(opening: Str, steps: [(Str, Int)] = []) -> Text {
 
 fn add(planner: TestClient, body: Str) -> Text { planner.post("/sequences", body).text_at("id") }
 
+const drill = `"duration":10,"energy":30,"data":40,"requires":{"arm":"out"}`
+
+// Returns Ann, whose team also has the state "arm", and can "unstow", "drill" and "rest".
+fn camera_with_arm() -> TestClient {
+  ann = camera_owner()
+  _ = ann.put("/states/arm", `{"team":"camera","values":["stowed","out"]}`)
+  _ = define(ann, "unstow", unstow)
+  _ = define(ann, "drill", drill)
+  _ = define(ann, "rest", `"duration":10,"energy":-50,"data":-100`)
+  ann
+}
+
 // Ann's sequence `a` unstows the arm. Bo's `b`, `c` and `d` follow it in turn, and the first two
 // drill.
 data Chain { ann: TestClient, bo: TestClient, a: Text, b: Text, c: Text, d: Text }
 
 fn Chain.new() -> Chain {
-  (ann, bo) = (camera_owner(), sign_up("bo"))
-  _ = ann.put("/states/arm", `{"team":"camera","values":["stowed","out"]}`)
-  _ = define(ann, "unstow", unstow)
-  _ = define(ann, "drill", `"duration":10,"energy":30,"data":40,"requires":{"arm":"out"}`)
-  _ = define(ann, "rest", `"duration":10,"energy":-50,"data":-100`)
+  (ann, bo) = (camera_with_arm(), sign_up("bo"))
   a = add(ann, sol(measured_start, [("unstow", 7)]))
   b = add(bo, sol(after(a), [("drill", 0)]))
   c = add(bo, sol(after(b), [("drill", 5)]))
@@ -706,6 +714,184 @@ test "if two writes at once only break a chain together, the later one reports i
       },
     )
     expect replies.flat_map(reply => effects_in(reply).broken) == [(c, none, 12), (d, none, 0)]
+  })
+}
+
+// Like a Chain without `d`, but all of it is Ann's.
+data OwnChain { ann: TestClient, a: Text, b: Text, c: Text }
+
+fn OwnChain.new() -> OwnChain {
+  ann = camera_with_arm()
+  a = add(ann, sol(measured_start, [("unstow", 7)]))
+  b = add(ann, sol(after(a), [("drill", 0)]))
+  OwnChain { ann, a, b, c: add(ann, sol(after(b), [("drill", 5)])) }
+}
+
+fn carry(planner: TestClient, id: Str) -> Reply {
+  planner.delete("/sequences/{id}?carry_over=true")
+}
+
+// Returns the whole reply for each of these sequences, or for this part of it.
+fn bodies(reader: TestClient, ids: [Text], part: Str = "") -> List<Text> {
+  ids.map(id => reader.get("/sequences/{id}{part}").body)
+}
+
+// Expects it to follow none, and to start with these levels, the arm out and the mast unknown.
+fn expect_own_start(shown: Reply, battery: Int, memory: Int) {
+  expect not shown.contains("follows")
+  expect shown.json_at("sequence.battery")
+    == "\{\"capacity\":100,\"initial\":{battery},\"minimum\":20}"
+  expect shown.json_at("sequence.memory") == "\{\"capacity\":100,\"initial\":{memory}}"
+  expect shown.json_at("sequence.states") == `{"arm":"out"}`
+}
+
+fn is_conflict(reply: Reply, code: Str) -> Bool {
+  reply.status() == 409 and reply.text_at("error") == code
+}
+
+test "carrying over deletes a sol, and writes its ending into the next as its own start" {
+  with_server(() => {
+    OwnChain { ann, a, b, c } = OwnChain()
+    (was, timelines) = (ann.get("/sequences/{b}"), bodies(ann, [b, c], "/timeline"))
+    last = ann.get("/sequences/{c}")
+    expect carry(ann, a).status() == 204
+    for _ in 0..2 {
+      expect ann.get("/sequences/{a}").status() == 404
+      shown = ann.get("/sequences/{b}")
+      expect_own_start(shown, battery: 90, memory: 0)
+      expect shown.int_at("version") == 2
+      for kept in ["id", "planner", "sequence.title", "sequence.steps"] {
+        expect shown.json_at(kept) == was.json_at(kept)
+      }
+
+      expect ann.get("/sequences/{c}").body == last.body
+      expect last.text_at("sequence.follows") == b and last.int_at("version") == 1
+      expect bodies(ann, [b, c], "/timeline") == timelines
+      kill()
+      start([])
+    }
+
+    expect ann.put("/sequences/{b}", ann.get("/sequences/{b}").json_at("sequence")).status() == 200
+    expect bodies(ann, [b, c], "/timeline") == timelines
+  })
+}
+
+test "a sol in the middle carries over into each of its followers, and the one before it stays" {
+  with_server(() => {
+    OwnChain { ann, a, b, c } = OwnChain()
+    d = add(ann, sol(after(b), [("rest", 0)]))
+    first = ann.get("/sequences/{a}")
+    expect carry(ann, b).status() == 204
+    for id in [c, d] {
+      shown = ann.get("/sequences/{id}")
+      expect_own_start(shown, battery: 60, memory: 40)
+      expect shown.int_at("version") == 2
+    }
+
+    expect ann.get("/sequences/{a}").body == first.body and first.int_at("version") == 1
+    expect ann.delete("/sequences/{a}").status() == 204
+  })
+}
+
+test "once a sol is carried over, a revision no longer reaches its followers through it" {
+  with_server(() => {
+    OwnChain { ann, a, c, .. } = OwnChain()
+    hungry = of_camera(unstow.replace(`"energy":10`, `"energy":25`))
+    expect samples.effects_of(
+      json.decode<Report>(ann.post("/activities/unstow/preview", hungry).body)
+    ) == Effects { checked: 3, broken: [(c, none, 13)] }
+
+    expect carry(ann, a).status() == 204
+    expect ann.post("/activities/unstow/preview", hungry).int_at("sequences_checked") == 0
+    foreseen = ann.post("/activities/drill/preview", of_camera(drill.replace(":30", ":40")))
+    expect samples.effects_of(json.decode<Report>(foreseen.body))
+      == Effects { checked: 2, broken: [(c, none, 12)] }
+    expect foreseen.text_at("broken.0.violation.kind") == "battery_low"
+  })
+}
+
+test "an invalid follower keeps its violations when it's carried into, and so do those after it" {
+  with_server(() => {
+    OwnChain { ann, a, b, c } = OwnChain()
+    was = ann.put("/sequences/{b}", sol(after(a), [("drill", 0), ("drill", 10), ("drill", 20)]))
+    expect was.int_at("violation_count") == 2
+    for index, (kind, second) in [("battery_low", 23), ("memory_full", 25)] {
+      expect was.text_at("violations.{index}.kind") == kind
+      expect was.int_at("violations.{index}.second") == second
+    }
+
+    expect carry(ann, a).status() == 204
+    expect ann.get("/sequences/{b}").json_at("violations") == was.json_at("violations")
+    last = ann.get("/sequences/{c}")
+    expect last.text_at("violations.0.kind") == "earlier_invalid"
+    expect last.text_at("violations.0.cause.id") == b
+      and last.int_at("violations.0.cause.second") == 23
+  })
+}
+
+test "an invalid sol has no ending to carry over, but is deleted if nothing follows it" {
+  with_server(() => {
+    OwnChain { ann, a, b, c } = OwnChain()
+    _ = ann.put("/sequences/{a}", sol(measured_start.replace("stowed", "out"), [("unstow", 7)]))
+    before = bodies(ann, [a, b, c])
+    for id in [a, b] { expect is_conflict(carry(ann, id), "earlier_invalid") }
+
+    expect bodies(ann, [a, b, c]) == before
+    expect carry(ann, c).status() == 204 and ann.get("/sequences/{c}").status() == 404
+  })
+}
+
+test "a sol is only carried over if the request says so" {
+  with_server(() => {
+    OwnChain { ann, a, b, c } = OwnChain()
+    before = bodies(ann, [a, b, c])
+    for query in ["", "?carry_over=false"] {
+      expect is_conflict(ann.delete("/sequences/{a}{query}"), "followed")
+    }
+
+    for value in ["maybe", ""] {
+      for id in [a, c] {
+        expect ann.delete("/sequences/{id}?carry_over={value}").status() == 400
+      }
+    }
+
+    expect carry(ann, "unknown").status() == 404
+    expect bodies(ann, [a, b, c]) == before
+  })
+}
+
+test "carrying over the first of 30 sols makes room for another" {
+  set_time_limit(120s)
+  with_server(() => {
+    OwnChain { ann, a, c, .. } = OwnChain()
+    var last = c
+    for _ in 0..27 { last = add(ann, sol(after(last))) }
+    expect is_bad_follows(ann.post("/sequences", sol(after(last))))
+
+    expect carry(ann, a).status() == 204
+    shown = ann.get("/sequences/{add(ann, sol(after(last)))}/timeline")
+    expect shown.json_at("levels") == `[{"second":0,"battery":30,"memory":80}]`
+    expect shown.json_at("states") == `{"arm":[{"second":0,"value":"out"}]}`
+  })
+}
+
+test "carrying over never changes another planner's sol" {
+  with_server(() => {
+    (OwnChain { ann, a, b, c }, bo) = (OwnChain(), sign_up("bo"))
+    d = add(bo, sol(after(b)))
+    before = bodies(ann, [a, b, c, d])
+    expect carry(bo, a).status() == 403 and carry(bo, b).status() == 403
+    refusal = carry(ann, b)
+    expect is_conflict(refusal, "followed")
+    expect refusal.text_at("message")
+      == "The sequence {d} follows it, and only bo may change that one."
+    expect bodies(ann, [a, b, c, d]) == before
+
+    // Further down the chain, it's no obstacle.
+    expect carry(ann, a).status() == 204 and bodies(ann, [d]) == before[3..]
+
+    _ = ann.put("/sequences/{b}", sol(measured_start, [("drill", 0)]))
+    expect is_conflict(carry(ann, b), "earlier_invalid")
   })
 }
 

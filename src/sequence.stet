@@ -40,6 +40,14 @@ pub fn Sequence.start(self) -> Start {
   Start { battery, memory, states: @states }
 }
 
+// Makes this its own start, so that it follows no other.
+pub fn Sequence.set_start(edit self, start: Start) {
+  @follows = none
+  @battery = start.battery
+  @memory = start.memory
+  @states = copy start.states
+}
+
 pub data Battery { capacity: Level, initial: Level, minimum: Level = 0 }
   where minimum <= initial <= capacity, "must start between its minimum and its capacity"
 

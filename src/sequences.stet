@@ -9,6 +9,7 @@ import server/http { Created, Reply, Request, Response, SignedIn }
 import server/verbs { Verbs }
 import ./access
 import ./activity { Invalid }
+import ./carry_over
 import ./chains
 import ./dictionary { Dictionary }
 import ./handover { Handover }
@@ -29,7 +30,7 @@ import ./violation { Violation }
 pub const playing_limits = http.Options { cpu: 60s, time_limit: 2m, memory: 1 << 30 }
 
 pub fn add_routes(edit router: http.Router<Text>) {
-  router.write("DELETE /sequences/:id", delete)
+  router.with(playing_limits, group => group.write("DELETE /sequences/:id", delete))
 
   router.with(http.Options { ..playing_limits, max_body: 2_000_000 }, group => {
     group.read("GET /sequences", list)
@@ -382,9 +383,12 @@ fn Draft.save(
   })
 }
 
-fn delete(caller: SignedIn<Text>, request: Request, id: Str) -> Response {
+data Removal is http.Query { carry_over: Bool = false }
+
+fn delete(caller: SignedIn<Text>, request: Request, id: Str, removal: Removal) -> Response {
   database.write(request, caller, (state, tx) => {
     _ = access.own_sequence(state, tx.user_id, id)
+    if removal.carry_over { carry_over.to_followers(edit state, tx.user_id, id) }
     check_unfollowed(state, id)
     state.sequences.remove(id)
     http.empty(204)
