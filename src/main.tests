@@ -984,6 +984,26 @@ fn Mission.delete(edit self, ann: TestClient, id: Str) {
   @plans.retain((other, _) => other != id)
 }
 
+// Each sequence's timeline at every second, or its refusal, and its violations.
+fn results(reader: TestClient, ids: [Text]) -> List<Text> {
+  bodies(reader, ids, "/timeline?interval=1")
+    + ids.map(id => reader.get("/sequences/{id}").json_at("violations"))
+}
+
+fn Mission.carry_over(edit self, ann: TestClient, id: Str) {
+  others = @plans.keys().filter(other => other != id)
+  before = results(ann, others)
+  reply = carry(ann, id)
+  if model.carried_over(@recipes, @plans, id) is some(left) {
+    expect reply.status() == 204
+    @plans = left
+  } else {
+    expect is_conflict(reply, "earlier_invalid")
+  }
+
+  expect results(ann, others) == before
+}
+
 data Sample is json.Json { battery: Int, memory: Int }
 
 fn Mission.expect_shown(self, ann: TestClient) {
@@ -1026,13 +1046,14 @@ test "every verdict, timeline and report that the server sends agrees with the m
     for _ in 0..4 { mission.save(edit rng, ann, none) }
     for _ in 0..12 {
       id = mission.plans.keys().get(rng.below(6))
-      match rng.below(8) {
+      match rng.below(9) {
         0 => {
           kill()
           start([])
         }
         1 => if id is some(known) { mission.delete(ann, known) }
         2 | 3 => mission.save(edit rng, ann, id)
+        4 => if id is some(known) { mission.carry_over(ann, known) }
         else => mission.revise(edit rng, ann, rng.below(model.positions))
       }
     }
@@ -1054,6 +1075,9 @@ fn set_up_member(name: Str) -> Customer {
   expect member.get("/activities/{name}_glow/revisions/1").status() == 200
   planned = plan([("{name}_glow", 0)]).replace(`"mast":"down"`, "").replace("Sol", name)
   id = member.post("/sequences", planned).text_at("id")
+  next = add(member, sol(after(id)))
+  expect member.post("/sequences", sol(after(next))).status() == 201
+  expect carry(member, next).status() == 204
   expect member.post("/sequences", sol(after(id))).status() == 201
   expect member.put("/sequences/{id}", planned).status() == 200
   expect member.post("/activities/{name}_glow/preview", glow).status() == 200

@@ -28,8 +28,8 @@ pub type Word = fixed(Int) | mode | by_n
 pub data Part { recipe: Int, at: Number?, repeat: Number, n: Number?, mode: Word? }
 pub data Planned { recipe: Int, at: Int, n: Int?, mode: Int? }
 
-// The saved sequences, by their ids.
-pub data Sol { plan: List<Planned>, follows: Text? }
+// The saved sequences, by their ids. `start` only counts for one that follows no other.
+pub data Sol { plan: List<Planned>, follows: Text?, start: Rover = Rover {} }
 pub type Sols = Map<Text, Sol>
 
 // The battery holds 60, starts at 40 and has to keep 5. The memory holds 50 and starts at 10. The
@@ -359,20 +359,42 @@ pub fn chain(sols: Sols, id: Str) -> List<Text> {
 // Plays a sol's whole chain, copying each ending into the next start as a planner would. After an
 // invalid sol there's only a violation, whose kind also gives its cause.
 pub fn outcome_in_chain(recipes: Recipes, sols: Sols, id: Str) -> Outcome {
-  var rover = Rover {}
-  for earlier in chain(sols, id) {
+  ids = chain(sols, id)
+  var rover = sols[ids[0]].start
+  for earlier in ids {
     found = outcome(recipes, sols[earlier].plan, rover)
     if earlier == id { return found }
     if found.violations.first() is some(first) {
       return Outcome { violations: [(0, "earlier_invalid {earlier} {first.0}", "")] }
     }
 
-    end = found.battery.size - 1
-    states: List<Int?> = found.states[end].words().map(word => word.trim_prefix("v").to_int())
-    rover = Rover { battery: found.battery[end], memory: found.memory[end], states }
+    rover = found.ending()
   }
 
   panic("a sol is in its own chain")
+}
+
+fn Outcome.ending(self) -> Rover {
+  end = @battery.size - 1
+  states: List<Int?> = @states[end].words().map(word => word.trim_prefix("v").to_int())
+  Rover { battery: @battery[end], memory: @memory[end], states }
+}
+
+// Returns the sols that are left once this one is deleted with `carry_over`, or none if it's
+// followed and invalid.
+pub fn carried_over(recipes: Recipes, sols: Sols, id: Str) -> Sols? {
+  var left = Sols()
+  found = outcome_in_chain(recipes, sols, id)
+  for other, sol in sols {
+    if sol.follows == id {
+      if not found.violations.is_empty() { return none }
+      left[other] = Sol { plan: sol.plan, follows: none, start: found.ending() }
+    } else if other != id {
+      left[other] = sol
+    }
+  }
+
+  left
 }
 
 // Half of these follow another sol, and many are valid, so that chains get some way.

@@ -1,0 +1,101 @@
+import json
+import random { Rng }
+import ./handover
+import ./model { Recipes, Rover, Sols }
+import ./names { Name }
+import ./samples { definition_with }
+import ./sequence { Sequence, Start }
+import ./state { Current, SavedSequence }
+import ./timeline
+import ./timeline_view
+
+// A random mission of Ann's, both as the server stores it and as the model has it.
+type Mission { state: State = State {}, recipes: Recipes = Map(), plans: Sols = Map() }
+
+fn Mission.define(edit self, edit rng: Rng, position: Int) {
+  (name, recipe) = ("a{position}", model.random_recipe(edit rng, @recipes, position))
+  revision = @state.revision_of(name) + 1
+  @state.activities.put(name, Current { revision, definition: definition_with(recipe.fields()) })
+  @recipes[position] = recipe
+}
+
+fn Mission.save(edit self, edit rng: Rng, id: Str) {
+  sol = model.random_sol(edit rng, @recipes, @plans, id)
+  version = (@state.sequences.get(id)?.version else 0) + 1
+  planned = json.decode<Sequence>(model.sequence_json(sol.plan, sol.follows))
+  @state.sequences.put(id, SavedSequence {
+    owner: "ann",
+    planner: "ann",
+    version,
+    sequence: planned,
+  })
+
+  @plans[id] = sol
+}
+
+fn Mission.saved(self, id: Str) -> SavedSequence {
+  @state.sequences.get(id) else panic("the model has it")
+}
+
+// Returns all that a planner can see of how the sequence plays: its violations and any timeline.
+fn Mission.shown(self, id: Str) -> Text {
+  planned = @saved(id).sequence
+  match handover.opening(planned, replay.inherited_by(@state, planned)) {
+    :failure(only) => json.encode(only)
+    :start(start) => {
+      played = timeline.play(start.value, planned.steps, @state.dictionary_for(planned))
+      json.encode(played.violations) + json.encode(timeline_view.of(played, start.memory, 1))
+    }
+  }
+}
+
+// Puts a start in the model's terms.
+fn rover_of(start: Start) -> Rover {
+  expect (start.battery.capacity, start.battery.minimum, start.memory.capacity) == (60, 5, 50)
+  names: List<Name> = ["s0", "s1"]
+  states: List<Int?> = names.map(name => start.states.get(name)?.trim_prefix("v").to_int())
+  Rover { battery: start.battery.initial, memory: start.memory.initial, states }
+}
+
+// Carries one sol over, and returns how many followers got a start, or none if it was refused.
+fn compare_with_model(seed: u64) -> Int? {
+  var rng = random.new(seed), mission = Mission {}
+  for position in 0..model.positions { mission.define(edit rng, position) }
+  for id in 0..8 { mission.save(edit rng, "{id}") }
+
+  id = "{rng.below(3)}"
+  before = copy mission
+  expected = model.carried_over(mission.recipes, mission.plans, id)
+  to_followers(edit mission.state, "ann", id) catch refusal {
+    expect expected is none and refusal.client_code() == "earlier_invalid"
+    return none
+  }
+
+  mission.state.sequences.remove(id)
+  left = expected else panic("the model refuses it")
+  for other, sol in left {
+    expect mission.shown(other) == before.shown(other)
+
+    (was, now) = (before.saved(other), mission.saved(other))
+    if was.sequence.follows == id {
+      expect now.sequence.follows is none and rover_of(now.sequence.start()) == sol.start
+      expect now.version == was.version + 1
+      expect (now.sequence.title, now.sequence.steps) == (was.sequence.title, was.sequence.steps)
+    } else {
+      expect now == was
+    }
+  }
+
+  before.plans.values().count(sol => sol.follows == id)
+}
+
+test "a random carry-over agrees with the model" (seed: u64) { _ = compare_with_model(seed) }
+
+test "carrying over agrees with the model, and changes no violations or timeline" {
+  set_time_limit(120s)
+  all = List.filled_by(1_000, seed => compare_with_model(u64(seed)))
+  expect all.count(found => found is none) > 100
+  expect all.count(found => found == 0) > 100
+  expect all.count(found => found == 1) > 50
+  expect all.count(found => found is some(count) and count > 1) > 20
+}
