@@ -6,11 +6,12 @@ import ./replay { Replay }
 import ./state { State }
 
 // Gives each direct follower what it inherits as a start of its own, or fails if this member can't.
-pub fn to_followers(edit state: State, member: Str, id: Str) {
+// `early` is a replay of an earlier state, and only what it no longer covers is played.
+pub fn to_followers(edit state: State, member: Str, id: Str, early: Replay) {
   followers = chains.followers(state, id)
   if followers.is_empty() { return }
 
-  played = Replay().updated(state, :nothing, [id], are_followed: true)
+  played = early.updated(state, :nothing, [id], are_followed: true)
   start = match played.handed_on_by(id) {
     some(:start(start)) => start
     some(:failure(only)) => {

@@ -57,16 +57,21 @@ fn rover_of(start: Start) -> Rover {
   Rover { battery: start.battery.initial, memory: start.memory.initial, states }
 }
 
-// Carries one sol over, and returns how many followers got a start, or none if it was refused.
+// Plays a sol's chain, changes the mission, and carries the sol over. Returns how many followers
+// got a start, or none if it was refused.
 fn compare_with_model(seed: u64) -> Int? {
   var rng = random.new(seed), mission = Mission {}
   for position in 0..model.positions { mission.define(edit rng, position) }
   for id in 0..8 { mission.save(edit rng, "{id}") }
 
   id = "{rng.below(3)}"
+  early = Replay().updated(mission.state, :nothing, [id], are_followed: true)
+  if rng.below(3) == 0 { mission.define(edit rng, rng.below(model.positions)) }
+  for _ in 0..rng.below(3) { mission.save(edit rng, "{rng.below(9)}") }
+
   before = copy mission
   expected = model.carried_over(mission.recipes, mission.plans, id)
-  to_followers(edit mission.state, "ann", id) catch refusal {
+  to_followers(edit mission.state, "ann", id, early) catch refusal {
     expect expected is none and refusal.client_code() == "earlier_invalid"
     return none
   }
@@ -91,7 +96,7 @@ fn compare_with_model(seed: u64) -> Int? {
 
 test "a random carry-over agrees with the model" (seed: u64) { _ = compare_with_model(seed) }
 
-test "carrying over agrees with the model, and changes no violations or timeline" {
+test "carrying over changes no violations or timeline, whatever changed since its replay" {
   set_time_limit(120s)
   all = List.filled_by(1_000, seed => compare_with_model(u64(seed)))
   expect all.count(found => found is none) > 100

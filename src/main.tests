@@ -895,6 +895,126 @@ test "carrying over never changes another planner's sol" {
   })
 }
 
+test "if a sol is carried over during a revision, it hands on the ending that the report goes by" {
+  set_time_limit(120s)
+  with_server(() => {
+    OwnChain { ann, a, b, c } = OwnChain()
+    replies = at_once(
+      () => carry(ann, a),
+      () => define(ann, "unstow", unstow.replace(`"energy":10`, `"energy":25`)),
+    )
+    expect replies[0].status() == 204
+
+    is_revised_first = effects_in(replies[1]) == Effects { checked: 3, broken: [(c, none, 13)] }
+    expect is_revised_first or effects_in(replies[1]) == Effects {}
+    battery = if is_revised_first { 75 } else { 90 }
+    expect_own_start(ann.get("/sequences/{b}"), battery, memory: 0)
+  })
+}
+
+test "if a sol is carried over while it or an earlier one is changed, the ending isn't stale" {
+  set_time_limit(120s)
+  is_itself = each(false, true)
+  with_server(() => {
+    OwnChain { ann, a, b, c } = OwnChain()
+    replies = at_once(
+      () => carry(ann, if is_itself { a } else { b }),
+      () => ann.put("/sequences/{a}", sol(with_memory(15), [("unstow", 7)])),
+    )
+    expect replies[0].status() == 204
+
+    is_changed_first = replies[1].status() == 200 and effects_in(replies[1]).checked == 2
+    if not is_changed_first {
+      expect replies[1].status() == if is_itself { 404 } else { 200 }
+    }
+
+    expect ann.get("/sequences/{c}/timeline").int_at("levels.0.memory")
+      == if is_changed_first { 55 } else { 40 }
+  })
+}
+
+test "a follower that's saved during a carry-over is either carried into or refused" {
+  set_time_limit(120s)
+  (is_last, is_anns) = (each(false, true), each(false, true))
+  with_server(() => {
+    OwnChain { ann, b, c, .. } = OwnChain()
+    (planner, id) = (if is_anns { ann } else { sign_up("bo") }, if is_last { c } else { b })
+    replies = at_once(() => carry(ann, id), () => planner.post("/sequences", sol(after(id))))
+    if is_bad_follows(replies[1]) {
+      expect replies[0].status() == 204
+      return
+    }
+
+    shown = ann.get("/sequences/{replies[1].text_at("id")}")
+    if is_anns {
+      (battery, memory) = if is_last { (30, 80) } else { (60, 40) }
+      expect replies[0].status() == 204
+      expect_own_start(shown, battery, memory)
+    } else {
+      expect is_conflict(replies[0], "followed") and shown.text_at("sequence.follows") == id
+    }
+  })
+}
+
+test "if a follower is changed during a carry-over, the change is either kept or refused" {
+  set_time_limit(120s)
+  with_server(() => {
+    OwnChain { ann, a, b, .. } = OwnChain()
+    replies =
+      at_once(() => carry(ann, a), () => ann.put("/sequences/{b}", sol(after(a), [("rest", 0)])))
+    is_kept = replies[1].status() == 200
+    expect replies[0].status() == 204 and (is_kept or is_bad_follows(replies[1]))
+
+    shown = ann.get("/sequences/{b}")
+    expect_own_start(shown, battery: 90, memory: 0)
+    expect (shown.int_at("version"), shown.text_at("sequence.steps.0.activity"))
+      == if is_kept { (3, "rest") } else { (2, "drill") }
+  })
+}
+
+test "two sols in a row may be carried over at once, and a reader sees no difference" {
+  set_time_limit(120s)
+  with_server(() => {
+    OwnChain { ann, a, b, c } = OwnChain()
+    path = "/sequences/{c}/timeline"
+    before = ann.get(path).body
+    replies = simulate(only: [], () => {
+      tasks.map_index(4, i => if i < 2 { carry(ann, [a, b][i]) } else { ann.get(path) })
+    })
+
+    expect replies[..2].all(reply => reply.status() == 204)
+    expect replies[2..].all(reply => reply.body == before) and ann.get(path).body == before
+    expect_own_start(ann.get("/sequences/{c}"), battery: 60, memory: 40)
+  })
+}
+
+// Each run has a different fault: a crash, a power loss, a full disk or a failed sync.
+test "whatever fails, a carry-over happens whole or not at all, and a retry does it once" {
+  set_time_limit(120s)
+  with_server(() => {
+    OwnChain { ann, a, b, c } = OwnChain()
+    d = add(ann, sol(after(b), [("rest", 0)]))
+    (before, played) = (bodies(ann, [b, c, d]), results(ann, [a, c, d]))
+    keyed = ann.with_header("idempotency-key", "key")
+    reply = simulate(() => carry(keyed, b))
+    if ann.get("/sequences/{b}").status() == 200 {
+      expect reply.end is not :status(204) and bodies(ann, [b, c, d]) == before
+      expect carry(keyed, b).status() == 204
+    }
+
+    for _ in 0..2 {
+      expect ann.get("/sequences/{b}").status() == 404 and results(ann, [a, c, d]) == played
+      for id in [c, d] {
+        shown = ann.get("/sequences/{id}")
+        expect_own_start(shown, battery: 60, memory: 40)
+        expect shown.int_at("version") == 2
+      }
+
+      expect carry(keyed, b).status() == 204
+    }
+  })
+}
+
 // Saves a sequence or a revision, with an idempotency key.
 fn keyed_write(ann: TestClient, i: Int) -> Reply {
   client = ann.with_header("idempotency-key", "key-{i}")

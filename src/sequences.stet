@@ -385,10 +385,41 @@ fn Draft.save(
 
 data Removal is http.Query { carry_over: Bool = false }
 
+// The ending that's carried over has to be true of the moment that it's saved, but is worked out
+// beforehand, as a report is. Carrying over can outdate a forecast, so it waits for the turn. That
+// also keeps the chain and the definitions still between the second pass and the change.
 fn delete(caller: SignedIn<Text>, request: Request, id: Str, removal: Removal) -> Response {
+  if removal.carry_over and play_ending(caller, request, id, Replay()) is some(early) {
+    return semaphore.with_permit(Turn, () => {
+      remove(caller, request, id, removal, play_ending(caller, request, id, early) else early)
+    }) catch tasks.CancelReason(_) {
+      fail error.unavailable("a carry-over didn't get its turn in time")
+    }
+  }
+
+  remove(caller, request, id, removal, Replay())
+}
+
+// Returns the replay of the chain up to this sequence's end, or none if there's nothing for the
+// caller to carry over.
+fn play_ending(caller: SignedIn<Text>, request: Request, id: Str, last: Replay) -> Replay? {
+  database.read(request, state => {
+    _ = access.own_sequence(state, caller.id, id) catch _ { return none }  // The change refuses it.
+    if chains.followers(state, id).is_empty() { return none }
+    some(last.updated(state, :nothing, [id], are_followed: true))
+  })
+}
+
+fn remove(
+  caller: SignedIn<Text>,
+  request: Request,
+  id: Str,
+  removal: Removal,
+  early: Replay,
+) -> Response {
   database.write(request, caller, (state, tx) => {
     _ = access.own_sequence(state, tx.user_id, id)
-    if removal.carry_over { carry_over.to_followers(edit state, tx.user_id, id) }
+    if removal.carry_over { carry_over.to_followers(edit state, tx.user_id, id, early) }
     check_unfollowed(state, id)
     state.sequences.remove(id)
     http.empty(204)
