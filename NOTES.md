@@ -46,7 +46,8 @@
 - A sequence that comes after an invalid one is invalid too, so it has no ending to carry over. An
   invalid sequence gets `earlier_invalid` whoever its followers belong to.
 - Other planners' sequences further down the chain don't stop a carry-over, since they don't change.
-- `carry_over` is `true` or `false`. An empty one gets 400.
+- `carry_over` also takes the usual other spellings, such as `1`, `yes` and `0`. An empty one gets
+  400.
 - A definition is refused if it names an unknown state, value or activity, passes arguments that
   don't suit a step, or would be built from itself. A duration or a cost that's out of range, such
   as a duration of 0, only shows as a violation of the sequences that use it.
@@ -95,6 +96,11 @@
 - Saving, reading or listing a sequence also plays those before it in its chain, so a chain's sequences
   share one request's time. A report holds in memory the states that each sequence hands on, at up to
   400 bytes a state, and fails if there's no room for them.
+- A carry-over saves all of its direct followers in one change, which may write 64 MiB and hold 1 GiB.
+  That's about 40 of the largest sequences, or 500 with 1,000 long-named states each. Beyond that it
+  gets 413 and changes nothing, until some of them are moved or deleted. Other writes wait a second
+  or so while the largest is saved.
+- A carry-over may take a follower over 2 MB. It then has to be trimmed before it can be sent back.
 - A write that repeats an `Idempotency-Key` within a day gets the first reply, or 409 `already_done`
   if that was over 1 MiB.
 - A member founds at most 100 teams and has at most 10,000 sequences. A team has at most 1,000 states

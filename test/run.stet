@@ -225,17 +225,18 @@ fn many_chains(api: web.Client) {
   }
 }
 
-// Like `revisions_at_once`, for changes to the first three sols of a costly chain.
-fn changes_at_once(api: web.Client) {
+fn saved_version(api: web.Client, id: Str) -> Int {
+  call(api, "GET", "/sequences/{id}").at("version").int()
+}
+
+// Like `revisions_at_once`, for changes to the first three sols of a costly chain. Returns the ids
+// of all seven.
+fn changes_at_once(api: web.Client) -> List<Text> {
   _ = define(api, "warm", `'duration':1000000,'energy':7,'data':7`)
   var ids = save_chain(api, 3, "warm", 0, 0)
   for _ in 0..4 { ids.push(save(api, "warm", 40, 0, ids.last())) }
   (waited, times) = tasks.all(
-    () => longest_wait(
-      api,
-      ids[..3],
-      id => call(api, "GET", "/sequences/{id}").at("version").int(),
-    ),
+    () => longest_wait(api, ids[..3], id => saved_version(api, id)),
     () => tasks.map_index(3, i => {
       started = Clock.monotonic()
       _ = call(api, "PUT", "/sequences/{ids[i]}", sol("warm", 1, 0, ids.get(i - 1)))
@@ -243,6 +244,56 @@ fn changes_at_once(api: web.Client) {
     }),
   )
   if times.any(time => waited > time / 2) { panic("a write waited {waited} for changes") }
+
+  ids
+}
+
+// Returns the reply's status.
+fn delete(api: web.Client, id: Str, carry_over: Bool) -> Int {
+  request = web.Request { method: "DELETE", timeout: 2m }
+  :response(reply) =
+    api.send("/sequences/{id}?carry_over={carry_over}", request) else panic("a delete got no reply")
+  reply.status
+}
+
+// Other writers don't have to wait while a carry-over plays a costly chain. The write here is a
+// plain delete of the same sol, which is refused until the sol is gone.
+fn costly_carry_over(api: web.Client, id: Str) {
+  (waited, time) = tasks.all(
+    () => {
+      var longest = 0s
+      loop {
+        started = Clock.monotonic()
+        status = delete(api, id, carry_over: false)
+        longest = max(longest, Clock.monotonic() - started)
+        if status != 409 { return longest }
+        _ = tasks.sleep(20ms)
+      }
+    },
+    () => {
+      started = Clock.monotonic()
+      check("a costly carry-over's status", delete(api, id, carry_over: true), 204)
+      Clock.monotonic() - started
+    },
+  )
+  if waited > time / 2 { panic("a write waited {waited} for a carry-over") }
+}
+
+// A hundred followers of 0.8 MB are more than one change may write, so none of them is changed
+// until there are fewer.
+fn widest_carry_over(api: web.Client) {
+  first = save(api, "warm", 0, 0)
+  ids = List.filled_by(100, _ => save(api, "u".repeat(64), 10_000, 0, first))
+  check("too wide a carry-over's status", delete(api, first, carry_over: true), 413)
+  for i in [0, 99] { check("a follower's version", saved_version(api, ids[i]), 1) }
+
+  delete_all(api, ids[50..])
+  check("a wide carry-over's status", delete(api, first, carry_over: true), 204)
+  for i in [0, 49] {
+    check("a follower's new version", saved_version(api, ids[i]), 2)
+  }
+
+  delete_all(api, ids[..50])
 }
 
 // Thirty sols have ten thousand steps each, and use all but 100,000 units of the battery.
@@ -258,6 +309,11 @@ fn longest_chain(api: web.Client) {
   check("the followers checked", report.at("sequences_checked").int(), 29)
   check("the followers broken", report.at("broken").items().count(), 1)
   check("the second that the last breaks", report.at("broken").item(0).at("second").int(), 999_999)
+
+  path: Url = "/sequences/{ids[29]}/timeline"
+  before = call(api, "GET", path).json()
+  check("the longest carry-over's status", delete(api, ids[28], carry_over: true), 204)
+  if call(api, "GET", path).json() != before { panic("carrying over changed the last timeline") }
 }
 
 // Each of these revisions has a report of 2 MB, which is kept for good. Together they're more than
@@ -298,7 +354,9 @@ fn main() {
   longest_sequence(api)
   widest_sequence(api)
   many_chains(api)
-  changes_at_once(api)
+  costly_chain = changes_at_once(api)
+  costly_carry_over(api, costly_chain[5])
+  widest_carry_over(api)
   longest_chain(api)
   many_sequences(api)
 
