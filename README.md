@@ -160,6 +160,17 @@ Proved of chains:
 - An invalid one hands on one `earlier_invalid`, with its id and its first violation's second and
   trace. That's its follower's only violation, and is handed on unchanged.
 
+Proved of carrying over:
+
+- Each direct follower gets exactly what it inherits at that moment as its own start, loses its
+  `follows` and goes up one version. The rest of it, and every other sequence that's left, stay as
+  they were.
+- With the same definitions, that follower then plays from the same start, has the same violations,
+  and hands on the same to those after it. That the replies for the whole chain are the same as
+  before is only tested.
+- Writing the ending in is refused just when the sequence is followed and invalid, or a direct
+  follower is another planner's. The store may still refuse a change that's too large (NOTES.md).
+
 Proved of verdicts and reports:
 
 - `valid` is true just when playing the sequence with the stored definitions, from what it inherits,
@@ -196,12 +207,12 @@ Only tested:
   saves what they return, even when others are saving at the same time. The replies' JSON, and all
   of a timeline's reply but `valid`.
 - That a fair request is accepted, and that saved data survives a crash, a power loss or a full
-  disk.
-- That costly sequences shorten a page of the list, that revisions or changes which arrive together
-  don't hold up other writes, that chains don't slow a revision, and that reports don't fill the
-  memory.
+  disk. That a carry-over happens whole or not at all.
+- That costly sequences shorten a page of the list, that other writes aren't held up by revisions or
+  changes which arrive together, or while a carry-over plays its chain, that chains don't slow a
+  revision, and that reports don't fill the memory.
 
-Expansion, violations, chains and whole reports are also compared with a separate model on thousands
-of random missions, and on a smaller number through the server's routes.
+Expansion, violations, chains, carry-overs and whole reports are also compared with a separate model
+on thousands of random missions, and on a smaller number through the server's routes.
 
 Numbers' ranges, the quotas, and that a team keeps a member are checked at run time.

@@ -10,6 +10,9 @@ pub const max_length = 30
 // Returns the ids of the sequences that directly follow this one, oldest first.
 pub fn followers(state: State, id: Str) -> List<Text> {
   claim every other: Text { result.has(other) == is_next(state, other, id) }
+  claim every i in 0..result.size {
+    every j in 0..i { result[j] != result[i] }
+  }
 
   state.sequences.all_with_key(it => it.follows, id).keys()
 }

@@ -121,3 +121,36 @@ proof fn outlasts_removal(before: State, after: Sequences, removed: Str, id: Str
     outlasts_removal(before, after, removed, earlier, length - 1)
   }
 }
+
+// Whether there are the same sequences, and each follows the one that it did or else none.
+pub spec fn is_only_unlinked(after: Sequences, before: Sequences) -> Bool {
+  every id: Text {
+    match (before.row(id), after.row(id)) {
+      (some(was), some(now)) =>
+        now.sequence.follows is none or now.sequence.follows == was.sequence.follows
+      (none, none) => true
+      else => false
+    }
+  }
+}
+
+pub proof fn unlinking_is_sound(before: Sequences, after: Sequences) {
+  require is_only_unlinked(after, before)
+  claim if are_sound(before) { are_sound(after) }
+
+  prove every id: Text {
+    if starts_within(before, id, 30) { starts_within(after, id, 30) }
+  } by {
+    outlasts_unlinking(before, after, id, 30)
+  }
+}
+
+proof fn outlasts_unlinking(before: Sequences, after: Sequences, id: Str, length: Int) {
+  require is_only_unlinked(after, before)
+  claim if starts_within(before, id, length) { starts_within(after, id, length) }
+  decreases max(length, 0)
+
+  if length > 0 and before.row(id) is some(saved) and saved.sequence.follows is some(earlier) {
+    outlasts_unlinking(before, after, earlier, length - 1)
+  }
+}
