@@ -127,8 +127,9 @@ choice or a state, such as `red`. NOTES.md has the finer rules and the limits.
 
 ## What's proved and what's tested
 
-The proofs start from definitions whose formulas have been parsed, and end at a reply's record. They
-cover the requests that finish, and assume that the store's library works as it says.
+The proofs cover working out an answer. Reading the request and writing the reply are only tested, as
+is all else in the last list below. The proofs say nothing of a request that doesn't finish, and assume
+that the libraries for storage and signing in work as they say.
 
 Proved of expansion, against the plain rules in src/unfolding.stet:
 
@@ -146,9 +147,9 @@ Proved of those activities:
 - If there are no violations, then every state that an activity requires holds at every second of
   that activity, the battery is never below its minimum, and the memory is never over its capacity.
   In an invalid sequence, the two levels are in bounds up to the first violation.
-- Each second's levels follow from the last second's and the sum of the activities' shares. An
-  activity's shares add up to exactly its energy or data, and are always within one unit of an even
-  pace.
+- Each activity's energy and data are spread over its seconds in whole units, which add up exactly and
+  stay within one unit of an even pace. Activities that overlap add together. The bounds above are
+  proved of these rounded levels, which can be better than at an exactly even pace (NOTES.md).
 - An activity that lacks a state, leaves one in conflict, or takes from a level that's out of bounds
   has a violation at the first second that it does. Each such violation is true of the activity and
   the second that it names, and the earliest violation comes first.
@@ -163,9 +164,8 @@ Proved of chains:
 Proved of carrying over:
 
 - Each direct follower gets exactly what it inherits at that moment as its own start, loses its
-  `follows` and goes up one version. The rest of it, and every other sequence that's left, stay as
-  they were.
-- With the same definitions, that follower then plays from the same start, has the same violations,
+  `follows` and goes up one version. That changes nothing else in it, and no other sequence.
+- With the same definitions, that follower then has the same start and the same violations,
   and hands on the same to those after it. That the replies for the whole chain are the same as
   before is only tested.
 - Writing the ending in is refused just when the sequence is followed and invalid, or a direct
@@ -173,16 +173,17 @@ Proved of carrying over:
 
 Proved of verdicts and reports:
 
-- `valid` is true just when playing the sequence with the stored definitions, from what it inherits,
-  gives no violations. That covers a sequence's own reply, the list, the timeline and the reply to a
-  save, though it's only tested that the list gives each sequence what it inherits. A save reuses the
-  verdict that it reached beforehand only if the definitions and what it inherits are still the same.
+- `valid` is true just when the sequence has no violations, with the stored definitions and what it
+  inherits. That covers a sequence's own reply, the list, the timeline and the reply to a save, though
+  it's only tested that the list gives each sequence what it inherits.
 - A revision's report covers every sequence that uses the activity, at any level, and all that follow
-  those. A change's report covers all that follow the changed sequence. Each one's `second` and
-  `previous_second` are those of its first violation with the revision or change and without it, and
-  they alone decide whether it's `broken`, `still_invalid` or `repaired`.
-- What was worked out for a sequence before the save is only reused if it's still true. That assumes
-  that the store never gives out a sequence's id twice.
+  those. A change's report covers all that follow the changed sequence.
+- A report checks each of those twice, for before and after. `previous_second` and `second` are when it
+  first goes wrong in each check, and they alone decide whether it's `broken`, `still_invalid` or
+  `repaired`. That the check for after uses the new definition or the changed sequence, and the check
+  for before uses the old one, is only tested.
+- A write checks its sequences early, and only relies on those results if they're still true when it's
+  saved. That assumes that the store never gives out a sequence's id twice.
 
 Proved of every route:
 
@@ -206,8 +207,11 @@ Only tested:
 - That each route gives the proved functions the right sequence, definition and data, and sends and
   saves what they return, even when others are saving at the same time. The replies' JSON, and all
   of a timeline's reply but `valid`.
-- That a fair request is accepted, and that saved data survives a crash, a power loss or a full
-  disk. That a carry-over happens whole or not at all.
+- That a fair request is accepted, such as one to add or remove a team's member. Today that fails for a
+  member whose name is an e-mail address (REVIEWS.md).
+- That saved data survives a crash, a power loss or a full disk.
+- That a carry-over only happens when it's asked for, deletes just the sequence that it names, and
+  happens whole or not at all.
 - That costly sequences shorten a page of the list, that other writes aren't held up by revisions or
   changes which arrive together, or while a carry-over plays its chain, that chains don't slow a
   revision, and that reports don't fill the memory.
