@@ -59,6 +59,46 @@ test "members add and remove each other, and outsiders can't" {
   })
 }
 
+test "a member can be added and removed whatever their name, and then has no rights" {
+  name = each("dana@example.org", "a@b", "x+y@example.org", "@a", "a@b@c", "Éva Diaz", "a%2f?#")
+  with_server(() => {
+    ann = camera_owner()
+    login = json.object().put("name", name).put("password", "a long password").finish()
+    member = as_user("member").with_login(anonymous().post("/join", login))
+    plain = name.percent_encode().replace("%40", "@").replace("%2B", "+")
+    added = ann.put("/teams/camera/members/{plain}", "")
+    expect added.status() == 200 and added.json_at("members") == "[\"ann\",\"{name}\"]"
+    expect define(member, "image", `"duration":1`).status() == 201
+
+    removed = ann.delete("/teams/camera/members/{name.upper_ascii().percent_encode()}")
+    expect removed.status() == 200 and removed.json_at("members") == `["ann"]`
+    for refusal in [
+      define(member, "image", `"duration":2`),
+      member.put("/states/lamp", `{"team":"camera","values":["on"]}`),
+      member.put("/teams/camera/members/{plain}", ""),
+    ] {
+      expect refusal.status() == 403 and refusal.text_at("error") == "not_in_team"
+    }
+
+    expect ann.put("/teams/camera/members/nobody@example.org", "").status() == 404
+  })
+}
+
+test "a founder who's named by an e-mail address can be removed, unless she's the last member" {
+  with_server(() => {
+    (ann, dana) = (sign_up("ann"), sign_up("dana@example.org"))
+    _ = found_team(dana, "camera")
+    expect dana.delete("/teams/camera/members/dana@example.org").status() == 409
+    _ = dana.put("/teams/camera/members/ann", "")
+    expect ann.delete("/teams/camera/members/dana@example.org").status() == 200
+    for _ in 0..2 {
+      expect dana.delete("/teams/camera/members/ann").status() == 403
+      kill()
+      start([])
+    }
+  })
+}
+
 test "when a team's last two members leave at once, one has to stay" {
   with_server(() => {
     people = [(sign_up("ann"), "ann"), (sign_up("bo"), "bo")]
