@@ -30,11 +30,14 @@
 11. Carrying over changes no remaining sequence's violations or timeline, even while others are
     saving.
 12. A carry-over happens whole or not at all, even if the service crashes.
+13. Any member can be added to a team, and removed unless they're its last, whatever their name. Once
+    removed, they can change nothing of the team's.
 
 ## Other rules
 - Members are trusted, and there's no administrator. Anyone who can reach the service can sign up,
   and every member can read everything. So it belongs on the mission's own network.
-- A name is 1 to 64 of a-z, 0-9 and _, and begins with a letter.
+- A member's name may be an e-mail address, which is just a name and is never confirmed.
+- Any other name is 1 to 64 of a-z, 0-9 and _, and begins with a letter.
 - Accounts, teams, states and activities are never removed. A state or an activity stays with its
   team, and a team keeps at least one member.
 - A sequence always uses the latest revision of each activity.

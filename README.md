@@ -207,8 +207,7 @@ Only tested:
 - That each route gives the proved functions the right sequence, definition and data, and sends and
   saves what they return, even when others are saving at the same time. The replies' JSON, and all
   of a timeline's reply but `valid`.
-- That a fair request is accepted, such as one to add or remove a team's member. Today that fails for a
-  member whose name is an e-mail address (REVIEWS.md).
+- That a fair request is accepted, such as one to add or remove a team's member, whatever their name.
 - That saved data survives a crash, a power loss or a full disk.
 - That a carry-over only happens when it's asked for, deletes just the sequence that it names, and
   happens whole or not at all.

@@ -65,7 +65,9 @@ fn change_members(
   database.write(request, caller, (state, tx) => {
     var team = error.found(state.teams.get(name))
     access.check_in_team(state, tx.user_id, name)
-    id = error.found(tx.members.by_name(member)).id
+
+    // Members are trusted, so an e-mail address is just a name, and needs no confirming.
+    id = error.found(tx.members.any_by_name(member)).id
     if belongs {
       _ = team.members.push_unique(id)
     } else {
