@@ -394,6 +394,67 @@ test "a revision that makes a step too large is reported at that step, wherever 
   })
 }
 
+// The fields of an activity whose `angle` goes this far to either side of 0.
+fn tilt(range: Int) -> Text {
+  `"duration":1,"parameters":{"angle":{"type":"integer","min":-N,"max":N}}`.replace("N", "{range}")
+}
+
+// The fields of an activity that passes this JSON as the angle of "tilt". Its own parameter is `n`.
+fn look(angle: Str, n_range: Str = `"min":0,"max":200`) -> Text {
+  `"parameters":{"n":{"type":"integer",RANGE}},`.replace("RANGE", n_range)
+    + `"steps":[{"activity":"tilt","arguments":{"angle":ANGLE}}]`.replace("ANGLE", angle)
+}
+
+test "a fixed argument that's out of range is refused, however it's written" {
+  with_server(() => {
+    ann = camera_owner()
+    _ = define(ann, "tilt", tilt(90))
+    for angle in ["-100", `"-100"`, `"-91"`, `"50+50"`, `"abs(-91)"`] {
+      foreseen = ann.post("/activities/look/preview", of_camera(look(angle)))
+      for refusal in [foreseen, define(ann, "look", look(angle))] {
+        expect refusal.status() == 400 and refusal.text_at("field") == "steps[0].arguments.angle"
+      }
+    }
+
+    for index, angle in [`"-90"`, `"45*2"`, `"if(0, 100, 90)"`, `"1/0"`, `"100 + 0 * n"`] {
+      expect define(ann, "look_{index}", look(angle)).status() == 201
+    }
+
+    expect define(ann, "look", look(`"n"`)).status() == 201
+    saved =
+      ann.post("/sequences", plan([("look", 7)]).replace(`"at":7`, `"at":7,"arguments":{"n":91}`))
+    expect saved.text_at("violations.0.kind") == "bad_argument"
+    expect saved.int_at("violations.0.second") == 7
+  })
+}
+
+test "narrowing a range makes a misfit of each fixed argument that's then outside it" {
+  with_server(() => {
+    ann = camera_owner()
+    _ = define(ann, "tilt", tilt(90))
+    for (name, angle) in [
+      ("a", `"60"`),
+      ("b", "-60"),
+      ("c", `"-60"`),
+      ("d", `"30+30"`),
+      ("e", `"-45"`),
+      ("f", `"n"`),
+    ] {
+      expect define(ann, name, look(angle, `"min":60,"max":90`)).status() == 201
+    }
+
+    foreseen = ann.post("/activities/tilt/preview", of_camera(tilt(45)))
+    expect samples.effects_of(json.decode<Report>(foreseen.body)).misfits == ["a", "b", "c", "d"]
+    expect define(ann, "tilt", tilt(45)).json_at("report") == foreseen.body
+
+    // A stored definition that would now be refused is still shown and played.
+    kill()
+    start([])
+    expect ann.get("/activities/c").text_at("definition.steps.0.arguments.angle") == "-60"
+    expect ann.post("/sequences", plan([("c", 0)])).text_at("violations.0.kind") == "bad_argument"
+  })
+}
+
 test "if a sequence is saved during a revision that breaks it, one of the two replies says so" {
   with_server(() => {
     (ann, bo) = (camera_with_activities(), sign_up("bo"))
