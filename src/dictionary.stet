@@ -1,5 +1,6 @@
 // How activities fit with each other and with the declared states.
 import ./activity { Activity, Invalid, Step }
+import ./definition { Parameter }
 import ./formula { Formula, Kind }
 import ./sequence { Sequence }
 
@@ -110,13 +111,7 @@ pub fn check_step(user: Activity, index: Size, part: Activity) {
     field = "steps[{index}].arguments.{name}"
     parameter = part.parameters.get(name)
       else fail Invalid { field, reason: "{step.activity} has no such parameter" }
-    suits = match (argument, parameter.kind()) {
-      (:number(constant), _) => parameter.accepts(:number(constant))
-      (_, :number) => kind_of(argument, scope) is :number
-      (_, :words(choices)) => is_among(kind_of(argument, scope), choices)
-    }
-
-    if not suits {
+    if not suits(argument, scope, parameter) {
       fail Invalid { field, reason: "it must be {parameter.accepted()}" }
     }
   }
@@ -125,6 +120,19 @@ pub fn check_step(user: Activity, index: Size, part: Activity) {
     if parameter.default() is none and not step.arguments.has(name) {
       fail Invalid { field: "steps[{index}].arguments.{name}", reason: "it's needed" }
     }
+  }
+}
+
+fn suits(argument: Formula, scope: Map<Text, Kind>, parameter: Parameter) -> Bool {
+  // A fixed argument is judged by its value alone, just as it would be in a sequence.
+  claim if argument.is_fixed(scope) and formula.meaning(argument, SpecMap()) is some(value) {
+    result == parameter.accepts(value)
+  }
+
+  match (argument, parameter.kind()) {
+    (:number(constant), _) => parameter.accepts(:number(constant))
+    (_, :number) => kind_of(argument, scope) is :number
+    (_, :words(choices)) => is_among(kind_of(argument, scope), choices)
   }
 }
 

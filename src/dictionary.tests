@@ -1,3 +1,4 @@
+import random { Rng }
 import ./samples { activity_with }
 
 fn find_sample(name: Str) -> Activity? {
@@ -62,4 +63,47 @@ test "a step's arguments have to suit its activity" {
     found = refused("new", `"steps":[{"activity":"image","arguments":{` + arguments + "}}]")
     expect found.trim_prefix("steps[0].arguments.") == field
   }
+}
+
+// Returns the text of a formula for a number, which may name the parameter `n`.
+fn random_number(edit rng: Rng, levels: Int) -> Text {
+  if levels == 0 {
+    return if rng.below(20) == 0 { "n" } else { "{rng.below(12)}" }
+  }
+
+  [a, b, c] = List.filled_by(3, _ => random_number(edit rng, rng.below(levels)))[..]
+    else panic("there are three")
+  forms: List<Text> = [
+    "(-{a})",
+    "abs({a} - {b})",
+    "({a} + {b})",
+    "({a} * {b})",
+    "({a} / {b})",
+    "max({a}, {b})",
+    "if({a} < 6, {b}, {c})",
+    "if(red == red, {a}, {b})",
+  ]
+
+  forms[rng.below(forms.size)]
+}
+
+fn is_refused(parameter: Str, argument: Str) -> Bool {
+  others = if parameter == "frames" { "" } else { `"frames":1,` }
+  step = "\{\"activity\":\"image\",\"arguments\":\{{others}\"{parameter}\":\"{argument}\"}}"
+  refused("new", `"parameters":{"n":{"type":"integer"}},"steps":[` + step + "]") != ""
+}
+
+test "an argument is judged by its value if it's fixed, and otherwise by its kind" (seed: u64) {
+  var rng = random.new(seed)
+  number = random_number(edit rng, 3)
+  known: Int? = some(formula.parse(number)
+      .number_for(Map.of_pairs([("n", formula.Value.number(1))]))) catch _ {
+    none
+  }
+
+  fixed: Int? = if number.contains("n") { none } else { known }
+  expect is_refused("frames", number) == (fixed is some(value) and not (1 <= value <= 9))
+  expect is_refused("filter", "if({number} > 4, blue, green)")
+    == not (fixed is some(value) and value > 4)
+  expect is_refused("filter", number) and is_refused("frames", "if({number}, red, blue)")
 }

@@ -173,6 +173,18 @@ fn both_numbers(first: Kind, second: Kind) -> Kind {
   second.as_number()
 }
 
+// Whether it names none of these parameters, even in a branch that isn't taken.
+pub fn Formula.is_fixed(self, scope: Map<Text, Kind>) -> Bool {
+  match self {
+    :number(_) => true
+    :name(name) => not scope.has(name)
+    :absolute(inner) => inner.is_fixed(scope)
+    :binary(_, left, right) => left.is_fixed(scope) and right.is_fixed(scope)
+    :choose(condition, left, right) =>
+      condition.is_fixed(scope) and left.is_fixed(scope) and right.is_fixed(scope)
+  }
+}
+
 pub type Undefined = overflow | division_by_zero
 
 pub type Bindings = SpecMap<Text, Value>
