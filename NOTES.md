@@ -32,6 +32,7 @@
 12. A carry-over happens whole or not at all, even if the service crashes.
 13. Any member can be added to a team, and removed unless they're its last, whatever their name. Once
     removed, they can change nothing of the team's.
+14. A fixed argument is refused, or reported as a misfit, by its value alone, however it's written.
 
 ## Other rules
 - Members are trusted, and there's no administrator. Anyone who can reach the service can sign up,
@@ -54,6 +55,10 @@
 - A definition is refused if it names an unknown state, value or activity, passes arguments that
   don't suit a step, or would be built from itself. A duration or a cost that's out of range, such
   as a duration of 0, only shows as a violation of the sequences that use it.
+- A fixed argument for a choice goes by its value too, so `if(1, red, green)` suits one that has no
+  `green`. Otherwise every word that the formula could give has to be a choice.
+- A stored definition whose arguments don't suit a step is still read and played, but has to be mended
+  before it's saved again.
 - No parameter may be called `duration`, and no choice may have the name of one of its activity's
   parameters.
 - A sequence is refused if it starts with an undeclared state or value, or with a level that's out

@@ -125,6 +125,10 @@ Costs, durations, states' values, `arguments`, `repeat` and `at` are all formula
 `ceil_div(a, b)` and `if(c, a, b)`. `/` rounds down. A name that isn't a parameter is a value of a
 choice or a state, such as `red`. NOTES.md has the finer rules and the limits.
 
+A step's argument is *fixed* if its formula names no parameter, as in `"-100"` or `"50+50"`. Saves,
+previews and `misfits` judge it by its value. One that names a parameter, or has no value, such as
+`"1/0"`, has its range checked only in the sequences that use it.
+
 ## What's proved and what's tested
 
 The proofs cover working out an answer. Reading the request and writing the reply are only tested, as
@@ -141,6 +145,11 @@ Proved of expansion, against the plain rules in src/unfolding.stet:
   they're over the sequence's limits. That holds in whatever order they're listed.
 - Every violation's trace begins with one of the planner's steps, and each later level names a step
   of the activity above it. For `earlier_invalid`, that's a step of the sequence in its `cause`.
+
+Proved of definitions:
+
+- A fixed argument that has a value suits a parameter just when the parameter accepts that value.
+  Telling which arguments are fixed, and that saves and `misfits` look at each one, are only tested.
 
 Proved of those activities:
 

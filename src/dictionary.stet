@@ -1,7 +1,7 @@
 // How activities fit with each other and with the declared states.
 import ./activity { Activity, Invalid, Step }
 import ./definition { Parameter }
-import ./formula { Formula, Kind }
+import ./formula { Formula, Kind, Value }
 import ./sequence { Sequence }
 
 // Some of the activities, by name, along with all that they're built from.
@@ -104,7 +104,7 @@ pub fn check_fits(
 }
 
 // Checks that a step's arguments suit the activity that it names. The range of a number is only
-// checked here if it's a constant, and otherwise as a sequence is expanded.
+// checked here if it has a fixed value, and otherwise as a sequence is expanded.
 pub fn check_step(user: Activity, index: Size, part: Activity) {
   (step, scope) = (user.steps[index], activity.scope_of(user.parameters))
   for name, argument in step.arguments {
@@ -129,11 +129,18 @@ fn suits(argument: Formula, scope: Map<Text, Kind>, parameter: Parameter) -> Boo
     result == parameter.accepts(value)
   }
 
-  match (argument, parameter.kind()) {
-    (:number(constant), _) => parameter.accepts(:number(constant))
-    (_, :number) => kind_of(argument, scope) is :number
-    (_, :words(choices)) => is_among(kind_of(argument, scope), choices)
+  if fixed_value(argument, scope) is some(value) { return parameter.accepts(value) }
+
+  match parameter.kind() {
+    :number => kind_of(argument, scope) is :number
+    :words(choices) => is_among(kind_of(argument, scope), choices)
   }
+}
+
+// Returns none if the formula names a parameter, or has no value.
+fn fixed_value(checked: Formula, scope: Map<Text, Kind>) -> Value? {
+  if not checked.is_fixed(scope) { return none }
+  checked.value(Map()) catch _ { return none }
 }
 
 fn kind_of(checked: Formula, scope: Map<Text, Kind>) -> Kind {

@@ -87,6 +87,10 @@ fn random_number(edit rng: Rng, levels: Int) -> Text {
   forms[rng.below(forms.size)]
 }
 
+fn value_of(number: Str) -> Int? {
+  formula.parse(number).number_for(Map()) catch _ { return none }
+}
+
 fn is_refused(parameter: Str, argument: Str) -> Bool {
   others = if parameter == "frames" { "" } else { `"frames":1,` }
   step = "\{\"activity\":\"image\",\"arguments\":\{{others}\"{parameter}\":\"{argument}\"}}"
@@ -96,12 +100,7 @@ fn is_refused(parameter: Str, argument: Str) -> Bool {
 test "an argument is judged by its value if it's fixed, and otherwise by its kind" (seed: u64) {
   var rng = random.new(seed)
   number = random_number(edit rng, 3)
-  known: Int? = some(formula.parse(number)
-      .number_for(Map.of_pairs([("n", formula.Value.number(1))]))) catch _ {
-    none
-  }
-
-  fixed: Int? = if number.contains("n") { none } else { known }
+  fixed: Int? = if number.contains("n") { none } else { value_of(number) }
   expect is_refused("frames", number) == (fixed is some(value) and not (1 <= value <= 9))
   expect is_refused("filter", "if({number} > 4, blue, green)")
     == not (fixed is some(value) and value > 4)
