@@ -30,6 +30,14 @@ fn call(api: web.Client, method: Str, path: Url, body: Str = "") -> json.Doc {
   )
 }
 
+fn sign_up(name: Str) -> web.Client {
+  url = settings.url("URL") else panic("URL isn't set")
+  var api = web.Client { site: web.site(url) }
+  joined = call(api, "POST", "/join", "\{'name':'{name}','password':'a long password'}")
+  api.auth = web.bearer_from_secret(joined.at("token").text(), url)
+  api
+}
+
 fn define(api: web.Client, name: Str, fields: Str) -> json.Doc {
   call(api, "PUT", "/activities/{name}", "\{'team':'camera',{fields}}")
 }
@@ -335,13 +343,69 @@ fn many_reports(api: web.Client) {
   check("the sequences that are still invalid", last.at("still_invalid").items().count(), 300)
 }
 
+// Runs `scene` on a server with no data yet, as Ann, who has the team "camera".
+fn afresh<E>(folder: Setting, memory: Setting, scene: fn(web.Client) fails E) {
+  server = start([
+    exec.EnvVar { name: "DATA", value: folder },
+    exec.EnvVar { name: "STET_MEMORY", value: memory },
+  ])
+
+  api = sign_up("ann")
+  _ = call(api, "POST", "/teams", `{'name':'camera'}`)
+  scene(api)
+  _ = exec.stop(server, :kill, 0s)
+}
+
+// One step of "day" is an ordinary sol, with 8 heaters and 100 images.
+fn define_day(api: web.Client) {
+  _ = define(api, "heater", `'duration':88775,'energy':5000,'data':10`)
+  _ = define(api, "img", `'duration':10,'energy':20,'data':100`)
+  heaters = `{'activity':'heater','at':0},`.repeat(8)
+  _ = define(api, "day", "'steps':[{heaters}\{'activity':'img','at':0,'repeat':100}]")
+}
+
+// Saves the first sol of each of `width` chains, then the second of each, and so on up to 30.
+fn save_side_by_side(api: web.Client, activity: Str, width: Size) -> List<Text> {
+  var ids = List<Text>()
+  for _ in 0..30 {
+    ids += tasks.map_index(width, i => save(api, activity, 1, 0, ids.get(ids.size - width + i)))
+  }
+
+  ids
+}
+
+// Returns the best time of three readings of the whole list, which has to have just these.
+fn time_list(api: web.Client, mine: Bool, ids: [Text]) -> Duration {
+  times = List.filled_by(3, _ => {
+    started = Clock.monotonic()
+    if pages(api, mine).flat_map(page => page) != ids.sorted() { panic("the list is wrong") }
+    Clock.monotonic() - started
+  })
+
+  times.sorted()[0]
+}
+
+// Listing 300 sols in chains takes at most three times as long as listing 300 separate ones.
+fn list_of_chains(api: web.Client) {
+  define_day(api)
+  separate = List.filled_by(300, _ => save(api, "day", 1, 0))
+  usual = time_list(api, false, separate)
+  delete_all(api, separate)
+
+  chained = save_side_by_side(api, "day", 10)
+  for mine in [false, true] {
+    time = time_list(api, mine, chained)
+    if time > usual * 3 {
+      panic("the list took {time} with chains, and {usual} without")
+    }
+  }
+}
+
 fn main() {
-  url = settings.url("URL") else panic("URL isn't set")
-  var api = web.Client { site: web.site(url) }
+  afresh("chains", "1G", list_of_chains)
+
   var server = start([exec.EnvVar { name: "STET_MEMORY", value: "128M" }])
-  token =
-    call(api, "POST", "/join", `{'name':'ann','password':'a long password'}`).at("token").text()
-  api.auth = web.bearer_from_secret(token, url)
+  api = sign_up("ann")
   _ = call(api, "POST", "/teams", `{'name':'camera'}`)
 
   many_reports(api)
