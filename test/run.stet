@@ -97,17 +97,20 @@ fn delete_all(api: web.Client, ids: [Text]) {
   }
 }
 
-// Whatever makes sequences costly, no page of either list plays them all, and its pages have each
-// one once.
-fn check_costly_list(api: web.Client, activity: Str, steps: Size) {
-  ids = save_costly(api, activity, steps)
+// Whatever makes these sequences costly, no page of either list plays them all, and its pages have
+// each one once.
+fn check_cut_short(api: web.Client, activity: Str, ids: List<Text>) {
   for mine in [false, true] {
     listed = pages(api, mine).map(page => page.filter(id => ids.has(id)))
     if listed.has(ids) { panic("one page played every sequence of {activity}") }
     if listed.flat_map(page => page) != ids { panic("the pages of {activity} are wrong") }
   }
 
-  delete_all(api, ids)
+  delete_all(api, ids.reversed())
+}
+
+fn check_costly_list(api: web.Client, activity: Str, steps: Size) {
+  check_cut_short(api, activity, save_costly(api, activity, steps))
 }
 
 // Saves an activity again as it is, and returns how long that took.
@@ -356,19 +359,20 @@ fn afresh<E>(folder: Setting, memory: Setting, scene: fn(web.Client) fails E) {
   _ = exec.stop(server, :kill, 0s)
 }
 
-// One step of "day" is an ordinary sol, with 8 heaters and 100 images.
-fn define_day(api: web.Client) {
+// One step of "day" is an ordinary sol, with 8 heaters and 100 images. A "night" has one heater.
+fn define_sols(api: web.Client) {
+  _ = define(api, "night", `'duration':20000,'energy':5000`)
   _ = define(api, "heater", `'duration':88775,'energy':5000,'data':10`)
   _ = define(api, "img", `'duration':10,'energy':20,'data':100`)
   heaters = `{'activity':'heater','at':0},`.repeat(8)
   _ = define(api, "day", "'steps':[{heaters}\{'activity':'img','at':0,'repeat':100}]")
 }
 
-// Saves the first sol of each of `width` chains, then the second of each, and so on up to 30.
-fn save_side_by_side(api: web.Client, activity: Str, width: Size) -> List<Text> {
+// Saves the first sol of each of ten chains, then the second of each, and so on up to 30.
+fn save_side_by_side(api: web.Client, activity: Str) -> List<Text> {
   var ids = List<Text>()
   for _ in 0..30 {
-    ids += tasks.map_index(width, i => save(api, activity, 1, 0, ids.get(ids.size - width + i)))
+    ids += tasks.map_index(10, i => save(api, activity, 1, 0, ids.get(ids.size - 10 + i)))
   }
 
   ids
@@ -385,24 +389,44 @@ fn time_list(api: web.Client, mine: Bool, ids: [Text]) -> Duration {
   times.sorted()[0]
 }
 
-// Listing 300 sols in chains takes at most three times as long as listing 300 separate ones.
-fn list_of_chains(api: web.Client) {
-  define_day(api)
-  separate = List.filled_by(300, _ => save(api, "day", 1, 0))
-  usual = time_list(api, false, separate)
-  delete_all(api, separate)
-
-  chained = save_side_by_side(api, "day", 10)
+// Listing sols in chains takes at most three times as long as listing as many separate ones.
+fn check_list_time(api: web.Client, ids: [Text], separate: Duration) {
   for mine in [false, true] {
-    time = time_list(api, mine, chained)
-    if time > usual * 3 {
-      panic("the list took {time} with chains, and {usual} without")
+    time = time_list(api, mine, ids)
+    if time > separate * 3 {
+      panic("the list took {time} with chains, and {separate} without")
     }
   }
 }
 
+fn lists_of_chains(api: web.Client) {
+  define_sols(api)
+
+  // Each of these comes to follow one that was saved after it.
+  nights = List.filled_by(1_500, _ => save(api, "night", 1, 0))
+  separate_nights = time_list(api, false, nights)
+  for i in 1..nights.size {
+    if i % 30 != 0 {
+      _ = call(api, "PUT", "/sequences/{nights[i - 1]}", sol("night", 1, 0, nights[i]))
+    }
+  }
+
+  check_list_time(api, nights, separate_nights)
+  delete_all(api, nights)
+
+  // A page of nights is ended by its limit, and a page of days by its time.
+  side_by_side = List.filled_by(5, _ => save_side_by_side(api, "night")).flat_map(ids => ids)
+  check_list_time(api, side_by_side, separate_nights)
+  delete_all(api, side_by_side.reversed())
+
+  days = List.filled_by(300, _ => save(api, "day", 1, 0))
+  separate_days = time_list(api, false, days)
+  delete_all(api, days)
+  check_list_time(api, save_side_by_side(api, "day"), separate_days)
+}
+
 fn main() {
-  afresh("chains", "1G", list_of_chains)
+  afresh("chains", "1G", lists_of_chains)
 
   var server = start([exec.EnvVar { name: "STET_MEMORY", value: "128M" }])
   api = sign_up("ann")
@@ -414,6 +438,7 @@ fn main() {
 
   define_sums(api)
   check_costly_list(api, "sums", steps: 1)
+  check_cut_short(api, "sums", save_chain(api, 5, "sums", 1, 0))
   revisions_at_once(api)
   longest_sequence(api)
   widest_sequence(api)
