@@ -33,6 +33,8 @@
 13. Any member can be added to a team, and removed unless they're its last, whatever their name. Once
     removed, they can change nothing of the team's.
 14. A fixed argument is refused, or reported as a misfit, by its value alone, however it's written.
+15. The list gives each sequence the same verdict and first violation as reading it does, whatever the
+    order of saving.
 
 ## Other rules
 - Members are trusted, and there's no administrator. Anyone who can reach the service can sign up,
@@ -104,6 +106,10 @@
 - Saving, reading or listing a sequence also plays those before it in its chain, so a chain's sequences
   share one request's time. A report holds in memory the states that each sequence hands on, at up to
   400 bytes a state, and fails if there's no room for them.
+- A page of the list plays each sequence once at most. It ends once its own rows have taken 250 ms longer
+  than the sequences before them did, or after 10 s in all. With `limit=200`, ten chains that grew side
+  by side take under twice as long to list as separate sols. Each page plays its chains afresh, so a
+  smaller limit or more chains cost more: three times with `limit=50`, and nine with a hundred chains.
 - A carry-over saves all of its direct followers in one change, which may write 64 MiB and hold 1 GiB.
   That's about 40 of the largest sequences, or 500 with 1,000 long-named states each. Beyond that it
   gets 413 and changes nothing, until some of them are moved or deleted. Other writes wait a second

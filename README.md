@@ -183,8 +183,8 @@ Proved of carrying over:
 Proved of verdicts and reports:
 
 - `valid` is true just when the sequence has no violations, with the stored definitions and what it
-  inherits. That covers a sequence's own reply, the list, the timeline and the reply to a save, though
-  it's only tested that the list gives each sequence what it inherits.
+  inherits. That covers a sequence's own reply, the list, the timeline and the reply to a save. The list
+  works out what each inherits by itself, and it's only tested that it agrees with the other three.
 - A revision's report covers every sequence that uses the activity, at any level, and all that follow
   those. A change's report covers all that follow the changed sequence.
 - A report checks each of those twice, for before and after. `previous_second` and `second` are when it
@@ -222,7 +222,7 @@ Only tested:
   happens whole or not at all.
 - That costly sequences shorten a page of the list, that other writes aren't held up by revisions or
   changes which arrive together, or while a carry-over plays its chain, that chains don't slow a
-  revision, and that reports don't fill the memory.
+  revision, that ten of them at most triple the list's time, and that reports don't fill the memory.
 
 Expansion, violations, chains, carry-overs and whole reports are also compared with a separate model
 on thousands of random missions, and on a smaller number through the server's routes.

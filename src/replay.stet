@@ -196,6 +196,19 @@ pub fn inherited_by(state: State, planned: Sequence) -> Handover? {
   Replay().up_to(state, planned).handed_on_by(planned.follows)
 }
 
+// Plays just this one of the stored sequences.
+pub fn play_stored(state: State, id: Str, inherited: Handover?) -> Outcome {
+  saved = state.sequences.get(id) else panic("only saved sequences are played")
+  is_followed = state.sequences.count_by(it => it.follows, id) > 0
+  place = Place { version: saved.version, follows: saved.sequence.follows, is_followed }
+  play(id, place, saved.sequence, inherited, state.dictionary_for(saved.sequence))
+}
+
+pub spec fn is_stored_play(found: Outcome, state: State, id: Str, inherited: Handover?) -> Bool {
+  play_stored(state, id, inherited) returns _
+    and identical(play_stored(state, id, inherited), found)
+}
+
 // Where a sequence stands in its chain.
 data Place { version: Int, follows: Text?, is_followed: Bool }
 

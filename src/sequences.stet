@@ -14,7 +14,7 @@ import ./chains
 import ./dictionary { Dictionary }
 import ./handover { Handover }
 import ./impact { Forecast, Turn }
-import ./paging { Wanted }
+import ./listing
 import ./refusals
 import ./replay { Replay }
 import ./report { FollowerReport }
@@ -33,7 +33,7 @@ pub fn add_routes(edit router: http.Router<Text>) {
   router.with(playing_limits, group => group.write("DELETE /sequences/:id", delete))
 
   router.with(http.Options { ..playing_limits, max_body: 2_000_000 }, group => {
-    group.read("GET /sequences", list)
+    group.read("GET /sequences", listing.list)
     group.read("GET /sequences/:id", show)
     group.read("GET /sequences/:id/timeline", show_timeline)
     group.write("POST /sequences", create)
@@ -132,77 +132,6 @@ fn timeline_of(state: State, planned: Sequence, interval: Interval?) -> Timeline
       played = timeline.play(start.value, planned.steps, state.dictionary_for(planned))
       timeline_view.of(played, start.memory, interval)
     }
-  }
-}
-
-data Summary is Json {
-  id: Text,
-  title: Text,
-  planner: Text,
-  follows: Text?,
-  valid: Bool,
-  first_violation: Violation?,
-}
-
-data SequenceList is Json { sequences: List<Summary>, next: Text? }
-data Filter is http.Query { mine: Bool = false }
-
-const time_per_page = 250ms
-
-// One sequence can take seconds to play, so a page ends early once it has used its time. Otherwise
-// one planner's sequences could keep everyone from reading the list.
-fn list(caller: SignedIn<Text>, request: Request, wanted: Wanted, filter: Filter) -> SequenceList {
-  started = Clock.monotonic()
-  var listed = SequenceList { sequences: [], next: wanted.from }
-  var earlier = Replay()  // so that a chain isn't played afresh for each of its sequences
-  while listed.sequences.size < wanted.limit and listed.next is some(from) {
-    (one, played) =
-      database.read(request, state => list_one(state, caller.id, filter, from, earlier))
-    earlier = played
-    listed.sequences += one.sequences
-    listed.next = one.next
-    if Clock.monotonic() - started >= time_per_page { break }
-  }
-
-  listed
-}
-
-fn list_one(
-  state: State,
-  member: Str,
-  filter: Filter,
-  from: Str,
-  earlier: Replay,
-) -> (SequenceList, Replay) {
-  // `page` also looks at the row after its last, so nothing is played inside it.
-  page = if filter.mine {
-    state.sequences.all_with_key(it => it.owner, member).page(from, 1, (id, saved) => (id, saved))
-  } else {
-    state.sequences.all().page(from, 1, (id, saved) => (id, saved))
-  }
-
-  followed = earlier.outcomes.keys().filter(id => state.sequences.has(id))
-    + page.items.filter_map(((_, saved)) => saved.sequence.follows)
-  played = earlier.updated(state, :nothing, followed, are_followed: true)
-  sequences = page.items.map(
-    ((id, saved)) => summary(state, id, saved, played.handed_on_by(saved.sequence.follows))
-  )
-  (SequenceList { sequences, next: page.next }, played)
-}
-
-fn summary(state: State, id: Str, saved: SavedSequence, inherited: Handover?) -> Summary {
-  spec found = handover.violations(saved.sequence, inherited, state.dictionary_for(saved.sequence))
-  claim result.valid == found.is_empty() and result.first_violation == found.first()
-
-  Verdict { valid, violations, .. } =
-    judge(saved.sequence, inherited, state.dictionary_for(saved.sequence))
-  Summary {
-    id,
-    title: saved.sequence.title,
-    planner: saved.planner,
-    follows: saved.sequence.follows,
-    valid,
-    first_violation: violations.first(),
   }
 }
 
