@@ -228,3 +228,8 @@ Expansion, violations, chains, carry-overs and whole reports are also compared w
 on thousands of random missions, and on a smaller number through the server's routes.
 
 Numbers' ranges, the quotas, and that a team keeps a member are checked at run time.
+
+`stet test --scripts` runs the tests, apart from the scripts in slow/, which take minutes. After
+`stet build`, run one of those from an empty folder, with the project's folder in TOP:
+
+    PROGRAM=$TOP/tmp/main PORT=8099 URL=http://127.0.0.1:8099 stet run $TOP/slow/lists.stet

@@ -1,63 +1,11 @@
 // Runs the built server on real sockets and files, with the largest inputs that its limits allow.
-// The program's path is in PROGRAM, and its address is in URL.
 import exec
 import json
-import settings
 import tasks
 import web
-
-// Starts the server, and waits until it says that it's ready.
-fn start(variables: List<exec.EnvVar> = []) -> exec.Child {
-  program = settings.program("PROGRAM") else panic("PROGRAM isn't set")
-  options = exec.Start {
-    output: :pipe,
-    error: :inherit,
-    settings: variables,
-    overrides: exec.any_environment(),
-  }
-
-  :started(server) = exec.start(program, options) else panic("the server didn't start")
-  if Exec.stream(server, :output)?.next() is none { panic("the server didn't start") }
-  server
-}
-
-// A body's JSON is written with single quotes. Fails unless the status is 2xx.
-fn call(api: web.Client, method: Str, path: Url, body: Str = "") -> json.Doc {
-  bytes = body.replace("'", "\"").into_bytes()
-  sent: web.Body = if body.is_empty() { :empty } else { :bytes("application/json", bytes) }
-  json.parse(
-    api.request(path, web.Request { method, body: sent, timeout: 2m, max_body: 200_000_000 }).body
-  )
-}
-
-fn sign_up(name: Str) -> web.Client {
-  url = settings.url("URL") else panic("URL isn't set")
-  var api = web.Client { site: web.site(url) }
-  joined = call(api, "POST", "/join", "\{'name':'{name}','password':'a long password'}")
-  api.auth = web.bearer_from_secret(joined.at("token").text(), url)
-  api
-}
-
-fn define(api: web.Client, name: Str, fields: Str) -> json.Doc {
-  call(api, "PUT", "/activities/{name}", "\{'team':'camera',{fields}}")
-}
-
-// A sequence with `count` steps of one activity, `gap` seconds apart.
-fn sol(activity: Str, count: Size, gap: Int, follows: Text?) -> Text {
-  steps = List.filled_by(count, i => "\{'activity':'{activity}','at':{i * gap}}").join(",")
-  own = `'battery':{'capacity':1000000000000,'initial':1000000000000},`
-    + `'memory':{'capacity':1000000000000}`
-  opening = follows.map(id => "'follows':'{id}'") else own
-  "\{'title':'Sol',{opening},'steps':[{steps}]}"
-}
-
-// Saves such a sequence, and returns its id.
-fn save(api: web.Client, activity: Str, count: Size, gap: Int, follows: Text? = none) -> Text {
-  call(api, "POST", "/sequences", sol(activity, count, gap, follows)).at("id").text()
-}
-
-fn check(what: Str, found: Int, expected: Int) {
-  if found != expected { panic("{what} is {found}, and not {expected}") }
+import ./support/driver {
+  afresh, call, check, check_list_time, define, delete_all, pages, save, sign_up, sol, start,
+  time_list,
 }
 
 // One step of "sums" has 12 million additions to work out.
@@ -70,16 +18,6 @@ fn define_sums(api: web.Client) {
   _ = define(api, "sums", `'steps':[{'activity':'sum','repeat':500}]`)
 }
 
-// Returns the ids on each page of the list.
-fn pages(api: web.Client, mine: Bool) -> List<List<Text>> {
-  var found = List<List<Text>>(), from = ""
-  loop {
-    page = call(api, "GET", "/sequences?limit=200&mine={mine}&from={from}")
-    found.push(page.at("sequences").items().map(listed => listed.at("id").text()))
-    from = page.at("next").opt_text() else return found
-  }
-}
-
 // Saves copies of a sequence that take at least 1.5 s to play between them, and returns their ids.
 fn save_costly(api: web.Client, activity: Str, steps: Size) -> List<Text> {
   started = Clock.monotonic()
@@ -89,12 +27,6 @@ fn save_costly(api: web.Client, activity: Str, steps: Size) -> List<Text> {
   }
 
   ids
-}
-
-fn delete_all(api: web.Client, ids: [Text]) {
-  for id in ids {
-    _ = api.request("/sequences/{id}", web.Request { method: "DELETE" })
-  }
 }
 
 // Whatever makes these sequences costly, no page of either list plays them all, and its pages have
@@ -346,28 +278,6 @@ fn many_reports(api: web.Client) {
   check("the sequences that are still invalid", last.at("still_invalid").items().count(), 300)
 }
 
-// Runs `scene` on a server with no data yet, as Ann, who has the team "camera".
-fn afresh<E>(folder: Setting, memory: Setting, scene: fn(web.Client) fails E) {
-  server = start([
-    exec.EnvVar { name: "DATA", value: folder },
-    exec.EnvVar { name: "STET_MEMORY", value: memory },
-  ])
-
-  api = sign_up("ann")
-  _ = call(api, "POST", "/teams", `{'name':'camera'}`)
-  scene(api)
-  _ = exec.stop(server, :kill, 0s)
-}
-
-// One step of "day" is an ordinary sol, with 8 heaters and 100 images. A "night" has one heater.
-fn define_sols(api: web.Client) {
-  _ = define(api, "night", `'duration':20000,'energy':5000`)
-  _ = define(api, "heater", `'duration':88775,'energy':5000,'data':10`)
-  _ = define(api, "img", `'duration':10,'energy':20,'data':100`)
-  heaters = `{'activity':'heater','at':0},`.repeat(8)
-  _ = define(api, "day", "'steps':[{heaters}\{'activity':'img','at':0,'repeat':100}]")
-}
-
 // Saves the first sol of each of ten chains, then the second of each, and so on up to 30.
 fn save_side_by_side(api: web.Client, activity: Str) -> List<Text> {
   var ids = List<Text>()
@@ -378,29 +288,9 @@ fn save_side_by_side(api: web.Client, activity: Str) -> List<Text> {
   ids
 }
 
-// Returns the best time of three readings of the whole list, which has to have just these.
-fn time_list(api: web.Client, mine: Bool, ids: [Text]) -> Duration {
-  times = List.filled_by(3, _ => {
-    started = Clock.monotonic()
-    if pages(api, mine).flat_map(page => page) != ids.sorted() { panic("the list is wrong") }
-    Clock.monotonic() - started
-  })
-
-  times.sorted()[0]
-}
-
-// Listing sols in chains takes at most three times as long as listing as many separate ones.
-fn check_list_time(api: web.Client, ids: [Text], separate: Duration) {
-  for mine in [false, true] {
-    time = time_list(api, mine, ids)
-    if time > separate * 3 {
-      panic("the list took {time} with chains, and {separate} without")
-    }
-  }
-}
-
+// These pages are ended by their limit. slow/lists.stet has pages that are ended by their time.
 fn lists_of_chains(api: web.Client) {
-  define_sols(api)
+  _ = define(api, "night", `'duration':20000,'energy':5000`)
 
   // Each of these comes to follow one that was saved after it.
   nights = List.filled_by(1_500, _ => save(api, "night", 1, 0))
@@ -414,20 +304,11 @@ fn lists_of_chains(api: web.Client) {
   check_list_time(api, nights, separate_nights)
   delete_all(api, nights)
 
-  // A page of nights is ended by its limit, and a page of days by its time.
   side_by_side = List.filled_by(5, _ => save_side_by_side(api, "night")).flat_map(ids => ids)
   check_list_time(api, side_by_side, separate_nights)
-  delete_all(api, side_by_side.reversed())
-
-  days = List.filled_by(300, _ => save(api, "day", 1, 0))
-  separate_days = time_list(api, false, days)
-  delete_all(api, days)
-  check_list_time(api, save_side_by_side(api, "day"), separate_days)
 }
 
 fn main() {
-  afresh("chains", "1G", lists_of_chains)
-
   var server = start([exec.EnvVar { name: "STET_MEMORY", value: "128M" }])
   api = sign_up("ann")
   _ = call(api, "POST", "/teams", `{'name':'camera'}`)
@@ -459,4 +340,6 @@ fn main() {
   check("its deepest step", last.at("violation").at("trace").item(15).at("step").int(), 0)
 
   if exec.stop(server, :term, 10s) is not :exited(0) { panic("the server didn't stop cleanly") }
+
+  afresh("chains", "1G", lists_of_chains)
 }

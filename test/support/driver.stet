@@ -1,0 +1,110 @@
+// What the scripts in test/ and slow/ share. The program's path is in PROGRAM, and its address is
+// in URL.
+import exec
+import json
+import settings
+import web
+
+// Starts the server, and waits until it says that it's ready.
+pub fn start(variables: List<exec.EnvVar> = []) -> exec.Child {
+  program = settings.program("PROGRAM") else panic("PROGRAM isn't set")
+  options = exec.Start {
+    output: :pipe,
+    error: :inherit,
+    settings: variables,
+    overrides: exec.any_environment(),
+  }
+
+  :started(server) = exec.start(program, options) else panic("the server didn't start")
+  if Exec.stream(server, :output)?.next() is none { panic("the server didn't start") }
+  server
+}
+
+// A body's JSON is written with single quotes. Fails unless the status is 2xx.
+pub fn call(api: web.Client, method: Str, path: Url, body: Str = "") -> json.Doc {
+  bytes = body.replace("'", "\"").into_bytes()
+  sent: web.Body = if body.is_empty() { :empty } else { :bytes("application/json", bytes) }
+  json.parse(
+    api.request(path, web.Request { method, body: sent, timeout: 2m, max_body: 200_000_000 }).body
+  )
+}
+
+pub fn sign_up(name: Str) -> web.Client {
+  url = settings.url("URL") else panic("URL isn't set")
+  var api = web.Client { site: web.site(url) }
+  joined = call(api, "POST", "/join", "\{'name':'{name}','password':'a long password'}")
+  api.auth = web.bearer_from_secret(joined.at("token").text(), url)
+  api
+}
+
+// Runs `scene` on a server with no data yet, as Ann, who has the team "camera".
+pub fn afresh<E>(folder: Setting, memory: Setting, scene: fn(web.Client) fails E) {
+  server = start([
+    exec.EnvVar { name: "DATA", value: folder },
+    exec.EnvVar { name: "STET_MEMORY", value: memory },
+  ])
+
+  api = sign_up("ann")
+  _ = call(api, "POST", "/teams", `{'name':'camera'}`)
+  scene(api)
+  _ = exec.stop(server, :kill, 0s)
+}
+
+pub fn define(api: web.Client, name: Str, fields: Str) -> json.Doc {
+  call(api, "PUT", "/activities/{name}", "\{'team':'camera',{fields}}")
+}
+
+// A sequence with `count` steps of one activity, `gap` seconds apart.
+pub fn sol(activity: Str, count: Size, gap: Int, follows: Text?) -> Text {
+  steps = List.filled_by(count, i => "\{'activity':'{activity}','at':{i * gap}}").join(",")
+  own = `'battery':{'capacity':1000000000000,'initial':1000000000000},`
+    + `'memory':{'capacity':1000000000000}`
+  opening = follows.map(id => "'follows':'{id}'") else own
+  "\{'title':'Sol',{opening},'steps':[{steps}]}"
+}
+
+// Saves such a sequence, and returns its id.
+pub fn save(api: web.Client, activity: Str, count: Size, gap: Int, follows: Text? = none) -> Text {
+  call(api, "POST", "/sequences", sol(activity, count, gap, follows)).at("id").text()
+}
+
+pub fn check(what: Str, found: Int, expected: Int) {
+  if found != expected { panic("{what} is {found}, and not {expected}") }
+}
+
+pub fn delete_all(api: web.Client, ids: [Text]) {
+  for id in ids {
+    _ = api.request("/sequences/{id}", web.Request { method: "DELETE" })
+  }
+}
+
+// Returns the ids on each page of the list.
+pub fn pages(api: web.Client, mine: Bool) -> List<List<Text>> {
+  var found = List<List<Text>>(), from = ""
+  loop {
+    page = call(api, "GET", "/sequences?limit=200&mine={mine}&from={from}")
+    found.push(page.at("sequences").items().map(listed => listed.at("id").text()))
+    from = page.at("next").opt_text() else return found
+  }
+}
+
+// Returns the best time of three readings of the whole list, which has to have just these.
+pub fn time_list(api: web.Client, mine: Bool, ids: [Text]) -> Duration {
+  times = List.filled_by(3, _ => {
+    started = Clock.monotonic()
+    if pages(api, mine).flat_map(page => page) != ids.sorted() { panic("the list is wrong") }
+    Clock.monotonic() - started
+  })
+
+  times.sorted()[0]
+}
+
+// Listing sols in chains takes at most three times as long as listing as many separate ones.
+pub fn check_list_time(api: web.Client, ids: [Text], separate: Duration) {
+  for mine in [false, true] {
+    time = time_list(api, mine, ids)
+    if time > separate * 3 {
+      panic("the list took {time} with chains, and {separate} without")
+    }
+  }
+}
