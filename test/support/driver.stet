@@ -20,13 +20,20 @@ pub fn start(variables: List<exec.EnvVar> = []) -> exec.Child {
   server
 }
 
-// A body's JSON is written with single quotes. Fails unless the status is 2xx.
-pub fn call(api: web.Client, method: Str, path: Url, body: Str = "") -> json.Doc {
+// A body's JSON is written with single quotes.
+pub fn send(api: web.Client, method: Str, path: Url, body: Str = "") -> web.Response {
   bytes = body.replace("'", "\"").into_bytes()
   sent: web.Body = if body.is_empty() { :empty } else { :bytes("application/json", bytes) }
-  json.parse(
-    api.request(path, web.Request { method, body: sent, timeout: 2m, max_body: 200_000_000 }).body
-  )
+  request = web.Request { method, body: sent, timeout: 2m, max_body: 200_000_000 }
+  :response(reply) = api.send(path, request) else panic("{method} {path} got no reply")
+  reply
+}
+
+// Panics unless the status is 2xx.
+pub fn call(api: web.Client, method: Str, path: Url, body: Str = "") -> json.Doc {
+  reply = send(api, method, path, body)
+  if reply.status is not 200..=299 { panic("{method} {path} got {reply.status}") }
+  json.parse(reply.body)
 }
 
 pub fn sign_up(name: Str) -> web.Client {

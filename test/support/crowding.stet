@@ -1,0 +1,83 @@
+// Makes requests that need much memory, while another planner saves sequences.
+import json
+import tasks
+import web
+import ./driver { call, check, define, save, send, sign_up, sol }
+
+// Declares 1,000 states with the longest names, and returns a sol that starts with them all.
+pub fn sol_with_states(api: web.Client) -> Text {
+  value = "v".repeat(64)
+  states = List.filled_by(1_000, i => {
+    state = "s{i}".pad_end(64, '_')
+    _ = call(api, "PUT", "/states/{state}", "\{'team':'camera','values':['{value}']}")
+    "'{state}':'{value}'"
+  })
+
+  _ = define(api, "nop", `'duration':1`)
+  sol("nop", 1, 0, none).replace("'steps'", "'states':\{{states.join(",")}},'steps'")
+}
+
+// Sends `count` copies of a request at once, while Bob goes on saving. Each has to get 200 or 503,
+// and none of Bob's saves may fail. Returns the replies of those that got 200.
+pub fn beside_saves(
+  api: web.Client,
+  bob: web.Client,
+  count: Size,
+  method: Str,
+  path: Url,
+  body: Str = "",
+) -> List<json.Doc> {
+  (replies, _) = tasks.race(
+    () => tasks.map_index(count, _ => send(api, method, path, body)),
+    () => while not tasks.is_canceled() {
+      saved = tasks.uncanceled(2m, () => send(bob, "POST", "/sequences", sol("nop", 0, 0, none)))
+      check("the status of Bob's save", saved.status, 201)
+      _ = tasks.sleep(10ms)
+    },
+  )
+  for reply in replies {
+    if reply.status is not 200 | 503 { panic("{method} {path} got {reply.status}") }
+  }
+
+  replies.filter(reply => reply.status == 200).map(reply => json.parse(reply.body))
+}
+
+// Previews and then revises "nop" with these fields. Each report has to cover `checked` sequences,
+// of which `invalid` are invalid, and a revision that gets 503 mustn't be saved. Returns how many
+// of the requests got a report.
+pub fn revise_beside_saves(
+  api: web.Client,
+  bob: web.Client,
+  count: Size,
+  fields: Str,
+  checked: Int,
+  invalid: Int = 0,
+) -> Int {
+  body = "\{'team':'camera',{fields}}"
+  before = call(api, "GET", "/activities/nop").at("revision").int()
+  previews = beside_saves(api, bob, count, "POST", "/activities/nop/preview", body)
+  revisions = beside_saves(api, bob, count, "PUT", "/activities/nop", body)
+  for reply in previews { check_report(reply.root(), checked, invalid) }
+  for reply in revisions { check_report(reply.at("report"), checked, invalid) }
+
+  after = call(api, "GET", "/activities/nop").at("revision").int()
+  check("the number of revisions saved", after - before, revisions.size)
+  previews.size + revisions.size
+}
+
+pub fn check_report(report: json.Node, checked: Int, invalid: Int) {
+  check("the sequences checked", report.at("sequences_checked").int(), checked)
+  listed = report.at("broken").items().count() + report.at("still_invalid").items().count()
+  check("the invalid sequences", listed, invalid)
+}
+
+// Previews and revises an activity over chains of 30, which hand on 1,000 states unchanged.
+pub fn unchanged_states(api: web.Client, chains: Int) {
+  first = sol_with_states(api)
+  for _ in 0..chains {
+    var id = call(api, "POST", "/sequences", first).at("id").text()
+    for _ in 1..30 { id = save(api, "nop", 1, 0, id) }
+  }
+
+  _ = revise_beside_saves(api, sign_up("bob"), 1, `'duration':2`, checked: chains * 30)
+}
