@@ -1,7 +1,54 @@
 // Runs the built server short of memory. slow/memory.stet does so at a larger size.
-import ./support/crowding
-import ./support/driver { afresh }
+import web
+import ./support/crowding { beside_saves, check_report, revise_beside_saves }
+import ./support/driver { afresh, call, check, define, save, sign_up, sol }
+
+// Each of these sols changes a state, so none hands on just what it inherited.
+fn changing_states(api: web.Client) {
+  (first, bob) = (crowding.sol_with_states(api), sign_up("bob"))
+  _ = call(api, "POST", "/teams", `{'name':'power'}`)
+  _ = call(api, "PUT", "/states/lamp", `{'team':'power','values':['on','off']}`)
+  for value in ["on", "off"] {
+    _ = define(api, value, "'duration':1,'leaves':\{'lamp':'{value}'}")
+  }
+
+  // The sols that head the list come to be the last of their chains, which a page has to play.
+  lasts = List.filled_by(40, _ => save(api, "nop", 0, 0))
+  root = call(api, "POST", "/sequences", first).at("id").text()
+  for last in lasts {
+    var id = copy root
+    for i in 0..14 { id = save(api, ["on", "off"][i % 2], 1, 0, id) }
+    _ = call(api, "PUT", "/sequences/{last}", sol("nop", 0, 0, id))
+  }
+
+  for count in [1, 6] {
+    _ = revise_beside_saves(api, bob, count, `'duration':2`, checked: 601)
+    for reply in beside_saves(api, bob, count, "PUT", "/sequences/{root}", first) {
+      check_report(reply.at("report"), checked: 600, invalid: 0)
+    }
+
+    check("the pages given", beside_saves(api, bob, count, "GET", "/sequences").size, count)
+  }
+}
+
+// Each of these sols adds 7 KB to the report, which grows until there's no room to make or save it.
+fn growing_reports(api: web.Client) {
+  bob = sign_up("bob")
+  _ = define(api, "nop", `'duration':1,'parameters':{'at':{'type':'integer'}}`)
+  _ = define(api, "look", `'steps':[{'activity':'nop','arguments':{'at':1}}]`)
+  choices = List.filled_by(100, i => "'{"c{i}".pad_end(64, '_')}'").join(",")
+  fields = "'duration':1,'parameters':\{'at':\{'type':'choice','choices':[{choices}]}}"
+  for round in 1..=24 {
+    for _ in 0..250 { _ = save(api, "look", 1, 0) }
+    given = revise_beside_saves(api, bob, 1, fields, round * 250, invalid: round * 250)
+    if round <= 2 { check("the small reports given", given, 2) }
+
+    _ = revise_beside_saves(api, bob, 4, fields, round * 250, invalid: round * 250)
+  }
+}
 
 fn main() {
   afresh("unchanged", "128M", api => crowding.unchanged_states(api, chains: 15))
+  afresh("changing", "128M", changing_states)
+  afresh("reports", "128M", growing_reports)
 }
