@@ -218,6 +218,7 @@ Only tested:
   of a timeline's reply but `valid`.
 - That a fair request is accepted, such as one to add or remove a team's member, whatever their name.
 - That saved data survives a crash, a power loss or a full disk.
+- That a report which runs short of memory gets 503, saves nothing and leaves room for others' saves.
 - That a carry-over only happens when it's asked for, deletes just the sequence that it names, and
   happens whole or not at all.
 - That costly sequences shorten a page of the list, that other writes aren't held up by revisions or

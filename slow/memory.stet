@@ -2,4 +2,6 @@
 import /test/support/crowding
 import /test/support/driver { afresh }
 
-fn main() { afresh("memory", "1G", api => crowding.unchanged_states(api, chains: 150)) }
+fn main() {
+  afresh("memory", "1G", api => crowding.unchanged_states(api, chains: 150))
+}

@@ -14,6 +14,7 @@ import ./names { Name }
 import ./paging { Wanted }
 import ./refusals
 import ./report { Report }
+import ./room
 import ./sequences
 import ./state { Current, database, Revision, State }
 import ./teams
@@ -102,10 +103,13 @@ fn preview(
   name: Name,
   basis: Basis,
   written: Definition,
-) -> Report {
-  database.read(request, state => {
-    Forecast().report(state, name, propose(state, caller.id, name, basis, written))
-  })
+) -> Response {
+  room.within(
+    () => database.read(request, state => {
+      json.encode(Forecast().report(state, name, propose(state, caller.id, name, basis, written)))
+    }),
+    body => http.json(200, body),
+  )
 }
 
 data Revised is Json { name: Text, revision: Int, report: Report }
@@ -122,13 +126,17 @@ fn revise(
   written: Definition,
 ) -> Response {
   draft = Draft { name, basis, written }
-  early = draft.catch_up(caller, request, Forecast())
-  semaphore.with_permit(Turn, () => {
-    current = draft.catch_up(caller, request, early)
-    draft.save(caller, request, draft.catch_up(caller, request, current))
-  }) catch tasks.CancelReason(_) {
-    fail error.unavailable("a revision didn't get its turn in time")
-  }
+  room.within(
+    () => draft.catch_up(caller, request, Forecast()),
+    early => {
+      semaphore.with_permit(Turn, () => {
+        current = draft.catch_up(caller, request, early)
+        draft.save(caller, request, draft.catch_up(caller, request, current))
+      }) catch tasks.CancelReason(_) {
+        fail error.unavailable("a revision didn't get its turn in time")
+      }
+    },
+  )
 }
 
 data Draft { name: Name, basis: Basis, written: Definition }

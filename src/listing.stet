@@ -5,6 +5,7 @@ import server/store
 import ./handover { Handover }
 import ./paging { Wanted }
 import ./replay { Outcome }
+import ./room
 import ./state { database, SavedSequence, State }
 import ./violation { Violation }
 
@@ -34,7 +35,7 @@ pub fn list(
   wanted: Wanted,
   filter: Filter,
 ) -> SequenceList {
-  (started, state) = (Clock.monotonic(), database.state())
+  (started, state, room_at_start) = (Clock.monotonic(), database.state(), room.left())
   var listed = SequenceList { sequences: [], next: wanted.from }
   var played = Played(), catching_up = 0s
   while listed.sequences.size < wanted.limit and listed.next is some(from) {
@@ -53,6 +54,9 @@ pub fn list(
     listed.sequences.push(summary(state.value, row, played))
     allowed = min(time_for_rows + catching_up * 2, max_time_per_page)
     if Clock.monotonic() - started >= allowed { break }
+
+    // What it has played may hand on many states, which mustn't crowd out others' saves.
+    if room.is_half_used(room_at_start) { break }
   }
 
   listed

@@ -18,6 +18,7 @@ import ./listing
 import ./refusals
 import ./replay { Replay }
 import ./report { FollowerReport }
+import ./room
 import ./sequence { Sequence }
 import ./state { database, SavedSequence, Sequences, State }
 import ./teams
@@ -267,14 +268,18 @@ fn update(caller: SignedIn<Text>, request: Request, id: Str, planned: Sequence) 
     return draft.save(caller, request, early, Forecast())
   }
 
-  forecast = draft.catch_up(caller, request, Forecast())
-  semaphore.with_permit(Turn, () => {
-    current = draft.catch_up(caller, request, forecast)
-    judged = judge_early(request, planned, early)
-    draft.save(caller, request, judged, draft.catch_up(caller, request, current))
-  }) catch tasks.CancelReason(_) {
-    fail error.unavailable("a change to a sequence didn't get its turn in time")
-  }
+  room.within(
+    () => draft.catch_up(caller, request, Forecast()),
+    forecast => {
+      semaphore.with_permit(Turn, () => {
+        current = draft.catch_up(caller, request, forecast)
+        judged = judge_early(request, planned, early)
+        draft.save(caller, request, judged, draft.catch_up(caller, request, current))
+      }) catch tasks.CancelReason(_) {
+        fail error.unavailable("a change to a sequence didn't get its turn in time")
+      }
+    },
+  )
 }
 
 data Draft { id: Text, planned: Sequence }

@@ -38,12 +38,15 @@ fn growing_reports(api: web.Client) {
   _ = define(api, "look", `'steps':[{'activity':'nop','arguments':{'at':1}}]`)
   choices = List.filled_by(100, i => "'{"c{i}".pad_end(64, '_')}'").join(",")
   fields = "'duration':1,'parameters':\{'at':\{'type':'choice','choices':[{choices}]}}"
-  for round in 1..=24 {
-    for _ in 0..250 { _ = save(api, "look", 1, 0) }
-    given = revise_beside_saves(api, bob, 1, fields, round * 250, invalid: round * 250)
-    if round <= 2 { check("the small reports given", given, 2) }
-
-    _ = revise_beside_saves(api, bob, 4, fields, round * 250, invalid: round * 250)
+  var sols = 0
+  while sols < 5_000 {
+    more = 5 + sols / 4
+    for _ in 0..more { _ = save(api, "look", 1, 0) }
+    sols += more
+    for count in [1, 4] {
+      given = revise_beside_saves(api, bob, count, fields, checked: sols, invalid: sols)
+      if sols <= 100 { check("the small reports given", given, count * 2) }
+    }
   }
 }
 

@@ -1,0 +1,70 @@
+// Keeps work on reports from taking the memory that others' saves need. The store refuses them once
+// three quarters of the memory limit is in use, and it counts what requests hold in a `Frozen`,
+// such as traces and the states that sequences hand on. A route's own limit doesn't.
+import error
+import runtime
+import semaphore
+import system
+import tasks
+
+// One request at a time has the turn to use most of the room.
+pub locked port LargeTurn = semaphore.Semaphore
+
+// Work may always use this much, so that small requests are answered as usual when the store is
+// full.
+const least_share = 256 << 10
+
+// Returns how many more bytes may be held before the store refuses saves.
+pub fn left() -> Int {
+  limit = runtime.read(:memory_limit) else return system.no_limit
+  limit / 4 * 3 - (runtime.read(:memory_long_lived) else panic("a server knows its memory"))
+}
+
+// Whether half of the room that was `left` earlier has been used since, by any request.
+pub fn is_half_used(earlier: Int) -> Bool { earlier - left() > max(earlier / 2, least_share) }
+
+// Runs `prepare` and then `finish`, or fails with 503 if there's no room for them.
+//
+// If another request has the turn, this one needn't wait so long as `prepare` fits in a small
+// share. Otherwise that's run again in its turn, so only `finish` may save.
+pub fn within<P: Copy + Owned, R: Copy + Owned>(
+  prepare: concurrent fn() -> P fails error.Error,
+  finish: concurrent fn(P) -> R fails error.Error,
+) -> R {
+  if in_turn(0s, () => finish(prepare())) is some(done) { return done }
+
+  // Saving a report takes about ten times the memory that its forecast does.
+  if attempt(left() / 64, prepare) is some(prepared) {
+    return attempt(left() / 6, () => finish(prepared)) else fail no_room()
+  }
+
+  in_turn(forever, () => finish(prepare()))
+    else fail error.unavailable("a large report didn't get its turn in time")
+}
+
+// Returns none if the turn doesn't come in time.
+fn in_turn<R: Copy + Owned>(wait: Duration, work: concurrent fn() -> R fails error.Error) -> R? {
+  semaphore.with_permit(LargeTurn, wait, () => {
+    attempt(left() / 3 * 2, work) else fail no_room()
+  }) catch tasks.CancelReason(_) {
+    return none
+  }
+}
+
+fn no_room() -> error.Error { error.unavailable("there's no room for a report") }
+
+// Returns none if the work needs more than this many bytes, and has saved nothing.
+fn attempt<R: Copy + Owned>(share: Int, work: concurrent fn() -> R fails error.Error) -> R? {
+  limits = tasks.Limits { memory: max(share, least_share) }
+  tasks.isolated(limits: limits, work) catch tasks.StopReport(stop) {
+    if stop.had_side_effect {
+      fail error.outcome_unknown("a request was stopped as it saved", :stopped, :app)
+    }
+
+    match stop.reason {
+      :memory => return none
+      :cpu | :canceled | :shutdown => fail error.unavailable("work on a report was stopped")
+      :panic => panic("work on a report panicked")
+    }
+  }
+}
