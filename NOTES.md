@@ -107,10 +107,11 @@
   revisions meanwhile, and other writes for about 10 s.
 - Saving, reading or listing a sequence also plays those before it in its chain, so a chain's sequences
   share one request's time.
-- A report holds in memory the states that each sequence hands on, at up to 400 bytes a state, and
-  saving it takes about ten times its size. It may use two thirds of the memory that the store has left.
-  Beyond that, the preview, revision or change to a followed sequence gets 503 and saves nothing.
-  Reports that need much memory are made in turn, and a page of the list ends early if memory runs short.
+- A report holds in memory all the states of each sequence that starts a chain or changes a state, at up
+  to 400 bytes a state, and saving it takes about ten times its size. It may use two thirds of the memory
+  that the store has left. Beyond that, the preview, revision or change to a followed sequence gets 503
+  and saves nothing. Reports that need much memory are made in turn, and a page of the list ends early
+  if memory runs short.
 - A page of the list plays each sequence once at most. It ends once its own rows have taken 250 ms longer
   than the sequences before them did, or after 10 s in all. With `limit=200`, ten chains that grew side
   by side take under twice as long to list as separate sols. Each page plays its chains afresh, so a

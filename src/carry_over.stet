@@ -85,7 +85,7 @@ spec fn is_carried(after: SavedSequence?, before: SavedSequence?, start: Start) 
     and now.sequence.follows is none
     and now.sequence.battery == start.battery
     and now.sequence.memory == start.memory
-    and identical(now.sequence.states, start.states)
+    and identical(now.sequence.states, start.states.value)
 }
 
 // A follower that has been carried into plays just as it did, and hands on what it did.

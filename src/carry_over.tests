@@ -53,7 +53,7 @@ fn Mission.shown(self, id: Str) -> Text {
 fn rover_of(start: Start) -> Rover {
   expect (start.battery.capacity, start.battery.minimum, start.memory.capacity) == (60, 5, 50)
   names: List<Name> = ["s0", "s1"]
-  states: List<Int?> = names.map(name => start.states.get(name)?.trim_prefix("v").to_int())
+  states: List<Int?> = names.map(name => start.states.value.get(name)?.trim_prefix("v").to_int())
   Rover { battery: start.battery.initial, memory: start.memory.initial, states }
 }
 

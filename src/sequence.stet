@@ -30,14 +30,14 @@ pub data Sequence {
 pub Sequence is Json
 
 // How the rover stands at a sequence's second 0. A state that's left out is unknown.
-pub data Start { battery: Battery, memory: Memory, states: Map<Name, Name> }
+pub data Start { battery: Battery, memory: Memory, states: Frozen<Map<Name, Name>> }
 
 // This is only for a sequence that follows no other.
 pub fn Sequence.start(self) -> Start {
-  claim result.battery == @battery and result.memory == @memory and result.states == @states
+  claim result.battery == @battery and result.memory == @memory and result.states.value == @states
 
   (some(battery), some(memory)) = (@battery, @memory) else panic("it has no start of its own")
-  Start { battery, memory, states: @states }
+  Start { battery, memory, states: Frozen.of(@states) }
 }
 
 // Makes this its own start, so that it follows no other.
@@ -45,7 +45,7 @@ pub fn Sequence.set_start(edit self, start: Start) {
   @follows = none
   @battery = start.battery
   @memory = start.memory
-  @states = copy start.states
+  @states = copy start.states.value
 }
 
 pub data Battery { capacity: Level, initial: Level, minimum: Level = 0 }

@@ -143,7 +143,7 @@ pub fn play(start: Start, steps: [Step], activities: Dictionary) -> Timeline {
   }
 
   claim if result.violations.is_empty() {
-    every run in result.occurrences { needs_are_met(run, start.states, result.occurrences) }
+    every run in result.occurrences { needs_are_met(run, start.states.value, result.occurrences) }
   }
 
   // The levels count every activity, and run until the last has ended.
@@ -175,7 +175,7 @@ pub fn play(start: Start, steps: [Step], activities: Dictionary) -> Timeline {
   // The states follow from the start and from what each activity leaves.
   claim every state: Text, value: Text, second: Int {
     has_value(result.states, state, value, second)
-      == history.holds(settings_of(state, start.states, result.occurrences), value, second)
+      == history.holds(settings_of(state, start.states.value, result.occurrences), value, second)
   }
 
   // No problem is missed or reported late, no violation is made up, and the earliest comes first.
@@ -208,7 +208,7 @@ pub fn play(start: Start, steps: [Step], activities: Dictionary) -> Timeline {
   expanded = expansion.expand(steps, activities)
   occurrences = expanded.occurrences
   end = last_end(occurrences)
-  states = histories(start.states, occurrences)
+  states = histories(start.states.value, occurrences)
 
   (battery, memory) = (start.battery, start.memory)
   charge =
@@ -250,7 +250,7 @@ pub spec fn Timeline.ends_with(self, start: Start, next: Start) -> Bool {
     and @battery.get(@end) == next.battery.initial
     and @free_memory.get(@end) == next.memory.capacity - next.memory.initial
     and every state: Name, value: Name {
-      (next.states.get(state) == value) == has_value(@states, state, value, @end)
+      (next.states.value.get(state) == value) == has_value(@states, state, value, @end)
     }
 }
 
@@ -271,7 +271,8 @@ pub fn Timeline.ending(self, start: Start) -> Start {
   Start {
     battery: Battery { ..start.battery, initial: @battery[@end] },
     memory: Memory { ..start.memory, initial: start.memory.capacity - @free_memory[@end] },
-    states,
+    // A report holds every sol's ending, so those that leave the states as they were share them.
+    states: if states == start.states.value { start.states } else { Frozen.of(states) },
   }
 }
 

@@ -84,7 +84,7 @@ test "a sequence ends with its last levels, and the states that are left at that
   expect timeline_of([("sample", 0), ("image", 3), ("deploy", 40)]).ending(start) == Start {
     battery: Battery { capacity: 100, initial: 30, minimum: 10 },
     memory: Memory { capacity: 100, initial: 60 },
-    states: Map.of_pairs([("arm", "out")]),
+    states: Frozen.of(Map.of_pairs([("arm", "out")])),
   }
 }
 

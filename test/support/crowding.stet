@@ -79,5 +79,6 @@ pub fn unchanged_states(api: web.Client, chains: Int) {
     for _ in 1..30 { id = save(api, "nop", 1, 0, id) }
   }
 
-  _ = revise_beside_saves(api, sign_up("bob"), 1, `'duration':2`, checked: chains * 30)
+  given = revise_beside_saves(api, sign_up("bob"), 1, `'duration':2`, checked: chains * 30)
+  check("the reports given", given, 2)
 }
