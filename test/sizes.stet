@@ -31,4 +31,76 @@ fn short_forms(api: web.Client) {
   check("too large a sequence's status", send(api, "POST", "/sequences", all_big).status, 413)
 }
 
-fn main() { afresh("sizes", "1G", short_forms) }
+// Returns this step's part of the padding, when it's spread evenly over `count` steps.
+fn part_of(padding: Int, count: Int, step: Int) -> Size { (padding + step) / count }
+
+// A sequence of exactly this size, whose light steps each end with `rest`.
+fn sequence_of_size(size: Int, rest: Str) -> Text {
+  arguments = List.filled_by(32, i => "'{"p{i}".pad_end(64, '_')}':1").join(",")
+  heavy = List.filled(650, "\{'activity':'a','at':0,'arguments':\{{arguments}}}")
+  light = List.filled(9_350, "\{'activity':'x','at':0{rest}}")
+  padding = size - sol_of(heavy + light).size
+  sol_of(
+    heavy + List.filled_by(
+      light.size,
+      i => light[i].replace("x", "x".repeat(1 + part_of(padding, light.size, i))),
+    )
+  )
+}
+
+// A definition of exactly this size, whose steps each end with `rest`.
+fn definition_of_size(size: Int, rest: Str) -> Text {
+  (whole, step) = (`{'team':'camera','steps':[STEPS]}`, "\{'activity':'nop','at':'0'{rest}}")
+  padding = size - whole.replace("STEPS", List.filled(200, step).join(",")).size
+  steps = List.filled_by(200, i => step.replace("0", "0".pad_end(1 + part_of(padding, 200, i))))
+  whole.replace("STEPS", steps.join(","))
+}
+
+// Returns whether it was accepted, and if so sends it back.
+fn try_sequence(api: web.Client, body: Str) -> Bool {
+  id = call(api, "POST", "/sequences", sol_of([])).at("id").text()
+  statuses = [send(api, "POST", "/sequences", body), send(api, "PUT", "/sequences/{id}", body)].map(
+    reply => Int(reply.status)
+  )
+  if statuses == [413, 413] { return false }
+  if statuses != [201, 200] { panic("a sequence of {body.size} bytes got {statuses}") }
+
+  send_back(api, "/sequences/{id}", "sequence", "version")
+  true
+}
+
+// The same for a definition, whose preview has to agree.
+fn try_definition(api: web.Client, body: Str) -> Bool {
+  statuses = [
+    send(api, "POST", "/activities/many/preview", body),
+    send(api, "PUT", "/activities/many", body),
+  ].map(reply => Int(reply.status))
+  if statuses == [413, 413] { return false }
+  if statuses != [200, 200] { panic("a definition of {body.size} bytes got {statuses}") }
+
+  send_back(api, "/activities/many", "definition", "revision")
+  true
+}
+
+// Closes in on the largest size that's accepted, which is from `promised` to a tenth more.
+fn find_limit<E>(promised: Int, is_accepted: fn(Int) -> Bool fails E) {
+  var (fits, too_large) = (promised, promised + promised / 10)
+  if not is_accepted(fits) or is_accepted(too_large) { panic("the limit isn't near {promised}") }
+  while too_large - fits > 1 {
+    size = (fits + too_large) / 2
+    if is_accepted(size) { fits = size } else { too_large = size }
+  }
+}
+
+fn main() {
+  afresh("sizes", "1G", api => {
+    short_forms(api)
+    for rest in ["", `,'arguments':{}`] {
+      find_limit(2_000_000, size => try_sequence(api, sequence_of_size(size, rest)))
+    }
+
+    for rest in ["", `,'repeat':1`, `,'repeat':1,'arguments':{}`] {
+      find_limit(65_536, size => try_definition(api, definition_of_size(size, rest)))
+    }
+  })
+}
