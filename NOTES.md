@@ -92,10 +92,13 @@
 - Steps and repetitions in a trace count from 0.
 
 ### Limits
-- A definition has at most 64 KiB, 200 steps, and 32 each of parameters, required states, states left
+- A definition has at most 70,815 bytes and a sequence 2,150,036, both as it's sent and as it's read
+  back, with its defaults written out. Otherwise it gets 413. So whatever is saved can be sent back as
+  it's read. A definition that's sent in 64 KiB, or a sequence in 2 MB, always fits.
+- A definition has at most 200 steps, and 32 each of parameters, required states, states left
   and arguments to a step. A formula has at most 500 bytes and 32 levels of nesting, and a choice or
   a state has at most 100 values.
-- A sequence has at most 2 MB and 10,000 steps. It may expand to 10,000 activities in 16 levels, which
+- A sequence has at most 10,000 steps. It may expand to 10,000 activities in 16 levels, which
   end by second 1,000,000 and last 50,000,000 seconds in all. Steps count toward those totals in the
   order that they start. Amounts go up to 10^12.
 - A step that fails doesn't give back its share of those totals, which is what bounds the work of
@@ -120,7 +123,8 @@
   That's about 40 of the largest sequences, or 500 with 1,000 long-named states each. Beyond that it
   gets 413 and changes nothing, until some of them are moved or deleted. Other writes wait a second
   or so while the largest is saved.
-- A carry-over may take a follower over 2 MB. It then has to be trimmed before it can be sent back.
+- A carry-over may take a follower over its size limit. It then has to be trimmed before it can be
+  sent back.
 - A write that repeats an `Idempotency-Key` within a day gets the first reply, or 409 `already_done`
   if that was over 1 MiB.
 - A member founds at most 100 teams and has at most 10,000 sequences. A team has at most 1,000 states

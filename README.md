@@ -217,6 +217,7 @@ Only tested:
   saves what they return, even when others are saving at the same time. The replies' JSON, and all
   of a timeline's reply but `valid`.
 - That a fair request is accepted, such as one to add or remove a team's member, whatever their name.
+- That whatever a save accepts is small enough to be sent back as it's read.
 - That saved data survives a crash, a power loss or a full disk.
 - That a report which runs short of memory gets 503, saves nothing and leaves room for others' saves.
 - That a carry-over only happens when it's asked for, deletes just the sequence that it names, and

@@ -16,6 +16,7 @@ import ./refusals
 import ./report { Report }
 import ./room
 import ./sequences
+import ./sizes
 import ./state { Current, database, Revision, State }
 import ./teams
 
@@ -26,10 +27,13 @@ pub fn add_routes(edit router: http.Router<Text>) {
   router.read("GET /activities/:name/revisions/:number/report", show_report)
 
   // These play every sequence that uses the activity, and the others in their chains.
-  router.with(sequences.playing_limits, group => {
-    group.read("POST /activities/:name/preview", preview)
-    group.write("PUT /activities/:name", revise)
-  })
+  router.with(
+    http.Options { ..sequences.playing_limits, max_body: sizes.max_definition },
+    group => {
+      group.read("POST /activities/:name/preview", preview)
+      group.write("PUT /activities/:name", revise)
+    },
+  )
 }
 
 data Summary is Json { name: Text, team: Text, revision: Int, description: Text }
@@ -104,6 +108,7 @@ fn preview(
   basis: Basis,
   written: Definition,
 ) -> Response {
+  sizes.check_as_read(written, sizes.max_definition)
   room.within(
     () => database.read(request, state => {
       json.encode(Forecast().report(state, name, propose(state, caller.id, name, basis, written)))
@@ -125,6 +130,7 @@ fn revise(
   basis: Basis,
   written: Definition,
 ) -> Response {
+  sizes.check_as_read(written, sizes.max_definition)
   draft = Draft { name, basis, written }
   room.within(
     () => draft.catch_up(caller, request, Forecast()),

@@ -20,6 +20,7 @@ import ./replay { Replay }
 import ./report { FollowerReport }
 import ./room
 import ./sequence { Sequence }
+import ./sizes
 import ./state { database, SavedSequence, Sequences, State }
 import ./teams
 import ./timeline
@@ -33,7 +34,7 @@ pub const playing_limits = http.Options { cpu: 60s, time_limit: 2m, memory: 1 <<
 pub fn add_routes(edit router: http.Router<Text>) {
   router.with(playing_limits, group => group.write("DELETE /sequences/:id", delete))
 
-  router.with(http.Options { ..playing_limits, max_body: 2_000_000 }, group => {
+  router.with(http.Options { ..playing_limits, max_body: sizes.max_sequence }, group => {
     group.read("GET /sequences", listing.list)
     group.read("GET /sequences/:id", show)
     group.read("GET /sequences/:id/timeline", show_timeline)
@@ -247,6 +248,7 @@ fn judge_early(
 }
 
 fn create(caller: SignedIn<Text>, request: Request, planned: Sequence) -> Response {
+  sizes.check_as_read(planned, sizes.max_sequence)
   check_one_start(planned)
   early = judge_early(request, planned)
   database.write(request, caller, (state, tx) => {
@@ -262,6 +264,7 @@ fn create(caller: SignedIn<Text>, request: Request, planned: Sequence) -> Respon
 // The report is made as a revision's is, mostly before the change. A sequence that no other follows
 // can't outdate much of anyone's forecast, so it doesn't wait for the turn.
 fn update(caller: SignedIn<Text>, request: Request, id: Str, planned: Sequence) -> Response {
+  sizes.check_as_read(planned, sizes.max_sequence)
   check_one_start(planned)
   (draft, early) = (Draft { id, planned }, judge_early(request, planned))
   if database.read(request, state => chains.followers(state, id).is_empty()) {
