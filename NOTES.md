@@ -1,10 +1,7 @@
 # Notes
 
 ## Open questions
-- May a planner carry over into another planner's sequence? The ticket has `carry_over=true` rewrite
-  each direct follower, but rule 6 lets only its planner change a sequence, and the ticket doesn't
-  lift that. So the rule is kept: if a direct follower is another planner's, the request gets 409
-  `followed` and changes nothing. That planner has to move it or give it a start of its own first.
+None.
 
 ## Rules that must always hold
 1. A sequence is never called valid if a state that an activity needs fails to hold at any second of
@@ -95,9 +92,9 @@
 - A definition has at most 70,815 bytes and a sequence 2,150,036, both as it's sent and as it's read
   back, with its defaults written out. Otherwise it gets 413. So whatever is saved can be sent back as
   it's read. A definition that's sent in 64 KiB, or a sequence in 2 MB, always fits.
-- A definition has at most 200 steps, and 32 each of parameters, required states, states left
-  and arguments to a step. A formula has at most 500 bytes and 32 levels of nesting, and a choice or
-  a state has at most 100 values.
+- A definition has at most 200 steps, and 32 each of parameters, required states, states left and
+  arguments to a step. A formula has at most 500 bytes and 32 levels of nesting, and a choice or a
+  state has at most 100 values.
 - A sequence has at most 10,000 steps. It may expand to 10,000 activities in 16 levels, which
   end by second 1,000,000 and last 50,000,000 seconds in all. Steps count toward those totals in the
   order that they start. Amounts go up to 10^12.
@@ -108,17 +105,22 @@
   but the costliest take 6 s or more, so about twenty of those get it a 503 until their planner
   deletes them. Saving them one after another during a revision can do the same, and holds up other
   revisions meanwhile, and other writes for about 10 s.
+- Revisions that arrive together can get 503 while they wait their turn, even over ordinary sols. Those
+  save nothing.
+- A revision whose report is over 64 MiB gets 413, or 503 if it runs short of memory first, as one of
+  about twice that size always does. It saves nothing.
 - Saving, reading or listing a sequence also plays those before it in its chain, so a chain's sequences
   share one request's time.
-- A report holds in memory all the states of each sequence that starts a chain or changes a state, at up
-  to 400 bytes a state, and saving it takes about ten times its size. It may use two thirds of the memory
-  that the store has left. Beyond that, the preview, revision or change to a followed sequence gets 503
-  and saves nothing. Reports that need much memory are made in turn, and a page of the list ends early
-  if memory runs short.
-- A page of the list plays each sequence once at most. It ends once its own rows have taken 250 ms longer
-  than the sequences before them did, or after 10 s in all. With `limit=200`, ten chains that grew side
-  by side take under twice as long to list as separate sols. Each page plays its chains afresh, so a
-  smaller limit or more chains cost more: three times with `limit=50`, and nine with a hundred chains.
+- A report holds in memory all the states of each sequence that starts a chain or changes a state, at
+  up to 400 bytes a state, and saving it takes about ten times its size. It may use two thirds of the
+  memory that the store has left. Beyond that, the preview, revision or change to a followed sequence
+  gets 503 and saves nothing. Reports that need much memory are made in turn, and a page of the list
+  ends early if memory runs short.
+- A page of the list plays each sequence once at most. It ends once its own rows have taken 250 ms
+  longer than the sequences before them did, or after 10 s in all. With `limit=200`, ten chains that
+  grew side by side take under twice as long to list as separate sols. Each page plays its chains
+  afresh, so a smaller limit or more chains cost more: three times with `limit=50`, and nine with a
+  hundred chains.
 - A carry-over saves all of its direct followers in one change, which may write 64 MiB and hold 1 GiB.
   That's about 40 of the largest sequences, or 500 with 1,000 long-named states each. Beyond that it
   gets 413 and changes nothing, until some of them are moved or deleted. Other writes wait a second

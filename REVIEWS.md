@@ -1,5 +1,8 @@
 # Reviews
 
+Bugs 1 to 4 below have since been mended, and so has the preview that made others' saves fail. The
+other points stay as limits, which NOTES.md gives.
+
 ## 2027-01-08, of 48113eb
 
 Two bugs, neither of them in carrying over. All of this was seen on the built server.
