@@ -135,6 +135,11 @@ The proofs cover working out an answer. Reading the request and writing the repl
 is all else in the last list below. The proofs say nothing of a request that doesn't finish, and assume
 that the libraries for storage and signing in work as they say.
 
+Proved of definitions:
+
+- A fixed argument that has a value suits a parameter just when the parameter accepts that value.
+  Telling which arguments are fixed, and that saves and `misfits` look at each one, are only tested.
+
 Proved of expansion, against the plain rules in src/unfolding.stet:
 
 - A formula comes to its exact value, and fails only if it divides by zero or overflows.
@@ -145,11 +150,6 @@ Proved of expansion, against the plain rules in src/unfolding.stet:
   they're over the sequence's limits. That holds in whatever order they're listed.
 - Every violation's trace begins with one of the planner's steps, and each later level names a step
   of the activity above it. For `earlier_invalid`, that's a step of the sequence in its `cause`.
-
-Proved of definitions:
-
-- A fixed argument that has a value suits a parameter just when the parameter accepts that value.
-  Telling which arguments are fixed, and that saves and `misfits` look at each one, are only tested.
 
 Proved of those activities:
 
