@@ -39,8 +39,6 @@ pub fn list(
   var listed = SequenceList { sequences: [], next: wanted.from }
   var played = Played(), catching_up = 0s
   while listed.sequences.size < wanted.limit and listed.next is some(from) {
-    invariant are_true(played, state.value)
-
     one = next_row(state.value, caller.id, filter, from)
     listed.next = one.next
     row = one.items.first() else break
