@@ -3,10 +3,7 @@ import exec
 import json
 import tasks
 import web
-import ./support/driver {
-  afresh, call, check, check_list_time, define, delete_all, pages, save, sign_up, sol, start,
-  time_list,
-}
+import ./support/driver { call, check, define, delete_all, pages, save, sign_up, sol, start }
 
 // One step of "sums" has 12 million additions to work out.
 fn define_sums(api: web.Client) {
@@ -278,36 +275,6 @@ fn many_reports(api: web.Client) {
   check("the sequences that are still invalid", last.at("still_invalid").items().count(), 300)
 }
 
-// Saves the first sol of each of ten chains, then the second of each, and so on up to 30.
-fn save_side_by_side(api: web.Client, activity: Str) -> List<Text> {
-  var ids = List<Text>()
-  for _ in 0..30 {
-    ids += tasks.map_index(10, i => save(api, activity, 1, 0, ids.get(ids.size - 10 + i)))
-  }
-
-  ids
-}
-
-// These pages are ended by their limit. slow/lists.stet has pages that are ended by their time.
-fn lists_of_chains(api: web.Client) {
-  _ = define(api, "night", `'duration':20000,'energy':5000`)
-
-  // Each of these comes to follow one that was saved after it.
-  nights = List.filled_by(1_500, _ => save(api, "night", 1, 0))
-  separate_nights = time_list(api, false, nights)
-  for i in 1..nights.size {
-    if i % 30 != 0 {
-      _ = call(api, "PUT", "/sequences/{nights[i - 1]}", sol("night", 1, 0, nights[i]))
-    }
-  }
-
-  check_list_time(api, nights, separate_nights)
-  delete_all(api, nights)
-
-  side_by_side = List.filled_by(5, _ => save_side_by_side(api, "night")).flat_map(ids => ids)
-  check_list_time(api, side_by_side, separate_nights)
-}
-
 fn main() {
   var server = start([exec.EnvVar { name: "STET_MEMORY", value: "128M" }])
   api = sign_up("ann")
@@ -340,6 +307,4 @@ fn main() {
   check("its deepest step", last.at("violation").at("trace").item(15).at("step").int(), 0)
 
   if exec.stop(server, :term, 10s) is not :exited(0) { panic("the server didn't stop cleanly") }
-
-  afresh("chains", "1G", lists_of_chains)
 }
