@@ -8,18 +8,16 @@ import server/scenarios { Reply, TestClient, anonymous, as_user, kill, start }
 import ./model { Effects, Recipes, Sols }
 import ./report { FollowerReport, Report }
 import ./samples
+import ./scenes/support/requests {
+  add, after, at_once, bodies, carry, define, effects_in, found_team, is_bad_follows, is_conflict,
+  of_camera, results, sign_up, sol, with_server,
+}
+import ./scenes/support/set_ups {
+  camera_owner, camera_with_activities, camera_with_arm, drill, hungry_image, mast_down,
+  measured_start, unstow, with_memory,
+}
 
 with scenarios
-
-fn with_server(scenario: fn()) { scenarios.run(main, scenario) }
-
-fn sign_up(name: Str) -> TestClient {
-  as_user(name).with_login(anonymous().post("/join", "name={name}&password={name}+password", :form))
-}
-
-fn found_team(client: TestClient, name: Str) -> Reply {
-  client.post("/teams", `{"name":"NAME"}`.replace("NAME", name))
-}
 
 test "a team starts with its founder, and keeps its name after a crash" {
   with_server(() => {
@@ -130,21 +128,6 @@ test "a team declares a state, and can only add to its values" {
   })
 }
 
-// Returns Ann, whose team "camera" has the state "mast".
-fn camera_owner() -> TestClient {
-  ann = sign_up("ann")
-  _ = found_team(ann, "camera")
-  _ = ann.put("/states/mast", `{"team":"camera","values":["up","down"]}`)
-  ann
-}
-
-// `fields` is the inside of a definition's JSON, without its team.
-fn of_camera(fields: Str) -> Text { `{"team":"camera",` + fields + "}" }
-
-fn define(client: TestClient, name: Str, fields: Str) -> Reply {
-  client.put("/activities/{name}", of_camera(fields))
-}
-
 test "a team revises its activity, and everyone can read each revision" {
   with_server(() => {
     (ann, bo) = (camera_owner(), sign_up("bo"))
@@ -210,34 +193,10 @@ test "of two revisions at once that share a basis, or that would make a cycle, o
   })
 }
 
-// Returns Ann, whose team also has the activities "raise", "image" and "panorama". A panorama takes
-// 35 seconds and 30 units of energy.
-fn camera_with_activities() -> TestClient {
-  ann = camera_owner()
-  for (name, fields) in [
-    ("raise", `"duration":5,"leaves":{"mast":"up"}`),
-    ("image", `"duration":10,"energy":10,"data":20,"requires":{"mast":"up"}`),
-    ("panorama", `"steps":[{"activity":"raise"},{"activity":"image","repeat":3}]`),
-  ] {
-    expect define(ann, name, fields).status() == 201
-  }
-
-  ann
-}
-
-// Each step is an activity and its start.
-fn plan(steps: [(Str, Int)]) -> Text {
-  written = steps.map(((name, at)) => json.object().put("activity", name).put("at", at).finish())
-  `{"title":"Sol 1","battery":{"capacity":100,"initial":50},"memory":{"capacity":1000},`
-    + `"states":{"mast":"down"},"steps":[`
-    + written.join(",")
-    + "]}"
-}
-
 test "a planner saves a sequence, sees what's wrong with it, and mends it" {
   with_server(() => {
     (ann, bo) = (camera_with_activities(), sign_up("bo"))
-    saved = bo.post("/sequences", plan([("panorama", 0), ("panorama", 100)]))
+    saved = bo.post("/sequences", sol(mast_down, [("panorama", 0), ("panorama", 100)]))
     expect saved.status() == 201 and saved.json_at("valid") == "false"
     expect saved.json_at("violations")
       == `[{"second":125,"kind":"battery_low","message":"the battery falls to -1, below its minimum of 0",`
@@ -246,8 +205,8 @@ test "a planner saves a sequence, sees what's wrong with it, and mends it" {
     path = "/sequences/{saved.text_at("id")}"
     expect ann.get("/sequences").int_at("sequences.0.first_violation.second") == 125
     expect ann.get("/sequences?mine=true").int_at("sequences.size") == 0
-    expect ann.put(path, plan([])).status() == 403 and ann.delete(path).status() == 403
-    expect bo.put(path, plan([("panorama", 0)])).json_at("valid") == "true"
+    expect ann.put(path, sol(mast_down)).status() == 403 and ann.delete(path).status() == 403
+    expect bo.put(path, sol(mast_down, [("panorama", 0)])).json_at("valid") == "true"
 
     kill()
     start([])
@@ -260,7 +219,9 @@ test "a planner saves a sequence, sees what's wrong with it, and mends it" {
 test "a list's pages are full, apart from the last, and have each sequence once" {
   with_server(() => {
     (ann, bo) = (camera_owner(), sign_up("bo"))
-    ids = [ann, bo, ann, ann, bo, ann].map(who => who.post("/sequences", plan([])).text_at("id"))
+    ids = [ann, bo, ann, ann, bo, ann].map(
+      who => who.post("/sequences", sol(mast_down)).text_at("id")
+    )
     for (mine, expected) in [(false, ids), (true, [0, 2, 3, 5].map(i => ids[i]))] {
       for limit in 1..=7 {
         var from: Text? = ""
@@ -287,7 +248,8 @@ test "a sequence with an impossible start is refused" {
       (":50", ":-1"),
       (`"at":0`, `"at":-1`),
     ] {
-      expect ann.post("/sequences", plan([("image", 0)]).replace(right, wrong)).status() == 400
+      expect ann.post("/sequences", sol(mast_down, [("image", 0)]).replace(right, wrong)).status()
+        == 400
     }
 
     expect ann.get("/sequences").int_at("sequences.size") == 0
@@ -301,7 +263,7 @@ test "a sequence that follows no other needs its battery and its memory" {
       ("battery", `"battery":{"capacity":100,"initial":50},`),
       ("memory", `"memory":{"capacity":1000},`),
     ] {
-      refusal = ann.post("/sequences", plan([]).replace(written, ""))
+      refusal = ann.post("/sequences", sol(mast_down).replace(written, ""))
       expect refusal.status() == 400
       expect refusal.body
         == `{"error":"bad_request","message":"X: is needed","field":"X"}`.replace("X", field)
@@ -312,7 +274,7 @@ test "a sequence that follows no other needs its battery and its memory" {
 test "violations come a hundred at a time" {
   with_server(() => {
     ann = camera_owner()
-    saved = ann.post("/sequences", plan(List.filled_by(130, at => ("unknown", at))))
+    saved = ann.post("/sequences", sol(mast_down, List.filled_by(130, at => ("unknown", at))))
     expect saved.int_at("violation_count") == 130 and saved.int_at("violations.size") == 100
 
     path = "/sequences/{saved.text_at("id")}?skip_violations="
@@ -324,7 +286,7 @@ test "violations come a hundred at a time" {
 test "a timeline has each level's activities, the states and the levels" {
   with_server(() => {
     ann = camera_with_activities()
-    id = ann.post("/sequences", plan([("raise", 40), ("panorama", 10)])).text_at("id")
+    id = ann.post("/sequences", sol(mast_down, [("raise", 40), ("panorama", 10)])).text_at("id")
     shown = ann.get("/sequences/{id}/timeline")
     expect shown.int_at("end") == 45 and shown.json_at("valid") == "true"
 
@@ -348,17 +310,14 @@ test "a timeline has each level's activities, the states and the levels" {
   })
 }
 
-// With this, a panorama that starts at 0 empties the battery during second 30.
-const hungry_image = `"duration":10,"energy":20,"data":20,"requires":{"mast":"up"}`
-
 test "a revision reports which sequences stop working and at what second" {
   with_server(() => {
     (ann, bo) = (camera_with_activities(), sign_up("bo"))
     ids = [
-      plan([("panorama", 0)]),
-      plan([("raise", 0), ("image", 5)]),
-      plan([("raise", 0)]),
-      plan([("panorama", 0), ("panorama", 100)]),
+      sol(mast_down, [("panorama", 0)]),
+      sol(mast_down, [("raise", 0), ("image", 5)]),
+      sol(mast_down, [("raise", 0)]),
+      sol(mast_down, [("panorama", 0), ("panorama", 100)]),
     ].map(planned => bo.post("/sequences", planned).text_at("id"))
 
     foreseen = ann.post("/activities/image/preview", of_camera(hungry_image))
@@ -387,7 +346,7 @@ test "a revision reports which sequences stop working and at what second" {
 test "a revision that makes a step too large is reported at that step, wherever it's listed" {
   with_server(() => {
     ann = camera_with_activities()
-    _ = ann.post("/sequences", plan([("panorama", 5_000), ("raise", 0)]))
+    _ = ann.post("/sequences", sol(mast_down, [("panorama", 5_000), ("raise", 0)]))
     revised = define(ann, "panorama", `"steps":[{"activity":"raise","repeat":10000}]`)
     expect revised.int_at("report.broken.0.second") == 5_000
     expect revised.text_at("report.broken.0.violation.trace.0.activity") == "panorama"
@@ -421,8 +380,10 @@ test "a fixed argument that's out of range is refused, however it's written" {
     }
 
     expect define(ann, "look", look(`"n"`)).status() == 201
-    saved =
-      ann.post("/sequences", plan([("look", 7)]).replace(`"at":7`, `"at":7,"arguments":{"n":91}`))
+    saved = ann.post(
+      "/sequences",
+      sol(mast_down, [("look", 7)]).replace(`"at":7`, `"at":7,"arguments":{"n":91}`),
+    )
     expect saved.text_at("violations.0.kind") == "bad_argument"
     expect saved.int_at("violations.0.second") == 7
   })
@@ -451,7 +412,8 @@ test "narrowing a range makes a misfit of each fixed argument that's then outsid
     kill()
     start([])
     expect ann.get("/activities/c").text_at("definition.steps.0.arguments.angle") == "-60"
-    expect ann.post("/sequences", plan([("c", 0)])).text_at("violations.0.kind") == "bad_argument"
+    expect ann.post("/sequences", sol(mast_down, [("c", 0)])).text_at("violations.0.kind")
+      == "bad_argument"
   })
 }
 
@@ -462,7 +424,7 @@ test "if a sequence is saved during a revision that breaks it, one of the two re
       if i == 0 {
         define(ann, "image", hungry_image)
       } else {
-        bo.post("/sequences", plan([("panorama", 0)]))
+        bo.post("/sequences", sol(mast_down, [("panorama", 0)]))
       }
     }))
 
@@ -476,12 +438,12 @@ test "if a sequence is saved during a revision that breaks it, one of the two re
 test "if a sequence is changed during a revision, the report is of the version that it names" {
   with_server(() => {
     (ann, bo) = (camera_with_activities(), sign_up("bo"))
-    id = bo.post("/sequences", plan([("panorama", 0)])).text_at("id")
+    id = bo.post("/sequences", sol(mast_down, [("panorama", 0)])).text_at("id")
     replies = simulate(only: [], () => tasks.map_index(2, i => {
       if i == 0 {
         define(ann, "image", hungry_image)
       } else {
-        bo.put("/sequences/{id}", plan([("panorama", 7)]))
+        bo.put("/sequences/{id}", sol(mast_down, [("panorama", 7)]))
       }
     }))
 
@@ -494,39 +456,12 @@ test "if a sequence is changed during a revision, the report is of the version t
 test "if two revisions at once only break a sequence together, the later one reports it" {
   with_server(() => {
     ann = camera_with_activities()
-    _ = ann.post("/sequences", plan([("panorama", 0)]))
+    _ = ann.post("/sequences", sol(mast_down, [("panorama", 0)]))
     revisions = [("image", `"duration":10,"energy":15`), ("raise", `"duration":5,"energy":15`)]
     replies =
       simulate(only: [], () => tasks.map(revisions, ((name, fields)) => define(ann, name, fields)))
     expect replies.map(reply => reply.int_at("report.broken.size")).sorted() == [0, 1]
   })
-}
-
-const measured_start = `"battery":{"capacity":100,"initial":100,"minimum":20},`
-  + `"memory":{"capacity":100,"initial":0},"states":{"arm":"stowed"}`
-
-const unstow = `"duration":10,"energy":10,"requires":{"arm":"stowed"},"leaves":{"arm":"out"}`
-
-fn after(id: Str) -> Text { "\"follows\":\"{id}\"" }
-
-// `opening` is the inside of a JSON object. Each step is an activity and its start.
-fn sol(opening: Str, steps: [(Str, Int)] = []) -> Text {
-  written = steps.map(((name, at)) => json.object().put("activity", name).put("at", at).finish())
-  "\{\"title\":\"Sol\",{opening},\"steps\":[{written.join(",")}]}"
-}
-
-fn add(planner: TestClient, body: Str) -> Text { planner.post("/sequences", body).text_at("id") }
-
-const drill = `"duration":10,"energy":30,"data":40,"requires":{"arm":"out"}`
-
-// Returns Ann, whose team also has the state "arm", and can "unstow", "drill" and "rest".
-fn camera_with_arm() -> TestClient {
-  ann = camera_owner()
-  _ = ann.put("/states/arm", `{"team":"camera","values":["stowed","out"]}`)
-  _ = define(ann, "unstow", unstow)
-  _ = define(ann, "drill", drill)
-  _ = define(ann, "rest", `"duration":10,"energy":-50,"data":-100`)
-  ann
 }
 
 // Ann's sequence `a` unstows the arm. Bo's `b`, `c` and `d` follow it in turn, and the first two
@@ -554,19 +489,6 @@ fn Chain.levels(self, id: Str) -> List<Int> {
   ["0.battery", "0.memory", "{last}.battery", "{last}.memory"].map(
     at => shown.int_at("levels.{at}")
   )
-}
-
-data Reported is json.Json { report: FollowerReport }
-
-// Returns what a revision or a change to a sequence says of the sequences.
-fn effects_in(reply: Reply) -> Effects {
-  FollowerReport { sequences_checked, broken, still_invalid, repaired } =
-    json.decode<Reported>(reply.body).report
-  samples.effects_of(Report { sequences_checked, broken, still_invalid, repaired, misfits: [] })
-}
-
-fn is_bad_follows(reply: Reply) -> Bool {
-  reply.status() == 400 and reply.text_at("field") == "follows"
 }
 
 test "a sol starts where the one before it ended" {
@@ -615,10 +537,6 @@ test "a revision reports the sols that it breaks further down the chain" {
     start([])
     expect ann.get("/activities/unstow/revisions/2/report").body == foreseen.body
   })
-}
-
-fn with_memory(initial: Int) -> Text {
-  measured_start.replace(`"initial":0`, "\"initial\":{initial}")
 }
 
 test "a change to a sol reports on those that follow it, and leaves their versions alone" {
@@ -791,10 +709,6 @@ test "no save makes a chain longer than 30" {
   })
 }
 
-fn at_once(first: fn() -> Reply, second: fn() -> Reply) -> List<Reply> {
-  simulate(only: [], () => tasks.map_index(2, i => if i == 0 { first() } else { second() }))
-}
-
 test "of two changes at once that would make a circle, one is refused" {
   with_server(() => {
     chain = Chain()
@@ -873,15 +787,6 @@ fn OwnChain.new() -> OwnChain {
   OwnChain { ann, a, b, c: add(ann, sol(after(b), [("drill", 5)])) }
 }
 
-fn carry(planner: TestClient, id: Str) -> Reply {
-  planner.delete("/sequences/{id}?carry_over=true")
-}
-
-// Returns the whole reply for each of these sequences, or for this part of it.
-fn bodies(reader: TestClient, ids: [Text], part: Str = "") -> List<Text> {
-  ids.map(id => reader.get("/sequences/{id}{part}").body)
-}
-
 // Expects it to follow none, and to start with these levels, the arm out and the mast unknown.
 fn expect_own_start(shown: Reply, battery: Int, memory: Int) {
   expect not shown.contains("follows")
@@ -889,10 +794,6 @@ fn expect_own_start(shown: Reply, battery: Int, memory: Int) {
     == "\{\"capacity\":100,\"initial\":{battery},\"minimum\":20}"
   expect shown.json_at("sequence.memory") == "\{\"capacity\":100,\"initial\":{memory}}"
   expect shown.json_at("sequence.states") == `{"arm":"out"}`
-}
-
-fn is_conflict(reply: Reply, code: Str) -> Bool {
-  reply.status() == 409 and reply.text_at("error") == code
 }
 
 test "carrying over deletes a sol, and writes its ending into the next as its own start" {
@@ -1167,7 +1068,7 @@ fn keyed_write(ann: TestClient, i: Int) -> Reply {
   if i == 0 {
     define(client, "image?based_on=1", hungry_image)
   } else {
-    client.post("/sequences", plan([]))
+    client.post("/sequences", sol(mast_down))
   }
 }
 
@@ -1176,7 +1077,7 @@ test "whatever fails, what was acknowledged is kept, and a retry doesn't save it
   set_time_limit(120s)
   with_server(() => {
     ann = camera_with_activities()
-    _ = ann.post("/sequences", plan([("panorama", 0)]))
+    _ = ann.post("/sequences", sol(mast_down, [("panorama", 0)]))
     replies = simulate(() => tasks.map_index(2, i => keyed_write(ann, i)))
     if replies[0].end is :status(200) {
       expect ann.get("/activities/image").int_at("revision") == 2
@@ -1248,12 +1149,6 @@ fn Mission.delete(edit self, ann: TestClient, id: Str) {
   expect ann.delete("/sequences/{id}").status() == 204
   expect ann.put("/sequences/{id}", model.sequence_json([])).status() == 404
   @plans.retain((other, _) => other != id)
-}
-
-// Each sequence's timeline at every second, or its refusal, and its violations.
-fn results(reader: TestClient, ids: [Text]) -> List<Text> {
-  bodies(reader, ids, "/timeline?interval=1")
-    + ids.map(id => reader.get("/sequences/{id}").json_at("violations"))
 }
 
 fn Mission.carry_over(edit self, ann: TestClient, id: Str) {
@@ -1339,7 +1234,7 @@ fn set_up_member(name: Str) -> Customer {
     `{"team":"NAME_team","duration":5,"energy":2,"leaves":{"NAME_lamp":"on"}}`.replace("NAME", name)
   expect member.put("/activities/{name}_glow", glow).status() == 201
   expect member.get("/activities/{name}_glow/revisions/1").status() == 200
-  planned = plan([("{name}_glow", 0)]).replace(`"mast":"down"`, "").replace("Sol", name)
+  planned = sol(mast_down, [("{name}_glow", 0)]).replace(`"mast":"down"`, "").replace("Sol", name)
   id = member.post("/sequences", planned).text_at("id")
   next = add(member, sol(after(id)))
   expect member.post("/sequences", sol(after(next))).status() == 201
