@@ -13,7 +13,7 @@ import ./scenes/support/requests {
   of_camera, results, sign_up, sol, with_server,
 }
 import ./scenes/support/set_ups {
-  camera_owner, camera_with_activities, camera_with_arm, drill, hungry_image, mast_down,
+  Chain, camera_owner, camera_with_activities, camera_with_arm, drill, hungry_image, mast_down,
   measured_start, unstow, with_memory,
 }
 
@@ -464,23 +464,6 @@ test "if two revisions at once only break a sequence together, the later one rep
   })
 }
 
-// Ann's sequence `a` unstows the arm. Bo's `b`, `c` and `d` follow it in turn, and the first two
-// drill.
-data Chain { ann: TestClient, bo: TestClient, a: Text, b: Text, c: Text, d: Text }
-
-fn Chain.new() -> Chain {
-  (ann, bo) = (camera_with_arm(), sign_up("bo"))
-  a = add(ann, sol(measured_start, [("unstow", 7)]))
-  b = add(bo, sol(after(a), [("drill", 0)]))
-  c = add(bo, sol(after(b), [("drill", 5)]))
-  Chain { ann, bo, a, b, c, d: add(bo, sol(after(c))) }
-}
-
-// Saves `a` again with this start.
-fn Chain.restart(self, opening: Str) -> Reply {
-  @ann.put("/sequences/{@a}", sol(opening, [("unstow", 7)]))
-}
-
 // Returns a valid sequence's battery and memory at its start, and then at its end.
 fn Chain.levels(self, id: Str) -> List<Int> {
   shown = @bo.get("/sequences/{id}/timeline")
@@ -493,8 +476,9 @@ fn Chain.levels(self, id: Str) -> List<Int> {
 
 test "a sol starts where the one before it ended" {
   with_server(() => {
-    chain = Chain()
-    Chain { bo, a, b, c, d, .. } = chain
+    chain = Chain(followed_by: :bo)
+    Chain { bo, a, b, c, .. } = chain
+    d = chain.extend_to(4)
     listed = bo.get("/sequences")
     expect listed.text_at("sequences.1.follows") == a and listed.body.count(`"valid":true`) == 4
 
@@ -518,7 +502,9 @@ test "a sol starts where the one before it ended" {
 
 test "a revision reports the sols that it breaks further down the chain" {
   with_server(() => {
-    Chain { ann, c, d, .. } = Chain()
+    chain = Chain(followed_by: :bo)
+    Chain { ann, c, .. } = chain
+    d = chain.extend_to(4)
     hungry = unstow.replace(`"energy":10`, `"energy":25`)
     foreseen = ann.post("/activities/unstow/preview", of_camera(hungry))
     revised = define(ann, "unstow", hungry)
@@ -541,8 +527,9 @@ test "a revision reports the sols that it breaks further down the chain" {
 
 test "a change to a sol reports on those that follow it, and leaves their versions alone" {
   with_server(() => {
-    chain = Chain()
-    Chain { bo, b, c, d, .. } = chain
+    chain = Chain(followed_by: :bo)
+    Chain { bo, b, c, .. } = chain
+    d = chain.extend_to(4)
     changed = chain.restart(with_memory(30))
     expect changed.json_at("valid") == "true" and not changed.contains("misfits")
     expect effects_in(changed) == Effects { checked: 3, broken: [(c, none, 12), (d, none, 0)] }
@@ -556,8 +543,9 @@ test "a change to a sol reports on those that follow it, and leaves their versio
 
 test "several sols may follow one, and a sol may move from one to another" {
   with_server(() => {
-    chain = Chain()
-    Chain { bo, b, c, d, .. } = chain
+    chain = Chain(followed_by: :bo)
+    Chain { bo, b, c, .. } = chain
+    d = chain.extend_to(4)
     e = add(bo, sol(after(b), [("rest", 0)]))
     f = add(bo, sol(after(e), [("drill", 0)]))
     expect chain.levels(f) == [100, 0, 70, 40] and chain.levels(c) == [60, 40, 30, 80]
@@ -569,8 +557,9 @@ test "several sols may follow one, and a sol may move from one to another" {
 
 test "each sol after an invalid one has one violation, which names the earliest" {
   with_server(() => {
-    chain = Chain()
-    Chain { bo, a, b, c, d, .. } = chain
+    chain = Chain(followed_by: :bo)
+    Chain { bo, a, b, c, .. } = chain
+    d = chain.extend_to(4)
     broken = chain.restart(measured_start.replace("stowed", "out"))
     expect broken.text_at("violations.0.kind") == "state_not_held"
       and broken.int_at("violations.0.second") == 7
@@ -651,7 +640,9 @@ test "the list gives each sol the verdict that reading it does, whatever the ord
 
 test "a sol can't follow a missing one or itself, or have its own start as well" {
   with_server(() => {
-    Chain { ann, bo, a, b, d, .. } = Chain()
+    chain = Chain(followed_by: :bo)
+    Chain { ann, bo, a, b, .. } = chain
+    d = chain.extend_to(4)
     listed = bo.get("/sequences").body
     for id in ["unknown", "", "x".repeat(100_000)] {
       expect is_bad_follows(bo.post("/sequences", sol(after(id))))
@@ -675,7 +666,7 @@ test "a sol can't follow a missing one or itself, or have its own start as well"
 
 test "a sol can't be deleted while another follows it" {
   with_server(() => {
-    chain = Chain()
+    chain = Chain(followed_by: :bo)
     Chain { ann, bo, a, b, c, .. } = chain
     refusal = ann.delete("/sequences/{a}")
     expect refusal.status() == 409 and bo.delete("/sequences/{a}").status() == 403
@@ -687,16 +678,9 @@ test "a sol can't be deleted while another follows it" {
   })
 }
 
-// Adds empty sequences after `d`, each following the last, and returns the last one's id.
-fn Chain.extend_to(self, length: Int) -> Text {
-  var last = @d
-  for _ in 4..length { last = add(@bo, sol(after(last))) }
-  last
-}
-
 test "no save makes a chain longer than 30" {
   with_server(() => {
-    chain = Chain()
+    chain = Chain(followed_by: :bo)
     Chain { ann, bo, b, .. } = chain
     expect is_bad_follows(bo.post("/sequences", sol(after(chain.extend_to(30)))))
 
@@ -711,12 +695,10 @@ test "no save makes a chain longer than 30" {
 
 test "of two changes at once that would make a circle, one is refused" {
   with_server(() => {
-    chain = Chain()
-    x = add(chain.bo, sol(measured_start))
-    replies = at_once(
-      () => chain.restart(after(x)),
-      () => chain.bo.put("/sequences/{x}", sol(after(chain.d))),
-    )
+    chain = Chain(followed_by: :bo)
+    (d, x) = (chain.extend_to(4), add(chain.bo, sol(measured_start)))
+    replies =
+      at_once(() => chain.restart(after(x)), () => chain.bo.put("/sequences/{x}", sol(after(d))))
     expect replies.map(reply => reply.status()).sorted() == [200, 400]
   })
 }
@@ -724,7 +706,7 @@ test "of two changes at once that would make a circle, one is refused" {
 test "of two saves at once that would lengthen a chain of 29 at each end, one is refused" {
   set_time_limit(120s)
   with_server(() => {
-    chain = Chain()
+    chain = Chain(followed_by: :bo)
     (x, last) = (add(chain.ann, sol(measured_start)), chain.extend_to(29))
     replies =
       at_once(() => chain.restart(after(x)), () => chain.bo.post("/sequences", sol(after(last))))
@@ -734,7 +716,9 @@ test "of two saves at once that would lengthen a chain of 29 at each end, one is
 
 test "a sol is either deleted or followed, if both are asked at once" {
   with_server(() => {
-    Chain { ann, bo, d, .. } = Chain()
+    chain = Chain(followed_by: :bo)
+    Chain { ann, bo, .. } = chain
+    d = chain.extend_to(4)
     replies =
       at_once(() => bo.delete("/sequences/{d}"), () => ann.post("/sequences", sol(after(d))))
     expect replies.map(reply => reply.status()) is [204, 400] | [409, 201]
@@ -745,14 +729,15 @@ test "if a sol is saved while a change or a revision breaks its chain, one of th
   set_time_limit(120s)
   is_revision = each(false, true)
   with_server(() => {
-    chain = Chain()
+    chain = Chain(followed_by: :bo)
+    d = chain.extend_to(4)
     replies = at_once(
       () => if is_revision {
         define(chain.ann, "unstow", `"duration":1`)
       } else {
         chain.restart(with_memory(30))
       },
-      () => chain.bo.post("/sequences", sol(after(chain.d))),
+      () => chain.bo.post("/sequences", sol(after(d))),
     )
     expect replies[0].contains(replies[1].text_at("id")) == (replies[1].json_at("valid") == "true")
   })
@@ -762,8 +747,9 @@ test "if two writes at once only break a chain together, the later one reports i
   set_time_limit(120s)
   is_revision = each(false, true)
   with_server(() => {
-    chain = Chain()
-    Chain { ann, bo, a, b, c, d } = chain
+    chain = Chain(followed_by: :bo)
+    Chain { ann, bo, a, b, c, .. } = chain
+    d = chain.extend_to(4)
     _ = define(ann, "note", `"duration":1,"data":15`)
     replies = at_once(
       () => chain.restart(with_memory(15)),
@@ -777,16 +763,6 @@ test "if two writes at once only break a chain together, the later one reports i
   })
 }
 
-// Like a Chain without `d`, but all of it is Ann's.
-data OwnChain { ann: TestClient, a: Text, b: Text, c: Text }
-
-fn OwnChain.new() -> OwnChain {
-  ann = camera_with_arm()
-  a = add(ann, sol(measured_start, [("unstow", 7)]))
-  b = add(ann, sol(after(a), [("drill", 0)]))
-  OwnChain { ann, a, b, c: add(ann, sol(after(b), [("drill", 5)])) }
-}
-
 // Expects it to follow none, and to start with these levels, the arm out and the mast unknown.
 fn expect_own_start(shown: Reply, battery: Int, memory: Int) {
   expect not shown.contains("follows")
@@ -798,7 +774,7 @@ fn expect_own_start(shown: Reply, battery: Int, memory: Int) {
 
 test "carrying over deletes a sol, and writes its ending into the next as its own start" {
   with_server(() => {
-    OwnChain { ann, a, b, c } = OwnChain()
+    Chain { ann, a, b, c, .. } = Chain(followed_by: :ann)
     (was, timelines) = (ann.get("/sequences/{b}"), bodies(ann, [b, c], "/timeline"))
     last = ann.get("/sequences/{c}")
     expect carry(ann, a).status() == 204
@@ -825,7 +801,7 @@ test "carrying over deletes a sol, and writes its ending into the next as its ow
 
 test "a sol in the middle carries over into each of its followers, and the one before it stays" {
   with_server(() => {
-    OwnChain { ann, a, b, c } = OwnChain()
+    Chain { ann, a, b, c, .. } = Chain(followed_by: :ann)
     d = add(ann, sol(after(b), [("rest", 0)]))
     first = ann.get("/sequences/{a}")
     expect carry(ann, b).status() == 204
@@ -842,7 +818,7 @@ test "a sol in the middle carries over into each of its followers, and the one b
 
 test "once a sol is carried over, a revision no longer reaches its followers through it" {
   with_server(() => {
-    OwnChain { ann, a, c, .. } = OwnChain()
+    Chain { ann, a, c, .. } = Chain(followed_by: :ann)
     hungry = of_camera(unstow.replace(`"energy":10`, `"energy":25`))
     expect samples.effects_of(
       json.decode<Report>(ann.post("/activities/unstow/preview", hungry).body)
@@ -859,7 +835,7 @@ test "once a sol is carried over, a revision no longer reaches its followers thr
 
 test "an invalid follower keeps its violations when it's carried into, and so do those after it" {
   with_server(() => {
-    OwnChain { ann, a, b, c } = OwnChain()
+    Chain { ann, a, b, c, .. } = Chain(followed_by: :ann)
     was = ann.put("/sequences/{b}", sol(after(a), [("drill", 0), ("drill", 10), ("drill", 20)]))
     expect was.int_at("violation_count") == 2
     for index, (kind, second) in [("battery_low", 23), ("memory_full", 25)] {
@@ -878,7 +854,7 @@ test "an invalid follower keeps its violations when it's carried into, and so do
 
 test "an invalid sol has no ending to carry over, but is deleted if nothing follows it" {
   with_server(() => {
-    OwnChain { ann, a, b, c } = OwnChain()
+    Chain { ann, a, b, c, .. } = Chain(followed_by: :ann)
     _ = ann.put("/sequences/{a}", sol(measured_start.replace("stowed", "out"), [("unstow", 7)]))
     before = bodies(ann, [a, b, c])
     for id in [a, b] { expect is_conflict(carry(ann, id), "earlier_invalid") }
@@ -890,7 +866,7 @@ test "an invalid sol has no ending to carry over, but is deleted if nothing foll
 
 test "a sol is only carried over if the request says so" {
   with_server(() => {
-    OwnChain { ann, a, b, c } = OwnChain()
+    Chain { ann, a, b, c, .. } = Chain(followed_by: :ann)
     before = bodies(ann, [a, b, c])
     for query in ["", "?carry_over=false"] {
       expect is_conflict(ann.delete("/sequences/{a}{query}"), "followed")
@@ -910,9 +886,9 @@ test "a sol is only carried over if the request says so" {
 test "carrying over the first of 30 sols makes room for another" {
   set_time_limit(120s)
   with_server(() => {
-    OwnChain { ann, a, c, .. } = OwnChain()
-    var last = c
-    for _ in 0..27 { last = add(ann, sol(after(last))) }
+    chain = Chain(followed_by: :ann)
+    Chain { ann, a, .. } = chain
+    last = chain.extend_to(30)
     expect is_bad_follows(ann.post("/sequences", sol(after(last))))
 
     expect carry(ann, a).status() == 204
@@ -924,7 +900,7 @@ test "carrying over the first of 30 sols makes room for another" {
 
 test "carrying over never changes another planner's sol" {
   with_server(() => {
-    (OwnChain { ann, a, b, c }, bo) = (OwnChain(), sign_up("bo"))
+    Chain { ann, bo, a, b, c, .. } = Chain(followed_by: :ann)
     d = add(bo, sol(after(b)))
     before = bodies(ann, [a, b, c, d])
     expect carry(bo, a).status() == 403 and carry(bo, b).status() == 403
@@ -945,7 +921,7 @@ test "carrying over never changes another planner's sol" {
 test "if a sol is carried over during a revision, it hands on the ending that the report goes by" {
   set_time_limit(120s)
   with_server(() => {
-    OwnChain { ann, a, b, c } = OwnChain()
+    Chain { ann, a, b, c, .. } = Chain(followed_by: :ann)
     replies = at_once(
       () => carry(ann, a),
       () => define(ann, "unstow", unstow.replace(`"energy":10`, `"energy":25`)),
@@ -963,7 +939,7 @@ test "if a sol is carried over while it or an earlier one is changed, the ending
   set_time_limit(120s)
   is_itself = each(false, true)
   with_server(() => {
-    OwnChain { ann, a, b, c } = OwnChain()
+    Chain { ann, a, b, c, .. } = Chain(followed_by: :ann)
     replies = at_once(
       () => carry(ann, if is_itself { a } else { b }),
       () => ann.put("/sequences/{a}", sol(with_memory(15), [("unstow", 7)])),
@@ -984,8 +960,8 @@ test "a follower that's saved during a carry-over is either carried into or refu
   set_time_limit(120s)
   (is_last, is_anns) = (each(false, true), each(false, true))
   with_server(() => {
-    OwnChain { ann, b, c, .. } = OwnChain()
-    (planner, id) = (if is_anns { ann } else { sign_up("bo") }, if is_last { c } else { b })
+    Chain { ann, bo, b, c, .. } = Chain(followed_by: :ann)
+    (planner, id) = (if is_anns { ann } else { bo }, if is_last { c } else { b })
     replies = at_once(() => carry(ann, id), () => planner.post("/sequences", sol(after(id))))
     if is_bad_follows(replies[1]) {
       expect replies[0].status() == 204
@@ -1006,7 +982,7 @@ test "a follower that's saved during a carry-over is either carried into or refu
 test "if a follower is changed during a carry-over, the change is either kept or refused" {
   set_time_limit(120s)
   with_server(() => {
-    OwnChain { ann, a, b, .. } = OwnChain()
+    Chain { ann, a, b, .. } = Chain(followed_by: :ann)
     replies =
       at_once(() => carry(ann, a), () => ann.put("/sequences/{b}", sol(after(a), [("rest", 0)])))
     is_kept = replies[1].status() == 200
@@ -1022,7 +998,7 @@ test "if a follower is changed during a carry-over, the change is either kept or
 test "two sols in a row may be carried over at once, and a reader sees no difference" {
   set_time_limit(120s)
   with_server(() => {
-    OwnChain { ann, a, b, c } = OwnChain()
+    Chain { ann, a, b, c, .. } = Chain(followed_by: :ann)
     path = "/sequences/{c}/timeline"
     before = ann.get(path).body
     replies = simulate(only: [], () => {
@@ -1039,7 +1015,7 @@ test "two sols in a row may be carried over at once, and a reader sees no differ
 test "whatever fails, a carry-over happens whole or not at all, and a retry does it once" {
   set_time_limit(120s)
   with_server(() => {
-    OwnChain { ann, a, b, c } = OwnChain()
+    Chain { ann, a, b, c, .. } = Chain(followed_by: :ann)
     d = add(ann, sol(after(b), [("rest", 0)]))
     (before, played) = (bodies(ann, [b, c, d]), results(ann, [a, c, d]))
     keyed = ann.with_header("idempotency-key", "key")

@@ -1,6 +1,6 @@
 // The teams, activities and sols that several scenes begin with.
-import server/scenarios { TestClient }
-import ./requests { define, found_team, sign_up }
+import server/scenarios { Reply, TestClient }
+import ./requests { add, after, define, found_team, sign_up, sol }
 
 // Returns Ann, whose team "camera" has the state "mast".
 pub fn camera_owner() -> TestClient {
@@ -50,4 +50,30 @@ pub fn camera_with_arm() -> TestClient {
   _ = define(ann, "drill", drill)
   _ = define(ann, "rest", `"duration":10,"energy":-50,"data":-100`)
   ann
+}
+
+// Ann's sol `a` unstows the arm. `b` and `c` follow it in turn, and each drills. Those two belong
+// to `planner`, who is Ann or Bo.
+pub data Chain { ann: TestClient, bo: TestClient, planner: TestClient, a: Text, b: Text, c: Text }
+
+pub type Planner = ann | bo
+
+pub fn Chain.new(followed_by: Planner) -> Chain {
+  (ann, bo) = (camera_with_arm(), sign_up("bo"))
+  planner = if followed_by is :ann { ann } else { bo }
+  a = add(ann, sol(measured_start, [("unstow", 7)]))
+  b = add(planner, sol(after(a), [("drill", 0)]))
+  Chain { ann, bo, planner, a, b, c: add(planner, sol(after(b), [("drill", 5)])) }
+}
+
+// Adds empty sols after `c`, each following the last, and returns the last one's id.
+pub fn Chain.extend_to(self, length: Int) -> Text {
+  var last = @c
+  for _ in 3..length { last = add(@planner, sol(after(last))) }
+  last
+}
+
+// Saves `a` again with this start.
+pub fn Chain.restart(self, opening: Str) -> Reply {
+  @ann.put("/sequences/{@a}", sol(opening, [("unstow", 7)]))
 }
