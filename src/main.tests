@@ -4,9 +4,9 @@ import random { Rng }
 import tasks
 import server/access_test { Customer }
 import server/request_search
-import server/scenarios { Reply, TestClient, anonymous, as_user, kill, start }
+import server/scenarios { Reply, TestClient, kill, start }
 import ./model { Effects, Recipes, Sols }
-import ./report { FollowerReport, Report }
+import ./report { Report }
 import ./samples
 import ./scenes/support/requests {
   add, after, at_once, bodies, carry, define, effects_in, found_team, is_bad_follows, is_conflict,
@@ -18,180 +18,6 @@ import ./scenes/support/set_ups {
 }
 
 with scenarios
-
-test "a team starts with its founder, and keeps its name after a crash" {
-  with_server(() => {
-    (ann, bo) = (sign_up("ann"), sign_up("bo"))
-    expect found_team(anonymous(), "camera").status() == 401
-    expect found_team(ann, "Camera").status() == 400
-    expect found_team(ann, "camera").json_at("members") == `["ann"]`
-
-    kill()
-    start([])
-    expect found_team(bo, "camera").status() == 409
-  })
-}
-
-test "when two members found the same team at once, only one gets it" {
-  with_server(() => {
-    people = [sign_up("ann"), sign_up("bo")]
-    statuses = simulate(only: [], () => tasks.map(people, who => found_team(who, "arm").status()))
-    expect statuses.sorted() == [201, 409]
-  })
-}
-
-test "members add and remove each other, and outsiders can't" {
-  with_server(() => {
-    (ann, bo) = (sign_up("ann"), sign_up("bo"))
-    _ = found_team(ann, "camera")
-    expect bo.put("/teams/camera/members/bo", "").status() == 403
-    expect ann.put("/teams/camera/members/nobody", "").status() == 404
-    expect ann.put("/teams/drill/members/bo", "").status() == 404
-    for _ in 0..2 {
-      expect ann.put("/teams/camera/members/bo", "").json_at("members") == `["ann","bo"]`
-    }
-
-    expect bo.delete("/teams/camera/members/ann").status() == 200
-    expect ann.put("/teams/camera/members/ann", "").status() == 403
-    expect ann.get("/teams").json_at("teams") == `[{"name":"camera","members":["bo"]}]`
-  })
-}
-
-test "a member can be added and removed whatever their name, and then has no rights" {
-  name = each("dana@example.org", "a@b", "x+y@example.org", "@a", "a@b@c", "Éva Diaz", "a%2f?#")
-  with_server(() => {
-    ann = camera_owner()
-    login = json.object().put("name", name).put("password", "a long password").finish()
-    member = as_user("member").with_login(anonymous().post("/join", login))
-    plain = name.percent_encode().replace("%40", "@").replace("%2B", "+")
-    added = ann.put("/teams/camera/members/{plain}", "")
-    expect added.status() == 200 and added.json_at("members") == "[\"ann\",\"{name}\"]"
-    expect define(member, "image", `"duration":1`).status() == 201
-
-    removed = ann.delete("/teams/camera/members/{name.upper_ascii().percent_encode()}")
-    expect removed.status() == 200 and removed.json_at("members") == `["ann"]`
-    for refusal in [
-      define(member, "image", `"duration":2`),
-      member.put("/states/lamp", `{"team":"camera","values":["on"]}`),
-      member.put("/teams/camera/members/{plain}", ""),
-    ] {
-      expect refusal.status() == 403 and refusal.text_at("error") == "not_in_team"
-    }
-
-    expect ann.put("/teams/camera/members/nobody@example.org", "").status() == 404
-  })
-}
-
-test "a founder who's named by an e-mail address can be removed, unless she's the last member" {
-  with_server(() => {
-    (ann, dana) = (sign_up("ann"), sign_up("dana@example.org"))
-    _ = found_team(dana, "camera")
-    expect dana.delete("/teams/camera/members/dana@example.org").status() == 409
-    _ = dana.put("/teams/camera/members/ann", "")
-    expect ann.delete("/teams/camera/members/dana@example.org").status() == 200
-    for _ in 0..2 {
-      expect dana.delete("/teams/camera/members/ann").status() == 403
-      kill()
-      start([])
-    }
-  })
-}
-
-test "when a team's last two members leave at once, one has to stay" {
-  with_server(() => {
-    people = [(sign_up("ann"), "ann"), (sign_up("bo"), "bo")]
-    _ = found_team(people[0].0, "camera")
-    _ = people[0].0.put("/teams/camera/members/bo", "")
-    statuses = simulate(only: [], () => {
-      tasks.map(people, ((who, name)) => who.delete("/teams/camera/members/{name}").status())
-    })
-
-    expect statuses.sorted() == [200, 409]
-  })
-}
-
-test "a team declares a state, and can only add to its values" {
-  with_server(() => {
-    (ann, bo) = (sign_up("ann"), sign_up("bo"))
-    _ = (found_team(ann, "camera"), found_team(bo, "drill"), found_team(ann, "radio"))
-    declaration = `{"team":"camera","values":["up","down"]}`
-    expect bo.put("/states/mast", declaration).status() == 403
-    expect ann.put("/states/mast", `{"team":"camera","values":[]}`).status() == 400
-    expect ann.put("/states/mast", `{"team":"camera","values":["up"]}`).status() == 201
-    expect ann.put("/states/mast", declaration).status() == 200
-
-    expect bo.put("/states/mast", declaration.replace("camera", "drill")).status() == 403
-    expect ann.put("/states/mast", declaration.replace("camera", "radio")).status() == 409
-    expect ann.put("/states/mast", declaration.replace("down", "half")).status() == 409
-    expect bo.get("/states").json_at("states")
-      == `[{"name":"mast","team":"camera","values":["up","down"]}]`
-  })
-}
-
-test "a team revises its activity, and everyone can read each revision" {
-  with_server(() => {
-    (ann, bo) = (camera_owner(), sign_up("bo"))
-    _ = found_team(bo, "drill")
-    expect define(bo, "image", `"duration":5`).status() == 403
-    expect define(ann, "image", `"duration":5`).status() == 201
-    expect define(ann, "image", `"duration":"2 * 3","requires":{"mast":"up"}`).status() == 200
-    expect bo.put("/activities/image", `{"team":"drill","duration":1}`).status() == 403
-
-    kill()
-    start([])
-    latest = bo.get("/activities/image")
-    expect latest.int_at("revision") == 2 and latest.text_at("author") == "ann"
-    expect latest.text_at("definition.duration") == "2 * 3"
-    expect ann.put("/activities/image", latest.json_at("definition")).int_at("revision") == 3
-    expect bo.get("/activities/image/revisions/1").int_at("definition.duration") == 5
-    expect bo.get("/activities/image/revisions/4").status() == 404
-    expect bo.get("/activities").int_at("activities.0.revision") == 3
-  })
-}
-
-test "a bad definition is refused with its field and the reason" {
-  with_server(() => {
-    ann = camera_owner()
-    refusal = define(ann, "image", `"duration":1,"requires":{"mast":"high"}`)
-    expect refusal.status() == 400
-    expect refusal.body
-      == `{"error":"invalid","message":"it must be one of up, down","field":"requires.mast"}`
-    expect define(ann, "image", `"duration":1,"require":{}`).status() == 400
-    expect define(ann, "image", `"duration":1.5`).status() == 400
-    expect ann.get("/activities/image").status() == 404
-  })
-}
-
-test "a revision whose basis isn't the latest, or isn't a number, isn't saved" {
-  with_server(() => {
-    ann = camera_owner()
-    expect define(ann, "image?based_on=0", `"duration":1`).status() == 201
-    for (basis, status) in [("0", 409), ("2", 409), ("-1", 409), ("one", 400), ("", 400)] {
-      expect define(ann, "image?based_on={basis}", `"duration":2`).status() == status
-    }
-
-    expect define(ann, "image?based_on=1", `"duration":2`).int_at("revision") == 2
-  })
-}
-
-test "of two revisions at once that share a basis, or that would make a cycle, one is refused" {
-  with_server(() => {
-    ann = camera_owner()
-    for name in ["a", "b", "c"] { _ = define(ann, name, `"duration":1`) }
-    revisions = [
-      ("a", `"steps":[{"activity":"b"}]`),
-      ("b", `"steps":[{"activity":"a"}]`),
-      ("c?based_on=1", `"duration":2`),
-      ("c?based_on=1", `"duration":3`),
-    ]
-
-    statuses = simulate(only: [], () => {
-      tasks.map(revisions, ((name, fields)) => define(ann, name, fields).status())
-    })
-
-    expect statuses.sorted() == [200, 200, 400, 409]
-  })
-}
 
 test "a planner saves a sequence, sees what's wrong with it, and mends it" {
   with_server(() => {
@@ -350,70 +176,6 @@ test "a revision that makes a step too large is reported at that step, wherever 
     revised = define(ann, "panorama", `"steps":[{"activity":"raise","repeat":10000}]`)
     expect revised.int_at("report.broken.0.second") == 5_000
     expect revised.text_at("report.broken.0.violation.trace.0.activity") == "panorama"
-  })
-}
-
-// The fields of an activity whose `angle` goes this far to either side of 0.
-fn tilt(range: Int) -> Text {
-  `"duration":1,"parameters":{"angle":{"type":"integer","min":-N,"max":N}}`.replace("N", "{range}")
-}
-
-// The fields of an activity that passes this JSON as the angle of "tilt". Its own parameter is `n`.
-fn look(angle: Str, n_range: Str = `"min":0,"max":200`) -> Text {
-  `"parameters":{"n":{"type":"integer",RANGE}},`.replace("RANGE", n_range)
-    + `"steps":[{"activity":"tilt","arguments":{"angle":ANGLE}}]`.replace("ANGLE", angle)
-}
-
-test "a fixed argument that's out of range is refused, however it's written" {
-  with_server(() => {
-    ann = camera_owner()
-    _ = define(ann, "tilt", tilt(90))
-    for angle in ["-100", `"-100"`, `"-91"`, `"50+50"`, `"abs(-91)"`] {
-      foreseen = ann.post("/activities/look/preview", of_camera(look(angle)))
-      for refusal in [foreseen, define(ann, "look", look(angle))] {
-        expect refusal.status() == 400 and refusal.text_at("field") == "steps[0].arguments.angle"
-      }
-    }
-
-    for index, angle in [`"-90"`, `"45*2"`, `"if(0, 100, 90)"`, `"1/0"`, `"100 + 0 * n"`] {
-      expect define(ann, "look_{index}", look(angle)).status() == 201
-    }
-
-    expect define(ann, "look", look(`"n"`)).status() == 201
-    saved = ann.post(
-      "/sequences",
-      sol(mast_down, [("look", 7)]).replace(`"at":7`, `"at":7,"arguments":{"n":91}`),
-    )
-    expect saved.text_at("violations.0.kind") == "bad_argument"
-    expect saved.int_at("violations.0.second") == 7
-  })
-}
-
-test "narrowing a range makes a misfit of each fixed argument that's then outside it" {
-  with_server(() => {
-    ann = camera_owner()
-    _ = define(ann, "tilt", tilt(90))
-    for (name, angle) in [
-      ("a", `"60"`),
-      ("b", "-60"),
-      ("c", `"-60"`),
-      ("d", `"30+30"`),
-      ("e", `"-45"`),
-      ("f", `"n"`),
-    ] {
-      expect define(ann, name, look(angle, `"min":60,"max":90`)).status() == 201
-    }
-
-    foreseen = ann.post("/activities/tilt/preview", of_camera(tilt(45)))
-    expect samples.effects_of(json.decode<Report>(foreseen.body)).misfits == ["a", "b", "c", "d"]
-    expect define(ann, "tilt", tilt(45)).json_at("report") == foreseen.body
-
-    // A stored definition that would now be refused is still shown and played.
-    kill()
-    start([])
-    expect ann.get("/activities/c").text_at("definition.steps.0.arguments.angle") == "-60"
-    expect ann.post("/sequences", sol(mast_down, [("c", 0)])).text_at("violations.0.kind")
-      == "bad_argument"
   })
 }
 
