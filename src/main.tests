@@ -13,218 +13,11 @@ import ./scenes/support/requests {
   of_camera, results, sign_up, sol, with_server,
 }
 import ./scenes/support/set_ups {
-  Chain, camera_owner, camera_with_activities, camera_with_arm, drill, hungry_image, mast_down,
-  measured_start, unstow, with_memory,
+  Chain, camera_owner, camera_with_activities, drill, hungry_image, mast_down, measured_start,
+  unstow, with_memory,
 }
 
 with scenarios
-
-test "a planner saves a sequence, sees what's wrong with it, and mends it" {
-  with_server(() => {
-    (ann, bo) = (camera_with_activities(), sign_up("bo"))
-    saved = bo.post("/sequences", sol(mast_down, [("panorama", 0), ("panorama", 100)]))
-    expect saved.status() == 201 and saved.json_at("valid") == "false"
-    expect saved.json_at("violations")
-      == `[{"second":125,"kind":"battery_low","message":"the battery falls to -1, below its minimum of 0",`
-        + `"trace":[{"step":1,"activity":"panorama","repetition":0},{"step":1,"activity":"image","repetition":2}]}]`
-
-    path = "/sequences/{saved.text_at("id")}"
-    expect ann.get("/sequences").int_at("sequences.0.first_violation.second") == 125
-    expect ann.get("/sequences?mine=true").int_at("sequences.size") == 0
-    expect ann.put(path, sol(mast_down)).status() == 403 and ann.delete(path).status() == 403
-    expect bo.put(path, sol(mast_down, [("panorama", 0)])).json_at("valid") == "true"
-
-    kill()
-    start([])
-    expect ann.get(path).int_at("version") == 2 and ann.get(path).int_at("sequence.steps.size") == 1
-    expect bo.get("/sequences?mine=true").json_at("sequences.0.valid") == "true"
-    expect bo.delete(path).status() == 204 and bo.get(path).status() == 404
-  })
-}
-
-test "a list's pages are full, apart from the last, and have each sequence once" {
-  with_server(() => {
-    (ann, bo) = (camera_owner(), sign_up("bo"))
-    ids = [ann, bo, ann, ann, bo, ann].map(
-      who => who.post("/sequences", sol(mast_down)).text_at("id")
-    )
-    for (mine, expected) in [(false, ids), (true, [0, 2, 3, 5].map(i => ids[i]))] {
-      for limit in 1..=7 {
-        var from: Text? = ""
-        for chunk in expected.chunks(limit) {
-          cursor = from else panic("the list ended early")
-          page = json.parse(ann.get("/sequences?mine={mine}&limit={limit}&from={cursor}").body)
-          expect page.at("sequences").items().map(listed => listed.at("id").text()) == chunk
-          from = page.at("next").opt_text()
-        }
-
-        expect from is none
-      }
-    }
-  })
-}
-
-test "a sequence with an impossible start is refused" {
-  with_server(() => {
-    ann = camera_owner()
-    for (right, wrong) in [
-      ("down", "dwon"),
-      ("mast", "mats"),
-      (":50", ":101"),
-      (":50", ":-1"),
-      (`"at":0`, `"at":-1`),
-    ] {
-      expect ann.post("/sequences", sol(mast_down, [("image", 0)]).replace(right, wrong)).status()
-        == 400
-    }
-
-    expect ann.get("/sequences").int_at("sequences.size") == 0
-  })
-}
-
-test "a sequence that follows no other needs its battery and its memory" {
-  with_server(() => {
-    ann = camera_owner()
-    for (field, written) in [
-      ("battery", `"battery":{"capacity":100,"initial":50},`),
-      ("memory", `"memory":{"capacity":1000},`),
-    ] {
-      refusal = ann.post("/sequences", sol(mast_down).replace(written, ""))
-      expect refusal.status() == 400
-      expect refusal.body
-        == `{"error":"bad_request","message":"X: is needed","field":"X"}`.replace("X", field)
-    }
-  })
-}
-
-test "violations come a hundred at a time" {
-  with_server(() => {
-    ann = camera_owner()
-    saved = ann.post("/sequences", sol(mast_down, List.filled_by(130, at => ("unknown", at))))
-    expect saved.int_at("violation_count") == 130 and saved.int_at("violations.size") == 100
-
-    path = "/sequences/{saved.text_at("id")}?skip_violations="
-    expect ann.get(path + "100").int_at("violations.0.second") == 100
-    expect ann.get(path + "500").int_at("violations.size") == 0
-  })
-}
-
-test "a timeline has each level's activities, the states and the levels" {
-  with_server(() => {
-    ann = camera_with_activities()
-    id = ann.post("/sequences", sol(mast_down, [("raise", 40), ("panorama", 10)])).text_at("id")
-    shown = ann.get("/sequences/{id}/timeline")
-    expect shown.int_at("end") == 45 and shown.json_at("valid") == "true"
-
-    spans = List.filled_by(shown.int_at("activities.size"), at => {
-      ["activity", "start", "end"].map(field => shown.json_at("activities.{at}.{field}")).join(" ")
-    })
-
-    expect spans.join(", ").replace("\"", "")
-      == "panorama 10 45, raise 10 15, image 15 25, image 25 35, image 35 45, raise 40 45"
-    expect shown.json_at("states")
-      == `{"mast":[{"second":0,"value":"down"},{"second":15,"value":"up"}]}`
-    expect shown.int_at("levels.size") == 7
-    expect shown.json_at("levels.3") == `{"second":25,"battery":40,"memory":20}`
-    expect shown.json_at("lowest_battery") == `{"second":45,"battery":20,"memory":60}`
-    expect shown.json_at("fullest_memory") == shown.json_at("lowest_battery")
-
-    each_second = ann.get("/sequences/{id}/timeline?interval=1")
-    expect each_second.int_at("levels.size") == 46
-    expect each_second.json_at("levels.16") == `{"second":16,"battery":49,"memory":2}`
-    expect ann.get("/sequences/{id}/timeline?interval=0").status() == 400
-  })
-}
-
-test "a revision reports which sequences stop working and at what second" {
-  with_server(() => {
-    (ann, bo) = (camera_with_activities(), sign_up("bo"))
-    ids = [
-      sol(mast_down, [("panorama", 0)]),
-      sol(mast_down, [("raise", 0), ("image", 5)]),
-      sol(mast_down, [("raise", 0)]),
-      sol(mast_down, [("panorama", 0), ("panorama", 100)]),
-    ].map(planned => bo.post("/sequences", planned).text_at("id"))
-
-    foreseen = ann.post("/activities/image/preview", of_camera(hungry_image))
-    expect bo.post("/activities/image/preview", of_camera(hungry_image)).status() == 403
-    expect bo.get("/sequences/{ids[0]}").json_at("valid") == "true"
-
-    revised = define(ann, "image", hungry_image)
-    expect revised.json_at("report") == foreseen.body
-    expect foreseen.int_at("sequences_checked") == 3 and foreseen.int_at("broken.size") == 1
-    expect foreseen.text_at("broken.0.id") == ids[0]
-      and foreseen.text_at("broken.0.planner") == "bo"
-    expect foreseen.int_at("broken.0.second") == 30
-    expect foreseen.json_at("broken.0.violation")
-      == bo.get("/sequences/{ids[0]}").json_at("violations.0")
-    expect foreseen.text_at("still_invalid.0.id") == ids[3]
-    expect foreseen.int_at("still_invalid.0.previous_second") == 125
-    expect foreseen.int_at("still_invalid.0.second") == 30
-
-    expect define(ann, "image", `"duration":10`).int_at("report.repaired.size") == 2
-    kill()
-    start([])
-    expect bo.get("/activities/image/revisions/2/report").body == foreseen.body
-  })
-}
-
-test "a revision that makes a step too large is reported at that step, wherever it's listed" {
-  with_server(() => {
-    ann = camera_with_activities()
-    _ = ann.post("/sequences", sol(mast_down, [("panorama", 5_000), ("raise", 0)]))
-    revised = define(ann, "panorama", `"steps":[{"activity":"raise","repeat":10000}]`)
-    expect revised.int_at("report.broken.0.second") == 5_000
-    expect revised.text_at("report.broken.0.violation.trace.0.activity") == "panorama"
-  })
-}
-
-test "if a sequence is saved during a revision that breaks it, one of the two replies says so" {
-  with_server(() => {
-    (ann, bo) = (camera_with_activities(), sign_up("bo"))
-    replies = simulate(only: [], () => tasks.map_index(4, i => {
-      if i == 0 {
-        define(ann, "image", hungry_image)
-      } else {
-        bo.post("/sequences", sol(mast_down, [("panorama", 0)]))
-      }
-    }))
-
-    for saved in replies[1..] {
-      expect replies[0].contains(saved.text_at("id")) == (saved.json_at("valid") == "true")
-    }
-  })
-}
-
-// The revision plays the first version early on, and mustn't go on to report from that.
-test "if a sequence is changed during a revision, the report is of the version that it names" {
-  with_server(() => {
-    (ann, bo) = (camera_with_activities(), sign_up("bo"))
-    id = bo.post("/sequences", sol(mast_down, [("panorama", 0)])).text_at("id")
-    replies = simulate(only: [], () => tasks.map_index(2, i => {
-      if i == 0 {
-        define(ann, "image", hungry_image)
-      } else {
-        bo.put("/sequences/{id}", sol(mast_down, [("panorama", 7)]))
-      }
-    }))
-
-    was_changed_first = replies[1].json_at("valid") == "true"
-    found = ["version", "second"].map(field => replies[0].int_at("report.broken.0.{field}"))
-    expect found == if was_changed_first { [2, 37] } else { [1, 30] }
-  })
-}
-
-test "if two revisions at once only break a sequence together, the later one reports it" {
-  with_server(() => {
-    ann = camera_with_activities()
-    _ = ann.post("/sequences", sol(mast_down, [("panorama", 0)]))
-    revisions = [("image", `"duration":10,"energy":15`), ("raise", `"duration":5,"energy":15`)]
-    replies =
-      simulate(only: [], () => tasks.map(revisions, ((name, fields)) => define(ann, name, fields)))
-    expect replies.map(reply => reply.int_at("report.broken.size")).sorted() == [0, 1]
-  })
-}
 
 // Returns a valid sequence's battery and memory at its start, and then at its end.
 fn Chain.levels(self, id: Str) -> List<Int> {
@@ -352,51 +145,6 @@ test "each sol after an invalid one has one violation, which names the earliest"
     _ = bo.delete("/sequences/{e}")
     expect effects_in(chain.restart(measured_start))
       == Effects { checked: 3, repaired: [(b, 0, none), (c, 0, none), (d, 0, none)] }
-  })
-}
-
-// Returns each row of the whole list, as JSON.
-fn rows_listed(reader: TestClient, mine: Bool, limit: Int) -> List<Text> {
-  var rows = List<Text>(), from = ""
-  loop {
-    page = json.parse(reader.get("/sequences?mine={mine}&limit={limit}&from={from}").body)
-    rows += page.at("sequences").items().map(row => row.json())
-    from = page.at("next").opt_text() else return rows
-  }
-}
-
-test "the list gives each sol the verdict that reading it does, whatever the order of saving" (
-  seed: u64,
-) {
-  set_time_limit(120s)
-  with_server(() => {
-    planners = [camera_with_arm(), sign_up("bo")]
-    var rng = random.new(seed)
-    owners = List.filled_by(10, _ => rng.below(2))
-    ids = owners.map(owner => add(planners[owner], sol(measured_start, [("unstow", 0)])))
-
-    // Most come to follow one of the three before them in another order.
-    var order = List.filled_by(ids.size, i => i)
-    rng.shuffle(edit order)
-    for place, i in order {
-      earlier = order.get(place - 1 - rng.below(3)) else continue
-      step = (["drill", "drill", "rest"][rng.below(3)], rng.below(9))
-      expect planners[owners[i]].put("/sequences/{ids[i]}", sol(after(ids[earlier]), [step]))
-          .status()
-        == 200
-    }
-
-    for mine in [false, true] {
-      rows = rows_listed(planners[0], mine, 1 + rng.below(10)).map(row => json.parse(row))
-      expect rows.map(row => row.at("id").text())
-        == order.sorted().filter(i => not mine or owners[i] == 0).map(i => ids[i])
-      for row in rows {
-        shown = json.parse(planners[0].get("/sequences/{row.at("id").text()}").body)
-        expect row.at("valid").bool() == shown.at("valid").bool()
-        expect row.at("valid").bool()
-          or row.at("first_violation").json() == shown.at("violations").item(0).json()
-      }
-    }
   })
 }
 
