@@ -9,7 +9,9 @@ import ./support/requests {
   add, after, at_once, bodies, carry, define, effects_in, is_bad_follows, is_conflict, of_camera,
   results, sol, with_server,
 }
-import ./support/set_ups { Chain, drill, measured_start, unstow, with_memory }
+import ./support/set_ups {
+  Chain, drill, measured_start, plain_owner, plain_start, unstow, with_memory,
+}
 
 with scenarios
 
@@ -130,6 +132,27 @@ test "a sol is only carried over if the request says so" {
 
     expect carry(ann, "unknown").status() == 404
     expect bodies(ann, [a, b, c]) == before
+  })
+}
+
+test "an empty start may go with follows, and carry_over has other spellings" {
+  with_server(() => {
+    ann = plain_owner()
+    _ = ann.put("/activities/sip", `{"team":"t","duration":10,"energy":30,"data":5}`)
+    a = add(ann, sol(plain_start, [("sip", 0)]))
+    saved = ann.post("/sequences", sol(after(a) + `,"battery":null,"memory":null,"states":{}`))
+    expect saved.status() == 201
+
+    b = saved.text_at("id")
+    c = add(ann, sol(after(b)))
+    expect is_conflict(ann.delete("/sequences/{a}?carry_over=0"), "followed")
+    expect ann.delete("/sequences/{a}?carry_over=1").status() == 204
+    expect ann.delete("/sequences/{b}?carry_over=yes").status() == 204
+
+    shown = ann.get("/sequences/{c}")
+    expect shown.int_at("version") == 2 and not shown.contains("follows")
+    expect shown.int_at("sequence.battery.initial") == 70
+    expect shown.int_at("sequence.memory.initial") == 5
   })
 }
 

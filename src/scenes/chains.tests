@@ -4,7 +4,7 @@ import /src/model { Effects }
 import ./support/requests {
   add, after, at_once, define, effects_in, is_bad_follows, of_camera, sol, with_server,
 }
-import ./support/set_ups { Chain, measured_start, unstow, with_memory }
+import ./support/set_ups { Chain, measured_start, plain_owner, plain_start, unstow, with_memory }
 
 with scenarios
 
@@ -82,6 +82,28 @@ test "a change to a sol reports on those that follow it, and leaves their versio
     expect effects_in(chain.restart(with_memory(34)))
       == Effects { checked: 3, still_invalid: [(c, 12, 11), (d, 0, 0)] }
     expect effects_in(bo.put("/sequences/{d}", sol(after(b)))) == Effects {}
+  })
+}
+
+test "repeating a change's key gets its first reply and report, and saves nothing" {
+  with_server(() => {
+    ann = plain_owner()
+    _ = ann.put("/activities/sip", `{"team":"t","duration":10,"energy":30}`)
+    once = sol(plain_start, [("sip", 0)])
+    a = add(ann, once)
+    b = add(ann, sol(after(a), [("sip", 0)]))
+
+    keyed = ann.with_header("idempotency-key", "key")
+    thrice = sol(plain_start, [("sip", 0), ("sip", 10), ("sip", 20)])
+    first = keyed.put("/sequences/{a}", thrice)
+    expect first.int_at("version") == 2
+    expect effects_in(first) == Effects { checked: 1, broken: [(b, none, 3)] }
+    expect ann.put("/sequences/{a}", once).int_at("version") == 3
+
+    repeated = keyed.put("/sequences/{a}", thrice)
+    expect repeated.status() == 200 and repeated.body == first.body
+    expect ann.get("/sequences/{a}").int_at("version") == 3
+    expect ann.get("/sequences/{b}").json_at("valid") == "true"
   })
 }
 

@@ -4,8 +4,8 @@ import tasks
 import server/scenarios { kill, start }
 import /src/report { Report }
 import /src/samples
-import ./support/requests { define, found_team, of_camera, sign_up, sol, with_server }
-import ./support/set_ups { camera_owner, mast_down }
+import ./support/requests { define, found_team, is_conflict, of_camera, sign_up, sol, with_server }
+import ./support/set_ups { camera_owner, mast_down, plain_owner }
 
 with scenarios
 
@@ -52,6 +52,23 @@ test "a revision whose basis isn't the latest, or isn't a number, isn't saved" {
     }
 
     expect define(ann, "image?based_on=1", `"duration":2`).int_at("revision") == 2
+  })
+}
+
+test "a preview is refused as its revision is, for another team or an old basis" {
+  with_server(() => {
+    ann = plain_owner()
+    _ = found_team(ann, "u")
+    _ = ann.put("/activities/x", `{"team":"t","duration":1}`)
+    for (query, body, code) in [
+      ("", `{"team":"u","duration":2}`, "other_team"),
+      ("?based_on=0", `{"team":"t","duration":2}`, "not_latest"),
+    ] {
+      expect is_conflict(ann.put("/activities/x{query}", body), code)
+      expect is_conflict(ann.post("/activities/x/preview{query}", body), code)
+    }
+
+    expect ann.get("/activities/x").int_at("revision") == 1
   })
 }
 

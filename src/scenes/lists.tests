@@ -2,10 +2,41 @@
 import json
 import random
 import server/scenarios { TestClient }
-import ./support/requests { add, after, sign_up, sol, with_server }
-import ./support/set_ups { camera_owner, camera_with_arm, mast_down, measured_start }
+import ./support/requests { add, after, found_team, sign_up, sol, with_server }
+import ./support/set_ups { camera_owner, camera_with_arm, mast_down, measured_start, plain_owner }
 
 with scenarios
+
+test "activities, states and teams are listed by name, a page at a time" {
+  with_server(() => {
+    ann = plain_owner()
+    for name in ["c", "a", "b"] {
+      _ = ann.put("/activities/{name}", `{"team":"t","duration":1}`)
+      _ = ann.put("/states/{name}", `{"team":"t","values":["on"]}`)
+    }
+
+    for name in ["b", "a"] { _ = found_team(ann, name) }
+    for (list, last) in [("activities", "c"), ("states", "c"), ("teams", "t")] {
+      first = json.parse(ann.get("/{list}?limit=2").body)
+      expect first.at(list).items().map(row => row.at("name").text()) == ["a", "b"]
+
+      rest = json.parse(ann.get("/{list}?limit=2&from={first.at("next").text()}").body)
+      expect rest.at(list).items().map(row => row.at("name").text()) == [last]
+      expect rest.at("next").opt_text() is none
+    }
+  })
+}
+
+test "a list's limit is from 1 to 200" {
+  with_server(() => {
+    ann = plain_owner()
+    for list in ["activities", "states", "teams", "sequences"] {
+      for (limit, status) in [(200, 200), (0, 400), (201, 400)] {
+        expect ann.get("/{list}?limit={limit}").status() == status
+      }
+    }
+  })
+}
 
 test "a list's pages are full, apart from the last, and have each sequence once" {
   with_server(() => {

@@ -1,7 +1,9 @@
 // Saving and reading a sequence that has a start of its own.
 import server/scenarios { kill, start }
 import ./support/requests { sign_up, sol, with_server }
-import ./support/set_ups { camera_owner, camera_with_activities, mast_down }
+import ./support/set_ups {
+  camera_owner, camera_with_activities, mast_down, plain_owner, plain_start,
+}
 
 with scenarios
 
@@ -97,5 +99,36 @@ test "a timeline has each level's activities, the states and the levels" {
     expect each_second.int_at("levels.size") == 46
     expect each_second.json_at("levels.16") == `{"second":16,"battery":49,"memory":2}`
     expect ann.get("/sequences/{id}/timeline?interval=0").status() == 400
+  })
+}
+
+test "an activity can conflict with its own step, and the state is unknown until it's left again" {
+  with_server(() => {
+    ann = plain_owner()
+    _ = ann.put("/states/arm", `{"team":"t","values":["in","out"]}`)
+    for (name, body) in [
+      ("unstow", `{"team":"t","duration":10,"leaves":{"arm":"out"}}`),
+      ("stow", `{"team":"t","duration":5,"leaves":{"arm":"in"}}`),
+      ("wrap", `{"team":"t","steps":[{"activity":"unstow"}],"leaves":{"arm":"in"}}`),
+    ] {
+      expect ann.put("/activities/{name}", body).status() == 201
+    }
+
+    saved = ann.post("/sequences", sol(plain_start + `,"states":{"arm":"in"}`, [
+      ("wrap", 0),
+      ("stow", 20),
+    ]))
+    expect saved.int_at("violation_count") == 2
+    for index, trace in [
+      `[{"step":0,"activity":"wrap","repetition":0},{"step":0,"activity":"unstow","repetition":0}]`,
+      `[{"step":0,"activity":"wrap","repetition":0}]`,
+    ] {
+      expect saved.text_at("violations.{index}.kind") == "state_conflict"
+      expect saved.int_at("violations.{index}.second") == 10
+      expect saved.json_at("violations.{index}.trace") == trace
+    }
+
+    expect ann.get("/sequences/{saved.text_at("id")}/timeline").json_at("states.arm")
+      == `[{"second":0,"value":"in"},{"second":10,"value":null},{"second":25,"value":"in"}]`
   })
 }

@@ -2,6 +2,15 @@
 import server/scenarios { Reply, TestClient }
 import ./requests { add, after, define, found_team, sign_up, sol }
 
+// Returns Ann, the only member of the team "t", which has nothing yet.
+pub fn plain_owner() -> TestClient {
+  ann = sign_up("ann")
+  _ = found_team(ann, "t")
+  ann
+}
+
+pub const plain_start = `"battery":{"capacity":100,"initial":100},"memory":{"capacity":100}`
+
 // Returns Ann, whose team "camera" has the state "mast".
 pub fn camera_owner() -> TestClient {
   ann = sign_up("ann")
