@@ -1,41 +1,12 @@
 import json
-import random { Rng }
+import random
 import ./handover
-import ./model { Recipes, Rover, Sols }
+import ./missions { Mission }
+import ./model { Rover }
 import ./names { Name }
-import ./samples { definition_with }
-import ./sequence { Sequence, Start }
-import ./state { Current, SavedSequence }
+import ./sequence { Start }
 import ./timeline
 import ./timeline_view
-
-// A random mission of Ann's, both as the server stores it and as the model has it.
-type Mission { state: State = State {}, recipes: Recipes = Map(), plans: Sols = Map() }
-
-fn Mission.define(edit self, edit rng: Rng, position: Int) {
-  (name, recipe) = ("a{position}", model.random_recipe(edit rng, @recipes, position))
-  revision = @state.revision_of(name) + 1
-  @state.activities.put(name, Current { revision, definition: definition_with(recipe.fields()) })
-  @recipes[position] = recipe
-}
-
-fn Mission.save(edit self, edit rng: Rng, id: Str) {
-  sol = model.random_sol(edit rng, @recipes, @plans, id)
-  version = (@state.sequences.get(id)?.version else 0) + 1
-  planned = json.decode<Sequence>(model.sequence_json(sol.plan, sol.follows))
-  @state.sequences.put(id, SavedSequence {
-    owner: "ann",
-    planner: "ann",
-    version,
-    sequence: planned,
-  })
-
-  @plans[id] = sol
-}
-
-fn Mission.saved(self, id: Str) -> SavedSequence {
-  @state.sequences.get(id) else panic("the model has it")
-}
 
 // Returns all that a planner can see of how the sequence plays: its violations and any timeline.
 fn Mission.shown(self, id: Str) -> Text {
@@ -61,13 +32,16 @@ fn rover_of(start: Start) -> Rover {
 // got a start, or none if it was refused.
 fn compare_with_model(seed: u64) -> Int? {
   var rng = random.new(seed), mission = Mission {}
-  for position in 0..model.positions { mission.define(edit rng, position) }
-  for id in 0..8 { mission.save(edit rng, "{id}") }
+  for position in 0..model.positions { mission.define_at_random(edit rng, position) }
+  for id in 0..8 { mission.save_at_random(edit rng, "{id}") }
 
   id = "{rng.below(3)}"
   early = Replay().updated(mission.state, :nothing, [id], are_followed: true)
-  if rng.below(3) == 0 { mission.define(edit rng, rng.below(model.positions)) }
-  for _ in 0..rng.below(3) { mission.save(edit rng, "{rng.below(9)}") }
+  if rng.below(3) == 0 {
+    mission.define_at_random(edit rng, rng.below(model.positions))
+  }
+
+  for _ in 0..rng.below(3) { mission.save_at_random(edit rng, "{rng.below(9)}") }
 
   before = copy mission
   expected = model.carried_over(mission.recipes, mission.plans, id)

@@ -1,25 +1,10 @@
 import json
-import random { Rng }
+import random
 import ./handover
-import ./model { Effects, Recipe, Recipes, Sols }
-import ./samples { activity_with, definition_with, effects_of, sequence_of }
+import ./missions { Mission, define, save }
+import ./model { Effects }
+import ./samples { activity_with, effects_of, sequence_of }
 import ./sequence { Sequence }
-import ./state { Current, SavedSequence }
-
-fn define(edit state: State, name: Str, fields: Str) {
-  current = Current { revision: state.revision_of(name) + 1, definition: definition_with(fields) }
-  state.activities.put(name, current)
-}
-
-fn save(edit state: State, id: Str, planned: Sequence) {
-  version = (state.sequences.get(id)?.version else 0) + 1
-  state.sequences.put(id, SavedSequence {
-    owner: "",
-    planner: "cy_{id}",
-    version,
-    sequence: planned,
-  })
-}
 
 test "an activity whose step no longer suits the revision is reported once" {
   var state = State {}
@@ -71,26 +56,12 @@ test "a follower is played again if the one before it has changed since a foreca
     == Effects { checked: 2, broken: [("next", none, 4)] }
 }
 
-// A random mission, both as the server stores it and as the model has it.
-type Mission { state: State = State {}, recipes: Recipes = Map(), plans: Sols = Map() }
-
-fn Mission.set_recipe(edit self, position: Int, recipe: Recipe) {
-  @recipes[position] = recipe
-  define(edit @state, "a{position}", recipe.fields())
-}
-
-fn Mission.replace_plan(edit self, edit rng: Rng, id: Str) {
-  sol = model.random_sol(edit rng, @recipes, @plans, id)
-  save(edit @state, id, json.decode<Sequence>(model.sequence_json(sol.plan, sol.follows)))
-  @plans[id] = sol
-}
-
 // Makes a forecast, changes the mission, and compares the report with what the model says of every
 // sequence.
 fn compare_with_model(seed: u64) -> Effects {
   var rng = random.new(seed), mission = Mission {}
   for position, recipe in model.random_recipes(edit rng) { mission.set_recipe(position, recipe) }
-  for id in 0..6 { mission.replace_plan(edit rng, "{id}") }
+  for id in 0..6 { mission.save_at_random(edit rng, "{id}") }
 
   position = rng.below(model.positions)
   recipe = model.random_recipe(edit rng, mission.recipes, position)
@@ -98,11 +69,10 @@ fn compare_with_model(seed: u64) -> Effects {
   early = Forecast().updated(mission.state, :activity(name, proposed))
 
   if rng.below(2) == 0 {
-    other = rng.below(model.positions)
-    mission.set_recipe(other, model.random_recipe(edit rng, mission.recipes, other))
+    mission.define_at_random(edit rng, rng.below(model.positions))
   }
 
-  for _ in 0..rng.below(3) { mission.replace_plan(edit rng, "{rng.below(7)}") }
+  for _ in 0..rng.below(3) { mission.save_at_random(edit rng, "{rng.below(7)}") }
   if rng.below(3) == 0 and mission.plans.all((_, sol) => sol.follows != "0") {
     mission.state.sequences.remove("0")
     mission.plans.retain((id, _) => id != "0")
@@ -116,7 +86,7 @@ fn compare_with_model(seed: u64) -> Effects {
   // Each finding says what its planner would see, once the revision is saved.
   mission.set_recipe(position, recipe)
   for found in reported.broken + reported.still_invalid + reported.repaired {
-    saved = mission.state.sequences.get(found.id) else panic("the model has it")
+    saved = mission.saved(found.id)
     planned = saved.sequence
     inherited = replay.inherited_by(mission.state, planned)
     expect found.violation
@@ -148,7 +118,7 @@ test "a report agrees with the model, whatever changed since its forecast" {
 fn compare_change_with_model(seed: u64) -> Effects {
   var rng = random.new(seed), mission = Mission {}
   for position, recipe in model.random_recipes(edit rng) { mission.set_recipe(position, recipe) }
-  for id in 0..8 { mission.replace_plan(edit rng, "{id}") }
+  for id in 0..8 { mission.save_at_random(edit rng, "{id}") }
 
   id = "{rng.below(3)}"
   var sol = model.random_sol(edit rng, mission.recipes, mission.plans, id)
@@ -156,18 +126,17 @@ fn compare_change_with_model(seed: u64) -> Effects {
   // A random change seldom repairs a follower, so some undo an earlier change.
   if rng.below(2) == 0 {
     sol = mission.plans[id]
-    mission.replace_plan(edit rng, id)
+    mission.save_at_random(edit rng, id)
   }
 
   planned = json.decode<Sequence>(model.sequence_json(sol.plan, sol.follows))
   early = Forecast().updated(mission.state, :sequence(id, planned))
 
   if rng.below(3) == 0 {
-    other = rng.below(model.positions)
-    mission.set_recipe(other, model.random_recipe(edit rng, mission.recipes, other))
+    mission.define_at_random(edit rng, rng.below(model.positions))
   }
 
-  for _ in 0..rng.below(3) { mission.replace_plan(edit rng, "{rng.below(9)}") }
+  for _ in 0..rng.below(3) { mission.save_at_random(edit rng, "{rng.below(9)}") }
   is_circular = sol.follows is some(earlier) and model.chain(mission.plans, earlier).has(id)
   expect chains.bad_link(mission.state, id, planned) == if is_circular { :circular } else { none }
   if is_circular { return Effects {} }

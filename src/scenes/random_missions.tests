@@ -13,9 +13,9 @@ import ./support/set_ups { camera_owner }
 with scenarios
 
 // What the server should have, in the model's terms.
-type Mission { recipes: Recipes = Map(), plans: Sols = Map() }
+type ServedMission { recipes: Recipes = Map(), plans: Sols = Map() }
 
-fn Mission.revise(edit self, edit rng: Rng, ann: TestClient, position: Int) {
+fn ServedMission.revise(edit self, edit rng: Rng, ann: TestClient, position: Int) {
   recipe = model.random_recipe(edit rng, @recipes, position)
   foreseen = ann.post("/activities/a{position}/preview", of_camera(recipe.fields()))
   revised = define(ann, "a{position}", recipe.fields())
@@ -31,7 +31,7 @@ fn Mission.revise(edit self, edit rng: Rng, ann: TestClient, position: Int) {
   @recipes[position] = recipe
 }
 
-fn Mission.expect_verdict(self, reply: Reply, id: Str) {
+fn ServedMission.expect_verdict(self, reply: Reply, id: Str) {
   seconds = model.outcome_in_chain(@recipes, @plans, id).violations.map(found => found.0)
   expect reply.json_at("valid") == "{seconds.is_empty()}"
   expect reply.int_at("violation_count") == seconds.size
@@ -40,7 +40,7 @@ fn Mission.expect_verdict(self, reply: Reply, id: Str) {
 }
 
 // Replaces the sequence with this id, or else saves a new one.
-fn Mission.save(edit self, edit rng: Rng, ann: TestClient, known: Text?) {
+fn ServedMission.save(edit self, edit rng: Rng, ann: TestClient, known: Text?) {
   written = model.random_sol(edit rng, @recipes, @plans, known else "new")
   body = model.sequence_json(written.plan, written.follows)
   saved = match known {
@@ -57,7 +57,7 @@ fn Mission.save(edit self, edit rng: Rng, ann: TestClient, known: Text?) {
 }
 
 // An id can't be brought back, since a Forecast would take the new sequence for the old one.
-fn Mission.delete(edit self, ann: TestClient, id: Str) {
+fn ServedMission.delete(edit self, ann: TestClient, id: Str) {
   if @plans.any((_, other) => other.follows == id) {
     expect ann.delete("/sequences/{id}").status() == 409
     return
@@ -68,7 +68,7 @@ fn Mission.delete(edit self, ann: TestClient, id: Str) {
   @plans.retain((other, _) => other != id)
 }
 
-fn Mission.carry_over(edit self, ann: TestClient, id: Str) {
+fn ServedMission.carry_over(edit self, ann: TestClient, id: Str) {
   others = @plans.keys().filter(other => other != id)
   before = results(ann, others)
   reply = carry(ann, id)
@@ -84,7 +84,7 @@ fn Mission.carry_over(edit self, ann: TestClient, id: Str) {
 
 data Sample is json.Json { battery: Int, memory: Int }
 
-fn Mission.expect_shown(self, ann: TestClient) {
+fn ServedMission.expect_shown(self, ann: TestClient) {
   listed = ann.get("/sequences")
   expect listed.int_at("sequences.size") == @plans.size
   for index, id in @plans.keys() {
@@ -119,7 +119,7 @@ test "every verdict, timeline and report that the server sends agrees with the m
       _ = ann.put("/states/{state}", `{"team":"camera","values":["v0","v1"]}`)
     }
 
-    var rng = random.new(seed), mission = Mission {}
+    var rng = random.new(seed), mission = ServedMission {}
     for position in 0..model.positions { mission.revise(edit rng, ann, position) }
     for _ in 0..4 { mission.save(edit rng, ann, none) }
     for _ in 0..12 {
