@@ -53,7 +53,7 @@ fn main() {
   http_config.validate(host)
   with saved_state.Store = saved_state_disk.open(database),
       impact.Turn = semaphore.Semaphore.new(1),
-      room.LargeTurn = semaphore.Semaphore.new(1) {
+      room.LargeShare = semaphore.Semaphore.new(1) {
     cores.each(config.core_count(port), _ => {
       http.serve(
         host,

@@ -7,8 +7,17 @@ import semaphore
 import system
 import tasks
 
-// One request at a time has the turn to use most of the room.
-pub locked port LargeTurn = semaphore.Semaphore
+// One request at a time holds this, and may then use the large share.
+pub locked port LargeShare = semaphore.Semaphore
+
+// The shares are of the room that's left when the work begins. While one report has the large
+// share, another may be saved in a saving share. Between them they leave a sixth for everyone else.
+fn large_share() -> Int { left() / 3 * 2 }
+fn saving_share() -> Int { left() / 6 }
+
+// Saving a report takes about ten times the memory that its forecast does, so this is about a tenth
+// of a saving share. It's small enough for many requests to have one at once.
+fn small_share() -> Int { left() / 64 }
 
 // Work may always use this much, so that small requests are answered as usual when the store is
 // full.
@@ -25,27 +34,29 @@ pub fn is_half_used(earlier: Int) -> Bool { earlier - left() > max(earlier / 2, 
 
 // Runs `prepare` and then `finish`, or fails with 503 if there's no room for them.
 //
-// If another request has the turn, this one needn't wait so long as `prepare` fits in a small
-// share. Otherwise that's run again in its turn, so only `finish` may save.
+// If another request has the large share, this one needn't wait so long as `prepare` fits in a
+// small one. Otherwise that's run again once the large share is free, so only `finish` may save.
 pub fn within<P: Copy + Owned, R: Copy + Owned>(
   prepare: concurrent fn() -> P fails error.Error,
   finish: concurrent fn(P) -> R fails error.Error,
 ) -> R {
-  if in_turn(0s, () => finish(prepare())) is some(done) { return done }
+  if with_large_share(0s, () => finish(prepare())) is some(done) { return done }
 
-  // Saving a report takes about ten times the memory that its forecast does.
-  if attempt(left() / 64, prepare) is some(prepared) {
-    return attempt(left() / 6, () => finish(prepared)) else fail no_room()
+  if attempt(small_share(), prepare) is some(prepared) {
+    return attempt(saving_share(), () => finish(prepared)) else fail no_room()
   }
 
-  in_turn(forever, () => finish(prepare()))
-    else fail error.unavailable("a large report didn't get its turn in time")
+  with_large_share(forever, () => finish(prepare()))
+    else fail error.unavailable("a large report didn't get its share of memory in time")
 }
 
-// Returns none if the turn doesn't come in time.
-fn in_turn<R: Copy + Owned>(wait: Duration, work: concurrent fn() -> R fails error.Error) -> R? {
-  semaphore.with_permit(LargeTurn, wait, () => {
-    attempt(left() / 3 * 2, work) else fail no_room()
+// Returns none if the share isn't free in time.
+fn with_large_share<R: Copy + Owned>(
+  wait: Duration,
+  work: concurrent fn() -> R fails error.Error,
+) -> R? {
+  semaphore.with_permit(LargeShare, wait, () => {
+    attempt(large_share(), work) else fail no_room()
   }) catch tasks.CancelReason(_) {
     return none
   }
