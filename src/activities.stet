@@ -1,15 +1,13 @@
 // The routes that define, revise and show activities.
 import error
 import json { Json }
-import semaphore
-import tasks
 import server/http { Request, Response, SignedIn }
 import server/verbs { Verbs }
 import ./access
 import ./activity { Activity }
 import ./definition { Definition }
 import ./dictionary
-import ./impact { Forecast, Turn }
+import ./impact { Forecast }
 import ./names { Name }
 import ./paging { Wanted }
 import ./refusals
@@ -19,6 +17,7 @@ import ./sequences
 import ./sizes
 import ./state { Current, database, Revision, State }
 import ./teams
+import ./turn
 
 pub fn add_routes(edit router: http.Router<Text>) {
   router.read("GET /activities", list)
@@ -119,10 +118,6 @@ fn preview(
 
 data Revised is Json { name: Text, revision: Int, report: Report }
 
-// The report has to be true of the moment that the revision is saved, but all other writers wait
-// while a change runs. So the sequences are played beforehand. Another proposal may outdate that
-// work, but not once this one has the turn. One pass then catches up with the definitions, a second
-// with the sequences that were saved meanwhile, and the change only plays what has come in since.
 fn revise(
   caller: SignedIn<Text>,
   request: Request,
@@ -131,43 +126,26 @@ fn revise(
   written: Definition,
 ) -> Response {
   sizes.check_as_read(written, sizes.max_definition)
-  draft = Draft { name, basis, written }
-  room.within(
-    () => draft.catch_up(caller, request, Forecast()),
-    early => {
-      semaphore.with_permit(Turn, () => {
-        current = draft.catch_up(caller, request, early)
-        draft.save(caller, request, draft.catch_up(caller, request, current))
-      }) catch tasks.CancelReason(_) {
-        fail error.unavailable("a revision didn't get its turn in time")
-      }
-    },
+  turn.save_with_forecast(
+    request,
+    propose: state => :activity(name, propose(state, caller.id, name, basis, written)),
+    redo_other_work: () => (),
+    save: (forecast, _) => database.write(request, caller, (state, tx) => {
+      proposed = propose(state, tx.user_id, name, basis, written)
+      (revision, effects) = (proposed.revision, forecast.report(state, name, proposed))
+      state.activities.put(name, Current { revision, definition: written })
+      state.revisions.insert((name, revision), Revision {
+        definition: written,
+        author: tx.user_id,
+        saved_at: tx.now,
+      })
+
+      state.reports.insert((name, revision), effects)
+      http.json_of(if revision == 1 { 201 } else { 200 }, Revised {
+        name,
+        revision,
+        report: effects,
+      })
+    }),
   )
-}
-
-data Draft { name: Name, basis: Basis, written: Definition }
-
-fn Draft.catch_up(self, caller: SignedIn<Text>, request: Request, forecast: Forecast) -> Forecast {
-  database.read(request, state => {
-    // Refusing is left to the change, which knows if this repeats a request that succeeded.
-    proposed = propose(state, caller.id, @name, @basis, @written) catch _ { return Forecast() }
-    forecast.updated(state, :activity(@name, proposed))
-  })
-}
-
-fn Draft.save(self, caller: SignedIn<Text>, request: Request, forecast: Forecast) -> Response {
-  Draft { name, basis, written } = self
-  database.write(request, caller, (state, tx) => {
-    proposed = propose(state, tx.user_id, name, basis, written)
-    (revision, effects) = (proposed.revision, forecast.report(state, name, proposed))
-    state.activities.put(name, Current { revision, definition: written })
-    state.revisions.insert((name, revision), Revision {
-      definition: written,
-      author: tx.user_id,
-      saved_at: tx.now,
-    })
-
-    state.reports.insert((name, revision), effects)
-    http.json_of(if revision == 1 { 201 } else { 200 }, Revised { name, revision, report: effects })
-  })
 }

@@ -2,17 +2,12 @@
 // affects with it and without.
 part proofs/impact
 
-import semaphore
 import ./activity { Activity }
 import ./dictionary
 import ./replay { Proposal, Replay }
 import ./report { Finding, Misfit, Report }
 import ./state { State }
 import ./chains
-
-// One proposal at a time has the turn to catch up and be saved, since each may outdate another's
-// whole forecast.
-pub locked port Turn = semaphore.Semaphore
 
 // The sequences that one proposal affects, played without it and with it.
 pub type Forecast { before: Replay, after: Replay }

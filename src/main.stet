@@ -13,15 +13,15 @@ import server/saved_state_disk
 import server/store
 import ./accounts
 import ./activities
-import ./impact
 import ./refusals
 import ./room
 import ./rover_states
 import ./sequences
 import ./state { Current, CurrentIndexes, database }
 import ./teams
+import ./turn
 
-// Whatever changes a definition has to hold `impact.Turn`. Our only other semaphore can't stand in
+// Whatever changes a definition has to hold `turn.Turn`. Our only other semaphore can't stand in
 // for it, since `room.within` may run without that. This only covers `put`, so save one with that.
 claim before store.Table<Text, Current, store.InMemory, CurrentIndexes>.put(
   _, _, _,
@@ -52,7 +52,7 @@ fn main() {
   // Check the settings first, since opening the data may upgrade it, and that can't be undone.
   http_config.validate(host)
   with saved_state.Store = saved_state_disk.open(database),
-      impact.Turn = semaphore.Semaphore.new(1),
+      turn.Turn = semaphore.Semaphore.new(1),
       room.LargeShare = semaphore.Semaphore.new(1) {
     cores.each(config.core_count(port), _ => {
       http.serve(

@@ -3,8 +3,6 @@
 import error
 import format
 import json { Json }
-import semaphore
-import tasks
 import server/http { Created, Reply, Request, Response, SignedIn }
 import server/verbs { Verbs }
 import ./access
@@ -13,18 +11,18 @@ import ./carry_over
 import ./chains
 import ./dictionary { Dictionary }
 import ./handover { Handover }
-import ./impact { Forecast, Turn }
+import ./impact { Forecast }
 import ./listing
 import ./refusals
 import ./replay { Replay }
 import ./report { FollowerReport }
-import ./room
 import ./sequence { Sequence }
 import ./sizes
 import ./state { database, SavedSequence, Sequences, State }
 import ./teams
 import ./timeline
 import ./timeline_view { Interval, TimelineView }
+import ./turn
 import ./violation { Violation }
 
 // For routes that play sequences through. The largest takes several seconds, and about half of
@@ -261,57 +259,45 @@ fn create(caller: SignedIn<Text>, request: Request, planned: Sequence) -> Respon
   })
 }
 
-// The report is made as a revision's is, mostly before the change. A sequence that no other follows
-// can't outdate much of anyone's forecast, so it doesn't wait for the turn.
+// A sequence that no other follows can't outdate much of anyone's forecast, so it doesn't wait for
+// the turn.
 fn update(caller: SignedIn<Text>, request: Request, id: Str, planned: Sequence) -> Response {
   sizes.check_as_read(planned, sizes.max_sequence)
   check_one_start(planned)
-  (draft, early) = (Draft { id, planned }, judge_early(request, planned))
+  early = judge_early(request, planned)
   if database.read(request, state => chains.followers(state, id).is_empty()) {
-    return draft.save(caller, request, early, Forecast())
+    return save_update(caller, request, id, planned, Forecast(), early)
   }
 
-  room.within(
-    () => draft.catch_up(caller, request, Forecast()),
-    forecast => {
-      semaphore.with_permit(Turn, () => {
-        current = draft.catch_up(caller, request, forecast)
-        judged = judge_early(request, planned, early)
-        draft.save(caller, request, judged, draft.catch_up(caller, request, current))
-      }) catch tasks.CancelReason(_) {
-        fail error.unavailable("a change to a sequence didn't get its turn in time")
-      }
+  turn.save_with_forecast(
+    request,
+    propose: state => {
+      _ = check_update(state, caller.id, id, planned)
+      :sequence(id, planned)
     },
+    redo_other_work: () => judge_early(request, planned, early),
+    save: (forecast, judged) => save_update(caller, request, id, planned, forecast, judged),
   )
 }
 
-data Draft { id: Text, planned: Sequence }
-
 // Returns the row that it would replace, or fails if this member can't save it.
-fn Draft.check(self, state: State, member: Str) -> SavedSequence {
-  earlier = access.own_sequence(state, member, @id)
-  check_initial_states(state, @planned)
-  check_link(state, @id, @planned)
+fn check_update(state: State, member: Str, id: Str, planned: Sequence) -> SavedSequence {
+  earlier = access.own_sequence(state, member, id)
+  check_initial_states(state, planned)
+  check_link(state, id, planned)
   earlier
 }
 
-fn Draft.catch_up(self, caller: SignedIn<Text>, request: Request, forecast: Forecast) -> Forecast {
-  database.read(request, state => {
-    _ = @check(state, caller.id) catch _ { return Forecast() }  // The change refuses it.
-    forecast.updated(state, :sequence(@id, @planned))
-  })
-}
-
-fn Draft.save(
-  self,
+fn save_update(
   caller: SignedIn<Text>,
   request: Request,
-  early: EarlyVerdict?,
+  id: Str,
+  planned: Sequence,
   forecast: Forecast,
+  early: EarlyVerdict?,
 ) -> Response {
-  Draft { id, planned } = self
   database.write(request, caller, (state, tx) => {
-    earlier = @check(state, tx.user_id)
+    earlier = check_update(state, tx.user_id, id, planned)
     effects = FollowerReport(forecast.findings(state, :sequence(id, planned)))
     verdict = judge_again(state, planned, early).verdict
     saved = SavedSequence { ..earlier, version: earlier.version + 1, sequence: planned }
@@ -322,16 +308,13 @@ fn Draft.save(
 
 data Removal is http.Query { carry_over: Bool = false }
 
-// The ending that's carried over has to be true of the moment that it's saved, but is worked out
-// beforehand, as a report is. Carrying over can outdate a forecast, so it waits for the turn. That
-// also keeps the chain and the definitions still between the second pass and the change.
+// A carry-over takes the steps in turn.stet. It plays just one chain, which stands still once it
+// has the turn, so it only has to catch up once.
 fn delete(caller: SignedIn<Text>, request: Request, id: Str, removal: Removal) -> Response {
   if removal.carry_over and play_ending(caller, request, id, Replay()) is some(early) {
-    return semaphore.with_permit(Turn, () => {
+    return turn.hold(() => {
       remove(caller, request, id, removal, play_ending(caller, request, id, early) else early)
-    }) catch tasks.CancelReason(_) {
-      fail error.unavailable("a carry-over didn't get its turn in time")
-    }
+    })
   }
 
   remove(caller, request, id, removal, Replay())
