@@ -8,13 +8,13 @@ import ./activity { Activity }
 import ./definition { Definition }
 import ./dictionary
 import ./impact { Forecast }
+import ./limits
 import ./names { Name }
 import ./paging { Wanted }
 import ./refusals
 import ./report { Report }
 import ./room
 import ./sequences
-import ./sizes
 import ./state { Current, database, Revision, State }
 import ./teams
 import ./turn
@@ -26,13 +26,10 @@ pub fn add_routes(edit router: http.Router<Text>) {
   router.read("GET /activities/:name/revisions/:number/report", show_report)
 
   // These play every sequence that uses the activity, and the others in their chains.
-  router.with(
-    http.Options { ..sequences.playing_limits, max_body: sizes.max_definition },
-    group => {
-      group.read("POST /activities/:name/preview", preview)
-      group.write("PUT /activities/:name", revise)
-    },
-  )
+  router.with(http.Options { ..limits.playing, max_body: limits.max_definition }, group => {
+    group.read("POST /activities/:name/preview", preview)
+    group.write("PUT /activities/:name", revise)
+  })
 }
 
 data Summary is Json { name: Text, team: Text, revision: Int, description: Text }
@@ -107,7 +104,7 @@ fn preview(
   basis: Basis,
   written: Definition,
 ) -> Response {
-  sizes.check_as_read(written, sizes.max_definition)
+  limits.check_as_read(written, limits.max_definition)
   room.within(
     () => database.read(request, state => {
       json.encode(Forecast().report(state, name, propose(state, caller.id, name, basis, written)))
@@ -125,7 +122,7 @@ fn revise(
   basis: Basis,
   written: Definition,
 ) -> Response {
-  sizes.check_as_read(written, sizes.max_definition)
+  limits.check_as_read(written, limits.max_definition)
   turn.save_with_forecast(
     request,
     propose: state => :activity(name, propose(state, caller.id, name, basis, written)),

@@ -3,11 +3,11 @@
 part proofs/impact
 
 import ./activity { Activity }
+import ./chains
 import ./dictionary
 import ./replay { Proposal, Replay }
 import ./report { Finding, Misfit, Report }
 import ./state { State }
-import ./chains
 
 // The sequences that one proposal affects, played without it and with it.
 pub type Forecast { before: Replay, after: Replay }

@@ -12,12 +12,12 @@ import ./chains
 import ./dictionary { Dictionary }
 import ./handover { Handover }
 import ./impact { Forecast }
+import ./limits
 import ./listing
 import ./refusals
 import ./replay { Replay }
 import ./report { FollowerReport }
 import ./sequence { Sequence }
-import ./sizes
 import ./state { database, SavedSequence, Sequences, State }
 import ./teams
 import ./timeline
@@ -25,14 +25,10 @@ import ./timeline_view { Interval, TimelineView }
 import ./turn
 import ./violation { Violation }
 
-// For routes that play sequences through. The largest takes several seconds, and about half of
-// this memory.
-pub const playing_limits = http.Options { cpu: 60s, time_limit: 2m, memory: 1 << 30 }
-
 pub fn add_routes(edit router: http.Router<Text>) {
-  router.with(playing_limits, group => group.write("DELETE /sequences/:id", delete))
+  router.with(limits.playing, group => group.write("DELETE /sequences/:id", delete))
 
-  router.with(http.Options { ..playing_limits, max_body: sizes.max_sequence }, group => {
+  router.with(http.Options { ..limits.playing, max_body: limits.max_sequence }, group => {
     group.read("GET /sequences", listing.list)
     group.read("GET /sequences/:id", show)
     group.read("GET /sequences/:id/timeline", show_timeline)
@@ -246,7 +242,7 @@ fn judge_early(
 }
 
 fn create(caller: SignedIn<Text>, request: Request, planned: Sequence) -> Response {
-  sizes.check_as_read(planned, sizes.max_sequence)
+  limits.check_as_read(planned, limits.max_sequence)
   check_one_start(planned)
   early = judge_early(request, planned)
   database.write(request, caller, (state, tx) => {
@@ -262,7 +258,7 @@ fn create(caller: SignedIn<Text>, request: Request, planned: Sequence) -> Respon
 // A sequence that no other follows can't outdate much of anyone's forecast, so it doesn't wait for
 // the turn.
 fn update(caller: SignedIn<Text>, request: Request, id: Str, planned: Sequence) -> Response {
-  sizes.check_as_read(planned, sizes.max_sequence)
+  limits.check_as_read(planned, limits.max_sequence)
   check_one_start(planned)
   early = judge_early(request, planned)
   if database.read(request, state => chains.followers(state, id).is_empty()) {
