@@ -1,16 +1,13 @@
-// The routes for planners' sequences. A verdict is never stored, so it always goes by the
-// definitions, and the sequences before it, as they are now.
+// The routes for planners' sequences.
 import error
-import format
-import json { Json }
+import json
 import server/http { Created, Reply, Request, Response, SignedIn }
 import server/verbs { Verbs }
 import ./access
 import ./activity { Invalid }
 import ./carry_over
 import ./chains
-import ./dictionary { Dictionary }
-import ./handover { Handover }
+import ./early_verdict { EarlyVerdict, judge_again, judge_early }
 import ./impact { Forecast }
 import ./limits
 import ./listing
@@ -18,12 +15,11 @@ import ./refusals
 import ./replay { Replay }
 import ./report { FollowerReport }
 import ./sequence { Sequence }
+import ./sequence_view { SequenceView }
 import ./state { database, SavedSequence, Sequences, State }
 import ./teams
-import ./timeline
-import ./timeline_view { Interval, TimelineView }
+import ./timeline_view { Interval }
 import ./turn
-import ./violation { Violation }
 
 pub fn add_routes(edit router: http.Router<Text>) {
   router.with(limits.playing, group => group.write("DELETE /sequences/:id", delete))
@@ -37,69 +33,12 @@ pub fn add_routes(edit router: http.Router<Text>) {
   })
 }
 
-const violations_per_page = 100
-
-data Verdict is Json { valid: Bool, violation_count: Int, violations: List<Violation> }
-
-// Whether the verdict says what these violations do, and lists them from `skip` on.
-spec fn Verdict.tells(self, found: [Violation], skip: Int) -> Bool {
-  @valid == found.is_empty()
-    and @violation_count == found.size
-    and @violations.size == min(max(found.size - skip, 0), 100)
-    and every index, listed in @violations { listed == found[skip + index] }
-}
-
-fn judge(
-  planned: Sequence,
-  inherited: Handover?,
-  activities: Dictionary,
-  skip: Size = 0,
-) -> Verdict {
-  claim result.tells(handover.violations(planned, inherited, activities), skip)
-
-  violations = handover.violations(planned, inherited, activities)
-  Verdict {
-    valid: violations.is_empty(),
-    violation_count: violations.size,
-    violations: violations[min(skip, violations.size)..].first_items(violations_per_page),
-  }
-}
-
-data SequenceView is Json {
-  id: Text,
-  planner: Text,
-  version: Int,
-  verdict: format.Flat<Verdict>,
-  sequence: Sequence? = none,      // A reply to a save doesn't repeat it.
-  report: FollowerReport? = none,  // Only the reply to a change has one.
-}
-
-fn view(id: Str, saved: SavedSequence, verdict: Verdict) -> SequenceView {
-  SequenceView { id, planner: saved.planner, version: saved.version, verdict: format.Flat(verdict) }
-}
-
 data Skip is http.Query { skip_violations: Size = 0 }
 
 fn show(_: SignedIn<Text>, request: Request, id: Str, skip: Skip) -> SequenceView {
-  database.read(
-    request,
-    state => full_view(state, id, error.found(state.sequences.get(id)), skip.skip_violations),
-  )
-}
-
-fn full_view(state: State, id: Str, saved: SavedSequence, skip: Size) -> SequenceView {
-  claim result.verdict.value.tells(
-    handover.violations(
-      saved.sequence,
-      replay.inherited_by(state, saved.sequence),
-      state.dictionary_for(saved.sequence),
-    ),
-    skip,
-  )
-
-  inherited = replay.inherited_by(state, saved.sequence)
-  verdict = judge(saved.sequence, inherited, state.dictionary_for(saved.sequence), skip)
-  SequenceView { ..view(id, saved, verdict), sequence: saved.sequence }
+  database.read(request, state => {
+    sequence_view.in_full(state, id, error.found(state.sequences.get(id)), skip.skip_violations)
+  })
 }
 
 data Sampling is http.Query { interval: Interval? = none }
@@ -107,28 +46,10 @@ data Sampling is http.Query { interval: Interval? = none }
 fn show_timeline(_: SignedIn<Text>, request: Request, id: Str, sampling: Sampling) -> Response {
   body = database.read(request, state => {
     planned = error.found(state.sequences.get(id)).sequence
-    json.encode(timeline_of(state, planned, sampling.interval))  // It may be large.
+    json.encode(timeline_view.of_sequence(state, planned, sampling.interval))  // It may be large.
   })
 
   http.json(200, body)
-}
-
-fn timeline_of(state: State, planned: Sequence, interval: Interval?) -> TimelineView {
-  spec inherited = replay.inherited_by(state, planned)
-  claim fails == (inherited is some(:failure(_)))
-  claim if succeeds {
-    result.valid
-      == handover.violations(planned, inherited, state.dictionary_for(planned)).is_empty()
-  }
-
-  match handover.opening(planned, replay.inherited_by(state, planned)) {
-    :failure(only) =>
-      fail refusals.with_reason(error.conflict(code: "earlier_invalid"), only.message)
-    :start(start) => {
-      played = timeline.play(start.value, planned.steps, state.dictionary_for(planned))
-      timeline_view.of(played, start.memory, interval)
-    }
-  }
 }
 
 fn check_one_start(planned: Sequence) {
@@ -187,60 +108,6 @@ fn check_initial_states(state: State, planned: Sequence) {
   }
 }
 
-// A verdict that's reached before the change that saves a sequence, so that other writers don't
-// wait for it, along with all that it rests on. `earlier` has the sequences that this one follows.
-data EarlyVerdict {
-  earlier: Replay,
-  inherited: Handover?,
-  activities: Dictionary,
-  verdict: Verdict,
-}
-
-spec fn is_right(early: EarlyVerdict?, planned: Sequence) -> Bool {
-  if early is some(it) {
-    it.verdict.tells(handover.violations(planned, it.inherited, it.activities), 0)
-  }
-}
-
-// The change calls this too. Otherwise a revision, or a change further up the chain, could come
-// between the verdict and the save, and break the sequence with neither reply saying so.
-fn judge_again(state: State, planned: Sequence, last: EarlyVerdict?) -> EarlyVerdict {
-  claim (last is some(was) and not was.earlier.is_safe_in(state, :nothing))
-    or result.earlier.is_true_of(state, :nothing)
-  claim result.earlier.hands_on(planned.follows, result.inherited)
-  claim result.activities == state.dictionary_for(planned)
-  claim if is_right(last, planned) { is_right(result, planned) }
-
-  earlier = (last?.earlier else Replay()).up_to(state, planned)
-  (inherited, activities) = (earlier.handed_on_by(planned.follows), state.dictionary_for(planned))
-  if last is some(was) and was.inherited == inherited and was.activities == activities {
-    return EarlyVerdict { ..was, earlier }
-  }
-
-  EarlyVerdict { earlier, inherited, activities, verdict: judge(planned, inherited, activities) }
-}
-
-fn judge_early(
-  request: Request,
-  planned: Sequence,
-  take early: EarlyVerdict? = none,
-) -> EarlyVerdict? {
-  claim if succeeds and is_right(old early, planned) { is_right(result, planned) }
-
-  // A chain takes longer, so a second pass catches up with what was saved during the first.
-  for _ in 0..if planned.follows is none { 1 } else { 2 } {
-    invariant if is_right(old early, planned) { is_right(early, planned) }
-
-    early = database.read(request, state => {
-      // Refusing is left to the change, which knows if this repeats a request that succeeded.
-      if planned.follows is some(id) and not state.sequences.has(id) { return none }
-      some(judge_again(state, planned, early))
-    })
-  }
-
-  early
-}
-
 fn create(caller: SignedIn<Text>, request: Request, planned: Sequence) -> Response {
   limits.check_as_read(planned, limits.max_sequence)
   check_one_start(planned)
@@ -251,7 +118,7 @@ fn create(caller: SignedIn<Text>, request: Request, planned: Sequence) -> Respon
     check_link(state, id, planned)
     saved = SavedSequence { owner: tx.user_id, planner, version: 1, sequence: planned }
     state.sequences.insert(id, saved)
-    Created(view(id, saved, judge_again(state, planned, early).verdict)).respond()
+    Created(sequence_view.of(id, saved, judge_again(state, planned, early).verdict)).respond()
   })
 }
 
@@ -298,7 +165,7 @@ fn save_update(
     verdict = judge_again(state, planned, early).verdict
     saved = SavedSequence { ..earlier, version: earlier.version + 1, sequence: planned }
     state.sequences.put(id, saved)
-    http.json_of(200, SequenceView { ..view(id, saved, verdict), report: effects })
+    http.json_of(200, SequenceView { ..sequence_view.of(id, saved, verdict), report: effects })
   })
 }
 

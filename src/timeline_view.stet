@@ -1,8 +1,13 @@
 // A timeline as it's sent to a client.
+import error
 import json { Json }
 import ./formula { Value }
+import ./handover
 import ./history { History }
-import ./sequence { Memory }
+import ./refusals
+import ./replay
+import ./sequence { Memory, Sequence }
+import ./state { State }
 import ./timeline { Timeline }
 import ./violation { Trace }
 
@@ -35,6 +40,25 @@ pub StateChange is Json { writes_null = true }
 pub data Sample { second: Int, battery: Int, memory: Int }
 
 pub type Interval = Int where it >= 1
+
+// Plays the sequence, or fails with 409 if it comes after an invalid one.
+pub fn of_sequence(state: State, planned: Sequence, interval: Interval?) -> TimelineView {
+  spec inherited = replay.inherited_by(state, planned)
+  claim fails == (inherited is some(:failure(_)))
+  claim if succeeds {
+    result.valid
+      == handover.violations(planned, inherited, state.dictionary_for(planned)).is_empty()
+  }
+
+  match handover.opening(planned, replay.inherited_by(state, planned)) {
+    :failure(only) =>
+      fail refusals.with_reason(error.conflict(code: "earlier_invalid"), only.message)
+    :start(start) => {
+      played = timeline.play(start.value, planned.steps, state.dictionary_for(planned))
+      of(played, start.memory, interval)
+    }
+  }
+}
 
 // The levels are sampled wherever an activity starts or ends, and at each multiple of `interval`.
 pub fn of(played: Timeline, memory: Memory, interval: Interval?) -> TimelineView {
