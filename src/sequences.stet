@@ -1,23 +1,18 @@
-// The routes for planners' sequences.
+// The routes for planners' sequences. Listing, saving and deleting each have a module.
 import error
 import json
 import server/http { Request, Response, SignedIn }
 import server/verbs { Verbs }
-import ./access
-import ./carry_over
-import ./chains
+import ./deleting
 import ./limits
 import ./listing
-import ./refusals
-import ./replay { Replay }
 import ./saving
 import ./sequence_view { SequenceView }
-import ./state { database, Sequences, State }
+import ./state { database }
 import ./timeline_view { Interval }
-import ./turn
 
 pub fn add_routes(edit router: http.Router<Text>) {
-  router.with(limits.playing, group => group.write("DELETE /sequences/:id", delete))
+  router.with(limits.playing, group => group.write("DELETE /sequences/:id", deleting.delete))
 
   router.with(http.Options { ..limits.playing, max_body: limits.max_sequence }, group => {
     group.read("GET /sequences", listing.list)
@@ -45,61 +40,4 @@ fn show_timeline(_: SignedIn<Text>, request: Request, id: Str, sampling: Samplin
   })
 
   http.json(200, body)
-}
-
-fn check_unfollowed(state: State, id: Str) {
-  claim every after: Sequences {
-    if succeeds
-        and chains.is_removal(after, state.sequences, id)
-        and chains.are_sound(state.sequences) {
-      chains.are_sound(after)
-    }
-  } by {
-    chains.removing_is_sound(state, after, id)
-  }
-
-  if chains.followers(state, id).first() is some(follower) {
-    reason = "The sequence {follower} follows it."
-    fail refusals.with_reason(error.conflict(code: "followed"), reason)
-  }
-}
-
-data Removal is http.Query { carry_over: Bool = false }
-
-// A carry-over takes the steps in turn.stet. It plays just one chain, which stands still once it
-// has the turn, so it only has to catch up once.
-fn delete(caller: SignedIn<Text>, request: Request, id: Str, removal: Removal) -> Response {
-  if removal.carry_over and play_ending(caller, request, id, Replay()) is some(early) {
-    return turn.hold(() => {
-      remove(caller, request, id, removal, play_ending(caller, request, id, early) else early)
-    })
-  }
-
-  remove(caller, request, id, removal, Replay())
-}
-
-// Returns the replay of the chain up to this sequence's end, or none if there's nothing for the
-// caller to carry over.
-fn play_ending(caller: SignedIn<Text>, request: Request, id: Str, last: Replay) -> Replay? {
-  database.read(request, state => {
-    _ = access.own_sequence(state, caller.id, id) catch _ { return none }  // The change refuses it.
-    if chains.followers(state, id).is_empty() { return none }
-    some(last.updated(state, :nothing, [id], are_followed: true))
-  })
-}
-
-fn remove(
-  caller: SignedIn<Text>,
-  request: Request,
-  id: Str,
-  removal: Removal,
-  early: Replay,
-) -> Response {
-  database.write(request, caller, (state, tx) => {
-    _ = access.own_sequence(state, tx.user_id, id)
-    if removal.carry_over { carry_over.to_followers(edit state, tx.user_id, id, early) }
-    check_unfollowed(state, id)
-    state.sequences.remove(id)
-    http.empty(204)
-  })
 }

@@ -45,7 +45,7 @@ fn compare_with_model(seed: u64) -> Int? {
 
   before = copy mission
   expected = model.carried_over(mission.recipes, mission.plans, id)
-  to_followers(edit mission.state, "ann", id, early) catch refusal {
+  carry_over(edit mission.state, "ann", id, early) catch refusal {
     expect expected is none and refusal.client_code() == "earlier_invalid"
     return none
   }

@@ -1,16 +1,76 @@
-// Writes a sequence's ending into those that directly follow it, so that it can be deleted.
+// Deletes a sequence. If others follow it, its ending first has to be carried over into them.
 import error
+import server/http { Request, Response, SignedIn }
+import ./access
 import ./chains
 import ./dictionary { Dictionary }
 import ./handover { Handover }
 import ./refusals
 import ./replay { Replay }
 import ./sequence { Sequence, Start }
-import ./state { SavedSequence, State }
+import ./state { database, SavedSequence, Sequences, State }
+import ./turn
+
+pub data Removal is http.Query { carry_over: Bool = false }
+
+// A carry-over takes the steps in turn.stet. It plays just one chain, which stands still once it
+// has the turn, so it only has to catch up once.
+pub fn delete(caller: SignedIn<Text>, request: Request, id: Str, removal: Removal) -> Response {
+  if removal.carry_over and play_ending(caller, request, id, Replay()) is some(early) {
+    return turn.hold(() => {
+      save_removal(caller, request, id, removal, play_ending(caller, request, id, early) else early)
+    })
+  }
+
+  save_removal(caller, request, id, removal, Replay())
+}
+
+// Returns the replay of the chain up to this sequence's end, or none if there's nothing for the
+// caller to carry over.
+fn play_ending(caller: SignedIn<Text>, request: Request, id: Str, last: Replay) -> Replay? {
+  database.read(request, state => {
+    _ = access.own_sequence(state, caller.id, id) catch _ { return none }  // The change refuses it.
+    if chains.followers(state, id).is_empty() { return none }
+    some(last.updated(state, :nothing, [id], are_followed: true))
+  })
+}
+
+fn save_removal(
+  caller: SignedIn<Text>,
+  request: Request,
+  id: Str,
+  removal: Removal,
+  early: Replay,
+) -> Response {
+  database.write(request, caller, (state, tx) => {
+    _ = access.own_sequence(state, tx.user_id, id)
+    if removal.carry_over { carry_over(edit state, tx.user_id, id, early) }
+    check_unfollowed(state, id)
+    state.sequences.remove(id)
+    http.empty(204)
+  })
+}
+
+fn check_unfollowed(state: State, id: Str) {
+  claim every after: Sequences {
+    if succeeds
+        and chains.is_removal(after, state.sequences, id)
+        and chains.are_sound(state.sequences) {
+      chains.are_sound(after)
+    }
+  } by {
+    chains.removing_is_sound(state, after, id)
+  }
+
+  if chains.followers(state, id).first() is some(follower) {
+    reason = "The sequence {follower} follows it."
+    fail refusals.with_reason(error.conflict(code: "followed"), reason)
+  }
+}
 
 // Gives each direct follower what it inherits as a start of its own, or fails if this member can't.
 // `early` is a replay of an earlier state, and only what it no longer covers is played.
-pub fn to_followers(edit state: State, member: Str, id: Str, early: Replay) {
+fn carry_over(edit state: State, member: Str, id: Str, early: Replay) {
   spec before = old state
   spec latest = early.updated(before, :nothing, [id], are_followed: true)
   claim if early.is_safe_in(before, :nothing) and not chains.followers(before, id).is_empty() {
