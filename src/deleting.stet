@@ -31,7 +31,7 @@ fn play_ending(caller: SignedIn<Text>, request: Request, id: Str, last: Replay) 
   database.read(request, state => {
     _ = access.own_sequence(state, caller.id, id) catch _ { return none }  // The change refuses it.
     if chains.followers(state, id).is_empty() { return none }
-    some(last.updated(state, :nothing, [id], are_followed: true))
+    some(last.to_end_of(state, id))
   })
 }
 
@@ -72,7 +72,7 @@ fn check_unfollowed(state: State, id: Str) {
 // `early` is a replay of an earlier state, and only what it no longer covers is played.
 fn carry_over(edit state: State, member: Str, id: Str, early: Replay) {
   spec before = old state
-  spec latest = early.updated(before, :nothing, [id], are_followed: true)
+  spec latest = early.to_end_of(before, id)
   claim if early.is_safe_in(before, :nothing) and not chains.followers(before, id).is_empty() {
     latest.is_true_of(before, :nothing)
   }
@@ -101,7 +101,7 @@ fn carry_over(edit state: State, member: Str, id: Str, early: Replay) {
   followers = chains.followers(state, id)
   if followers.is_empty() { return }
 
-  played = early.updated(state, :nothing, [id], are_followed: true)
+  played = early.to_end_of(state, id)
   start = match played.handed_on_by(id) {
     some(:start(start)) => start
     some(:failure(only)) => {

@@ -36,7 +36,7 @@ fn compare_with_model(seed: u64) -> Int? {
   for id in 0..8 { mission.save_at_random(edit rng, "{id}") }
 
   id = "{rng.below(3)}"
-  early = Replay().updated(mission.state, :nothing, [id], are_followed: true)
+  early = Replay().to_end_of(mission.state, id)
   if rng.below(3) == 0 {
     mission.define_at_random(edit rng, rng.below(model.positions))
   }

@@ -181,11 +181,18 @@ pub fn Replay.updated(
   next
 }
 
+// Plays a stored sequence to its end, so that the result has what it hands on.
+pub fn Replay.to_end_of(self, state: State, id: Str) -> Replay {
+  claim if @is_safe_in(state, :nothing) { result.is_true_of(state, :nothing) }
+
+  @updated(state, :nothing, [id], are_followed: true)
+}
+
 // Returns the replay, as they're stored, of all the sequences that this one follows.
 pub fn Replay.up_to(self, state: State, planned: Sequence) -> Replay {
   claim if @is_safe_in(state, :nothing) { result.is_true_of(state, :nothing) }
 
-  @updated(state, :nothing, [planned.follows else return Replay {}], are_followed: true)
+  @to_end_of(state, planned.follows else return Replay {})
 }
 
 // Returns what this sequence inherits from those that are stored.
