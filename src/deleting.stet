@@ -79,13 +79,13 @@ fn carry_over(edit state: State, member: Str, id: Str, early: Replay) {
 
   claim fails == any other: Text {
     chains.is_next(before, other, id)
-      and (latest.handed_on_by(id) is some(:failure(_))
+      and (replay.handed_on_by(latest.outcomes, id) is some(:failure(_))
         or before.sequences.row(other)?.owner != member)
   }
 
   claim every other: Text {
     if succeeds and chains.is_next(before, other, id) {
-      latest.handed_on_by(id) is some(:start(start))
+      replay.handed_on_by(latest.outcomes, id) is some(:start(start))
         and is_carried(state.sequences.row(other), before.sequences.row(other), start.value)
     }
   }
@@ -102,7 +102,7 @@ fn carry_over(edit state: State, member: Str, id: Str, early: Replay) {
   if followers.is_empty() { return }
 
   played = early.to_end_of(state, id)
-  start = match played.handed_on_by(id) {
+  start = match replay.handed_on_by(played.outcomes, id) {
     some(:start(start)) => start
     some(:failure(only)) => {
       reason = "Its followers have no start to be given, since {only.message}."

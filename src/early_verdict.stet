@@ -26,12 +26,13 @@ spec fn is_right(early: EarlyVerdict?, planned: Sequence) -> Bool {
 pub fn judge_again(state: State, planned: Sequence, last: EarlyVerdict?) -> EarlyVerdict {
   claim (last is some(was) and not was.earlier.is_safe_in(state, :nothing))
     or result.earlier.is_true_of(state, :nothing)
-  claim result.earlier.hands_on(planned.follows, result.inherited)
+  claim replay.hands_on(result.earlier.outcomes, planned.follows, result.inherited)
   claim result.activities == state.dictionary_for(planned)
   claim if is_right(last, planned) { is_right(result, planned) }
 
   earlier = (last?.earlier else Replay()).up_to(state, planned)
-  (inherited, activities) = (earlier.handed_on_by(planned.follows), state.dictionary_for(planned))
+  inherited = replay.handed_on_by(earlier.outcomes, planned.follows)
+  activities = state.dictionary_for(planned)
   if last is some(was) and was.inherited == inherited and was.activities == activities {
     return EarlyVerdict { ..was, earlier }
   }

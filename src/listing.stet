@@ -2,9 +2,9 @@
 import json { Json }
 import server/http { Request, SignedIn }
 import server/store
-import ./handover { Handover }
+import ./handover
 import ./paging { Wanted }
-import ./replay { Outcome }
+import ./replay { Outcomes }
 import ./room
 import ./state { database, SavedSequence, State }
 import ./violation { Violation }
@@ -37,18 +37,18 @@ pub fn list(
 ) -> SequenceList {
   (started, state, room_at_start) = (Clock.monotonic(), database.state(), room.left())
   var listed = SequenceList { sequences: [], next: wanted.from }
-  var played = Played(), catching_up = 0s
+  var played = Outcomes(), catching_up = 0s
   while listed.sequences.size < wanted.limit and listed.next is some(from) {
     one = next_row(state.value, caller.id, filter, from)
     listed.next = one.next
     row = one.items.first() else break
     if row.follows is some(earlier) {
       paused = Clock.monotonic()
-      play_through(edit played, request, state.value, earlier)
+      replay.add_stored(edit played, request, state.value, earlier)
       catching_up += Clock.monotonic() - paused
     }
 
-    play_through(edit played, request, state.value, row.id)
+    replay.add_stored(edit played, request, state.value, row.id)
     listed.sequences.push(summary(state.value, row, played))
     allowed = min(time_for_rows + catching_up * 2, max_time_per_page)
     if Clock.monotonic() - started >= allowed { break }
@@ -76,10 +76,10 @@ fn Row.new(id: Str, saved: SavedSequence) -> Row {
   Row { id, title: saved.sequence.title, planner: saved.planner, follows: saved.sequence.follows }
 }
 
-fn summary(state: State, row: Row, played: Played) -> Summary {
-  proved require are_true(played, state) and played.has(row.id)
+fn summary(state: State, row: Row, played: Outcomes) -> Summary {
+  proved require replay.are_as_stored(played, state) and played.has(row.id)
   claim state.sequences.row(row.id) is some(saved) and {
-    inherited = handed_on_by(played, saved.sequence.follows)
+    inherited = replay.handed_on_by(played, saved.sequence.follows)
     found = handover.violations(saved.sequence, inherited, state.dictionary_for(saved.sequence))
     result.valid == found.is_empty() and result.first_violation == found.first()
   }
@@ -87,40 +87,4 @@ fn summary(state: State, row: Row, played: Played) -> Summary {
   Row { id, title, planner, follows } = row
   first_violation = played[id].violation
   Summary { id, title, planner, follows, valid: first_violation is none, first_violation }
-}
-
-// The outcomes that a page has worked out, by id. They're all of one state, so unlike a Replay's
-// they don't have to be checked again for each row.
-type Played = Map<Text, Outcome>
-
-spec fn are_true(played: Played, state: State) -> Bool {
-  every id, found in played {
-    state.sequences.row(id) is some(saved)
-      and (if saved.sequence.follows is some(earlier) {
-        played.get(earlier)?.handed_on is not none
-      })
-      and replay.is_stored_play(found, state, id, handed_on_by(played, saved.sequence.follows))
-  }
-}
-
-fn handed_on_by(played: Played, follows: Text?) -> Handover? {
-  played.get(try follows)?.handed_on else panic("a sequence is played before its followers")
-}
-
-// Adds the outcomes of this sequence and of all that it follows, playing only those that it lacks.
-fn play_through(edit played: Played, request: Request, state: State, id: Str) {
-  proved require are_true(played, state)
-  claim if succeeds { are_true(played, state) and played.has(id) }
-
-  if played.has(id) { return }
-
-  follows = state.sequences.read(id, saved => saved.sequence.follows)
-    else panic("only saved sequences are played")
-  if follows is some(earlier) {
-    // allow(may-not-terminate): a stored chain has passed `chains.bad_link`.
-    play_through(edit played, request, state, earlier)
-  }
-
-  inherited = handed_on_by(played, follows)
-  played[id] = request.compute(() => replay.play_stored(state, id, inherited))
 }

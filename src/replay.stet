@@ -2,6 +2,7 @@
 // can do its slow work early, and catch up cheaply with what others have saved since.
 part proofs/replay
 
+import server/http { Request }
 import ./activity { Activity }
 import ./dictionary { Dictionary }
 import ./handover { Ending, Handover }
@@ -31,12 +32,24 @@ pub fn Proposal.sequence_for(self, id: Str, saved: SavedSequence) -> read Sequen
 // it hands on may have many states, so that's only worked out if another follows it.
 pub data Outcome { version: Int, inherited: Handover?, violation: Violation?, handed_on: Handover? }
 
-// The outcomes under one proposal, by the sequence's id. `consulted` has the revision of each
-// activity that they depend on, or 0 for one that didn't exist.
-pub type Replay {
-  pub readonly outcomes: Map<Text, Outcome> = Map(),
-  consulted: Map<Text, Int> = Map(),
+// By the sequence's id. Along with each sequence, they have all that it follows.
+pub type Outcomes = Map<Text, Outcome>
+
+// Whether a sequence with this `follows` inherits this.
+pub spec fn hands_on(outcomes: Outcomes, follows: Text?, inherited: Handover?) -> Bool {
+  id = follows else return inherited is none
+  outcomes.get(id) is some(earlier) and inherited is not none and inherited == earlier.handed_on
 }
+
+pub fn handed_on_by(outcomes: Outcomes, follows: Text?) -> Handover? {
+  claim hands_on(outcomes, follows, result)
+
+  outcomes.get(try follows)?.handed_on else panic("a sequence is played before its followers")
+}
+
+// The outcomes under one proposal. `consulted` has the revision of each activity that they depend
+// on, or 0 for one that didn't exist.
+pub type Replay { pub readonly outcomes: Outcomes = Map(), consulted: Map<Text, Int> = Map() }
 
 // Whether each outcome is what comes of playing its sequence, from its own start or else from the
 // outcome of the one that it follows.
@@ -44,21 +57,9 @@ pub spec fn Replay.is_true_of(self, state: State, proposal: Proposal) -> Bool {
   are_current(@consulted, state) and every id, found in @outcomes {
     state.sequences.row(id) is some(saved)
       and saved.version == found.version
-      and @hands_on(proposal.sequence_for(id, saved).follows, found.inherited)
+      and hands_on(@outcomes, proposal.sequence_for(id, saved).follows, found.inherited)
       and is_outcome(found, id, proposal.sequence_for(id, saved), state, proposal, @consulted)
   }
-}
-
-// Whether a sequence with this `follows` inherits this.
-pub spec fn Replay.hands_on(self, follows: Text?, inherited: Handover?) -> Bool {
-  id = follows else return inherited is none
-  @outcomes.get(id) is some(earlier) and inherited is not none and inherited == earlier.handed_on
-}
-
-pub fn Replay.handed_on_by(self, follows: Text?) -> Handover? {
-  claim @hands_on(follows, result)
-
-  @outcomes.get(try follows)?.handed_on else panic("a sequence is played before its followers")
 }
 
 // Whether the outcomes that `updated` would keep in this state are still true.
@@ -136,7 +137,7 @@ pub fn Replay.updated(
   is_usable = @consulted.all((name, revision) => state.revision_of(name) == revision)
   var next = Replay { consulted: if is_usable { @consulted } else { Map() } }
   var activities = Dictionary()
-  places = with_earlier(state, proposal, ids, are_followed)
+  places = with_earlier(state, proposal, ids, are_followed, except: Outcomes())
   for id, place in places {
     invariant every other: Text {
       next.outcomes.has(other) == (places.has(other) and not _rest.has(other))
@@ -151,7 +152,7 @@ pub fn Replay.updated(
     invariant is_consulted(activities, next.consulted)
     invariant if @is_safe_in(state, proposal) { next.is_true_of(state, proposal) }
 
-    inherited = next.handed_on_by(place.follows)
+    inherited = handed_on_by(next.outcomes, place.follows)
     if is_usable
         and @outcomes.get(id) is some(found)
         and (found.version == place.version and found.inherited == inherited)
@@ -198,22 +199,55 @@ pub fn Replay.up_to(self, state: State, planned: Sequence) -> Replay {
 // Returns what this sequence inherits from those that are stored.
 pub fn inherited_by(state: State, planned: Sequence) -> Handover? {
   spec earlier = Replay().up_to(state, planned)
-  claim earlier.is_true_of(state, :nothing) and earlier.hands_on(planned.follows, result)
+  claim earlier.is_true_of(state, :nothing) and hands_on(earlier.outcomes, planned.follows, result)
 
-  Replay().up_to(state, planned).handed_on_by(planned.follows)
+  handed_on_by(Replay().up_to(state, planned).outcomes, planned.follows)
 }
 
-// Plays just this one of the stored sequences.
-pub fn play_stored(state: State, id: Str, inherited: Handover?) -> Outcome {
+// Whether each outcome is what comes of playing its sequence as it's stored.
+pub spec fn are_as_stored(outcomes: Outcomes, state: State) -> Bool {
+  every id, found in outcomes {
+    state.sequences.row(id) is some(saved)
+      and (if saved.sequence.follows is some(earlier) {
+        outcomes.get(earlier)?.handed_on is not none
+      })
+      and is_stored_play(found, state, id, handed_on_by(outcomes, saved.sequence.follows))
+  }
+}
+
+spec fn is_stored_play(found: Outcome, state: State, id: Str, inherited: Handover?) -> Bool {
+  play_stored(state, id, inherited) returns _
+    and identical(play_stored(state, id, inherited), found)
+}
+
+// Adds the outcomes of this stored sequence and of all that it follows. It's for the list, which
+// asks for one row after another, all of the same state. So it differs from `Replay.updated`:
+//
+// - For speed, it takes the outcomes that it has as true, since checking and copying them all would
+//   make each row slower than the last. So it needs no note of what was consulted.
+// - For speed too, it works out what a sequence hands on if any stored one follows it. A later row
+//   then never has to play it again.
+// - It runs outside `database.read`, so that the list can watch the clock between rows. So it has
+//   to use `compute`, to let other requests run.
+pub fn add_stored(edit outcomes: Outcomes, request: Request, state: State, id: Str) {
+  proved require are_as_stored(outcomes, state)
+  claim if succeeds { are_as_stored(outcomes, state) and outcomes.has(id) }
+
+  places = with_earlier(state, :nothing, [id], are_followed: false, except: outcomes)
+  for other, place in places {
+    invariant are_as_stored(outcomes, state)
+    invariant every listed, _ in places { outcomes.has(listed) == not _rest.has(listed) }
+
+    inherited = handed_on_by(outcomes, place.follows)
+    outcomes[other] = request.compute(() => play_stored(state, other, inherited))
+  }
+}
+
+fn play_stored(state: State, id: Str, inherited: Handover?) -> Outcome {
   saved = state.sequences.get(id) else panic("only saved sequences are played")
   is_followed = state.sequences.count_by(it => it.follows, id) > 0
   place = Place { version: saved.version, follows: saved.sequence.follows, is_followed }
   play(id, place, saved.sequence, inherited, state.dictionary_for(saved.sequence))
-}
-
-pub spec fn is_stored_play(found: Outcome, state: State, id: Str, inherited: Handover?) -> Bool {
-  play_stored(state, id, inherited) returns _
-    and identical(play_stored(state, id, inherited), found)
 }
 
 // Where a sequence stands in its chain.
@@ -227,17 +261,24 @@ spec fn are_places(places: Map<Text, Place>, state: State, proposal: Proposal) -
   }
 }
 
-// Returns these sequences and all that they follow, each after the one that it follows.
+// Returns these sequences and all that they follow, each after the one that it follows. It leaves
+// out those in `except`, and goes no further back than them.
 fn with_earlier(
   state: State,
   proposal: Proposal,
   ids: [Text],
   are_followed: Bool,
+  except: Outcomes,
 ) -> Map<Text, Place> {
-  claim are_places(result, state, proposal) and every id in ids { result.has(id) }
+  claim are_places(result, state, proposal)
+  claim every id in ids { result.has(id) or except.has(id) }
+  claim every id, _ in result { not except.has(id) }
 
   var places = Map<Text, Place>()
-  for id in ids { add_chain(edit places, state, proposal, id, are_followed) }
+  for id in ids {
+    add_chain(edit places, state, proposal, id, are_followed, except)
+  }
+
   places
 }
 
@@ -247,10 +288,14 @@ fn add_chain(
   proposal: Proposal,
   id: Str,
   is_followed: Bool,
+  except: Outcomes,
 ) {
-  claim places.has(id) and every other, _ in old places { places.has(other) }
+  claim places.has(id) or except.has(id)
+  claim every other, _ in old places { places.has(other) }
+  claim every other, _ in places { (old places).has(other) or not except.has(other) }
   claim if are_places(old places, state, proposal) { are_places(places, state, proposal) }
 
+  if except.has(id) { return }
   if places.has(id) {
     if is_followed { places[id].is_followed = true }
     return
@@ -262,7 +307,7 @@ fn add_chain(
 
   if place.follows is some(earlier) {
     // allow(may-not-terminate): a chain, stored or proposed, has passed `chains.bad_link`.
-    add_chain(edit places, state, proposal, earlier, is_followed: true)
+    add_chain(edit places, state, proposal, earlier, is_followed: true, except: except)
   }
 
   places[id] = place
