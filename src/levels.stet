@@ -121,25 +121,7 @@ proof fn shares_add_up(load: Load, end: Second) {
   if end > 0 { shares_add_up(load, end - 1) }
 }
 
-pub spec fn never_overdraws(load: Load, levels: [Int], minimum: Int) -> Bool {
-  every second in 0..sequence.horizon { not overdraws(load, levels, minimum, second) }
-}
-
-// A reserve can't go below its minimum without some load being blamed for it.
-pub proof fn no_overdraw_is_missed(
-  levels: [Int],
-  loads: [Load],
-  initial: Int,
-  capacity: Int,
-  minimum: Int,
-) {
-  require are_levels(levels, loads, initial, capacity) and minimum <= initial <= capacity
-  claim if loads.all(load => never_overdraws(load, levels, minimum)) {
-    levels.all(level => level >= minimum)
-  }
-}
-
-// Nor can it go below before the first second at which one is blamed.
+// A reserve can't go below its minimum before the first second at which some load is blamed for it.
 pub proof fn no_overdraw_is_late(
   levels: [Int],
   loads: [Load],

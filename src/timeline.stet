@@ -223,6 +223,12 @@ pub fn play(start: Start, steps: [Step], activities: Dictionary) -> Timeline {
     harmless_until_listed(run, violations, first, judged)
   }
 
+  prove every run in occurrences {
+    if violations.is_empty() { finds_its_needs(run, states) }
+  } by {
+    needs_are_met_unless_listed(run, violations, judged)
+  }
+
   proof levels.no_overdraw_is_late(
     charge,
     occurrences.map(energy_load),
@@ -292,6 +298,21 @@ proof fn harmless_until_listed(
   require has_all_listed(run, violations, scene),
     every found in violations { until <= found.second }
   claim is_harmless_before(run, until, scene)
+}
+
+spec fn finds_its_needs(run: Occurrence, states: Map<Text, History>) -> Bool {
+  every state, needed in run.requires {
+    every second in run.start..run.end { has_value(states, state, needed, second) }
+  }
+}
+
+proof fn needs_are_met_unless_listed(run: Occurrence, violations: [Violation], scene: Scene) {
+  require has_all_listed(run, violations, scene), violations.is_empty()
+  claim finds_its_needs(run, scene.states)
+
+  prove every state: Text, second: Second {
+    not has_problem(run, :state_not_held, state, second, scene)
+  }
 }
 
 fn last_end(occurrences: [Occurrence]) -> Second {
@@ -373,13 +394,6 @@ fn histories(initial: Map<Name, Name>, occurrences: [Occurrence]) -> Map<Text, H
   states
 }
 
-spec fn finds_its_needs(run: Occurrence, states: Map<Text, History>) -> Bool {
-  every state, needed in run.requires {
-    states.get(state) is some(known)
-      and every second in run.start..run.end { history.holds(known.settings, needed, second) }
-  }
-}
-
 // Returns the failures and each activity's violations, in order of time.
 fn all_violations(
   failures: [Violation],
@@ -398,13 +412,6 @@ fn all_violations(
   }
 
   claim every found in result { result[0].second <= found.second }
-  claim if result.is_empty() {
-    every run in occurrences {
-      finds_its_needs(run, states)
-        and levels.never_overdraws(energy_load(run), charge, start.battery.minimum)
-        and levels.never_overdraws(data_load(run), free_memory, 0)
-    }
-  }
 
   of_runs = occurrences.flat_map(run => violations_of(run, start, states, charge, free_memory))
   in_order = (failures + of_runs).sorted_by(
@@ -425,12 +432,6 @@ fn violations_of(
   free_memory: [Int],
 ) -> List<Violation> {
   claim every found in result { found.trace == run.trace }
-  claim if result.is_empty() {
-    finds_its_needs(run, states)
-      and levels.never_overdraws(energy_load(run), charge, start.battery.minimum)
-      and levels.never_overdraws(data_load(run), free_memory, 0)
-  }
-
   spec scene = Scene { states, battery: charge, minimum: start.battery.minimum, free_memory }
   claim every found in result { is_about(found, run, scene) }
   claim has_all_listed(run, result, scene)
@@ -442,7 +443,6 @@ fn violations_of(
 }
 
 fn unmet_needs(run: Occurrence, states: Map<Text, History>) -> List<Violation> {
-  claim if result.is_empty() { finds_its_needs(run, states) }
   claim every found in result { found.trace == run.trace }
   claim every found in result {
     found.kind is :state_not_held
@@ -492,30 +492,26 @@ fn conflicts(run: Occurrence, states: Map<Text, History>) -> List<Violation> {
   })
 }
 
-// Whether a violation is of this kind and activity, at the first second that its load overdraws.
+// Whether there's a violation just when the load overdraws, and it's of this kind and activity, at
+// the first second that it does.
 spec fn blames_overdraw(
-  found: Violation,
+  found: Violation?,
   run: Occurrence,
   kind: Kind,
   load: Load,
   reserve: [Int],
   minimum: Int,
 ) -> Bool {
-  found.trace == run.trace
-    and found.kind == kind
-    and found.state is none
-    and levels.overdraws(load, reserve, minimum, found.second)
-    and every second in 0..found.second { not levels.overdraws(load, reserve, minimum, second) }
+  until = found?.second else sequence.horizon
+  (every second in 0..until { not levels.overdraws(load, reserve, minimum, second) })
+    and if found is some(it) {
+      (it.trace == run.trace and it.kind == kind and it.state is none)
+        and levels.overdraws(load, reserve, minimum, it.second)
+    }
 }
 
 fn battery_low(run: Occurrence, charge: [Int], battery: Battery) -> Violation? {
-  claim if result is none {
-    levels.never_overdraws(energy_load(run), charge, battery.minimum)
-  }
-
-  claim if result is some(found) {
-    blames_overdraw(found, run, :battery_low, energy_load(run), charge, battery.minimum)
-  }
+  claim blames_overdraw(result, run, :battery_low, energy_load(run), charge, battery.minimum)
 
   second = try energy_load(run).first_overdraw(charge, battery.minimum)
   message = "the battery falls to {charge[second + 1]}, below its minimum of {battery.minimum}"
@@ -523,10 +519,7 @@ fn battery_low(run: Occurrence, charge: [Int], battery: Battery) -> Violation? {
 }
 
 fn memory_full(run: Occurrence, free: [Int], memory: Memory) -> Violation? {
-  claim if result is none { levels.never_overdraws(data_load(run), free, 0) }
-  claim if result is some(found) {
-    blames_overdraw(found, run, :memory_full, data_load(run), free, 0)
-  }
+  claim blames_overdraw(result, run, :memory_full, data_load(run), free, 0)
 
   second = try data_load(run).first_overdraw(free, 0)
   message =
