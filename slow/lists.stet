@@ -1,12 +1,14 @@
 // Lists 3,000 ordinary sols that were saved ten chains at a time, and as many separate ones.
 import tasks
 import web
-import /test/support/driver { afresh, call, check_list_time, define, delete_all, sol, time_list }
+import /test/support/driver {
+  afresh, call, check_list_time, define, delete_all, sol_of, steps_of, time_list,
+}
 
 // It has 8 heaters and 100 images.
 fn save_ordinary(api: web.Client, follows: Text?) -> Text {
-  heaters = `{'activity':'heater','at':0},`.repeat(8)
-  saved = call(api, "POST", "/sequences", sol("img", 100, 100, follows).replace("[", "[{heaters}"))
+  steps = steps_of("heater", 8, 0) + steps_of("img", 100, 100)
+  saved = call(api, "POST", "/sequences", sol_of(steps, follows))
   if not saved.at("valid").bool() { panic("an ordinary sol is invalid") }
   saved.at("id").text()
 }

@@ -8,7 +8,7 @@ import ./support/driver { afresh, call, check_list_time, define, delete_all, sav
 fn save_side_by_side(api: web.Client, activity: Str) -> List<Text> {
   var ids = List<Text>()
   for _ in 0..30 {
-    ids += tasks.map_index(10, i => save(api, activity, 1, 0, ids.get(ids.size - 10 + i)))
+    ids += tasks.map_index(10, i => save(api, sol(activity, 1, 0, ids.get(ids.size - 10 + i))))
   }
 
   ids
@@ -18,7 +18,7 @@ fn lists_of_chains(api: web.Client) {
   _ = define(api, "night", `'duration':20000,'energy':5000`)
 
   // Each of these comes to follow one that was saved after it.
-  nights = List.filled_by(1_500, _ => save(api, "night", 1, 0))
+  nights = List.filled_by(1_500, _ => save(api, sol("night", 1, 0)))
   separate_nights = time_list(api, false, nights)
   for i in 1..nights.size {
     if i % 30 != 0 {

@@ -1,11 +1,13 @@
 // Runs the built server short of memory. slow/memory.stet does so at a larger size.
 import web
 import ./support/crowding { beside_saves, check_report, revise_beside_saves }
-import ./support/driver { afresh, call, check, define, save, sign_up, sol }
+import ./support/driver { afresh, call, check, define, save, sign_up, sol, sol_of, steps_of }
 
 // Each of these sols changes a state, so none hands on just what it inherited.
 fn changing_states(api: web.Client) {
-  (first, bob) = (crowding.sol_with_states(api), sign_up("bob"))
+  _ = define(api, "nop", `'duration':1`)
+  first = sol_of(steps_of("nop", 1, 0), states: crowding.declare_many_states(api))
+  bob = sign_up("bob")
   _ = call(api, "POST", "/teams", `{'name':'power'}`)
   _ = call(api, "PUT", "/states/lamp", `{'team':'power','values':['on','off']}`)
   for value in ["on", "off"] {
@@ -13,12 +15,12 @@ fn changing_states(api: web.Client) {
   }
 
   // The sols that head the list come to be the last of their chains, which a page has to play.
-  lasts = List.filled_by(40, _ => save(api, "nop", 0, 0))
-  root = call(api, "POST", "/sequences", first).at("id").text()
+  lasts = List.filled_by(40, _ => save(api, sol_of([])))
+  root = save(api, first)
   for last in lasts {
     var id = copy root
-    for i in 0..14 { id = save(api, ["on", "off"][i % 2], 1, 0, id) }
-    _ = call(api, "PUT", "/sequences/{last}", sol("nop", 0, 0, id))
+    for i in 0..14 { id = save(api, sol(["on", "off"][i % 2], 1, 0, id)) }
+    _ = call(api, "PUT", "/sequences/{last}", sol_of([], id))
   }
 
   for count in [1, 6] {
@@ -41,7 +43,7 @@ fn growing_reports(api: web.Client) {
   var sols = 0
   while sols < 5_000 {
     more = 5 + sols / 4
-    for _ in 0..more { _ = save(api, "look", 1, 0) }
+    for _ in 0..more { _ = save(api, sol("look", 1, 0)) }
     sols += more
     for count in [1, 4] {
       given = revise_beside_saves(api, bob, count, fields, checked: sols, invalid: sols)

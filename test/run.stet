@@ -3,7 +3,9 @@ import exec
 import json
 import tasks
 import web
-import ./support/driver { call, check, define, delete_all, pages, save, sign_up, sol, start }
+import ./support/driver {
+  call, check, define, delete_all, pages, save, sign_up, sol, sol_of, start,
+}
 
 // One step of "sums" has 12 million additions to work out.
 fn define_sums(api: web.Client) {
@@ -20,7 +22,7 @@ fn save_costly(api: web.Client, activity: Str, steps: Size) -> List<Text> {
   started = Clock.monotonic()
   var ids = List<Text>()
   while ids.size < 4 or Clock.monotonic() - started < 1.5s {
-    ids.push(save(api, activity, steps, 0))
+    ids.push(save(api, sol(activity, steps, 0)))
   }
 
   ids
@@ -87,7 +89,7 @@ fn revisions_at_once(api: web.Client) {
 fn longest_sequence(api: web.Client) {
   _ = define(api, "heat", `'duration':1000000,'energy':20000000000,'data':7`)
   check_costly_list(api, "heat", steps: 50)
-  id = save(api, "heat", 50, 0)
+  id = save(api, sol("heat", 50, 0))
   check(
     "the long sequence's violations",
     call(api, "GET", "/sequences/{id}").at("violation_count").int(),
@@ -117,7 +119,7 @@ fn widest_sequence(api: web.Client) {
   name = "w".repeat(64)
   _ = define(api, name, "'duration':1,'requires':\{{each_state}},'leaves':\{{each_state}}")
   check_costly_list(api, name, steps: 10_000)
-  id = save(api, name, 10_000, 0)
+  id = save(api, sol(name, 10_000, 0))
   check(
     "the wide sequence's violations",
     call(api, "GET", "/sequences/{id}").at("violation_count").int(),
@@ -133,13 +135,13 @@ fn many_sequences(api: web.Client) {
     _ = define(api, "level_{level}", "'steps':[\{'activity':'level_{level + 1}'}]")
   }
 
-  for _ in 0..300 { _ = save(api, "level_1", 88, 1_000) }
+  for _ in 0..300 { _ = save(api, sol("level_1", 88, 1_000)) }
   _ = define(api, "level_16", `'duration':60,'energy':1000000000000`)
 }
 
 fn save_chain(api: web.Client, length: Int, activity: Str, steps: Size, gap: Int) -> List<Text> {
   var ids = List<Text>()
-  for _ in 0..length { ids.push(save(api, activity, steps, gap, ids.last())) }
+  for _ in 0..length { ids.push(save(api, sol(activity, steps, gap, ids.last()))) }
   ids
 }
 
@@ -174,7 +176,7 @@ fn saved_version(api: web.Client, id: Str) -> Int {
 fn changes_at_once(api: web.Client) -> List<Text> {
   _ = define(api, "warm", `'duration':1000000,'energy':7,'data':7`)
   var ids = save_chain(api, 3, "warm", 0, 0)
-  for _ in 0..4 { ids.push(save(api, "warm", 40, 0, ids.last())) }
+  for _ in 0..4 { ids.push(save(api, sol("warm", 40, 0, ids.last()))) }
   (waited, times) = tasks.all(
     () => longest_wait(api, ids[..3], id => saved_version(api, id)),
     () => tasks.map_index(3, i => {
@@ -222,8 +224,8 @@ fn costly_carry_over(api: web.Client, id: Str) {
 // A hundred followers of 0.8 MB are more than one change may write, so none of them is changed
 // until there are fewer.
 fn widest_carry_over(api: web.Client) {
-  first = save(api, "warm", 0, 0)
-  ids = List.filled_by(100, _ => save(api, "u".repeat(64), 10_000, 0, first))
+  first = save(api, sol_of([]))
+  ids = List.filled_by(100, _ => save(api, sol("u".repeat(64), 10_000, 0, first)))
   check("too wide a carry-over's status", delete(api, first, carry_over: true), 413)
   for i in [0, 99] { check("a follower's version", saved_version(api, ids[i]), 1) }
 
@@ -244,7 +246,7 @@ fn longest_chain(api: web.Client) {
   shown = call(api, "GET", "/sequences/{ids[29]}/timeline")
   check("the last sol's battery", shown.at("lowest_battery").at("battery").int(), 100_000)
 
-  changed = call(api, "PUT", "/sequences/{ids[0]}", sol("climb", 10_000, 100, none))
+  changed = call(api, "PUT", "/sequences/{ids[0]}", sol("climb", 10_000, 100))
   report = changed.at("report")
   check("the followers checked", report.at("sequences_checked").int(), 29)
   check("the followers broken", report.at("broken").items().count(), 1)
@@ -262,7 +264,7 @@ fn many_reports(api: web.Client) {
   choices = List.filled_by(100, i => "'{"c{i}".pad_end(64, '_')}'").join(",")
   _ = define(api, "aim", `'duration':1,'parameters':{'at':{'type':'integer'}}`)
   _ = define(api, "look", `'steps':[{'activity':'aim','arguments':{'at':1}}]`)
-  for _ in 0..300 { _ = save(api, "look", 1, 0) }
+  for _ in 0..300 { _ = save(api, sol("look", 1, 0)) }
   for _ in 0..50 {
     _ = define(
       api,

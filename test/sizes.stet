@@ -1,8 +1,6 @@
 // Reads the largest sequences and definitions from the built server, and sends them back.
 import web
-import ./support/driver { afresh, call, check, define, send, sol }
-
-fn sol_of(steps: [Text]) -> Text { sol("", 0, 0, none).replace("[]", "[{steps.join(",")}]") }
+import ./support/driver { afresh, call, check, define, save, send, sol_of }
 
 // Reads what's at this path, sends back its `part`, and checks that its `number` goes up by one.
 fn send_back(api: web.Client, path: Url, part: Str, number: Str) {
@@ -21,7 +19,7 @@ fn short_forms(api: web.Client) {
 
   steps =
     List.filled_by(10_000, i => "\{{if i < 4_750 { big } else { "'activity':'nop'" }},'at':{i}}")
-  id = call(api, "POST", "/sequences", sol_of(steps)).at("id").text()
+  id = save(api, sol_of(steps))
   send_back(api, "/sequences/{id}", "sequence", "version")
 
   _ = define(api, "many", "'steps':[{List.filled(175, "\{{big}}").join(",")}]")
@@ -34,31 +32,37 @@ fn short_forms(api: web.Client) {
 // Returns this step's part of the padding, when it's spread evenly over `count` steps.
 fn part_of(padding: Int, count: Int, step: Int) -> Size { (padding + step) / count }
 
+// Their activities' names hold the padding.
+fn light_steps(padding: Int, rest: Str) -> List<Text> {
+  List.filled_by(9_350, i => {
+    "\{'activity':'{"x".repeat(1 + part_of(padding, 9_350, i))}','at':0{rest}}"
+  })
+}
+
 // A sequence of exactly this size, whose light steps each end with `rest`.
 fn sequence_of_size(size: Int, rest: Str) -> Text {
   arguments = List.filled_by(32, i => "'{"p{i}".pad_end(64, '_')}':1").join(",")
   heavy = List.filled(650, "\{'activity':'a','at':0,'arguments':\{{arguments}}}")
-  light = List.filled(9_350, "\{'activity':'x','at':0{rest}}")
-  padding = size - sol_of(heavy + light).size
-  sol_of(
-    heavy + List.filled_by(
-      light.size,
-      i => light[i].replace("x", "x".repeat(1 + part_of(padding, light.size, i))),
-    )
-  )
+  sol_of(heavy + light_steps(size - sol_of(heavy + light_steps(0, rest)).size, rest))
+}
+
+// Its steps' formulas hold the padding.
+fn padded_definition(padding: Int, rest: Str) -> Text {
+  steps = List.filled_by(200, i => {
+    "\{'activity':'nop','at':'{"0".pad_end(1 + part_of(padding, 200, i))}'{rest}}"
+  })
+
+  "\{'team':'camera','steps':[{steps.join(",")}]}"
 }
 
 // A definition of exactly this size, whose steps each end with `rest`.
 fn definition_of_size(size: Int, rest: Str) -> Text {
-  (whole, step) = (`{'team':'camera','steps':[STEPS]}`, "\{'activity':'nop','at':'0'{rest}}")
-  padding = size - whole.replace("STEPS", List.filled(200, step).join(",")).size
-  steps = List.filled_by(200, i => step.replace("0", "0".pad_end(1 + part_of(padding, 200, i))))
-  whole.replace("STEPS", steps.join(","))
+  padded_definition(size - padded_definition(0, rest).size, rest)
 }
 
 // Returns whether it was accepted, and if so sends it back.
 fn try_sequence(api: web.Client, body: Str) -> Bool {
-  id = call(api, "POST", "/sequences", sol_of([])).at("id").text()
+  id = save(api, sol_of([]))
   statuses = [send(api, "POST", "/sequences", body), send(api, "PUT", "/sequences/{id}", body)].map(
     reply => Int(reply.status)
   )

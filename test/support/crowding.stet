@@ -2,19 +2,16 @@
 import json
 import tasks
 import web
-import ./driver { call, check, define, save, send, sign_up, sol }
+import ./driver { call, check, define, save, send, sign_up, sol, sol_of, steps_of }
 
-// Declares 1,000 states with the longest names, and returns a sol that starts with them all.
-pub fn sol_with_states(api: web.Client) -> Text {
+// Declares 1,000 states with the longest names, and returns a start's setting of each.
+pub fn declare_many_states(api: web.Client) -> List<Text> {
   value = "v".repeat(64)
-  states = List.filled_by(1_000, i => {
+  List.filled_by(1_000, i => {
     state = "s{i}".pad_end(64, '_')
     _ = call(api, "PUT", "/states/{state}", "\{'team':'camera','values':['{value}']}")
     "'{state}':'{value}'"
   })
-
-  _ = define(api, "nop", `'duration':1`)
-  sol("nop", 1, 0, none).replace("'steps'", "'states':\{{states.join(",")}},'steps'")
 }
 
 // Sends `count` copies of a request at once, while Bob goes on saving. Each has to get 200 or 503,
@@ -30,7 +27,7 @@ pub fn beside_saves(
   (replies, _) = tasks.race(
     () => tasks.map_index(count, _ => send(api, method, path, body)),
     () => while not tasks.is_canceled() {
-      saved = tasks.uncanceled(2m, () => send(bob, "POST", "/sequences", sol("nop", 0, 0, none)))
+      saved = tasks.uncanceled(2m, () => send(bob, "POST", "/sequences", sol_of([])))
       check("the status of Bob's save", saved.status, 201)
       _ = tasks.sleep(10ms)
     },
@@ -73,10 +70,11 @@ pub fn check_report(report: json.Node, checked: Int, invalid: Int) {
 
 // Previews and revises an activity over chains of 30, which hand on 1,000 states unchanged.
 pub fn unchanged_states(api: web.Client, chains: Int) {
-  first = sol_with_states(api)
+  _ = define(api, "nop", `'duration':1`)
+  first = sol_of(steps_of("nop", 1, 0), states: declare_many_states(api))
   for _ in 0..chains {
-    var id = call(api, "POST", "/sequences", first).at("id").text()
-    for _ in 1..30 { id = save(api, "nop", 1, 0, id) }
+    var id = save(api, first)
+    for _ in 1..30 { id = save(api, sol("nop", 1, 0, id)) }
   }
 
   given = revise_beside_saves(api, sign_up("bob"), 1, `'duration':2`, checked: chains * 30)

@@ -61,18 +61,29 @@ pub fn define(api: web.Client, name: Str, fields: Str) -> json.Doc {
   call(api, "PUT", "/activities/{name}", "\{'team':'camera',{fields}}")
 }
 
-// A sequence with `count` steps of one activity, `gap` seconds apart.
-pub fn sol(activity: Str, count: Size, gap: Int, follows: Text?) -> Text {
-  steps = List.filled_by(count, i => "\{'activity':'{activity}','at':{i * gap}}").join(",")
+// A sequence with these steps. Unless it follows another, it starts with the largest battery and
+// memory there are, and with `states`, each of which is a member of a JSON object.
+pub fn sol_of(steps: [Text], follows: Text? = none, states: [Text] = []) -> Text {
   own = `'battery':{'capacity':1000000000000,'initial':1000000000000},`
     + `'memory':{'capacity':1000000000000}`
+    + if states.is_empty() { "" } else { ",'states':\{{states.join(",")}}" }
   opening = follows.map(id => "'follows':'{id}'") else own
-  "\{'title':'Sol',{opening},'steps':[{steps}]}"
+  "\{'title':'Sol',{opening},'steps':[{steps.join(",")}]}"
 }
 
-// Saves such a sequence, and returns its id.
-pub fn save(api: web.Client, activity: Str, count: Size, gap: Int, follows: Text? = none) -> Text {
-  call(api, "POST", "/sequences", sol(activity, count, gap, follows)).at("id").text()
+// `count` steps of one activity, `gap` seconds apart.
+pub fn steps_of(activity: Str, count: Size, gap: Int) -> List<Text> {
+  List.filled_by(count, i => "\{'activity':'{activity}','at':{i * gap}}")
+}
+
+// A sequence of just such steps.
+pub fn sol(activity: Str, count: Size, gap: Int, follows: Text? = none) -> Text {
+  sol_of(steps_of(activity, count, gap), follows)
+}
+
+// Returns the new sequence's id.
+pub fn save(api: web.Client, body: Str) -> Text {
+  call(api, "POST", "/sequences", body).at("id").text()
 }
 
 pub fn check(what: Str, found: Int, expected: Int) {
