@@ -1,9 +1,7 @@
 // Lists 3,000 ordinary sols that were saved ten chains at a time, and as many separate ones.
-import tasks
 import web
-import /test/support/driver {
-  afresh, call, check_list_time, define, delete_all, sol_of, steps_of, time_list,
-}
+import /test/support/driver { afresh, call, define, delete_all, sol_of, steps_of }
+import /test/support/listing { check_list_time, save_side_by_side, time_list }
 
 // It has 8 heaters and 100 images.
 fn save_ordinary(api: web.Client, follows: Text?) -> Text {
@@ -21,14 +19,7 @@ fn main() {
     usual = time_list(api, false, separate)
     delete_all(api, separate)
 
-    var ids = List<Text>()
-    for round in 0..300 {
-      ids += tasks.map_index(
-        10,
-        i => save_ordinary(api, if round % 30 == 0 { none } else { ids[ids.size - 10 + i] }),
-      )
-    }
-
-    check_list_time(api, ids, usual)
+    side_by_side = save_side_by_side(3_000, follows => save_ordinary(api, follows))
+    check_list_time(api, side_by_side, usual)
   })
 }

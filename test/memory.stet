@@ -1,12 +1,15 @@
 // Runs the built server short of memory. slow/memory.stet does so at a larger size.
 import web
-import ./support/crowding { beside_saves, check_report, revise_beside_saves }
+import ./support/crowding {
+  beside_saves, check_report, declare_many_states, define_aim_and_look, revise_beside_saves,
+  unchanged_states,
+}
 import ./support/driver { afresh, call, check, define, save, sign_up, sol, sol_of, steps_of }
 
 // Each of these sols changes a state, so none hands on just what it inherited.
 fn changing_states(api: web.Client) {
   _ = define(api, "nop", `'duration':1`)
-  first = sol_of(steps_of("nop", 1, 0), states: crowding.declare_many_states(api))
+  first = sol_of(steps_of("nop", 1, 0), states: declare_many_states(api))
   bob = sign_up("bob")
   _ = call(api, "POST", "/teams", `{'name':'power'}`)
   _ = call(api, "PUT", "/states/lamp", `{'team':'power','values':['on','off']}`)
@@ -24,7 +27,7 @@ fn changing_states(api: web.Client) {
   }
 
   for count in [1, 6] {
-    _ = revise_beside_saves(api, bob, count, `'duration':2`, checked: 601)
+    _ = revise_beside_saves(api, bob, count, "nop", `'duration':2`, checked: 601)
     for reply in beside_saves(api, bob, count, "PUT", "/sequences/{root}", first) {
       check_report(reply.at("report"), checked: 600, invalid: 0)
     }
@@ -33,27 +36,23 @@ fn changing_states(api: web.Client) {
   }
 }
 
-// Each of these sols adds 7 KB to the report, which grows until there's no room to make or save it.
+// The report grows with the sols, until there's no room to make or save it.
 fn growing_reports(api: web.Client) {
-  bob = sign_up("bob")
-  _ = define(api, "nop", `'duration':1,'parameters':{'at':{'type':'integer'}}`)
-  _ = define(api, "look", `'steps':[{'activity':'nop','arguments':{'at':1}}]`)
-  choices = List.filled_by(100, i => "'{"c{i}".pad_end(64, '_')}'").join(",")
-  fields = "'duration':1,'parameters':\{'at':\{'type':'choice','choices':[{choices}]}}"
+  (bob, fields) = (sign_up("bob"), define_aim_and_look(api))
   var sols = 0
   while sols < 5_000 {
     more = 5 + sols / 4
     for _ in 0..more { _ = save(api, sol("look", 1, 0)) }
     sols += more
     for count in [1, 4] {
-      given = revise_beside_saves(api, bob, count, fields, checked: sols, invalid: sols)
+      given = revise_beside_saves(api, bob, count, "aim", fields, checked: sols, invalid: sols)
       if sols <= 100 { check("the small reports given", given, count * 2) }
     }
   }
 }
 
 fn main() {
-  afresh("unchanged", "128M", api => crowding.unchanged_states(api, chains: 15))
+  afresh("unchanged", "128M", api => unchanged_states(api, chains: 15))
   afresh("changing", "128M", changing_states)
   afresh("reports", "128M", growing_reports)
 }

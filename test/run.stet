@@ -3,9 +3,9 @@ import exec
 import json
 import tasks
 import web
-import ./support/driver {
-  call, check, define, delete_all, pages, save, sign_up, sol, sol_of, start,
-}
+import ./support/crowding { define_aim_and_look }
+import ./support/driver { call, check, define, delete_all, save, sign_up, sol, sol_of, start }
+import ./support/listing { pages }
 
 // One step of "sums" has 12 million additions to work out.
 fn define_sums(api: web.Client) {
@@ -261,17 +261,9 @@ fn longest_chain(api: web.Client) {
 // Each of these revisions has a report of 2 MB, which is kept for good. Together they're more than
 // the 96 MB that a server with 128 MB lets its data take.
 fn many_reports(api: web.Client) {
-  choices = List.filled_by(100, i => "'{"c{i}".pad_end(64, '_')}'").join(",")
-  _ = define(api, "aim", `'duration':1,'parameters':{'at':{'type':'integer'}}`)
-  _ = define(api, "look", `'steps':[{'activity':'aim','arguments':{'at':1}}]`)
+  fields = define_aim_and_look(api)
   for _ in 0..300 { _ = save(api, sol("look", 1, 0)) }
-  for _ in 0..50 {
-    _ = define(
-      api,
-      "aim",
-      "'duration':1,'parameters':\{'at':\{'type':'choice','choices':[{choices}]}}",
-    )
-  }
+  for _ in 0..50 { _ = define(api, "aim", fields) }
 
   last = call(api, "GET", "/activities/aim/revisions/51/report")
   check("the sequences that are still invalid", last.at("still_invalid").items().count(), 300)

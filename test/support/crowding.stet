@@ -1,4 +1,4 @@
-// Makes requests that need much memory, while another planner saves sequences.
+// Sets up and makes requests that need much memory, while another planner saves sequences.
 import json
 import tasks
 import web
@@ -12,6 +12,15 @@ pub fn declare_many_states(api: web.Client) -> List<Text> {
     _ = call(api, "PUT", "/states/{state}", "\{'team':'camera','values':['{value}']}")
     "'{state}':'{value}'"
   })
+}
+
+// Defines "aim", and "look", which passes it a number. Returns the fields of a revision of "aim"
+// that takes one of 100 long words instead, so that each sol that looks adds 7 KB to its report.
+pub fn define_aim_and_look(api: web.Client) -> Text {
+  _ = define(api, "aim", `'duration':1,'parameters':{'at':{'type':'integer'}}`)
+  _ = define(api, "look", `'steps':[{'activity':'aim','arguments':{'at':1}}]`)
+  choices = List.filled_by(100, i => "'{"c{i}".pad_end(64, '_')}'").join(",")
+  "'duration':1,'parameters':\{'at':\{'type':'choice','choices':[{choices}]}}"
 }
 
 // Sends `count` copies of a request at once, while Bob goes on saving. Each has to get 200 or 503,
@@ -39,25 +48,26 @@ pub fn beside_saves(
   replies.filter(reply => reply.status == 200).map(reply => json.parse(reply.body))
 }
 
-// Previews and then revises "nop" with these fields. Each report has to cover `checked` sequences,
-// of which `invalid` are invalid, and a revision that gets 503 mustn't be saved. Returns how many
-// of the requests got a report.
+// Previews and then revises an activity with these fields. Each report has to cover `checked`
+// sequences, of which `invalid` are invalid, and a revision that gets 503 mustn't be saved. Returns
+// how many of the requests got a report.
 pub fn revise_beside_saves(
   api: web.Client,
   bob: web.Client,
   count: Size,
+  activity: Str,
   fields: Str,
   checked: Int,
   invalid: Int = 0,
 ) -> Int {
   body = "\{'team':'camera',{fields}}"
-  before = call(api, "GET", "/activities/nop").at("revision").int()
-  previews = beside_saves(api, bob, count, "POST", "/activities/nop/preview", body)
-  revisions = beside_saves(api, bob, count, "PUT", "/activities/nop", body)
+  before = call(api, "GET", "/activities/{activity}").at("revision").int()
+  previews = beside_saves(api, bob, count, "POST", "/activities/{activity}/preview", body)
+  revisions = beside_saves(api, bob, count, "PUT", "/activities/{activity}", body)
   for reply in previews { check_report(reply.root(), checked, invalid) }
   for reply in revisions { check_report(reply.at("report"), checked, invalid) }
 
-  after = call(api, "GET", "/activities/nop").at("revision").int()
+  after = call(api, "GET", "/activities/{activity}").at("revision").int()
   check("the number of revisions saved", after - before, revisions.size)
   previews.size + revisions.size
 }
@@ -77,6 +87,6 @@ pub fn unchanged_states(api: web.Client, chains: Int) {
     for _ in 1..30 { id = save(api, sol("nop", 1, 0, id)) }
   }
 
-  given = revise_beside_saves(api, sign_up("bob"), 1, `'duration':2`, checked: chains * 30)
+  given = revise_beside_saves(api, sign_up("bob"), 1, "nop", `'duration':2`, checked: chains * 30)
   check("the reports given", given, 2)
 }
