@@ -1,10 +1,10 @@
 // Runs the built server on real sockets and files, with the largest inputs that its limits allow.
-import exec
+// Each scene has a server and data of its own, so they may run in any order.
 import json
 import tasks
 import web
 import ./support/crowding { define_aim_and_look }
-import ./support/driver { call, check, define, delete_all, save, sign_up, sol, sol_of, start }
+import ./support/driver { afresh, call, check, define, delete_all, restarted, save, sol, sol_of }
 import ./support/listing { pages }
 
 // One step of "sums" has 12 million additions to work out.
@@ -15,6 +15,12 @@ fn define_sums(api: web.Client) {
   parameters = `'parameters':{'n':{'type':'integer','default':0}}`
   _ = define(api, "sum", "{parameters},'duration':1,'steps':[{steps}]")
   _ = define(api, "sums", `'steps':[{'activity':'sum','repeat':500}]`)
+}
+
+fn save_chain(api: web.Client, length: Int, activity: Str, steps: Size, gap: Int) -> List<Text> {
+  var ids = List<Text>()
+  for _ in 0..length { ids.push(save(api, sol(activity, steps, gap, ids.last()))) }
+  ids
 }
 
 // Saves copies of a sequence that take at least 1.5 s to play between them, and returns their ids.
@@ -44,6 +50,12 @@ fn check_costly_list(api: web.Client, activity: Str, steps: Size) {
   check_cut_short(api, activity, save_costly(api, activity, steps))
 }
 
+fn costly_lists(api: web.Client) {
+  define_sums(api)
+  check_costly_list(api, "sums", steps: 1)
+  check_cut_short(api, "sums", save_chain(api, 5, "sums", 1, 0))
+}
+
 // Saves an activity again as it is, and returns how long that took.
 fn time_revision(api: web.Client, name: Str) -> Duration {
   definition = call(api, "GET", "/activities/{name}").at("definition").json()
@@ -70,7 +82,8 @@ fn longest_wait<E>(api: web.Client, names: [Text], version_of: fn(Str) -> Int fa
 // Each of these revisions outdates what the others have worked out. Other writers don't have to
 // wait while the sequences are played again, which takes as long as the quickest revision does.
 fn revisions_at_once(api: web.Client) {
-  ids = save_costly(api, "sums", 1)
+  define_sums(api)
+  _ = save_costly(api, "sums", 1)
   names: List<Text> = ["tick", "sum", "sums"]
   (waited, times) = tasks.all(
     () => longest_wait(
@@ -81,8 +94,6 @@ fn revisions_at_once(api: web.Client) {
     () => tasks.map(names, name => time_revision(api, name)),
   )
   if times.any(time => waited > time / 2) { panic("a write waited {waited} for revisions") }
-
-  delete_all(api, ids)
 }
 
 // Fifty activities run for a million seconds each, and use up the battery to the last unit.
@@ -139,10 +150,13 @@ fn many_sequences(api: web.Client) {
   _ = define(api, "level_16", `'duration':60,'energy':1000000000000`)
 }
 
-fn save_chain(api: web.Client, length: Int, activity: Str, steps: Size, gap: Int) -> List<Text> {
-  var ids = List<Text>()
-  for _ in 0..length { ids.push(save(api, sol(activity, steps, gap, ids.last()))) }
-  ids
+// The report that `many_sequences` made is really on the disk.
+fn check_deep_report(api: web.Client) {
+  report = call(api, "GET", "/activities/level_16/revisions/2/report")
+  check("the sequences checked", report.at("sequences_checked").int(), 300)
+  last = report.at("broken").item(299)
+  check("the second that the last breaks", last.at("second").int(), 1_000)
+  check("its deepest step", last.at("violation").at("trace").item(15).at("step").int(), 0)
 }
 
 // Saves 3,000 sols in chains of this length, and returns the best time of three revisions over
@@ -171,12 +185,17 @@ fn saved_version(api: web.Client, id: Str) -> Int {
   call(api, "GET", "/sequences/{id}").at("version").int()
 }
 
-// Like `revisions_at_once`, for changes to the first three sols of a costly chain. Returns the ids
-// of all seven.
-fn changes_at_once(api: web.Client) -> List<Text> {
+// Defines "warm", and saves a chain of three empty sols and then four costly ones that use it.
+fn save_costly_chain(api: web.Client) -> List<Text> {
   _ = define(api, "warm", `'duration':1000000,'energy':7,'data':7`)
   var ids = save_chain(api, 3, "warm", 0, 0)
   for _ in 0..4 { ids.push(save(api, sol("warm", 40, 0, ids.last()))) }
+  ids
+}
+
+// Like `revisions_at_once`, for changes to the first three sols of a costly chain.
+fn changes_at_once(api: web.Client) {
+  ids = save_costly_chain(api)
   (waited, times) = tasks.all(
     () => longest_wait(api, ids[..3], id => saved_version(api, id)),
     () => tasks.map_index(3, i => {
@@ -186,8 +205,6 @@ fn changes_at_once(api: web.Client) -> List<Text> {
     }),
   )
   if times.any(time => waited > time / 2) { panic("a write waited {waited} for changes") }
-
-  ids
 }
 
 // Returns the reply's status.
@@ -200,7 +217,8 @@ fn delete(api: web.Client, id: Str, carry_over: Bool) -> Int {
 
 // Other writers don't have to wait while a carry-over plays a costly chain. The write here is a
 // plain delete of the same sol, which is refused until the sol is gone.
-fn costly_carry_over(api: web.Client, id: Str) {
+fn costly_carry_over(api: web.Client) {
+  id = save_costly_chain(api)[5]
   (waited, time) = tasks.all(
     () => {
       var longest = 0s
@@ -234,8 +252,6 @@ fn widest_carry_over(api: web.Client) {
   for i in [0, 49] {
     check("a follower's new version", saved_version(api, ids[i]), 2)
   }
-
-  delete_all(api, ids[..50])
 }
 
 // Thirty sols have ten thousand steps each, and use all but 100,000 units of the battery.
@@ -269,36 +285,24 @@ fn many_reports(api: web.Client) {
   check("the sequences that are still invalid", last.at("still_invalid").items().count(), 300)
 }
 
+// Whatever the scene saves, the server has to be able to start again with it.
+fn run<E>(folder: Setting, memory: Setting? = none, scene: fn(web.Client) fails E) {
+  afresh(folder, memory, scene)
+  restarted(folder, _ => {})
+}
+
 fn main() {
-  var server = start([exec.EnvVar { name: "STET_MEMORY", value: "128M" }])
-  api = sign_up("ann")
-  _ = call(api, "POST", "/teams", `{'name':'camera'}`)
+  run("many_reports", "128M", many_reports)
+  run("costly_lists", scene: costly_lists)
+  run("revisions_at_once", scene: revisions_at_once)
+  run("longest_sequence", scene: longest_sequence)
+  run("widest_sequence", scene: widest_sequence)
+  run("many_chains", scene: many_chains)
+  run("changes_at_once", scene: changes_at_once)
+  run("costly_carry_over", scene: costly_carry_over)
+  run("widest_carry_over", scene: widest_carry_over)
+  run("longest_chain", scene: longest_chain)
 
-  many_reports(api)
-  _ = exec.stop(server, :kill, 0s)
-  server = start()
-
-  define_sums(api)
-  check_costly_list(api, "sums", steps: 1)
-  check_cut_short(api, "sums", save_chain(api, 5, "sums", 1, 0))
-  revisions_at_once(api)
-  longest_sequence(api)
-  widest_sequence(api)
-  many_chains(api)
-  costly_chain = changes_at_once(api)
-  costly_carry_over(api, costly_chain[5])
-  widest_carry_over(api)
-  longest_chain(api)
-  many_sequences(api)
-
-  // The last report is really on the disk.
-  _ = exec.stop(server, :kill, 0s)
-  server = start()
-  report = call(api, "GET", "/activities/level_16/revisions/2/report")
-  check("the sequences checked", report.at("sequences_checked").int(), 300)
-  last = report.at("broken").item(299)
-  check("the second that the last breaks", last.at("second").int(), 1_000)
-  check("its deepest step", last.at("violation").at("trace").item(15).at("step").int(), 0)
-
-  if exec.stop(server, :term, 10s) is not :exited(0) { panic("the server didn't stop cleanly") }
+  afresh("many_sequences", scene: many_sequences)
+  restarted("many_sequences", check_deep_report)
 }

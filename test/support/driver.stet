@@ -5,8 +5,11 @@ import json
 import settings
 import web
 
-// Starts the server, and waits until it says that it's ready.
-pub fn start(variables: List<exec.EnvVar> = []) -> exec.Child {
+// Starts the server on this folder of data, and waits until it says that it's ready.
+fn start(folder: Setting, memory: Setting?) -> exec.Child {
+  var variables: List<exec.EnvVar> = [exec.EnvVar { name: "DATA", value: folder }]
+  if memory is some(value) { variables.push(exec.EnvVar { name: "STET_MEMORY", value }) }
+
   program = settings.program("PROGRAM") else panic("PROGRAM isn't set")
   options = exec.Start {
     output: :pipe,
@@ -36,25 +39,31 @@ pub fn call(api: web.Client, method: Str, path: Url, body: Str = "") -> json.Doc
   json.parse(reply.body)
 }
 
-pub fn sign_up(name: Str) -> web.Client {
+pub fn sign_up(name: Str) -> web.Client { sign_in("/join", name) }
+
+fn sign_in(route: Url, name: Str) -> web.Client {
   url = settings.url("URL") else panic("URL isn't set")
   var api = web.Client { site: web.site(url) }
-  joined = call(api, "POST", "/join", "\{'name':'{name}','password':'a long password'}")
-  api.auth = web.bearer_from_secret(joined.at("token").text(), url)
+  reply = call(api, "POST", route, "\{'name':'{name}','password':'a long password'}")
+  api.auth = web.bearer_from_secret(reply.at("token").text(), url)
   api
 }
 
-// Runs `scene` on a server with no data yet, as Ann, who has the team "camera".
-pub fn afresh<E>(folder: Setting, memory: Setting, scene: fn(web.Client) fails E) {
-  server = start([
-    exec.EnvVar { name: "DATA", value: folder },
-    exec.EnvVar { name: "STET_MEMORY", value: memory },
-  ])
-
+// Runs `scene` on a server with no data yet, as Ann, who has the team "camera". It then kills the
+// server. Without `memory`, the server may use the whole machine's.
+pub fn afresh<E>(folder: Setting, memory: Setting? = none, scene: fn(web.Client) fails E) {
+  server = start(folder, memory)
   api = sign_up("ann")
   _ = call(api, "POST", "/teams", `{'name':'camera'}`)
   scene(api)
   _ = exec.stop(server, :kill, 0s)
+}
+
+// Runs `scene` as Ann on a server that starts with what `afresh` left. It then has to stop cleanly.
+pub fn restarted<E>(folder: Setting, scene: fn(web.Client) fails E) {
+  server = start(folder, none)
+  scene(sign_in("/login", "ann"))
+  if exec.stop(server, :term, 10s) is not :exited(0) { panic("the server didn't stop cleanly") }
 }
 
 pub fn define(api: web.Client, name: Str, fields: Str) -> json.Doc {
