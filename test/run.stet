@@ -3,36 +3,13 @@
 import json
 import tasks
 import web
+import ./support/costly { define_sums, save_costly, time_revision }
 import ./support/crowding { define_aim_and_look }
-import ./support/driver { afresh, call, check, define, delete_all, restarted, save, sol, sol_of }
+import ./support/driver {
+  afresh, call, check, define, delete, delete_all, restarted, save, save_chain, saved_version, sol,
+  sol_of,
+}
 import ./support/listing { pages }
-
-// One step of "sums" has 12 million additions to work out.
-fn define_sums(api: web.Client) {
-  _ = define(api, "tick", `'duration':1`)
-  sum = List.filled(250, "n").join("+")
-  steps = List.filled(100, "\{'activity':'tick','repeat':'{sum}'}").join(",")
-  parameters = `'parameters':{'n':{'type':'integer','default':0}}`
-  _ = define(api, "sum", "{parameters},'duration':1,'steps':[{steps}]")
-  _ = define(api, "sums", `'steps':[{'activity':'sum','repeat':500}]`)
-}
-
-fn save_chain(api: web.Client, length: Int, activity: Str, steps: Size, gap: Int) -> List<Text> {
-  var ids = List<Text>()
-  for _ in 0..length { ids.push(save(api, sol(activity, steps, gap, ids.last()))) }
-  ids
-}
-
-// Saves copies of a sequence that take at least 1.5 s to play between them, and returns their ids.
-fn save_costly(api: web.Client, activity: Str, steps: Size) -> List<Text> {
-  started = Clock.monotonic()
-  var ids = List<Text>()
-  while ids.size < 4 or Clock.monotonic() - started < 1.5s {
-    ids.push(save(api, sol(activity, steps, 0)))
-  }
-
-  ids
-}
 
 // Whatever makes these sequences costly, no page of either list plays them all, and its pages have
 // each one once.
@@ -54,46 +31,6 @@ fn costly_lists(api: web.Client) {
   define_sums(api)
   check_costly_list(api, "sums", steps: 1)
   check_cut_short(api, "sums", save_chain(api, 5, "sums", 1, 0))
-}
-
-// Saves an activity again as it is, and returns how long that took.
-fn time_revision(api: web.Client, name: Str) -> Duration {
-  definition = call(api, "GET", "/activities/{name}").at("definition").json()
-  started = Clock.monotonic()
-  _ = call(api, "PUT", "/activities/{name}", definition)
-  Clock.monotonic() - started
-}
-
-// Makes small writes until each of these has a second version, and returns the longest one's time.
-fn longest_wait<E>(api: web.Client, names: [Text], version_of: fn(Str) -> Int fails E) -> Duration {
-  var longest = 0s
-  for name in names {
-    while version_of(name) < 2 {
-      started = Clock.monotonic()
-      _ = call(api, "PUT", "/teams/camera/members/ann")
-      longest = max(longest, Clock.monotonic() - started)
-      _ = tasks.sleep(50ms)
-    }
-  }
-
-  longest
-}
-
-// Each of these revisions outdates what the others have worked out. Other writers don't have to
-// wait while the sequences are played again, which takes as long as the quickest revision does.
-fn revisions_at_once(api: web.Client) {
-  define_sums(api)
-  _ = save_costly(api, "sums", 1)
-  names: List<Text> = ["tick", "sum", "sums"]
-  (waited, times) = tasks.all(
-    () => longest_wait(
-      api,
-      names,
-      name => call(api, "GET", "/activities/{name}").at("revision").int(),
-    ),
-    () => tasks.map(names, name => time_revision(api, name)),
-  )
-  if times.any(time => waited > time / 2) { panic("a write waited {waited} for revisions") }
 }
 
 // Fifty activities run for a million seconds each, and use up the battery to the last unit.
@@ -181,64 +118,6 @@ fn many_chains(api: web.Client) {
   }
 }
 
-fn saved_version(api: web.Client, id: Str) -> Int {
-  call(api, "GET", "/sequences/{id}").at("version").int()
-}
-
-// Defines "warm", and saves a chain of three empty sols and then four costly ones that use it.
-fn save_costly_chain(api: web.Client) -> List<Text> {
-  _ = define(api, "warm", `'duration':1000000,'energy':7,'data':7`)
-  var ids = save_chain(api, 3, "warm", 0, 0)
-  for _ in 0..4 { ids.push(save(api, sol("warm", 40, 0, ids.last()))) }
-  ids
-}
-
-// Like `revisions_at_once`, for changes to the first three sols of a costly chain.
-fn changes_at_once(api: web.Client) {
-  ids = save_costly_chain(api)
-  (waited, times) = tasks.all(
-    () => longest_wait(api, ids[..3], id => saved_version(api, id)),
-    () => tasks.map_index(3, i => {
-      started = Clock.monotonic()
-      _ = call(api, "PUT", "/sequences/{ids[i]}", sol("warm", 1, 0, ids.get(i - 1)))
-      Clock.monotonic() - started
-    }),
-  )
-  if times.any(time => waited > time / 2) { panic("a write waited {waited} for changes") }
-}
-
-// Returns the reply's status.
-fn delete(api: web.Client, id: Str, carry_over: Bool) -> Int {
-  request = web.Request { method: "DELETE", timeout: 2m }
-  :response(reply) =
-    api.send("/sequences/{id}?carry_over={carry_over}", request) else panic("a delete got no reply")
-  reply.status
-}
-
-// Other writers don't have to wait while a carry-over plays a costly chain. The write here is a
-// plain delete of the same sol, which is refused until the sol is gone.
-fn costly_carry_over(api: web.Client) {
-  id = save_costly_chain(api)[5]
-  (waited, time) = tasks.all(
-    () => {
-      var longest = 0s
-      loop {
-        started = Clock.monotonic()
-        status = delete(api, id, carry_over: false)
-        longest = max(longest, Clock.monotonic() - started)
-        if status != 409 { return longest }
-        _ = tasks.sleep(20ms)
-      }
-    },
-    () => {
-      started = Clock.monotonic()
-      check("a costly carry-over's status", delete(api, id, carry_over: true), 204)
-      Clock.monotonic() - started
-    },
-  )
-  if waited > time / 2 { panic("a write waited {waited} for a carry-over") }
-}
-
 // A hundred followers of 0.8 MB are more than one change may write, so none of them is changed
 // until there are fewer.
 fn widest_carry_over(api: web.Client) {
@@ -294,12 +173,9 @@ fn run<E>(folder: Setting, memory: Setting? = none, scene: fn(web.Client) fails 
 fn main() {
   run("many_reports", "128M", many_reports)
   run("costly_lists", scene: costly_lists)
-  run("revisions_at_once", scene: revisions_at_once)
   run("longest_sequence", scene: longest_sequence)
   run("widest_sequence", scene: widest_sequence)
   run("many_chains", scene: many_chains)
-  run("changes_at_once", scene: changes_at_once)
-  run("costly_carry_over", scene: costly_carry_over)
   run("widest_carry_over", scene: widest_carry_over)
   run("longest_chain", scene: longest_chain)
 

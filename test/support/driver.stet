@@ -95,6 +95,30 @@ pub fn save(api: web.Client, body: Str) -> Text {
   call(api, "POST", "/sequences", body).at("id").text()
 }
 
+pub fn save_chain(
+  api: web.Client,
+  length: Int,
+  activity: Str,
+  steps: Size,
+  gap: Int,
+) -> List<Text> {
+  var ids = List<Text>()
+  for _ in 0..length { ids.push(save(api, sol(activity, steps, gap, ids.last()))) }
+  ids
+}
+
+pub fn saved_version(api: web.Client, id: Str) -> Int {
+  call(api, "GET", "/sequences/{id}").at("version").int()
+}
+
+// Returns the reply's status.
+pub fn delete(api: web.Client, id: Str, carry_over: Bool) -> Int {
+  request = web.Request { method: "DELETE", timeout: 2m }
+  :response(reply) =
+    api.send("/sequences/{id}?carry_over={carry_over}", request) else panic("a delete got no reply")
+  reply.status
+}
+
 pub fn check(what: Str, found: Int, expected: Int) {
   if found != expected { panic("{what} is {found}, and not {expected}") }
 }
