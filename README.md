@@ -1,11 +1,15 @@
 # Rover activity dictionary
 
-An HTTP service where instrument teams define rover activities, and planners save sequences of them.
-It expands each sequence into a timeline with battery and memory levels, and traces every violation
-to the planner's own step. A sequence may start where another ends. When a team revises an activity,
-or a planner changes a sequence, it reports which sequences stop working and at what second.
+This is an HTTP service for planning a Mars rover's days, which are called sols. Instrument teams
+define the rover's activities, with what each one costs and needs, and planners save sequences of them.
+
+The service expands each sequence into a timeline with battery and memory levels, and traces every
+violation to the planner's own step. A sequence may start where another ends. When a team revises an
+activity, or a planner changes a sequence, it reports which sequences stop working and at what second.
 
 ## Running it
+
+Build it and start it from the project's folder:
 
     stet build
     tmp/main
@@ -16,7 +20,8 @@ to fit in half of the machine's memory, or of STET_MEMORY if that's set.
 
 ## A first session
 
-This is for a POSIX shell. Sign up, found a team, declare a state and define three activities:
+Run these in order, in another POSIX shell, against a server that has no data yet. First sign up,
+found a team, declare a state and define three activities:
 
 ```sh
 TOKEN=$(curl -s 127.0.0.1:8080/join --json '{"name": "ann", "password": "a long password"}' |
@@ -46,8 +51,16 @@ ID=$(api POST /sequences '{"title": "Sol 12",
 api GET "/sequences/$ID/timeline"
 ```
 
-Now make an image cost more. The reply lists Sol 12 under `broken`, at second 153, with a trace from
-its step 0 to the panorama's fourth image:
+The next sol can start where that one ends, with 70 units in the battery and the mast up. It's valid
+too:
+
+```sh
+api POST /sequences '{"title": "Sol 13", "follows": "'$ID'", "steps": [{"activity": "image", "at": 0}]}'
+```
+
+Now make an image cost more. The reply lists both sols under `broken`. Sol 12 runs its battery too low
+at second 153, with a trace from its step 0 to the panorama's fourth image. Sol 13 gets
+`earlier_invalid` at second 0, because the sol that it follows no longer works:
 
 ```sh
 api PUT /activities/image '{"team": "camera", "duration": 10, "energy": 30, "data": 100,
@@ -82,11 +95,8 @@ parameters.
 
 ## Sols that follow others
 
-In place of `battery`, `memory` and `states`, a sequence may give the id of any planner's sequence:
-
-```sh
-api POST /sequences '{"title": "Sol 13", "follows": "'$ID'", "steps": [{"activity": "image", "at": 0}]}'
-```
+In place of `battery`, `memory` and `states`, a sequence may give the id of any planner's sequence in
+`follows`, as Sol 13 did above.
 
 It inherits that one's capacities and minimum, and starts with the levels and states at the `end` of
 its timeline, as they are now. Each sequence counts its seconds from 0, and has its own size limits.
@@ -131,16 +141,19 @@ previews and `misfits` judge it by its value. One that names a parameter, or has
 
 ## What's proved and what's tested
 
-The proofs cover working out an answer. Reading the request and writing the reply are only tested, as
-is all else in the last list below. The proofs say nothing of a request that doesn't finish, and assume
-that the libraries for storage and signing in work as they say.
+The proofs cover working out an answer, and the rules for what may be saved. Whatever they don't cover
+is only tested. The first part below says where each proof stops, and the second has the rest. The
+proofs say nothing of a request that doesn't finish, and assume that the libraries for storage and
+signing in work as they say.
 
-Proved of definitions:
+### What's proved
+
+Of definitions:
 
 - A fixed argument that has a value suits a parameter just when the parameter accepts that value.
   Telling which arguments are fixed, and that saves and `misfits` look at each one, are only tested.
 
-Proved of expansion, against the plain rules in src/unfolding.stet:
+Of expansion, against the plain rules in src/unfolding.stet:
 
 - A formula comes to its exact value, and fails only if it divides by zero or overflows.
 - A step that can't be expanded has a violation at its start. Unless there's a `too_large`, the
@@ -151,7 +164,7 @@ Proved of expansion, against the plain rules in src/unfolding.stet:
 - Every violation's trace begins with one of the planner's steps, and each later level names a step
   of the activity above it. For `earlier_invalid`, that's a step of the sequence in its `cause`.
 
-Proved of those activities:
+Of those activities:
 
 - If there are no violations, then every state that an activity requires holds at every second of
   that activity, the battery is never below its minimum, and the memory is never over its capacity.
@@ -163,14 +176,14 @@ Proved of those activities:
   has a violation at the first second that it does. Each such violation is true of the activity and
   the second that it names, and the earliest violation comes first.
 
-Proved of chains:
+Of chains:
 
 - A valid sequence hands on its capacities and minimum, and exactly the levels and states at its end.
   Its follower has just the violations that it would have with those as its own start.
 - An invalid one hands on one `earlier_invalid`, with its id and its first violation's second and
   trace. That's its follower's only violation, and is handed on unchanged.
 
-Proved of carrying over:
+Of carrying over:
 
 - Each direct follower gets exactly what it inherits at that moment as its own start, loses its
   `follows` and goes up one version. That changes nothing else in it, and no other sequence.
@@ -180,7 +193,7 @@ Proved of carrying over:
 - Writing the ending in is refused just when the sequence is followed and invalid, or a direct
   follower is another planner's. The store may still refuse a change that's too large (NOTES.md).
 
-Proved of verdicts and reports:
+Of verdicts and reports:
 
 - `valid` is true just when the sequence has no violations, with the stored definitions and what it
   inherits. That covers a sequence's own reply, the list, the timeline and the reply to a save. The list
@@ -194,7 +207,7 @@ Proved of verdicts and reports:
 - A write checks its sequences early, and only relies on those results if they're still true when it's
   saved. That assumes that the store never gives out a sequence's id twice.
 
-Proved of every route:
+Of every route:
 
 - Only a team's members can change the team, its states and its activities, and only its planner can
   change a sequence.
@@ -203,35 +216,83 @@ Proved of every route:
 - A changed sequence gets a later version, and a state never loses a value.
 - No sequence ever follows a missing one or itself, and no chain is longer than 30.
 
-Only tested:
+### What's only tested
 
-- Reading a definition and parsing its formulas, and the refusal of bad ones.
-- Why a step can't be expanded, and which level is blamed for it. That a sequence over its limits
-  gets `too_large`, and which of its activities are then kept.
-- That an activity has only one violation for each state or level, the order of those after the
-  first, and their messages.
-- That a report leaves out the other sequences, that those aren't affected, that each sequence counts
-  once, and its `misfits`. That the definitions which a sequence doesn't use make no difference to it,
-  and nor does the order of the states that it inherits.
-- That each route gives the proved functions the right sequence, definition and data, and sends and
-  saves what they return, even when others are saving at the same time. The replies' JSON, and all
-  of a timeline's reply but `valid`.
-- That a fair request is accepted, such as one to add or remove a team's member, whatever their name.
-- That whatever a save accepts is small enough to be sent back as it's read.
-- That saved data survives a crash, a power loss or a full disk.
-- That a report which runs short of memory gets 503, saves nothing and leaves room for others' saves.
-- That a carry-over only happens when it's asked for, deletes just the sequence that it names, and
-  happens whole or not at all.
-- That costly sequences shorten a page of the list, that other writes aren't held up by revisions or
-  changes which arrive together, or while a carry-over plays its chain, that chains don't slow a
-  revision, that ten of them at most triple the list's time, and that reports don't fill the memory.
+The tests check each of these, but no proof does.
 
-Expansion, violations, chains, carry-overs and whole reports are also compared with a separate model
-on thousands of random missions, and on a smaller number through the server's routes.
+Requests and replies:
 
-Numbers' ranges, the quotas, and that a team keeps a member are checked at run time.
+- Requests are read correctly, and replies are written as the right JSON. Of a timeline's reply, only
+  `valid` is proved.
+- Each route gives the proved functions the right sequence, definition and data, and sends and saves
+  what they return, even when others are saving at the same time.
+- A fair request is accepted, such as one to add or remove a team's member, whatever their name.
+- Signing up, logging in and logging out work, and a repeated `Idempotency-Key` saves nothing twice.
+- A list's pages have each row once.
+- Whatever a save accepts is small enough to be sent back as it's read.
 
-`stet test --scripts` runs the tests, apart from the scripts in slow/, which take minutes. After
-`stet build`, run one of those from an empty folder, with the project's folder in TOP:
+Definitions and violations:
 
-    PROGRAM=$TOP/tmp/main PORT=8099 URL=http://127.0.0.1:8099 stet run $TOP/slow/lists.stet
+- A definition is read and its formulas are parsed correctly, and a bad one is refused.
+- A step that can't be expanded gets the right kind of violation, at the right level of its trace.
+- A sequence that's over its limits gets `too_large`, and keeps the right activities.
+- An activity has only one violation for each state or level.
+- The violations after the first come in the right order, and each has the right message.
+- A sequence's violations don't depend on definitions that it doesn't use, or on the order of the
+  states that it inherits.
+
+Reports and carry-overs:
+
+- A report counts each sequence once. It leaves out those that the revision or the change doesn't
+  reach, and they really aren't affected.
+- A revision's report has the right `misfits`.
+- A carry-over only happens when it's asked for, and deletes just the sequence that it names.
+
+Faults:
+
+- Saved data survives a crash, a power loss or a full disk.
+- A carry-over happens whole or not at all.
+- A report that runs short of memory gets 503, saves nothing and leaves room for others' saves.
+
+Time and memory:
+
+- Costly sequences shorten a page of the list.
+- Other writes aren't held up by revisions or changes that arrive together, or while a carry-over
+  plays its chain.
+- Chains at most triple the time that a revision takes, and ten that grew side by side at most triple
+  the list's.
+- Saved reports don't fill the memory.
+
+The tests also compare expansion, violations, chains, carry-overs and whole reports with a separate
+model, on thousands of random missions, and on a smaller number through the server's routes.
+
+Numbers' ranges, the quotas, and that a team keeps a member aren't proved either, but are checked at
+run time.
+
+## Working on it
+
+NOTES.md has the rules that a change has to keep. The code is in src/:
+
+| To change | Start at |
+|-|-|
+| The routes | main.stet, which names each feature's module |
+| What's stored, and its rules | state.stet |
+| How a sequence is played | expansion.stet, and then timeline.stet |
+| How chains and reports are worked out | replay.stet and impact.stet |
+| What waits for what | turn.stet, and room.stet for memory |
+
+src/unfolding.stet and src/model.tests repeat the rules in order to check the code, so keep them
+independent of it. Lemmas are in src/proofs/, and the tests that go through the routes are in
+src/scenes/ and src/main.tests. The scripts in test/ run the built server.
+
+This checks the proofs, and runs the tests and those scripts:
+
+    stet prove --thorough
+    stet test --thorough --scripts
+
+The scripts in slow/ take minutes, so they're run by hand, each in an empty folder:
+
+    stet build
+    TOP=$PWD
+    (cd "$(mktemp -d)" &&
+      PROGRAM=$TOP/tmp/main PORT=8099 URL=http://127.0.0.1:8099 stet run $TOP/slow/lists.stet)
