@@ -7,8 +7,9 @@
 // 3. catches up with what was saved meanwhile, while other writes go on;
 // 4. makes its change, which only plays what has come in since.
 //
-// Reads, previews and other writes never wait for the turn. A write with a report may first wait
-// for memory, in `room.within`, but nothing waits for memory while it has the turn.
+// No other request waits for the turn. A preview, or a write with a report, may first wait for a
+// share of memory in `room.within`. A write keeps its share while it waits for the turn, and never
+// waits for one once it has the turn, so the two can't block each other for good.
 import error
 import semaphore
 import tasks
