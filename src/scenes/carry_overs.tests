@@ -7,7 +7,7 @@ import /src/report { Report }
 import /src/samples
 import ./support/requests {
   add, after, at_once, bodies, carry, define, effects_in, is_bad_follows, is_conflict, of_camera,
-  results, sol, with_server,
+  results, sign_up, sol, with_server,
 }
 import ./support/set_ups {
   Chain, drill, measured_start, plain_owner, plain_start, unstow, with_memory,
@@ -173,7 +173,8 @@ test "carrying over the first of 30 sols makes room for another" {
 
 test "carrying over never changes another planner's sol" {
   with_server(() => {
-    Chain { ann, bo, a, b, c, .. } = Chain(followed_by: :ann)
+    Chain { ann, a, b, c, .. } = Chain(followed_by: :ann)
+    bo = sign_up("bo")
     d = add(bo, sol(after(b)))
     before = bodies(ann, [a, b, c, d])
     expect carry(bo, a).status() == 403 and carry(bo, b).status() == 403
@@ -233,8 +234,8 @@ test "a follower that's saved during a carry-over is either carried into or refu
   set_time_limit(120s)
   (is_last, is_anns) = (each(false, true), each(false, true))
   with_server(() => {
-    Chain { ann, bo, b, c, .. } = Chain(followed_by: :ann)
-    (planner, id) = (if is_anns { ann } else { bo }, if is_last { c } else { b })
+    Chain { ann, b, c, .. } = Chain(followed_by: :ann)
+    (planner, id) = (if is_anns { ann } else { sign_up("bo") }, if is_last { c } else { b })
     replies = at_once(() => carry(ann, id), () => planner.post("/sequences", sol(after(id))))
     if is_bad_follows(replies[1]) {
       expect replies[0].status() == 204

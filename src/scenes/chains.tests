@@ -10,7 +10,7 @@ with scenarios
 
 // Returns a valid sequence's battery and memory at its start, and then at its end.
 fn Chain.levels(self, id: Str) -> List<Int> {
-  shown = @bo.get("/sequences/{id}/timeline")
+  shown = @planner.get("/sequences/{id}/timeline")
   expect shown.json_at("valid") == "true"
   last = shown.int_at("levels.size") - 1
   ["0.battery", "0.memory", "{last}.battery", "{last}.memory"].map(
@@ -21,7 +21,7 @@ fn Chain.levels(self, id: Str) -> List<Int> {
 test "a sol starts where the one before it ended" {
   with_server(() => {
     chain = Chain(followed_by: :bo)
-    Chain { bo, a, b, c, .. } = chain
+    Chain { planner: bo, a, b, c, .. } = chain
     d = chain.extend_to(4)
     listed = bo.get("/sequences")
     expect listed.text_at("sequences.1.follows") == a and listed.body.count(`"valid":true`) == 4
@@ -72,7 +72,7 @@ test "a revision reports the sols that it breaks further down the chain" {
 test "a change to a sol reports on those that follow it, and leaves their versions alone" {
   with_server(() => {
     chain = Chain(followed_by: :bo)
-    Chain { bo, b, c, .. } = chain
+    Chain { planner: bo, b, c, .. } = chain
     d = chain.extend_to(4)
     changed = chain.restart(with_memory(30))
     expect changed.json_at("valid") == "true" and not changed.contains("misfits")
@@ -110,7 +110,7 @@ test "repeating a change's key gets its first reply and report, and saves nothin
 test "several sols may follow one, and a sol may move from one to another" {
   with_server(() => {
     chain = Chain(followed_by: :bo)
-    Chain { bo, b, c, .. } = chain
+    Chain { planner: bo, b, c, .. } = chain
     d = chain.extend_to(4)
     e = add(bo, sol(after(b), [("rest", 0)]))
     f = add(bo, sol(after(e), [("drill", 0)]))
@@ -124,7 +124,7 @@ test "several sols may follow one, and a sol may move from one to another" {
 test "each sol after an invalid one has one violation, which names the earliest" {
   with_server(() => {
     chain = Chain(followed_by: :bo)
-    Chain { bo, a, b, c, .. } = chain
+    Chain { planner: bo, a, b, c, .. } = chain
     d = chain.extend_to(4)
     broken = chain.restart(measured_start.replace("stowed", "out"))
     expect broken.text_at("violations.0.kind") == "state_not_held"
@@ -162,7 +162,7 @@ test "each sol after an invalid one has one violation, which names the earliest"
 test "a sol can't follow a missing one or itself, or have its own start as well" {
   with_server(() => {
     chain = Chain(followed_by: :bo)
-    Chain { ann, bo, a, b, .. } = chain
+    Chain { ann, planner: bo, a, b, .. } = chain
     d = chain.extend_to(4)
     listed = bo.get("/sequences").body
     for id in ["unknown", "", "x".repeat(100_000)] {
@@ -188,7 +188,7 @@ test "a sol can't follow a missing one or itself, or have its own start as well"
 test "a sol can't be deleted while another follows it" {
   with_server(() => {
     chain = Chain(followed_by: :bo)
-    Chain { ann, bo, a, b, c, .. } = chain
+    Chain { ann, planner: bo, a, b, c } = chain
     refusal = ann.delete("/sequences/{a}")
     expect refusal.status() == 409 and bo.delete("/sequences/{a}").status() == 403
     expect refusal.body
@@ -202,7 +202,7 @@ test "a sol can't be deleted while another follows it" {
 test "no save makes a chain longer than 30" {
   with_server(() => {
     chain = Chain(followed_by: :bo)
-    Chain { ann, bo, b, .. } = chain
+    Chain { ann, planner: bo, b, .. } = chain
     expect is_bad_follows(bo.post("/sequences", sol(after(chain.extend_to(30)))))
 
     x = add(ann, sol(measured_start))
@@ -217,9 +217,11 @@ test "no save makes a chain longer than 30" {
 test "of two changes at once that would make a circle, one is refused" {
   with_server(() => {
     chain = Chain(followed_by: :bo)
-    (d, x) = (chain.extend_to(4), add(chain.bo, sol(measured_start)))
-    replies =
-      at_once(() => chain.restart(after(x)), () => chain.bo.put("/sequences/{x}", sol(after(d))))
+    (d, x) = (chain.extend_to(4), add(chain.planner, sol(measured_start)))
+    replies = at_once(
+      () => chain.restart(after(x)),
+      () => chain.planner.put("/sequences/{x}", sol(after(d))),
+    )
     expect replies.map(reply => reply.status()).sorted() == [200, 400]
   })
 }
@@ -229,8 +231,10 @@ test "of two saves at once that would lengthen a chain of 29 at each end, one is
   with_server(() => {
     chain = Chain(followed_by: :bo)
     (x, last) = (add(chain.ann, sol(measured_start)), chain.extend_to(29))
-    replies =
-      at_once(() => chain.restart(after(x)), () => chain.bo.post("/sequences", sol(after(last))))
+    replies = at_once(
+      () => chain.restart(after(x)),
+      () => chain.planner.post("/sequences", sol(after(last))),
+    )
     expect replies.map(reply => reply.status()) is [200, 400] | [400, 201]
   })
 }
@@ -238,7 +242,7 @@ test "of two saves at once that would lengthen a chain of 29 at each end, one is
 test "a sol is either deleted or followed, if both are asked at once" {
   with_server(() => {
     chain = Chain(followed_by: :bo)
-    Chain { ann, bo, .. } = chain
+    Chain { ann, planner: bo, .. } = chain
     d = chain.extend_to(4)
     replies =
       at_once(() => bo.delete("/sequences/{d}"), () => ann.post("/sequences", sol(after(d))))
@@ -258,7 +262,7 @@ test "if a sol is saved while a change or a revision breaks its chain, one of th
       } else {
         chain.restart(with_memory(30))
       },
-      () => chain.bo.post("/sequences", sol(after(d))),
+      () => chain.planner.post("/sequences", sol(after(d))),
     )
     expect replies[0].contains(replies[1].text_at("id")) == (replies[1].json_at("valid") == "true")
   })
@@ -269,7 +273,7 @@ test "if two writes at once only break a chain together, the later one reports i
   is_revision = each(false, true)
   with_server(() => {
     chain = Chain(followed_by: :bo)
-    Chain { ann, bo, a, b, c, .. } = chain
+    Chain { ann, planner: bo, a, b, c } = chain
     d = chain.extend_to(4)
     _ = define(ann, "note", `"duration":1,"data":15`)
     replies = at_once(

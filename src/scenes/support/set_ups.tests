@@ -63,16 +63,16 @@ pub fn camera_with_arm() -> TestClient {
 
 // Ann's sol `a` unstows the arm. `b` and `c` follow it in turn, and each drills. Those two belong
 // to `planner`, who is Ann or Bo.
-pub data Chain { ann: TestClient, bo: TestClient, planner: TestClient, a: Text, b: Text, c: Text }
+pub data Chain { ann: TestClient, planner: TestClient, a: Text, b: Text, c: Text }
 
 pub type Planner = ann | bo
 
 pub fn Chain.new(followed_by: Planner) -> Chain {
-  (ann, bo) = (camera_with_arm(), sign_up("bo"))
-  planner = if followed_by is :ann { ann } else { bo }
+  ann = camera_with_arm()
+  planner = if followed_by is :ann { ann } else { sign_up("bo") }
   a = add(ann, sol(measured_start, [("unstow", 7)]))
   b = add(planner, sol(after(a), [("drill", 0)]))
-  Chain { ann, bo, planner, a, b, c: add(planner, sol(after(b), [("drill", 5)])) }
+  Chain { ann, planner, a, b, c: add(planner, sol(after(b), [("drill", 5)])) }
 }
 
 // Adds empty sols after `c`, each following the last, and returns the last one's id.
